@@ -1,0 +1,59 @@
+// Handles one connection: it passes on each line that the player types, and sends what arrives in
+// their outbox. Only this task writes to the socket, so a slow player never delays the others.
+import net
+import shared_state
+import tasks
+import server/listener
+import ./commands
+import ./state { Shared }
+import ./town { Client }
+
+const max_line_size = 512
+
+pub const options: listener.Options = listener.Options {
+  idle_timeout: 30m,
+  shutdown_timeout: 4s,
+  files_per_connection: 0,
+  memory_per_connection: 160 << 10,  // a full outbox, and another that's being sent
+  limits: tasks.Limits { cpu: :per_slice(10s), memory: 4 << 20 },
+}
+
+// However the connection ends, even in a panic, its Visit is dropped, and that runs the cleanup.
+unique type Visit { client: Client } cleanup disconnect(client)
+
+fn disconnect(client: Client) {
+  shared_state.change(Shared, (state, tx) => state.disconnect(edit tx, client))
+}
+
+pub fn handle_connection(edit connection: listener.Connection) {
+  visit = Visit { client: shared_state.change(Shared, (state, _) => state.connect()) }
+  connection.send("{commands.greeting}\n")
+  loop {
+    outbox = shared_state.change(Shared, (state, _) => state.take_outbox(visit.client))
+    connection.send(outbox.text)
+    if outbox.is_last { return }
+
+    connection.mark_idle()  // A shutdown doesn't wait for a player who is thinking.
+    line = connection.read_line_or(
+      max_line_size,
+      state.doorbell(visit.client),
+      () => shared_state.read(Shared, state => state.has_output(visit.client)),
+    ) else continue
+
+    shared_state.change(Shared, (state, tx) => {
+      letters = commands.run(edit state.town, visit.client, line.utf8_lossy())
+      state.post(edit tx, letters)
+    })
+  }
+}
+
+// The listener calls this whenever a connection ends, unless handle_connection returned normally.
+pub fn send_goodbye(socket: net.Conn, reason: listener.EndReason) {
+  match reason {
+    :full => _ = Net.write(socket, "! The server is full.\n")
+    :draining => _ = Net.write(socket, "! The server is shutting down.\n")
+    :idle => _ = Net.write(socket, "! You have been silent for half an hour. Good night.\n")
+    :too_long => _ = Net.write(socket, "! That line was too long. Good night.\n")
+    :stopped(_) | :closed | :aborted => {}
+  }
+}
