@@ -1,0 +1,32 @@
+// Reads typed text as words. The town and the listener get the very same words, so nothing can be
+// carried by capitals, punctuation or letters that only look like others.
+
+pub const max_whisper_words = 4
+
+pub type Word = Text where it.size > 0 and it.bytes.all(byte => byte is 'a'..='z')
+pub type Whisper = List<Word> where 1 <= it.size <= max_whisper_words
+
+pub table Mumble | reason: Str {
+  not_letters    | "Use the letters A to Z, and spell out any number."
+  wrong_length   | "A whisper is one to four words."
+}
+
+// An apostrophe is dropped, and any other punctuation separates words.
+pub fn read_words(typed: Str) -> List<Word> fails Mumble {
+  var letters = ""
+  for char in typed.chars {
+    match char {
+      'a'..='z' | 'A'..='Z' => letters.push_char(char.lower_ascii())
+      '\'' | '‘' | '’' => {}
+      '0'..='9' => fail Mumble.not_letters
+      '\t' | ' '..='~' | '“' | '”' | '–' | '—' | '…' => letters.push(' ')
+      else => fail Mumble.not_letters
+    }
+  }
+
+  letters.words().map(word => Word.of(word) else panic("only letters and spaces were kept"))
+}
+
+pub fn read_whisper(typed: Str) -> Whisper fails Mumble {
+  Whisper.of(read_words(typed)) else fail Mumble.wrong_length
+}
