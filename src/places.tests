@@ -1,0 +1,29 @@
+import random
+
+test "any one word of a name picks out its place" {
+  words = Place.all.flat_map(place => [place.first, place.second])
+  expect Set.of(words).size == words.size
+  expect not words.has("the")
+}
+
+test "a week has three whole pairs" (seed: Int) {
+  var rng = random.new(seed)
+  places = draw(edit rng)
+  expect Set.of(places).size == 6
+  expect places.all(place => places.count(other => Int(other) / 2 == Int(place) / 2) == 2)
+}
+
+const sample: Places = [
+  :bell_loft,
+  :cheese_cellar,
+  :drained_baths,
+  :dry_fountain,
+  :ice_house,
+  :stopped_clock,
+]
+
+expect find(sample, ["the", "bell", "loft"]) == 0
+expect find(sample, ["baths"]) == 2
+expect find(sample, ["bell", "baths"]) is none
+expect find(sample, ["gallows"]) is none
+expect find(sample, ["the"]) is none
