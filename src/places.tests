@@ -1,4 +1,5 @@
 import random
+import ./samples { sample_places }
 
 test "any one word of a name picks out its place" {
   words = Place.all.flat_map(place => [place.first, place.second])
@@ -13,17 +14,8 @@ test "a week has three whole pairs" (seed: Int) {
   expect places.all(place => places.count(other => Int(other) / 2 == Int(place) / 2) == 2)
 }
 
-const sample: Places = [
-  :bell_loft,
-  :cheese_cellar,
-  :drained_baths,
-  :dry_fountain,
-  :ice_house,
-  :stopped_clock,
-]
-
-expect find(sample, ["the", "bell", "loft"]) == 0
-expect find(sample, ["baths"]) == 2
-expect find(sample, ["bell", "baths"]) is none
-expect find(sample, ["gallows"]) is none
-expect find(sample, ["the"]) is none
+expect find(sample_places, ["the", "bell", "loft"]) == 0
+expect find(sample_places, ["baths"]) == 2
+expect find(sample_places, ["bell", "baths"]) is none
+expect find(sample_places, ["gallows"]) is none
+expect find(sample_places, ["the"]) is none

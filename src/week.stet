@@ -1,24 +1,61 @@
 // The rules of one week. The hiding places and tonight's whispers are private to this module, and
 // `Week.view` is the only way to read them before dawn.
 import ./places { Places, Spot }
-import ./speech { Whisper }
+import ./speech { Whisper, Word }
 
 pub const min_shops = 3
 pub const max_shops = 6
 pub const last_night = 7
+pub const full_shelf = 3
 
 pub type ShopCount = Int where min_shops <= it <= max_shops
 pub type Seat = Int where 0 <= it < max_shops
 pub type Night = Int where 1 <= it <= last_night
+pub type Jars = Int where 0 <= it <= full_shelf
+pub type Ending = won | lost
 
 // All that chance decides. `hiding` has the place of each shop's jar on each night.
 pub data Deal { places: Places, hiding: [[Spot; max_shops]; last_night] }
 
 // `whispered` and `searched` are what its keeper has done tonight.
-type Shop { whispered: Whisper? = none, searched: Spot? = none }
+type Shop { jars: Jars, whispered: Whisper? = none, searched: Spot? = none }
 
-pub type Week { deal: Deal, pub readonly night: Night, shops: List<Shop> }
+// One shopkeeper's night, as everyone hears of it at dawn.
+pub data Report {
+  colleague: Seat,
+  whispered: Whisper,
+  known_words: List<Word>,  // those that the town knew already, which drew a queue
+  searched: Spot,
+  found: Bool,
+  jars: Jars,  // what the shop has left
+}
+
+// `diary` has the reports of each night that's over, in order of seats.
+pub type Week {
+  deal: Deal,
+  pub readonly night: Night,
+  shops: List<Shop>,
+  pub readonly vocabulary: Set<Word>,
+  pub readonly diary: List<List<Report>>,
+  pub readonly ending: Ending?,
+}
   claim min_shops <= @shops.size <= max_shops
+  claim @diary.size == if @ending is none { @night - 1 } else { @night }
+
+  // The week is lost just when a shop is empty, and won just when seven nights pass without that.
+  claim (@ending == :lost) == any shop in @shops { shop.jars == 0 }
+  claim (@ending == :won) == (@diary.size == 7 and every shop in @shops { shop.jars > 0 })
+
+  // Flawless play keeps every shelf full.
+  claim if is_flawless(@diary) {
+    every shop in @shops { shop.jars == 3 }
+  }
+
+spec fn is_flawless(diary: [List<Report>]) -> Bool {
+  every reports in diary {
+    every report in reports { report.found and report.known_words.size == 0 }
+  }
+}
 
 pub table Misstep   | reason: Str {
   already_whispered | "You have had your one whisper tonight."
@@ -38,14 +75,29 @@ pub data View {
 
 pub fn Week.new(deal: Deal, shop_count: ShopCount) -> Week {
   claim result.night == 1 and result.shops.size == shop_count and result.deal == deal
-  claim every shop in result.shops { shop.whispered is none and shop.searched is none }
+  claim result.ending is none
+  claim every shop in result.shops { shop == Shop { jars: 3 } }
+  claim every word: Word {
+    result.vocabulary.has(word) == (word == "mustard" or is_in_a_name(deal.places, word))
+  }
 
-  Week { deal, night: 1, shops: List.filled(shop_count, Shop {}) }
+  var vocabulary = Set<Word>()
+  vocabulary.add("mustard")
+  vocabulary.extend(deal.places.map(place => place.first))
+  vocabulary.extend(deal.places.map(place => place.second))
+  shops = List.filled(shop_count, Shop { jars: full_shelf })
+  Week { deal, night: 1, shops, vocabulary, diary: [], ending: none }
+}
+
+spec fn is_in_a_name(places: Places, word: Word) -> Bool {
+  any place in places { place.first == word or place.second == word }
 }
 
 pub fn Week.shop_count(self) -> ShopCount { @shops.size }
 
 pub fn Week.places(self) -> Places { @deal.places }
+
+pub fn Week.jars(self, seat: Seat) -> Jars { @shops[seat].jars }
 
 // How many seats along each guide's colleague sits. It changes nightly, so everyone guides
 // everyone.
@@ -131,9 +183,82 @@ pub fn Week.search(edit self, seat: Seat, spot: Spot) fails Misstep {
   @shops[seat].searched = spot
 }
 
+// Only dawn changes the vocabulary, so what a player checks before whispering holds all night.
 spec fn Week.differs_only_at(self, seat: Seat, before: Week) -> Bool {
-  @deal == before.deal
-    and @night == before.night
+  identical(self, Week { ..before, shops: @shops })
     and @shops.size == before.shops.size
     and every other in 0..@shops.size { other == seat or @shops[other] == before.shops[other] }
+}
+
+pub fn Week.is_night_over(self) -> Bool {
+  @shops.all(shop => shop.whispered is not none and shop.searched is not none)
+}
+
+// Settles the night. Then the town learns what it overheard, and the next night begins.
+pub fn Week.dawn(edit self) {
+  require @ending is none and @is_night_over()
+  claim @deal == old @deal and @shops.size == old @shops.size
+  claim @diary == old @diary + [(old self).reports()]
+  claim every seat in 0..@shops.size {
+    @shops[seat] == Shop { jars: max(old @shops[seat].jars - (old self).slips(seat), 0) }
+  }
+
+  claim every word: Word {
+    @vocabulary.has(word) == ((old @vocabulary).has(word) or (old self).was_whispered(word))
+  }
+
+  reports = @reports()
+  for report in reports { @vocabulary.extend(report.whispered) }
+  @shops = reports.map(report => Shop { jars: report.jars })
+  @diary.push(reports)
+  if @shops.any(shop => shop.jars == 0) {
+    @ending = :lost
+  } else if @night == last_night {
+    @ending = :won
+  } else {
+    @night += 1
+  }
+}
+
+fn Week.reports(self) -> List<Report> {
+  require @is_night_over()
+
+  List.filled_by(@shops.size, seat => @report(seat))
+}
+
+fn Week.report(self, seat: Seat) -> Report {
+  require seat < @shops.size
+  claim @shops[seat].whispered == result.whispered and @shops[seat].searched == result.searched
+  claim result.found == @has_found_jar(seat)
+  claim (result.known_words.size > 0) == @has_used_known_word(seat)
+  claim result.jars == max(@shops[seat].jars - @slips(seat), 0)
+
+  shop = @shops[seat]
+  whispered = shop.whispered else panic("the night isn't over")
+  searched = shop.searched else panic("the night isn't over")
+  known_words = whispered.filter(word => @vocabulary.has(word))
+  found = searched == @jar_of(seat)
+
+  // The day's customer buys a jar, which the one that was found replaces.
+  var jars: Int = shop.jars
+  if not found { jars -= 1 }
+  if not known_words.is_empty() and jars > 0 { jars -= 1 }
+  Report { colleague: @colleague_of(seat), whispered, known_words, searched, found, jars }
+}
+
+// Whether they searched the place that their guide was shown.
+spec fn Week.has_found_jar(self, seat: Seat) -> Bool {
+  @shops[seat].searched == @view(@guide_of(seat)).colleagues_jar
+}
+
+spec fn Week.has_used_known_word(self, seat: Seat) -> Bool {
+  @shops[seat].whispered is some(words) and any word in words { @vocabulary.has(word) }
+}
+
+spec fn Week.slips(self, seat: Seat) -> Int {
+  (if @has_found_jar(seat) { 0 } else { 1 }) + (if @has_used_known_word(seat) { 1 } else { 0 })
+}
+
+spec fn Week.was_whispered(self, word: Word) -> Bool {
+  any shop in @shops { shop.whispered is some(words) and words.has(word) }
 }

@@ -1,9 +1,27 @@
+import ./samples { fresh_word, sample_deal }
+
+// Has each shopkeeper whisper and search as listed.
+fn play_night(edit week: Week, whispers: [Whisper], searches: [Spot]) {
+  for seat, words in whispers { week.whisper(seat, words) }
+  for seat, spot in searches { week.search(seat, spot) }
+  week.dawn()
+}
+
+fn play_flawless_night(edit week: Week) {
+  count = week.shop_count()
+  whispers = List<Whisper>.filled_by(count, seat => [fresh_word(week.night, seat)])
+  searches = List.filled_by(count, seat => week.view(week.guide_of(seat)).colleagues_jar)
+  play_night(edit week, whispers, searches)
+}
+
+fn shelves(week: Week) -> List<Jars> { week.shops.map(shop => shop.jars) }
+
 test "everyone guides every colleague during a week" (deal: Deal) {
   shop_count = each(3..=6)
   var week = Week(deal, shop_count), pairs = Set<(Int, Int)>()
-  for night in 1..=7 {
-    week.night = night
+  for _ in 1..=7 {
     for seat in 0..shop_count { pairs.add((seat, week.view(seat).colleague)) }
+    play_flawless_night(edit week)
   }
 
   expect pairs.size == shop_count * (shop_count - 1)
@@ -20,4 +38,45 @@ test "a shopkeeper whispers once, and searches once after hearing their guide" (
   week.search(1, 4)
   expect week.search(1, 5) fails :already_searched
   expect week.view(1).searched == 4
+}
+
+test "flawless play wins on the seventh morning" (deal: Deal, shop_count: ShopCount) {
+  var week = Week(deal, shop_count)
+  for _ in 1..=7 {
+    expect week.ending is none
+    play_flawless_night(edit week)
+  }
+
+  expect week.ending == :won
+  expect shelves(week).all(jars => jars == 3)
+}
+
+test "the town begins with mustard and this week's places" {
+  expect Week(sample_deal, 3).vocabulary.keys().sorted().join(" ")
+    == "baths bell cellar cheese clock drained dry fountain house ice loft mustard stopped"
+}
+
+test "a new word is safe for everyone tonight, and for nobody tomorrow" {
+  var week = Week(sample_deal, 3)
+  play_night(edit week, [["pigeons"], ["pigeons", "pigeons"], ["soap"]], [0, 1, 2])
+  expect shelves(week) == [3, 3, 3]
+  play_night(edit week, [["pigeon"], ["mice"], ["wet", "pigeons"]], [0, 1, 2])
+  expect shelves(week) == [3, 3, 2]
+}
+
+test "a queue takes one jar however many words drew it, and a missed jar costs another" {
+  var week = Week(sample_deal, 3)
+  play_night(edit week, [["bell", "loft", "mustard"], ["ice"], ["soap"]], [0, 5, 5])
+  expect shelves(week) == [2, 1, 2]
+  play_night(edit week, [["a"], ["ice"], ["b"]], [0, 5, 2])
+  expect shelves(week) == [2, 0, 2]
+  expect week.ending == :lost
+}
+
+test "a shop that empties on the last night loses the week" {
+  var week = Week(sample_deal, 3)
+  for _ in 1..=5 { play_flawless_night(edit week) }
+  play_night(edit week, [["mustard"], ["a"], ["b"]], [5, 1, 2])
+  play_night(edit week, [["c"], ["d"], ["e"]], [5, 1, 2])
+  expect week.ending == :lost
 }
