@@ -1,5 +1,8 @@
 // Turns a line that a player typed into an action on the town.
+import random
+import ./places
 import ./town { Client, Letter, Town }
+import ./week { Deal }
 
 pub const greeting = """
   NOBODY SAY MUSTARD
@@ -10,25 +13,42 @@ pub const greeting = """
 const help = """
   Commands:
     join NAME      take a shop
+    start          begin the week, once there are three to six of you
+    look           see how things stand
     quit           hang up
   """
 
 // Returns what to tell the player and everyone else. A refusal changes nothing.
 pub fn run(edit town: Town, client: Client, line: Str) -> List<Letter> {
+  obey(edit town, client, line) catch refusal { refuse(client, refusal.reason) }
+}
+
+fn obey(edit town: Town, client: Client, line: Str) -> List<Letter> {
   (verb, rest) = split_verb(line)
-  letters = match verb[..] {
+  match verb[..] {
     "" => []
     "help" => [Letter { to: client, text: help }]
-    "join" => town.join(client, rest) catch refusal { refuse(client, refusal.reason) }
+    "join" => town.join(client, rest)
+    "start" => town.start(client, draw_deal())
+    "look" => town.look(client)
     "quit" => [Letter { to: client, text: "Good night.", is_last: true }]
     else => refuse(client, "That isn't a command. Type help for the list.")
   }
-
-  letters
 }
 
-pub fn refuse(client: Client, reason: Str) -> List<Letter> {
+fn refuse(client: Client, reason: Str) -> List<Letter> {
   [Letter { to: client, text: "! {reason}" }]
+}
+
+// Each jar is hidden by a draw of its own, so that knowing about one says nothing about another.
+fn draw_deal() -> Deal {
+  var rng = random.new(Random.below(Int.max_value()))
+  var deal = Deal { places: places.draw(edit rng), hiding: [[0; week.max_shops]; week.last_night] }
+  for edit night in deal.hiding {
+    for edit spot in night { spot = Random.below(places.places_per_week) }
+  }
+
+  deal
 }
 
 // Returns a line's first word in lower case, and what follows it.

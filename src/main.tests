@@ -27,9 +27,9 @@ test "shopkeepers see one another come and go" with scenarios {
     expect receive("Ann").starts_with("NOBODY SAY MUSTARD\n")
     join_all(["Ann"])
     _ = send("Bo", " JOIN Bo\r\n")
-    expect receive("Ann") == "Bo takes a shop. Shopkeepers: Ann, Bo.\n"
+    expect receive("Ann") == "Bo takes a shop. Shopkeepers: Ann, Bo. It takes three.\n"
     close("Bo")
-    expect receive("Ann") == "Bo leaves town. Shopkeepers: Ann.\n"
+    expect receive("Ann") == "Bo leaves town. Shopkeepers: Ann. It takes three.\n"
     expect write_bytes("Ann", "quit\n", 1s).is_closed()
   })
 }
@@ -55,6 +55,20 @@ test "of seven who join at once, six get a shop" with scenarios {
     replies = simulate(only: [], () => tasks.map(names, name => send(name, "join {name}\n")))
     expect replies.count(reply => reply.contains("takes a shop")) == 6
     expect replies.count(reply => reply.ends_with("! All six shops are taken.\n")) == 1
+  })
+}
+
+test "a week needs three shopkeepers, and takes no more once it has begun" with scenarios {
+  with_server(() => {
+    join_all(["Ann", "Bo"])
+    expect send("Ann", "start\n") == "! It takes at least three shopkeepers.\n"
+    join_all(["Cy"])
+    expect send("other", "start\n").contains("! You have no shop.")
+    expect send("Bo", "start\n").contains("Only you know that Cy's jar is in the ")
+    expect receive("Cy").contains("Only you know that Ann's jar is in the ")
+    expect send("Cy", "start\n") == "! A week is under way.\n"
+    expect send("other", "join Di\n") == "! A week is under way.\n"
+    expect send("other", "look\n").starts_with("! You have no shop.")
   })
 }
 

@@ -1,6 +1,6 @@
 // Who keeps a shop in the town, and who is told what. Each action returns the letters to send.
-
-const max_keepers = 6
+import ./story
+import ./week { Deal, Seat, ShopCount, Week, max_shops, min_shops }
 
 // One connection to the server.
 pub type Client = distinct Int
@@ -16,20 +16,28 @@ pub table Refusal | reason: Str {
   already_joined  | "You have a shop already."
   name_taken      | "Another shopkeeper has that name."
   town_full       | "All six shops are taken."
+  not_joined      | "You have no shop. Type join and your name to take one."
+  too_few         | "It takes at least three shopkeepers."
+  week_under_way  | "A week is under way."
+  no_week         | "The week hasn't begun. Any shopkeeper can type start once there are three."
 }
 
-type Keeper { name: Name, client: Client }
+// `client` is none for a shopkeeper whose connection ended during the week.
+type Keeper { name: Name, client: Client? }
 
-pub type Town { keepers: List<Keeper> }
-  claim @keepers.size <= max_keepers
+// A keeper's position in `keepers` is their seat in the week.
+pub type Town { keepers: List<Keeper>, week: Week? }
+  claim @keepers.size <= max_shops
+  claim if @week is some(week) { week.shop_count() == @keepers.size }
 
-pub fn Town.new() -> Town { Town { keepers: [] } }
+pub fn Town.new() -> Town { Town { keepers: [], week: none } }
 
 pub fn Town.join(edit self, client: Client, typed_name: Str) -> List<Letter> fails Refusal {
   if @find_seat(client) is not none { fail Refusal.already_joined }
+  if @week is not none { fail Refusal.week_under_way }
   name = Name.of(typed_name) else fail Refusal.bad_name
   if @keepers.any(keeper => keeper.name.equals_no_case_ascii(name)) { fail Refusal.name_taken }
-  if @keepers.size >= max_keepers { fail Refusal.town_full }
+  if @keepers.size >= max_shops { fail Refusal.town_full }
 
   @keepers.push(Keeper { name, client })
   @tell_everyone("{name} takes a shop. {@roll_call()}")
@@ -37,18 +45,57 @@ pub fn Town.join(edit self, client: Client, typed_name: Str) -> List<Letter> fai
 
 pub fn Town.disconnect(edit self, client: Client) -> List<Letter> {
   seat = @find_seat(client) else return []
-  keeper = @keepers.remove(seat)
-  @tell_everyone("{keeper.name} leaves town. {@roll_call()}")
+  if @week is none {
+    keeper = @keepers.remove(seat)
+    return @tell_everyone("{keeper.name} leaves town. {@roll_call()}")
+  }
+
+  @keepers[seat].client = none
+  @tell_everyone("{@keepers[seat].name} is away.")
 }
 
-fn Town.find_seat(self, client: Client) -> Int? {
-  @keepers.find_where(keeper => keeper.client == client)
+pub fn Town.start(edit self, client: Client, deal: Deal) -> List<Letter> fails Refusal {
+  _ = @seat_of(client)
+  if @week is not none { fail Refusal.week_under_way }
+  week = Week(deal, ShopCount.of(@keepers.size) else fail Refusal.too_few)
+  letters = @tell_everyone(story.opening) + @brief_everyone(week)
+  @week = week
+  letters
 }
+
+pub fn Town.look(self, client: Client) -> List<Letter> fails Refusal {
+  week = @week else return [Letter { to: client, text: @roll_call() }]
+  seat = @seat_of(client)
+  @tell(seat, story.briefing(week, @names(), seat))
+}
+
+fn Town.find_seat(self, client: Client) -> Seat? {
+  try @keepers.find_where(keeper => keeper.client == client)
+}
+
+fn Town.seat_of(self, client: Client) -> Seat fails Refusal {
+  @find_seat(client) else fail Refusal.not_joined
+}
+
+fn Town.names(self) -> List<Text> { @keepers.map(keeper => keeper.name) }
 
 fn Town.roll_call(self) -> Text {
-  "Shopkeepers: {@keepers.map(keeper => keeper.name).join(", ")}."
+  if @keepers.is_empty() { return "Every shop is free." }
+  advice = if @keepers.size < min_shops { "It takes three." } else { "Type start to begin." }
+  "Shopkeepers: {@names().join(", ")}. {advice}"
+}
+
+// A shopkeeper who is away is told nothing.
+fn Town.tell(self, seat: Seat, text: Str) -> List<Letter> {
+  [Letter { to: @keepers[seat].client else return [], text }]
 }
 
 fn Town.tell_everyone(self, text: Str) -> List<Letter> {
-  @keepers.map(keeper => Letter { to: keeper.client, text })
+  @keepers.filter_map(keeper => Letter { to: try keeper.client, text })
+}
+
+fn Town.brief_everyone(self, week: Week) -> List<Letter> {
+  var letters = List<Letter>()
+  for seat in 0..@keepers.size { letters += @tell(seat, story.briefing(week, @names(), seat)) }
+  letters
 }
