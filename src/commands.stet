@@ -1,8 +1,9 @@
 // Turns a line that a player typed into an action on the town.
 import random
 import ./places
-import ./town { Client, Letter, Town }
-import ./week { Deal }
+import ./speech { Mumble }
+import ./town { Client, Letter, Refusal, Town }
+import ./week { Deal, Misstep }
 
 pub const greeting = """
   NOBODY SAY MUSTARD
@@ -15,12 +16,20 @@ const help = """
     join NAME      take a shop
     start          begin the week, once there are three to six of you
     look           see how things stand
+    whisper WORDS  guide your colleague, once a night, in one to four words
+    search PLACE   go after your own jar, once a night
     quit           hang up
   """
 
 // Returns what to tell the player and everyone else. A refusal changes nothing.
 pub fn run(edit town: Town, client: Client, line: Str) -> List<Letter> {
-  obey(edit town, client, line) catch refusal { refuse(client, refusal.reason) }
+  obey(edit town, client, line) catch failure {
+    refuse(client, match failure {
+      Refusal(refusal) => refusal.reason
+      Mumble(mumble) => mumble.reason
+      Misstep(misstep) => misstep.reason
+    })
+  }
 }
 
 fn obey(edit town: Town, client: Client, line: Str) -> List<Letter> {
@@ -31,6 +40,8 @@ fn obey(edit town: Town, client: Client, line: Str) -> List<Letter> {
     "join" => town.join(client, rest)
     "start" => town.start(client, draw_deal())
     "look" => town.look(client)
+    "whisper" => town.whisper(client, rest)
+    "search" => town.search(client, rest)
     "quit" => [Letter { to: client, text: "Good night.", is_last: true }]
     else => refuse(client, "That isn't a command. Type help for the list.")
   }

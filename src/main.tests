@@ -1,6 +1,7 @@
 // These tests run the real main on a simulated network and clock.
 import tasks
 import server/scenarios { checkpoint, close, send_sigterm, wait, write_bytes }
+import ./samples { fresh_word }
 
 fn with_server(scenario: fn()) {
   scenarios.run(main, settings: ["--listen", "127.0.0.1:8090"], scenario)
@@ -20,6 +21,26 @@ fn join_all(names: [Str]) {
   }
 
   for name in names { _ = receive(name) }
+}
+
+// Returns the text between two markers.
+fn between(text: Str, before: Str, after: Str) -> Text {
+  rest = text.cut_text(before).1 else panic("no \"{before}\" in: {text}")
+  rest.cut_text(after).0
+}
+
+// Has everyone whisper at once and then search at once, with no mistakes. Returns all that each of
+// them is sent from the first search on.
+fn play_flawless_night(names: [Str], night: Int) -> List<Text> {
+  var jars = Map<Text, Text>()
+  for name in names {
+    secret = between(send(name, "look\n"), "Only you know that ", ".")
+    jars[secret.cut('\'').0] = between(secret, "is in the ", ".")
+  }
+
+  _ = tasks.map_index(names.size, seat => send(names[seat], "whisper {fresh_word(night, seat)}\n"))
+  replies = tasks.map(names, name => send(name, "search {jars[name]}\n"))
+  List.filled_by(names.size, seat => replies[seat] + receive(names[seat]))
 }
 
 test "shopkeepers see one another come and go" with scenarios {
@@ -69,6 +90,30 @@ test "a week needs three shopkeepers, and takes no more once it has begun" with 
     expect send("Cy", "start\n") == "! A week is under way.\n"
     expect send("other", "join Di\n") == "! A week is under way.\n"
     expect send("other", "look\n").starts_with("! You have no shop.")
+  })
+}
+
+test "three to six flawless players win with every jar" with scenarios {
+  names = ["Ann", "Bo", "Cy", "Di", "Ed", "Flo"][..each(3..=6)]
+  with_server(() => {
+    join_all(names)
+    _ = send("Ann", "start\n")
+    for night in 1..=6 { _ = play_flawless_night(names, night) }
+    for heard in play_flawless_night(names, 7) {
+      expect heard.contains("=== You win ===")
+      expect heard.contains("with {3 * names.size} of {3 * names.size} jars")
+    }
+  })
+}
+
+test "players who act at once, in any order, get one dawn" with scenarios {
+  with_server(() => {
+    join_all(["Ann", "Bo", "Cy"])
+    _ = send("Ann", "start\n")
+    for heard in simulate(only: [], () => play_flawless_night(["Ann", "Bo", "Cy"], 1)) {
+      expect heard.count("--- What happened") == 1
+      expect heard.contains("(2 of 7) ===\nJars: Ann 3, Bo 3, Cy 3\n")
+    }
   })
 }
 

@@ -1,6 +1,7 @@
 // What the players read about a week. `names` has the shopkeepers' names, in order of seats.
+import ./places { Places }
 import ./speech { Word }
-import ./week { Night, Seat, Week, full_shelf, last_night }
+import ./week { Ending, Night, Report, Seat, View, Week, full_shelf, last_night }
 
 const days = ["Monday", "Tuesday", "Wednesday", "Thursday", "Friday", "Saturday", "Sunday"]
 
@@ -19,7 +20,6 @@ pub const opening = """
 pub fn briefing(week: Week, names: [Text], seat: Seat) -> Text {
   view = week.view(seat)
   colleague = names[view.colleague]
-  guide = names[view.guide]
   shelves = List.filled_by(names.size, each => "{names[each]} {week.jars(each)}")
   """
 
@@ -29,7 +29,91 @@ pub fn briefing(week: Week, names: [Text], seat: Seat) -> Text {
       {week.places()[..3].map(place => place.title()).join(", ")},
       {week.places()[3..].map(place => place.title()).join(", ")}
     Only you know that {colleague}'s jar is in the {week.places()[view.colleagues_jar].title()}.
-    To guide {colleague} there, type whisper and one to four words.
-    {guide} knows where yours is, and has yet to whisper.
+    {what_was_said(view, names)}
+    {what_was_heard(view, week.places(), names)}
     """
+}
+
+pub fn what_was_said(view: View, names: [Text]) -> Text {
+  colleague = names[view.colleague]
+  words =
+    view.whispered else return "To guide {colleague} there, type whisper and one to four words."
+  "You whisper to {colleague}: {quote(words)}"
+}
+
+pub fn what_was_heard(view: View, places: Places, names: [Text]) -> Text {
+  guide = names[view.guide]
+  words = view.heard else return "{guide} knows where yours is, and has yet to whisper."
+  next = match view.searched {
+    some(spot) => "You are searching the {places[spot].title()}."
+    none => "To go after your jar, type search and a place."
+  }
+
+  "{guide} whispers to you: {quote(words)}\n{next}"
+}
+
+// Names those who could act now, and not those who are only waiting for their guide.
+pub fn waiting_for(week: Week, names: [Text]) -> Text {
+  var late = List<Text>()
+  for seat, name in names {
+    if not week.has_whispered(seat) {
+      late.push("{name} to whisper")
+    } else if week.has_whispered(week.guide_of(seat)) and not week.has_searched(seat) {
+      late.push("{name} to search")
+    }
+  }
+
+  "Waiting for {late.join(", ")}."
+}
+
+// How a night turned out, which everyone may know once it's over.
+pub fn night_report(week: Week, names: [Text], night: Night) -> Text {
+  reports = week.diary[night - 1]
+  var lines: List<Text> = ["", "--- What happened on {day_of(night)} night ---"]
+  for seat, report in reports {
+    colleague = names[report.colleague]
+    lines.push("{names[seat]} whispered {quote(report.whispered)} to {colleague}.")
+    lines.push("  {colleague} {search_result(reports[report.colleague], week.places())}")
+    if not report.known_words.is_empty() {
+      lines.push("  The town knew {list_words(report.known_words)}.")
+      lines.push(
+        "  A silent queue forms at {names[seat]}'s door, and strips a jar from the shelves."
+      )
+    }
+  }
+
+  lines.join("\n")
+}
+
+fn search_result(report: Report, places: Places) -> Text {
+  place = places[report.searched]
+  if report.found { return "searched the {place.title()}, and found the jar." }
+  "searched the {place.title()}, and found only {place.instead}. One jar fewer."
+}
+
+fn list_words(words: [Word]) -> Text { Set.of(words).map(word => quote([word])).join(", ") }
+
+pub fn closing(week: Week, names: [Text], ending: Ending) -> Text {
+  match ending {
+    :won => {
+      jars = week.diary[last_night - 1].sum(report => Int(report.jars))
+      """
+
+        === You win ===
+        The week is over and every shop is open, with {jars} of {names.size * full_shelf} jars between you.
+        The town knows {week.vocabulary.size} words. It has no idea what any of them meant.
+        """
+    }
+    :lost => {
+      var lines: List<Text> = ["", "=== You lose ==="]
+      for seat, name in names {
+        if week.jars(seat) == 0 {
+          lines.push("{name}'s shelves are bare, and the shutters come down.")
+        }
+      }
+
+      lines.push("The queue stays where it is. It can wait.")
+      lines.join("\n")
+    }
+  }
 }

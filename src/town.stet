@@ -1,4 +1,6 @@
 // Who keeps a shop in the town, and who is told what. Each action returns the letters to send.
+import ./places
+import ./speech
 import ./story
 import ./week { Deal, Seat, ShopCount, Week, max_shops, min_shops }
 
@@ -20,6 +22,7 @@ pub table Refusal | reason: Str {
   too_few         | "It takes at least three shopkeepers."
   week_under_way  | "A week is under way."
   no_week         | "The week hasn't begun. Any shopkeeper can type start once there are three."
+  no_such_place   | "Type search and one of the hiding places, or one word of its name."
 }
 
 // `client` is none for a shopkeeper whose connection ended during the week.
@@ -66,7 +69,55 @@ pub fn Town.start(edit self, client: Client, deal: Deal) -> List<Letter> fails R
 pub fn Town.look(self, client: Client) -> List<Letter> fails Refusal {
   week = @week else return [Letter { to: client, text: @roll_call() }]
   seat = @seat_of(client)
-  @tell(seat, story.briefing(week, @names(), seat))
+  @tell(seat, "{story.briefing(week, @names(), seat)}\n{story.waiting_for(week, @names())}")
+}
+
+pub fn Town.whisper(edit self, client: Client, typed: Str) -> List<Letter> {
+  seat = @seat_of(client)
+  names = @names()
+  edit week = @week else fail Refusal.no_week
+  week.whisper(seat, speech.read_whisper(typed))
+
+  colleague = week.colleague_of(seat)
+  said = story.what_was_said(week.view(seat), names)
+  heard = story.what_was_heard(week.view(colleague), week.places(), names)
+  @tell(seat, said) + @tell(colleague, heard)
+}
+
+// The last search of a night brings the dawn.
+pub fn Town.search(edit self, client: Client, typed: Str) -> List<Letter> {
+  seat = @seat_of(client)
+  names = @names()
+  edit week = @week else fail Refusal.no_week
+  spot = places.find(week.places(), speech.read_words(typed)) else fail Refusal.no_such_place
+  week.search(seat, spot)
+
+  reply = "You slip out to the {week.places()[spot].title()}."
+  if week.is_night_over() { return @tell(seat, reply) + @dawn() }
+  news = "{names[seat]} has gone searching. {story.waiting_for(week, names)}"
+  @tell(seat, reply) + @tell_everyone(news)
+}
+
+fn Town.dawn(edit self) -> List<Letter> {
+  var week = @week.take() else panic("only a week has a dawn")
+  night = week.night
+  week.dawn()
+
+  var letters = @tell_everyone(story.night_report(week, @names(), night))
+  if week.ending is some(ending) {
+    return letters + @end_week(story.closing(week, @names(), ending))
+  }
+
+  letters += @brief_everyone(week)
+  @week = week
+  letters
+}
+
+// Those who are still connected keep their shops for another week.
+fn Town.end_week(edit self, closing: Str) -> List<Letter> {
+  @week = none
+  @keepers.retain(keeper => keeper.client is not none)
+  @tell_everyone("{closing}\n\n{@roll_call()}")
 }
 
 fn Town.find_seat(self, client: Client) -> Seat? {

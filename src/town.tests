@@ -19,6 +19,14 @@ fn text_for(client: Client, letters: [Letter]) -> Text {
   letters.filter(letter => letter.to == client).map(letter => letter.text).join("\n")
 }
 
+// Has each shopkeeper whisper and search as listed, and returns the letters of the last search.
+fn play_night(edit town: Town, whispers: [Str], searches: [Str]) -> List<Letter> {
+  var letters = List<Letter>()
+  for seat, words in whispers { _ = town.whisper(Client(seat), words) }
+  for seat, place in searches { letters = town.search(Client(seat), place) }
+  letters
+}
+
 test "a briefing has the places that everyone sees, and one secret" {
   town = started()
   expect text_for(ann, town.look(ann)) == """
@@ -31,7 +39,57 @@ test "a briefing has the places that everyone sees, and one secret" {
     Only you know that Bo's jar is in the cheese cellar.
     To guide Bo there, type whisper and one to four words.
     Cy knows where yours is, and has yet to whisper.
+    Waiting for Ann to whisper, Bo to whisper, Cy to whisper.
     """
   expect text_for(bo, town.look(bo)).contains("Cy's jar is in the drained baths.")
   expect text_for(cy, town.look(cy)).contains("Ann's jar is in the bell loft.")
+}
+
+test "a whisper reaches one colleague, as plain words" {
+  var town = started()
+  letters = town.whisper(ann, "Smelly, BLUE!")
+  expect text_for(ann, letters) == `You whisper to Bo: "smelly blue"`
+  expect text_for(bo, letters).starts_with("Ann whispers to you: \"smelly blue\"\n")
+  expect text_for(cy, letters) == ""
+  expect text_for(cy, town.look(cy)).ends_with("Waiting for Bo to whisper, Cy to whisper.")
+}
+
+test "a refused whisper or search isn't used up" {
+  var town = started()
+  expect town.whisper(ann, "it is in the cellar") fails :wrong_length
+  expect town.search(bo, "cellar") fails :nothing_heard
+  _ = town.whisper(ann, "mice")
+  expect town.search(bo, "moon") fails :no_such_place
+  expect text_for(bo, town.search(bo, "the Cellar"))
+    .starts_with("You slip out to the cheese cellar.")
+}
+
+test "at dawn everyone hears how the night went" {
+  var town = started()
+  letters = play_night(edit town, ["mice", "wet baths", "pigeons"], ["loft", "cellar", "ice"])
+  expect text_for(ann, letters).starts_with("""
+
+    --- What happened on Monday night ---
+    Ann whispered "mice" to Bo.
+      Bo searched the cheese cellar, and found the jar.
+    Bo whispered "wet baths" to Cy.
+      Cy searched the ice house, and found only last February. One jar fewer.
+      The town knew "baths".
+      A silent queue forms at Bo's door, and strips a jar from the shelves.
+    Cy whispered "pigeons" to Ann.
+      Ann searched the bell loft, and found the jar.
+    """)
+  expect text_for(bo, letters).contains("Tuesday night (2 of 7) ===\nJars: Ann 3, Bo 2, Cy 2\n")
+}
+
+test "an empty shop ends the week, and the next one begins afresh" {
+  var town = started()
+  _ = play_night(edit town, ["a", "mustard", "b"], ["loft", "ice", "baths"])
+  letters = play_night(edit town, ["c", "a", "d"], ["loft", "cellar", "baths"])
+  expect text_for(cy, letters).contains("=== You lose ===\nBo's shelves are bare")
+  expect town.whisper(ann, "wait") fails :no_week
+
+  _ = town.start(cy, sample_deal)
+  again = play_night(edit town, ["a", "b", "c"], ["loft", "cellar", "baths"])
+  expect text_for(ann, again).contains("Jars: Ann 3, Bo 3, Cy 3")
 }

@@ -99,6 +99,10 @@ pub fn Week.places(self) -> Places { @deal.places }
 
 pub fn Week.jars(self, seat: Seat) -> Jars { @shops[seat].jars }
 
+pub fn Week.has_whispered(self, seat: Seat) -> Bool { @shops[seat].whispered is not none }
+
+pub fn Week.has_searched(self, seat: Seat) -> Bool { @shops[seat].searched is not none }
+
 // How many seats along each guide's colleague sits. It changes nightly, so everyone guides
 // everyone.
 fn Week.stride(self) -> Int {
