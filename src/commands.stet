@@ -16,8 +16,11 @@ const help = """
     join NAME      take a shop
     start          begin the week, once there are three to six of you
     look           see how things stand
+    words          list every word that the town knows
+    check WORDS    ask, unheard, whether the town knows these
     whisper WORDS  guide your colleague, once a night, in one to four words
     search PLACE   go after your own jar, once a night
+    diary          read back the week's whispers and searches
     quit           hang up
   """
 
@@ -36,10 +39,13 @@ fn obey(edit town: Town, client: Client, line: Str) -> List<Letter> {
   (verb, rest) = split_verb(line)
   match verb[..] {
     "" => []
-    "help" => [Letter { to: client, text: help }]
+    "help" => reply(client, help)
     "join" => town.join(client, rest)
     "start" => town.start(client, draw_deal())
     "look" => town.look(client)
+    "words" => reply(client, town.vocabulary())
+    "check" => reply(client, town.check_words(rest))
+    "diary" => reply(client, town.diary(client))
     "whisper" => town.whisper(client, rest)
     "search" => town.search(client, rest)
     "quit" => [Letter { to: client, text: "Good night.", is_last: true }]
@@ -47,9 +53,9 @@ fn obey(edit town: Town, client: Client, line: Str) -> List<Letter> {
   }
 }
 
-fn refuse(client: Client, reason: Str) -> List<Letter> {
-  [Letter { to: client, text: "! {reason}" }]
-}
+fn reply(client: Client, text: Str) -> List<Letter> { [Letter { to: client, text }] }
+
+fn refuse(client: Client, reason: Str) -> List<Letter> { reply(client, "! {reason}") }
 
 // Each jar is hidden by a draw of its own, so that knowing about one says nothing about another.
 fn draw_deal() -> Deal {

@@ -117,6 +117,16 @@ test "players who act at once, in any order, get one dawn" with scenarios {
   })
 }
 
+test "someone with no shop can check the vocabulary" with scenarios {
+  with_server(() => {
+    join_all(["Ann", "Bo", "Cy"])
+    expect send("other", "words\n").contains(`The town knows "mustard".`)
+    _ = send("Ann", "start\n")
+    expect send("other", "words\n").starts_with("The town knows 13 words:\n")
+    expect send("other", "check no Mustard\n") == "Careful! The town knows \"mustard\".\n"
+  })
+}
+
 test "a silent player's shop is free again after half an hour" with scenarios {
   with_server(() => {
     join_all(["Ann"])

@@ -52,6 +52,21 @@ pub fn what_was_heard(view: View, places: Places, names: [Text]) -> Text {
   "{guide} whispers to you: {quote(words)}\n{next}"
 }
 
+pub const vocabulary_between_weeks =
+  `The town knows "mustard". When the week begins, it will know the places' names too.`
+
+pub fn vocabulary(week: Week) -> Text {
+  words = week.vocabulary.keys().sorted()
+  rows = words.chunks(8).map(row => "  {row.join(" ")}")
+  "The town knows {words.size} words:\n{rows.join("\n")}"
+}
+
+pub fn verdict(week: Week, words: [Word]) -> Text {
+  known_words = week.known_among(words)
+  if known_words.is_empty() { return "Safe tonight: {list_words(words)}." }
+  "Careful! The town knows {list_words(known_words)}."
+}
+
 // Names those who could act now, and not those who are only waiting for their guide.
 pub fn waiting_for(week: Week, names: [Text]) -> Text {
   var late = List<Text>()
@@ -83,6 +98,11 @@ pub fn night_report(week: Week, names: [Text], night: Night) -> Text {
   }
 
   lines.join("\n")
+}
+
+pub fn diary(week: Week, names: [Text]) -> Text {
+  if week.diary.is_empty() { return "The diary is empty until the first dawn." }
+  List.filled_by(week.diary.size, day => night_report(week, names, day + 1)).join("\n")
 }
 
 fn search_result(report: Report, places: Places) -> Text {

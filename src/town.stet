@@ -13,16 +13,17 @@ pub data Letter { to: Client, text: Text, is_last: Bool = false }
 // Everyone sees a name, so it mustn't be able to pass for a message.
 pub type Name = Text where 1 <= it.size <= 16 and it.bytes.all(byte => byte.is_letter())
 
-pub table Refusal | reason: Str {
-  bad_name        | "Type join and a name of 1 to 16 letters, A to Z, as in: join Ann"
-  already_joined  | "You have a shop already."
-  name_taken      | "Another shopkeeper has that name."
-  town_full       | "All six shops are taken."
-  not_joined      | "You have no shop. Type join and your name to take one."
-  too_few         | "It takes at least three shopkeepers."
-  week_under_way  | "A week is under way."
-  no_week         | "The week hasn't begun. Any shopkeeper can type start once there are three."
-  no_such_place   | "Type search and one of the hiding places, or one word of its name."
+pub table Refusal  | reason: Str {
+  bad_name         | "Type join and a name of 1 to 16 letters, A to Z, as in: join Ann"
+  already_joined   | "You have a shop already."
+  name_taken       | "Another shopkeeper has that name."
+  town_full        | "All six shops are taken."
+  not_joined       | "You have no shop. Type join and your name to take one."
+  too_few          | "It takes at least three shopkeepers."
+  week_under_way   | "A week is under way."
+  no_week          | "The week hasn't begun. Any shopkeeper can type start once there are three."
+  no_such_place    | "Type search and one of the hiding places, or one word of its name."
+  nothing_to_check | "Type check and the words that you have in mind."
 }
 
 // `client` is none for a shopkeeper whose connection ended during the week.
@@ -70,6 +71,24 @@ pub fn Town.look(self, client: Client) -> List<Letter> fails Refusal {
   week = @week else return [Letter { to: client, text: @roll_call() }]
   seat = @seat_of(client)
   @tell(seat, "{story.briefing(week, @names(), seat)}\n{story.waiting_for(week, @names())}")
+}
+
+// The vocabulary is open to anyone, with or without a shop.
+pub fn Town.vocabulary(self) -> Text {
+  week = @week else return story.vocabulary_between_weeks
+  story.vocabulary(week)
+}
+
+pub fn Town.check_words(self, typed: Str) -> Text {
+  week = @week else return story.vocabulary_between_weeks
+  words = speech.read_words(typed)
+  if words.is_empty() { fail Refusal.nothing_to_check }
+  story.verdict(week, words)
+}
+
+pub fn Town.diary(self, client: Client) -> Text fails Refusal {
+  _ = @seat_of(client)
+  story.diary(@week else fail Refusal.no_week, @names())
 }
 
 pub fn Town.whisper(edit self, client: Client, typed: Str) -> List<Letter> {

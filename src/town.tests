@@ -93,3 +93,33 @@ test "an empty shop ends the week, and the next one begins afresh" {
   again = play_night(edit town, ["a", "b", "c"], ["loft", "cellar", "baths"])
   expect text_for(ann, again).contains("Jars: Ann 3, Bo 3, Cy 3")
 }
+
+test "the town learns a whisper at dawn, and never learns a checked word" {
+  var town = started()
+  expect town.vocabulary() == """
+    The town knows 13 words:
+      baths bell cellar cheese clock drained dry fountain
+      house ice loft mustard stopped
+    """
+  expect town.check_words("Pigeons, owls") == `Safe tonight: "pigeons", "owls".`
+  _ = play_night(edit town, ["mice", "soap", "pigeons"], ["loft", "cellar"])
+  expect town.check_words("pigeons") == `Safe tonight: "pigeons".`
+
+  _ = town.search(cy, "baths")
+  expect town.check_words("PIGEONS owls ice ice") == `Careful! The town knows "pigeons", "ice".`
+  expect town.vocabulary().starts_with("The town knows 16 words:")
+  expect town.check_words("?") fails :nothing_to_check
+}
+
+test "the diary has the nights that are over, and nothing of tonight" {
+  var town = started()
+  _ = play_night(edit town, ["mice", "soap", "pigeons"], ["loft", "cellar", "baths"])
+  _ = play_night(edit town, ["a", "b", "c"], ["loft", "cellar", "baths"])
+  before = town.diary(cy)
+  expect before.contains(`Ann whispered "mice" to Bo.`)
+  expect before.contains("Tuesday night ---\nAnn whispered \"a\" to Cy.")
+
+  _ = town.whisper(ann, "owls")
+  expect town.diary(cy) == before
+  expect town.diary(Client(9)) fails :not_joined
+}

@@ -103,6 +103,15 @@ pub fn Week.has_whispered(self, seat: Seat) -> Bool { @shops[seat].whispered is 
 
 pub fn Week.has_searched(self, seat: Seat) -> Bool { @shops[seat].searched is not none }
 
+// Returns those of `words` that would draw a queue tonight.
+pub fn Week.known_among(self, words: [Word]) -> List<Word> {
+  claim every word: Word {
+    result.has(word) == (words.has(word) and @vocabulary.has(word))
+  }
+
+  words.filter(word => @vocabulary.has(word))
+}
+
 // How many seats along each guide's colleague sits. It changes nightly, so everyone guides
 // everyone.
 fn Week.stride(self) -> Int {
@@ -240,7 +249,7 @@ fn Week.report(self, seat: Seat) -> Report {
   shop = @shops[seat]
   whispered = shop.whispered else panic("the night isn't over")
   searched = shop.searched else panic("the night isn't over")
-  known_words = whispered.filter(word => @vocabulary.has(word))
+  known_words = @known_among(whispered)
   found = searched == @jar_of(seat)
 
   // The day's customer buys a jar, which the one that was found replaces.
