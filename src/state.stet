@@ -13,14 +13,16 @@ pub shared port Shared = SharedState<State>
 pub data Outbox { text: Text = "", is_last: Bool = false }
 
 pub type State {
-  pub town: Town = Town.new(),
+  pub town: Town,
   outboxes: Table<Client, Outbox> = Table(),
   connections_made: Int = 0,
 }
 
 fn State.visit_tables(edit self, edit visitor: Visitor) { @outboxes.visit(edit visitor) }
 
-pub fn new() -> SharedState<State> { shared_state.new(State {}, State.visit_tables) }
+pub fn new() -> SharedState<State> {
+  shared_state.new(State { town: Town(Random.below(Int.max_value())) }, State.visit_tables)
+}
 
 // What a client's task waits on, to hear that its outbox has something in it.
 pub fn doorbell(client: Client) -> tasks.Notify { output_added.derive(Int(client)) }

@@ -100,6 +100,8 @@ pub fn night_report(week: Week, names: [Text], night: Night) -> Text {
   lines.join("\n")
 }
 
+pub fn morning_heading(after: Night) -> Text { "\n--- {days[after % days.size]} morning ---" }
+
 pub fn diary(week: Week, names: [Text]) -> Text {
   if week.diary.is_empty() { return "The diary is empty until the first dawn." }
   List.filled_by(week.diary.size, day => night_report(week, names, day + 1)).join("\n")

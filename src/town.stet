@@ -1,4 +1,6 @@
 // Who keeps a shop in the town, and who is told what. Each action returns the letters to send.
+import random { Rng }
+import ./customers
 import ./places
 import ./speech
 import ./story
@@ -29,12 +31,13 @@ pub table Refusal  | reason: Str {
 // `client` is none for a shopkeeper whose connection ended during the week.
 type Keeper { name: Name, client: Client? }
 
-// A keeper's position in `keepers` is their seat in the week.
-pub type Town { keepers: List<Keeper>, week: Week? }
+// A keeper's position in `keepers` is their seat in the week. `rng` picks the customers, and
+// nothing that's secret.
+pub type Town { keepers: List<Keeper>, week: Week?, rng: Rng }
   claim @keepers.size <= max_shops
   claim if @week is some(week) { week.shop_count() == @keepers.size }
 
-pub fn Town.new() -> Town { Town { keepers: [], week: none } }
+pub fn Town.new(seed: Int) -> Town { Town { keepers: [], week: none, rng: random.new(seed) } }
 
 pub fn Town.join(edit self, client: Client, typed_name: Str) -> List<Letter> fails Refusal {
   if @find_seat(client) is not none { fail Refusal.already_joined }
@@ -122,9 +125,13 @@ fn Town.dawn(edit self) -> List<Letter> {
   night = week.night
   week.dawn()
 
-  var letters = @tell_everyone(story.night_report(week, @names(), night))
+  names = @names()
+  visits = customers.morning(week.diary, names, edit @rng)
+  var letters = @tell_everyone(
+    "{story.night_report(week, names, night)}\n{story.morning_heading(night)}\n{visits}"
+  )
   if week.ending is some(ending) {
-    return letters + @end_week(story.closing(week, @names(), ending))
+    return letters + @end_week(story.closing(week, names, ending))
   }
 
   letters += @brief_everyone(week)

@@ -6,7 +6,7 @@ const cy = Client(2)
 
 // A town whose week has begun. Each client has the number of its seat.
 fn started(deal: Deal = sample_deal, shop_count: ShopCount = 3) -> Town {
-  var town = Town.new()
+  var town = Town(seed: 1)
   for seat, name in ["Ann", "Bo", "Cy", "Di", "Ed", "Flo"][..shop_count] {
     _ = town.join(Client(seat), name)
   }
@@ -122,4 +122,12 @@ test "the diary has the nights that are over, and nothing of tonight" {
   _ = town.whisper(ann, "owls")
   expect town.diary(cy) == before
   expect town.diary(Client(9)) fails :not_joined
+}
+
+test "whisper pigeons tonight, and tomorrow a customer asks you for them" {
+  var town = started()
+  letters = play_night(edit town, ["the pigeons", "mice", "soap"], ["loft", "cellar", "baths"])
+  morning = text_for(ann, letters).split_text("--- Tuesday morning ---\n")[1].lines()
+  expect morning[0].ends_with(" is at Ann's counter,")
+  expect morning[1].contains(`"pigeons"`)
 }

@@ -1,0 +1,32 @@
+import random
+import ./samples { fresh_word }
+
+const names: List<Text> = ["Ann", "Bo", "Cy", "Di", "Ed", "Flo"]
+
+fn report_of(whispered: Whisper, known_words: List<Word> = []) -> Report {
+  Report { colleague: 0, whispered, known_words, searched: 0, found: true, jars: 3 }
+}
+
+fn diary_of(nights: Size) -> List<List<Report>> {
+  List.filled_by(nights, night => List.filled_by(6, seat => report_of([fresh_word(night, seat)])))
+}
+
+expect most_striking_word(report_of(["the", "pigeons", "nest"])) == "pigeons"
+expect most_striking_word(report_of(["mustard", "owl"], known_words: ["mustard"])) == "owl"
+
+test "each counter is asked for its keeper's word, and only old hints are quoted" (seed: Int) {
+  nights = each(1..=7)
+  diary = diary_of(nights)
+  var rng = random.new(seed)
+  visits = morning(diary, names, edit rng).split_text("'s counter,\n")
+  for seat, name in names {
+    expect visits[seat].ends_with(name)
+    quotes = visits[seat + 1].split('"').list()
+    var said = List<Word>()
+    for at in 1..quotes.size by 2 { said += speech.read_words(quotes[at]) }
+    expect said[0] == fresh_word(nights - 1, seat)
+    expect said.size == [1, 1, 2, 2, 3, 4, 4][nights - 1]
+    expect said.all(word => diary.any(day => day.any(report => report.whispered.has(word))))
+    if nights >= 6 { expect quotes[0] == "  saying only: " and quotes.size == 3 }
+  }
+}
