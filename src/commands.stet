@@ -1,4 +1,5 @@
 // Turns a line that a player typed into an action on the town.
+import codec
 import random
 import ./places
 import ./speech { Mumble }
@@ -21,6 +22,7 @@ const help = """
     whisper WORDS  guide your colleague, once a night, in one to four words
     search PLACE   go after your own jar, once a night
     diary          read back the week's whispers and searches
+    back KEY       return to your shop after being cut off
     quit           hang up
   """
 
@@ -40,7 +42,8 @@ fn obey(edit town: Town, client: Client, line: Str) -> List<Letter> {
   match verb[..] {
     "" => []
     "help" => reply(client, help)
-    "join" => town.join(client, rest)
+    "join" => town.join(client, rest, key: codec.hex(Random.bytes(16)))
+    "back" => town.come_back(client, rest)
     "start" => town.start(client, draw_deal())
     "look" => town.look(client)
     "words" => reply(client, town.vocabulary())

@@ -29,6 +29,15 @@ fn between(text: Str, before: Str, after: Str) -> Text {
   rest.cut_text(after).0
 }
 
+// Has Ann, Bo and Cy begin a week, and returns Ann's key.
+fn start_with_key() -> Text {
+  key = between(send("Ann", "join Ann\n"), "  back ", "\n")
+  join_all(["Bo", "Cy"])
+  _ = send("Bo", "start\n")
+  for name in ["Ann", "Cy"] { _ = receive(name) }
+  key
+}
+
 // Has everyone whisper at once and then search at once, with no mistakes. Returns all that each of
 // them is sent from the first search on.
 fn play_flawless_night(names: [Str], night: Int) -> List<Text> {
@@ -124,6 +133,39 @@ test "someone with no shop can check the vocabulary" with scenarios {
     _ = send("Ann", "start\n")
     expect send("other", "words\n").starts_with("The town knows 13 words:\n")
     expect send("other", "check no Mustard\n") == "Careful! The town knows \"mustard\".\n"
+  })
+}
+
+test "a player who is cut off loses nothing, and only their key gets their secrets" with scenarios {
+  with_server(() => {
+    key = start_with_key()
+    secret = between(send("Ann", "look\n"), "Only you know", "\n")
+    close("Ann")
+    expect receive("Cy") == "Ann is away.\n"
+    _ = send("Cy", "whisper pigeons\n")
+
+    for guess in ["", "Ann", key[..31]] {
+      _ = receive("thief")
+      expect send("thief", "join Ann\n") == "! A week is under way.\n"
+      reply = write_bytes("thief", "back {guess}\nlook\n", 1s)
+      expect reply.bytes() == "! That key opens no shop.\n" and reply.is_closed()
+      close("thief")
+    }
+
+    expect send("Bo", "back {key}\n").ends_with("! You have a shop already.\n")
+    welcome = send("new", "back {key}\n")
+    expect welcome.contains(secret) and welcome.contains(`Cy whispers to you: "pigeons"`)
+    expect receive("Cy") == "Ann is back.\n"
+  })
+}
+
+test "when a key is used twice at once, one connection keeps the shop" with scenarios {
+  with_server(() => {
+    key = start_with_key()
+    _ = simulate(only: [], () => tasks.map(["x", "y"], name => send(name, "back {key}\n")))
+    expect receive("Ann") == "! Your key was used on another connection.\n"
+    _ = send("Cy", "whisper pigeons\n")
+    expect ["x", "y"].count(name => receive(name).contains("pigeons")) == 1
   })
 }
 

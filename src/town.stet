@@ -1,5 +1,6 @@
 // Who keeps a shop in the town, and who is told what. Each action returns the letters to send.
 import random { Rng }
+import sha256
 import ./customers
 import ./places
 import ./speech
@@ -28,8 +29,9 @@ pub table Refusal  | reason: Str {
   nothing_to_check | "Type check and the words that you have in mind."
 }
 
-// `client` is none for a shopkeeper whose connection ended during the week.
-type Keeper { name: Name, client: Client? }
+// `client` is none for a shopkeeper whose connection ended during the week. Whoever has `key` can
+// take their place.
+type Keeper { name: Name, key: Text, client: Client? }
 
 // A keeper's position in `keepers` is their seat in the week. `rng` picks the customers, and
 // nothing that's secret.
@@ -39,15 +41,33 @@ pub type Town { keepers: List<Keeper>, week: Week?, rng: Rng }
 
 pub fn Town.new(seed: Int) -> Town { Town { keepers: [], week: none, rng: random.new(seed) } }
 
-pub fn Town.join(edit self, client: Client, typed_name: Str) -> List<Letter> fails Refusal {
+pub fn Town.join(edit self, client: Client, typed_name: Str, key: Str) -> List<Letter>
+    fails Refusal {
   if @find_seat(client) is not none { fail Refusal.already_joined }
   if @week is not none { fail Refusal.week_under_way }
   name = Name.of(typed_name) else fail Refusal.bad_name
   if @keepers.any(keeper => keeper.name.equals_no_case_ascii(name)) { fail Refusal.name_taken }
   if @keepers.size >= max_shops { fail Refusal.town_full }
 
-  @keepers.push(Keeper { name, client })
-  @tell_everyone("{name} takes a shop. {@roll_call()}")
+  @keepers.push(Keeper { name, key, client })
+  advice = "Keep this to yourself. If you're cut off during the week, connect again and type:"
+  [Letter { to: client, text: "{advice}\n  back {key}" }]
+    + @tell_everyone("{name} takes a shop. {@roll_call()}")
+}
+
+// The old connection may have died without our hearing of it, so the new one replaces it.
+pub fn Town.come_back(edit self, client: Client, key: Str) -> List<Letter> fails Refusal {
+  if @find_seat(client) is not none { fail Refusal.already_joined }
+  seat = @keepers.find_where(keeper => sha256.constant_time_eq(keeper.key, key))
+    else return [Letter { to: client, text: "! That key opens no shop.", is_last: true }]
+
+  var letters = List<Letter>()
+  if replace(edit @keepers[seat].client, client) is some(previous) {
+    text = "! Your key was used on another connection."
+    letters.push(Letter { to: previous, text, is_last: true })
+  }
+
+  letters + @tell_everyone("{@keepers[seat].name} is back.") + @look(client)
 }
 
 pub fn Town.disconnect(edit self, client: Client) -> List<Letter> {

@@ -8,7 +8,7 @@ const cy = Client(2)
 fn started(deal: Deal = sample_deal, shop_count: ShopCount = 3) -> Town {
   var town = Town(seed: 1)
   for seat, name in ["Ann", "Bo", "Cy", "Di", "Ed", "Flo"][..shop_count] {
-    _ = town.join(Client(seat), name)
+    _ = town.join(Client(seat), name, key: "key-{name}")
   }
 
   _ = town.start(ann, deal)
