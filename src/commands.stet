@@ -23,6 +23,7 @@ const help = """
     search PLACE   go after your own jar, once a night
     diary          read back the week's whispers and searches
     back KEY       return to your shop after being cut off
+    abandon        end the week for everyone
     quit           hang up
   """
 
@@ -51,6 +52,7 @@ fn obey(edit town: Town, client: Client, line: Str) -> List<Letter> {
     "diary" => reply(client, town.diary(client))
     "whisper" => town.whisper(client, rest)
     "search" => town.search(client, rest)
+    "abandon" => town.abandon(client)
     "quit" => [Letter { to: client, text: "Good night.", is_last: true }]
     else => refuse(client, "That isn't a command. Type help for the list.")
   }

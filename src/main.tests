@@ -141,7 +141,7 @@ test "a player who is cut off loses nothing, and only their key gets their secre
     key = start_with_key()
     secret = between(send("Ann", "look\n"), "Only you know", "\n")
     close("Ann")
-    expect receive("Cy") == "Ann is away.\n"
+    expect receive("Cy") == "Ann is away. Wait for them, or type abandon to end the week.\n"
     _ = send("Cy", "whisper pigeons\n")
 
     for guess in ["", "Ann", key[..31]] {
@@ -166,6 +166,34 @@ test "when a key is used twice at once, one connection keeps the shop" with scen
     expect receive("Ann") == "! Your key was used on another connection.\n"
     _ = send("Cy", "whisper pigeons\n")
     expect ["x", "y"].count(name => receive(name).contains("pigeons")) == 1
+  })
+}
+
+test "a shopkeeper can abandon the week, which frees the shop of one who is away" with scenarios {
+  with_server(() => {
+    key = start_with_key()
+    close("Ann")
+    expect send("other", "abandon\n").contains("! You have no shop.")
+    _ = send("Bo", "abandon\n")
+    expect receive("Cy")
+      .ends_with("Bo abandons the week.\n\nShopkeepers: Bo, Cy. It takes three.\n")
+    expect send("other", "back {key}\n") == "! That key opens no shop.\n"
+    join_all(["Ann"])
+  })
+}
+
+test "a newcomer can end a week only once everyone has been away for ten minutes" with scenarios {
+  with_server(() => {
+    _ = start_with_key()
+    close("Ann")
+    close("Bo")
+    wait(15m)
+    expect send("other", "join Di\n").ends_with("! A week is under way.\n")
+    close("Cy")
+    wait(9m)
+    expect send("other", "join Di\n") == "! A week is under way.\n"
+    wait(2m)
+    expect send("other", "join Di\n").ends_with("Shopkeepers: Di. It takes three.\n")
   })
 }
 

@@ -7,6 +7,9 @@ import ./speech
 import ./story
 import ./week { Deal, Seat, ShopCount, Week, max_shops, min_shops }
 
+// How long a week waits, once all of its shopkeepers are away, before a newcomer may end it.
+const grace_period = 10m
+
 // One connection to the server.
 pub type Client = distinct Int
 
@@ -29,9 +32,9 @@ pub table Refusal  | reason: Str {
   nothing_to_check | "Type check and the words that you have in mind."
 }
 
-// `client` is none for a shopkeeper whose connection ended during the week. Whoever has `key` can
-// take their place.
-type Keeper { name: Name, key: Text, client: Client? }
+// A shopkeeper whose connection ends during the week is away until they come back with `key`.
+type Keeper { name: Name, key: Text, presence: Presence }
+type Presence = here(Client) | away(since: MonotonicTime)
 
 // A keeper's position in `keepers` is their seat in the week. `rng` picks the customers, and
 // nothing that's secret.
@@ -44,12 +47,13 @@ pub fn Town.new(seed: Int) -> Town { Town { keepers: [], week: none, rng: random
 pub fn Town.join(edit self, client: Client, typed_name: Str, key: Str) -> List<Letter>
     fails Refusal {
   if @find_seat(client) is not none { fail Refusal.already_joined }
-  if @week is not none { fail Refusal.week_under_way }
   name = Name.of(typed_name) else fail Refusal.bad_name
+  if @is_deserted(Clock.monotonic()) { @end_week() }
+  if @week is not none { fail Refusal.week_under_way }
   if @keepers.any(keeper => keeper.name.equals_no_case_ascii(name)) { fail Refusal.name_taken }
   if @keepers.size >= max_shops { fail Refusal.town_full }
 
-  @keepers.push(Keeper { name, key, client })
+  @keepers.push(Keeper { name, key, presence: :here(client) })
   advice = "Keep this to yourself. If you're cut off during the week, connect again and type:"
   [Letter { to: client, text: "{advice}\n  back {key}" }]
     + @tell_everyone("{name} takes a shop. {@roll_call()}")
@@ -62,7 +66,7 @@ pub fn Town.come_back(edit self, client: Client, key: Str) -> List<Letter> fails
     else return [Letter { to: client, text: "! That key opens no shop.", is_last: true }]
 
   var letters = List<Letter>()
-  if replace(edit @keepers[seat].client, client) is some(previous) {
+  if replace(edit @keepers[seat].presence, :here(client)) is :here(previous) {
     text = "! Your key was used on another connection."
     letters.push(Letter { to: previous, text, is_last: true })
   }
@@ -77,8 +81,8 @@ pub fn Town.disconnect(edit self, client: Client) -> List<Letter> {
     return @tell_everyone("{keeper.name} leaves town. {@roll_call()}")
   }
 
-  @keepers[seat].client = none
-  @tell_everyone("{@keepers[seat].name} is away.")
+  @keepers[seat].presence = :away(Clock.monotonic())
+  @tell_everyone("{@keepers[seat].name} is away. Wait for them, or type abandon to end the week.")
 }
 
 pub fn Town.start(edit self, client: Client, deal: Deal) -> List<Letter> fails Refusal {
@@ -151,7 +155,7 @@ fn Town.dawn(edit self) -> List<Letter> {
     "{story.night_report(week, names, night)}\n{story.morning_heading(night)}\n{visits}"
   )
   if week.ending is some(ending) {
-    return letters + @end_week(story.closing(week, names, ending))
+    return letters + @end_week_with(story.closing(week, names, ending))
   }
 
   letters += @brief_everyone(week)
@@ -159,15 +163,30 @@ fn Town.dawn(edit self) -> List<Letter> {
   letters
 }
 
+// Any one shopkeeper may do this, since they could as well sink the week by saying "mustard".
+pub fn Town.abandon(edit self, client: Client) -> List<Letter> fails Refusal {
+  seat = @seat_of(client)
+  if @week is none { fail Refusal.no_week }
+  @end_week_with("\n{@keepers[seat].name} abandons the week.")
+}
+
+fn Town.is_deserted(self, now: MonotonicTime) -> Bool {
+  @keepers.all(keeper => keeper.presence is :away(since) and now - since >= grace_period)
+}
+
 // Those who are still connected keep their shops for another week.
-fn Town.end_week(edit self, closing: Str) -> List<Letter> {
+fn Town.end_week(edit self) {
   @week = none
-  @keepers.retain(keeper => keeper.client is not none)
+  @keepers.retain(keeper => keeper.presence is :here(_))
+}
+
+fn Town.end_week_with(edit self, closing: Str) -> List<Letter> {
+  @end_week()
   @tell_everyone("{closing}\n\n{@roll_call()}")
 }
 
 fn Town.find_seat(self, client: Client) -> Seat? {
-  try @keepers.find_where(keeper => keeper.client == client)
+  try @keepers.find_where(keeper => keeper.presence == :here(client))
 }
 
 fn Town.seat_of(self, client: Client) -> Seat fails Refusal {
@@ -184,11 +203,14 @@ fn Town.roll_call(self) -> Text {
 
 // A shopkeeper who is away is told nothing.
 fn Town.tell(self, seat: Seat, text: Str) -> List<Letter> {
-  [Letter { to: @keepers[seat].client else return [], text }]
+  :here(client) = @keepers[seat].presence else return []
+  [Letter { to: client, text }]
 }
 
 fn Town.tell_everyone(self, text: Str) -> List<Letter> {
-  @keepers.filter_map(keeper => Letter { to: try keeper.client, text })
+  var letters = List<Letter>()
+  for seat in 0..@keepers.size { letters += @tell(seat, text) }
+  letters
 }
 
 fn Town.brief_everyone(self, week: Week) -> List<Letter> {
