@@ -13,6 +13,14 @@ pub const greeting = """
   """
 
 const help = """
+  Each night you learn where a colleague's jar of mustard is hidden, and guide
+  them there with a whisper. Someone else does the same for you.
+  The town overhears everything. It starts out knowing "mustard" and the words
+  in the places' names, and at each dawn it learns all that was whispered.
+  You have three jars. You lose one if you search the wrong place, and one if
+  your whisper has any word that the town knows.
+  You all win if every shop still has a jar after seven nights.
+
   Commands:
     join NAME      take a shop
     start          begin the week, once there are three to six of you

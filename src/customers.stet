@@ -13,11 +13,11 @@ const cast = [
   "A man carrying a door",
   "A child with exact change",
   "A nun on roller skates",
-  "The vet, in evening dress",
+  "A vet in evening dress",
   "A widow with a long receipt",
   "A boy too tall for his hat",
   "The deputy hangman",
-  "A bride, some days late",
+  "A bride from last week",
   "One of the twins",
   "A man who smells of fireworks",
   "A postmistress with no shadow",

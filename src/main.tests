@@ -3,6 +3,8 @@ import tasks
 import server/scenarios { checkpoint, close, send_sigterm, wait, write_bytes }
 import ./samples { fresh_word }
 
+const too_late = "! A week is under way. If you were cut off, type back and your key.\n"
+
 fn with_server(scenario: fn()) {
   scenarios.run(main, settings: ["--listen", "127.0.0.1:8090"], scenario)
 }
@@ -97,7 +99,7 @@ test "a week needs three shopkeepers, and takes no more once it has begun" with 
     expect send("Bo", "start\n").contains("Only you know that Cy's jar is in the ")
     expect receive("Cy").contains("Only you know that Ann's jar is in the ")
     expect send("Cy", "start\n") == "! A week is under way.\n"
-    expect send("other", "join Di\n") == "! A week is under way.\n"
+    expect send("other", "join Di\n") == too_late
     expect send("other", "look\n").starts_with("! You have no shop.")
   })
 }
@@ -146,7 +148,7 @@ test "a player who is cut off loses nothing, and only their key gets their secre
 
     for guess in ["", "Ann", key[..31]] {
       _ = receive("thief")
-      expect send("thief", "join Ann\n") == "! A week is under way.\n"
+      expect send("thief", "join Ann\n") == too_late
       reply = write_bytes("thief", "back {guess}\nlook\n", 1s)
       expect reply.bytes() == "! That key opens no shop.\n" and reply.is_closed()
       close("thief")
@@ -188,10 +190,10 @@ test "a newcomer can end a week only once everyone has been away for ten minutes
     close("Ann")
     close("Bo")
     wait(15m)
-    expect send("other", "join Di\n").ends_with("! A week is under way.\n")
+    expect send("other", "join Di\n").ends_with(too_late)
     close("Cy")
     wait(9m)
-    expect send("other", "join Di\n") == "! A week is under way.\n"
+    expect send("other", "join Di\n") == too_late
     wait(2m)
     expect send("other", "join Di\n").ends_with("Shopkeepers: Di. It takes three.\n")
   })

@@ -14,6 +14,9 @@ pub const opening = """
   The town is running out of mustard. Each of you has {full_shelf} jars, and sells one a day.
   Each night a fresh jar is hidden for you, and only a colleague knows where.
   The town is listening. It knows "mustard", and every word in the places' names.
+  Whatever you whisper tonight, it will know tomorrow. Whisper a word that it
+  knows, and a queue takes one of your jars. To be sure, type check WORDS first.
+  Keep a jar in every shop for seven nights.
   """
 
 // Tonight as one shopkeeper knows it. This is the only text that says where a jar is hidden.
@@ -88,13 +91,12 @@ pub fn night_report(week: Week, names: [Text], night: Night) -> Text {
   for seat, report in reports {
     colleague = names[report.colleague]
     lines.push("{names[seat]} whispered {quote(report.whispered)} to {colleague}.")
-    lines.push("  {colleague} {search_result(reports[report.colleague], week.places())}")
     if not report.known_words.is_empty() {
-      lines.push("  The town knew {list_words(report.known_words)}.")
-      lines.push(
-        "  A silent queue forms at {names[seat]}'s door, and strips a jar from the shelves."
-      )
+      lines.push("  But the town knew {list_words(report.known_words)}.")
+      lines.push("  A silent queue strips a jar from {names[seat]}'s shelves.")
     }
+
+    lines.push(search_result(colleague, reports[report.colleague], week.places()))
   }
 
   lines.join("\n")
@@ -107,10 +109,11 @@ pub fn diary(week: Week, names: [Text]) -> Text {
   List.filled_by(week.diary.size, day => night_report(week, names, day + 1)).join("\n")
 }
 
-fn search_result(report: Report, places: Places) -> Text {
+fn search_result(name: Str, report: Report, places: Places) -> Text {
   place = places[report.searched]
-  if report.found { return "searched the {place.title()}, and found the jar." }
-  "searched the {place.title()}, and found only {place.instead}. One jar fewer."
+  searched = "  {name} searched the {place.title()}, and found"
+  if report.found { return "{searched} the jar." }
+  "{searched} only {place.instead}.\n  {name} has nothing to replace the jar that's sold today."
 }
 
 fn list_words(words: [Word]) -> Text { Set.of(words).map(word => quote([word])).join(", ") }

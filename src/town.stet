@@ -27,6 +27,7 @@ pub table Refusal  | reason: Str {
   not_joined       | "You have no shop. Type join and your name to take one."
   too_few          | "It takes at least three shopkeepers."
   week_under_way   | "A week is under way."
+  too_late         | "A week is under way. If you were cut off, type back and your key."
   no_week          | "The week hasn't begun. Any shopkeeper can type start once there are three."
   no_such_place    | "Type search and one of the hiding places, or one word of its name."
   nothing_to_check | "Type check and the words that you have in mind."
@@ -49,12 +50,12 @@ pub fn Town.join(edit self, client: Client, typed_name: Str, key: Str) -> List<L
   if @find_seat(client) is not none { fail Refusal.already_joined }
   name = Name.of(typed_name) else fail Refusal.bad_name
   if @is_deserted(Clock.monotonic()) { @end_week() }
-  if @week is not none { fail Refusal.week_under_way }
+  if @week is not none { fail Refusal.too_late }
   if @keepers.any(keeper => keeper.name.equals_no_case_ascii(name)) { fail Refusal.name_taken }
   if @keepers.size >= max_shops { fail Refusal.town_full }
 
   @keepers.push(Keeper { name, key, presence: :here(client) })
-  advice = "Keep this to yourself. If you're cut off during the week, connect again and type:"
+  advice = "Keep this to yourself. If you're cut off mid-week, connect again and type:"
   [Letter { to: client, text: "{advice}\n  back {key}" }]
     + @tell_everyone("{name} takes a shop. {@roll_call()}")
 }

@@ -73,9 +73,10 @@ test "at dawn everyone hears how the night went" {
     Ann whispered "mice" to Bo.
       Bo searched the cheese cellar, and found the jar.
     Bo whispered "wet baths" to Cy.
-      Cy searched the ice house, and found only last February. One jar fewer.
-      The town knew "baths".
-      A silent queue forms at Bo's door, and strips a jar from the shelves.
+      But the town knew "baths".
+      A silent queue strips a jar from Bo's shelves.
+      Cy searched the ice house, and found only last February.
+      Cy has nothing to replace the jar that's sold today.
     Cy whispered "pigeons" to Ann.
       Ann searched the bell loft, and found the jar.
     """)
