@@ -221,3 +221,26 @@ test "a shutdown doesn't wait for an idle player" with scenarios {
     expect receive("Ann") == "! The server is shutting down.\n"
   })
 }
+
+test "a player who stops reading is cut off, and holds nobody up" with scenarios {
+  set_time_limit(60s)
+  with_server(() => {
+    join_all(["Ann"])
+    for _ in 0..1200 {
+      expect send("pest", "join Abcdefghijklmnop\nquit\n").contains("takes a shop")
+      close("pest")
+    }
+
+    backlog = scenarios.write_bytes_until("Ann", "", 5s, reply => reply.is_closed())
+    expect backlog.bytes().ends_with("! You have fallen too far behind.\n")
+    join_all(["Ann"])
+  })
+}
+
+test "a line of over 512 bytes ends the connection" with scenarios {
+  with_server(() => {
+    _ = receive("Ann")
+    expect send("Ann", "{"a".repeat(512)}\n").starts_with("! That isn't a command.")
+    expect send("Ann", "{"a".repeat(513)}\n") == "! That line was too long. Good night.\n"
+  })
+}

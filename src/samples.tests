@@ -1,7 +1,8 @@
 // What the tests of several modules share.
 import ./places { Places }
 import ./speech { Word }
-import ./week { Deal }
+import ./town { Client, Letter, Town }
+import ./week { Deal, ShopCount }
 
 pub const sample_places: Places = [
   :bell_loft,
@@ -18,4 +19,19 @@ pub const sample_deal: Deal = Deal { places: sample_places, hiding: [[0, 1, 2, 3
 // A word that's different for each night and seat, and is in no place's name.
 pub fn fresh_word(night: Int, seat: Int) -> Word {
   "zq{Char(u8(night) + 'a')}{Char(u8(seat) + 'a')}"
+}
+
+// A town whose week has begun. Each client has the number of its seat.
+pub fn started(deal: Deal = sample_deal, shop_count: ShopCount = 3) -> Town {
+  var town = Town(seed: 1)
+  for seat, name in ["Ann", "Bo", "Cy", "Di", "Ed", "Flo"][..shop_count] {
+    _ = town.join(Client(seat), name, key: "key-{name}")
+  }
+
+  _ = town.start(Client(0), deal)
+  town
+}
+
+pub fn text_for(client: Client, letters: [Letter]) -> Text {
+  letters.filter(letter => letter.to == client).map(letter => letter.text).join("\n")
 }

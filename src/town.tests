@@ -1,23 +1,8 @@
-import ./samples { sample_deal }
+import ./samples { sample_deal, started, text_for }
 
 const ann = Client(0)
 const bo = Client(1)
 const cy = Client(2)
-
-// A town whose week has begun. Each client has the number of its seat.
-fn started(deal: Deal = sample_deal, shop_count: ShopCount = 3) -> Town {
-  var town = Town(seed: 1)
-  for seat, name in ["Ann", "Bo", "Cy", "Di", "Ed", "Flo"][..shop_count] {
-    _ = town.join(Client(seat), name, key: "key-{name}")
-  }
-
-  _ = town.start(ann, deal)
-  town
-}
-
-fn text_for(client: Client, letters: [Letter]) -> Text {
-  letters.filter(letter => letter.to == client).map(letter => letter.text).join("\n")
-}
 
 // Has each shopkeeper whisper and search as listed, and returns the letters of the last search.
 fn play_night(edit town: Town, whispers: [Str], searches: [Str]) -> List<Letter> {

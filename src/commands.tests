@@ -1,0 +1,90 @@
+import ./samples { fresh_word, sample_places, started, text_for }
+import ./week { Night, Seat, ShopCount }
+
+const stranger = Client(99)
+
+type Hiding = [[places.Spot; 6]; 7]
+type Action = look | words | check_hints | diary | whisper | search(places.Spot) | reconnect
+
+// Has each shopkeeper whisper a new word and find their jar, until `night` begins.
+fn town_at(night: Night, hiding: Hiding, shop_count: ShopCount) -> Town {
+  var town = started(Deal { places: sample_places, hiding }, shop_count)
+  for past in 0..night - 1 {
+    for seat in 0..shop_count { _ = town.whisper(Client(seat), fresh_word(past, seat)) }
+    for seat in 0..shop_count {
+      _ = town.search(Client(seat), sample_places[hiding[past][seat]].first)
+    }
+  }
+
+  town
+}
+
+fn act(edit town: Town, seat: Seat, action: Action, hint: Str) -> List<Letter> {
+  client = Client(seat)
+  line = match action {
+    :look => "look"
+    :words => "words"
+    :check_hints => "check red blue"
+    :diary => "diary"
+    :whisper => "whisper {hint}"
+    :search(spot) => "search {sample_places[spot].title()}"
+    :reconnect => {
+      _ = town.disconnect(client)
+      "back key-{["Ann", "Bo", "Cy", "Di", "Ed", "Flo"][seat]}"
+    }
+  }
+
+  run(edit town, client, line)
+}
+
+// Two towns differ in every secret that isn't the watcher's, and the same things are done in each.
+test "until dawn, nothing that a player is sent depends on another's secret" (
+  hiding: Hiding,
+  night: Night,
+  shop_count: ShopCount,
+  any_seat: Seat,
+  steps: List<(Seat, Action)>,
+) {
+  watcher = any_seat % shop_count
+  stride = 1 + (night - 1) % (shop_count - 1)
+  colleague = (watcher + stride) % shop_count
+  guide = (watcher + shop_count - stride) % shop_count
+
+  var moved = copy hiding
+  for day in night - 1..7 {
+    for seat in 0..6 {
+      if (day, seat) != (night - 1, colleague) { moved[day][seat] = (moved[day][seat] + 1) % 6 }
+    }
+  }
+
+  var one = town_at(night, hiding, shop_count), other = town_at(night, moved, shop_count)
+  for (any_actor, action) in steps {
+    seat = any_actor % shop_count
+    if seat == guide and action is :search(_) { continue }  // This holds off the dawn.
+    other_hint = if seat == watcher or seat == guide { "red" } else { "blue" }
+    expect text_for(Client(watcher), act(edit one, seat, action, "red"))
+      == text_for(Client(watcher), act(edit other, seat, action, other_hint))
+    for client in [Client(watcher), stranger] {
+      for line in ["look", "words", "check red", "diary"] {
+        expect run(edit one, client, line) == run(edit other, client, line)
+      }
+    }
+  }
+}
+
+type Verb = help | join | back | start | look | words | check | whisper | search | diary | abandon
+
+test "whatever is typed, nobody is sent a control character, and a refusal changes nothing" (
+  steps: List<(Seat, Verb, Text)>,
+) {
+  var town = started()
+  for (seat, verb, rest) in steps {
+    before = run(edit town, Client(0), "look")
+    letters = run(edit town, Client(seat), "{verb.name} {rest}")
+    expect letters.all(letter => letter.text.bytes.all(byte => byte is '\n' | ' '..='~'))
+    if letters is [only] and only.text.starts_with("! ") {
+      expect only.to == Client(seat)
+      expect run(edit town, Client(0), "look") == before
+    }
+  }
+}
