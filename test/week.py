@@ -1,0 +1,97 @@
+#!/usr/bin/env python3
+"""Plays whole weeks against the built server, over real sockets.
+
+Six players use the longest whispers that fit on a line, while a crowd looks on.
+"""
+import os
+import re
+import socket
+import subprocess
+
+PORT = int(os.environ["PORT"])
+NAMES = [letter * 16 for letter in "ABCDEF"]
+
+
+class Client:
+    def __init__(self):
+        self.socket = socket.create_connection(("127.0.0.1", PORT), timeout=20)
+        self.lines = self.socket.makefile(encoding="ascii")
+        self.read_through("help for the rules")
+
+    def send(self, line):
+        self.socket.sendall(line.encode() + b"\r\n")
+
+    def read_through(self, marker):
+        """Returns the lines up to and including the first that has the marker."""
+        text = ""
+        while True:
+            line = self.lines.readline()
+            assert line, f"the server hung up before {marker!r}, after:\n{text}"
+            text += line
+            if marker in line:
+                return text
+
+
+def longest_whisper(night, seat):
+    stems = ["".join(chr(ord("a") + n) for n in (night, seat, i)) for i in range(4)]
+    return " ".join(stem.ljust(125, "z") for stem in stems)
+
+
+def read_briefings(players):
+    """Waits for the night to begin, and returns where each shopkeeper's jar is."""
+    jars = {}
+    for player in players:
+        briefing = player.read_through("knows where yours is")
+        [(owner, place)] = re.findall(r"Only you know that (\w+)'s jar is in the (.*)\.", briefing)
+        jars[owner] = place
+    return jars
+
+
+def play_night(players, jars, whispers):
+    for player, words in zip(players, whispers):
+        player.send(f"whisper {words}")
+    for player, name in zip(players, NAMES):
+        player.read_through("whispers to you")
+        player.send("diary")
+        player.send(f"search {jars[name]}")
+
+
+def play():
+    crowd = [Client() for _ in range(200)]
+    players = [Client() for _ in NAMES]
+    for player, name in zip(players, NAMES):
+        player.send(f"join {name}")
+        player.read_through(f"{name} takes a shop")
+
+    players[0].send("start")
+    for night in range(7):
+        jars = read_briefings(players)
+        if night == 6:
+            for onlooker in crowd:
+                onlooker.send("words")
+                vocabulary = onlooker.read_through("words:")
+                assert vocabulary == f"The town knows {13 + 6 * 6 * 4} words:\n", vocabulary
+        play_night(players, jars, [longest_whisper(night, seat) for seat in range(6)])
+    for player in players:
+        ending = player.read_through("Type start to begin")
+        assert "=== You win ===" in ending and "18 of 18 jars" in ending, ending
+
+    # The same words are new again in a new week, but only on its first night.
+    players[5].send("start")
+    for _ in range(4):
+        jars = read_briefings(players)
+        play_night(players, jars, [longest_whisper(0, seat) for seat in range(6)])
+    for player in players:
+        ending = player.read_through("Type start to begin")
+        assert "=== You lose ===" in ending and ending.count("shelves are bare") == 6, ending
+
+
+command = [os.environ["PROGRAM"], "--listen", f"127.0.0.1:{PORT}"]
+server = subprocess.Popen(command, stdout=subprocess.PIPE)
+try:
+    assert server.stdout.readline().startswith(b"listening on")
+    play()
+    server.terminate()
+    assert server.wait(10) == 0
+finally:
+    server.kill()
