@@ -125,7 +125,7 @@ pub fn closing(week: Week, names: [Text], ending: Ending) -> Text {
       """
 
         === You win ===
-        The week is over and every shop is open, with {jars} of {names.size * full_shelf} jars between you.
+        Every shop is still open, with {jars} of {names.size * full_shelf} jars between you.
         The town knows {week.vocabulary.size} words. It has no idea what any of them meant.
         """
     }

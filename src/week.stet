@@ -221,7 +221,7 @@ pub fn Week.dawn(edit self) {
   }
 
   reports = @reports()
-  for report in reports { @vocabulary.extend(report.whispered) }
+  @vocabulary.extend(@overheard())
   @shops = reports.map(report => Shop { jars: report.jars })
   @diary.push(reports)
   if @shops.any(shop => shop.jars == 0) {
@@ -233,8 +233,20 @@ pub fn Week.dawn(edit self) {
   }
 }
 
+fn Week.overheard(self) -> List<Word> {
+  claim every word: Word { result.has(word) == @was_whispered(word) }
+
+  @shops.flat_map(shop => shop.whispered else [])
+}
+
 fn Week.reports(self) -> List<Report> {
   require @is_night_over()
+  claim result.size == @shops.size
+  claim every seat, report in result {
+    @shops[seat].whispered == report.whispered
+      and report.found == @has_found_jar(seat)
+      and (report.known_words.size > 0) == @has_used_known_word(seat)
+  }
 
   List.filled_by(@shops.size, seat => @report(seat))
 }
