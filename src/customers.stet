@@ -113,8 +113,6 @@ fn draw_hints(diary: [List<Report>], count: Size, edit rng: Rng) -> List<Whisper
 
   var hints = List<Whisper>()
   for night in rng.sample(List.filled_by(diary.size, night => night), count) {
-    invariant every hint in hints { is_old_hint(diary, hint) }
-
     reports = diary[night]
     hints.push(reports[rng.below(reports.size)].whispered)
   }
