@@ -14,3 +14,21 @@
 5. If we all whisper new words and find our jars, every shop stays open and we win.
 6. We win only by getting through seven nights with a jar in every shop.
 7. Tomorrow's customer asks me for something that I whispered tonight, and by the last night the customers say nothing but our old hints.
+
+## Other rules that a player would notice
+- A word is made of the letters A to Z. Capitals are ignored, apostrophes are dropped, and other punctuation separates words. The listener gets just the words.
+- A whisper with a digit, an accent or any other character is refused. Anything that's refused costs nothing and teaches the town nothing.
+- "The" isn't part of a place's name, so it can be whispered safely on one night.
+- A whisper with a known word is still delivered, without a warning. The queue comes at dawn.
+- A new word is safe for everyone who whispers it on the same night.
+- A lost jar never comes back. A shop with one jar that slips twice in a night just ends with none.
+- The week's places are three look-alike pairs, out of twelve. Several jars may be in one place.
+- Who guides whom changes every night.
+- A night has no time limit, and there's no chat.
+- A name is 1 to 16 letters, and two shopkeepers' names must differ by more than case.
+- Any shopkeeper can start or abandon a week. Nobody can join during one.
+- Hanging up between weeks frees the shop. During a week, the shop is kept and the night waits. Once all the shopkeepers have been away for ten minutes, the next `join` ends the week.
+- When a week ends, those who are connected keep their shops, and the town forgets what it learned.
+- Using a key closes the connection that had the shop. A wrong key closes the connection that tried it.
+- A connection is also closed after half an hour of silence, for a line of over 512 bytes, or when it has left more than 64 KB waiting to be sent.
+- `words` and `check` work without a shop. Nothing else about a week is shown to someone who has none.
