@@ -1,4 +1,4 @@
-import ./samples { fresh_word, sample_places, started, text_for }
+import ./samples { fresh_word, joined, sample_places, started, text_for }
 import ./week { Night, Seat, ShopCount }
 
 const stranger = Client(99)
@@ -70,6 +70,60 @@ test "until dawn, nothing that a player is sent depends on another's secret" (
       }
     }
   }
+}
+
+type NightsPlayed = Int where 0 <= it <= 7
+
+// Plays from the start of a week, with everyone searching as listed, and then abandons it. Returns
+// all that's sent, including the answers to what the watcher and a stranger ask each night.
+fn play_week(
+  hiding: Hiding,
+  searches: [[places.Spot; 6]],
+  shop_count: ShopCount,
+  watcher: Seat,
+) -> List<Letter> {
+  var town = joined(shop_count)
+  var letters = town.start(Client(0), Deal { places: sample_places, hiding })
+  for day, spots in searches {
+    for seat in 0..shop_count {
+      letters += act(edit town, seat, :whisper, fresh_word(day, seat))
+    }
+
+    for seat in 0..shop_count { letters += act(edit town, seat, :search(spots[seat]), "") }
+    letters += act(edit town, watcher, :reconnect, "")
+    for client in [Client(watcher), stranger] {
+      for line in ["look", "words", "diary"] { letters += run(edit town, client, line) }
+    }
+  }
+
+  letters + run(edit town, Client(0), "abandon")
+}
+
+// Two towns differ in every jar that nobody has found and the watcher hasn't been shown.
+test "no dawn or ending gives away a jar that was missed, or one that's still to come" (
+  hiding: Hiding,
+  nights_played: NightsPlayed,
+  shop_count: ShopCount,
+  any_seat: Seat,
+  misses: List<(Night, Seat)>,
+) {
+  watcher = any_seat % shop_count
+  var searches = copy hiding, moved = copy hiding
+  for day in 0..7 {
+    colleague = (watcher + 1 + day % (shop_count - 1)) % shop_count
+    for seat in 0..6 {
+      is_missed = misses.has((day + 1, seat))
+      is_found = day < nights_played and seat < shop_count and not is_missed
+      is_shown = day <= nights_played and seat == colleague
+      if is_missed { searches[day][seat] = (hiding[day][seat] + 1) % 6 }
+      if not is_found and not is_shown { moved[day][seat] = (hiding[day][seat] + 2) % 6 }
+    }
+  }
+
+  one = play_week(hiding, searches[..nights_played], shop_count, watcher)
+  other = play_week(moved, searches[..nights_played], shop_count, watcher)
+  expect text_for(Client(watcher), one) == text_for(Client(watcher), other)
+  expect text_for(stranger, one) == text_for(stranger, other)
 }
 
 type Verb = help | join | back | start | look | words | check | whisper | search | diary | abandon

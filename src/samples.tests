@@ -21,13 +21,19 @@ pub fn fresh_word(night: Int, seat: Int) -> Word {
   "zq{Char(u8(night) + 'a')}{Char(u8(seat) + 'a')}"
 }
 
-// A town whose week has begun. Each client has the number of its seat.
-pub fn started(deal: Deal = sample_deal, shop_count: ShopCount = 3) -> Town {
+// A town that's ready to begin a week. Each client has the number of its seat.
+pub fn joined(shop_count: ShopCount = 3) -> Town {
   var town = Town(seed: 1)
   for seat, name in ["Ann", "Bo", "Cy", "Di", "Ed", "Flo"][..shop_count] {
     _ = town.join(Client(seat), name, key: "key-{name}")
   }
 
+  town
+}
+
+// The same town, once its week has begun.
+pub fn started(deal: Deal = sample_deal, shop_count: ShopCount = 3) -> Town {
+  var town = joined(shop_count)
   _ = town.start(Client(0), deal)
   town
 }
