@@ -4,7 +4,7 @@ import random
 import ./places
 import ./speech { Mumble }
 import ./town { Client, Letter, Refusal, Town }
-import ./week { Deal, Misstep }
+import ./week { Deal, Hiding, Misstep, last_night, max_shops }
 
 pub const greeting = """
   NOBODY SAY MUSTARD
@@ -47,6 +47,8 @@ pub fn run(edit town: Town, client: Client, line: Str) -> List<Letter> {
 }
 
 fn obey(edit town: Town, client: Client, line: Str) -> List<Letter> {
+  claim before Town.start(_, _, deal) { last draw_deal returned deal }
+
   (verb, rest) = split_verb(line)
   match verb[..] {
     "" => []
@@ -70,15 +72,30 @@ fn reply(client: Client, text: Str) -> List<Letter> { [Letter { to: client, text
 
 fn refuse(client: Client, reason: Str) -> List<Letter> { reply(client, "! {reason}") }
 
-// Each jar is hidden by a draw of its own, so that knowing about one says nothing about another.
 fn draw_deal() -> Deal {
+  claim last draw_hiding returned hiding and result.hiding == hiding
+
   var rng = random.new(Random.below(Int.max_value()))
-  var deal = Deal { places: places.draw(edit rng), hiding: [[0; week.max_shops]; week.last_night] }
-  for edit night in deal.hiding {
-    for edit spot in night { spot = Random.below(places.places_per_week) }
+  Deal { places: places.draw(edit rng), hiding: draw_hiding() }
+}
+
+// Each jar is hidden by a draw of its own, so that knowing about one says nothing about another.
+fn draw_hiding() -> Hiding {
+  claim before Random.below(count) { count == 6 }
+  claim Random.below.calls.size == 7 * 6
+  claim every jar in 0..7 * 6 { Random.below.calls[jar].result == result[jar / 6][jar % 6] }
+
+  var hiding: Hiding = [[0; max_shops]; last_night]
+  for jar in 0..last_night * max_shops {
+    invariant Random.below.calls.size == jar
+    invariant every done in 0..jar {
+      Random.below.calls[done].result == hiding[done / 6][done % 6]
+    }
+
+    hiding[jar / max_shops][jar % max_shops] = Random.below(places.places_per_week)
   }
 
-  deal
+  hiding
 }
 
 // Returns a line's first word in lower case, and what follows it.

@@ -1,9 +1,8 @@
-import ./samples { fresh_word, joined, sample_places, started, text_for }
+import ./samples { between, fresh_word, joined, sample_places, started, text_for }
 import ./week { Night, Seat, ShopCount }
 
 const stranger = Client(99)
 
-type Hiding = [[places.Spot; 6]; 7]
 type Action = look | words | check_hints | diary | whisper | search(places.Spot) | reconnect
 
 // Has each shopkeeper whisper a new word and find their jar, until `night` begins.
@@ -139,6 +138,44 @@ test "whatever is typed, nobody is sent a control character, and a refusal chang
     if letters is [only] and only.text.starts_with("! ") {
       expect only.to == Client(seat)
       expect run(edit town, Client(0), "look") == before
+    }
+  }
+}
+
+// Starts a week as a player would, and plays it flawlessly. Returns where the jars were, night by
+// night, as positions in the list of places that everyone sees.
+fn jars_of_a_week(edit town: Town) -> List<Int> {
+  names = ["Ann", "Bo", "Cy", "Di", "Ed", "Flo"]
+  _ = run(edit town, Client(0), "start")
+  var spots = List<Int>()
+  for day in 0..7 {
+    var briefings = ""
+    for seat in 0..6 {
+      briefings += text_for(Client(seat), run(edit town, Client(seat), "look"))
+      _ = run(edit town, Client(seat), "whisper {fresh_word(day, seat)}")
+    }
+
+    titles = between(briefings, "Hiding places:", "Only you").split(',').map(title => title.trim())
+    for seat, name in names {
+      title = between(briefings, "{name}'s jar is in the ", ".")
+      spots.push(titles.find(title) else panic("{title} isn't a hiding place"))
+      _ = run(edit town, Client(seat), "search {title}")
+    }
+  }
+
+  spots
+}
+
+// By chance, two jars are any given distance apart in 10 weeks out of 60, and almost never in 30.
+test "knowing where one jar is doesn't tell where any other is" {
+  var town = joined(6)
+  weeks = List.filled_by(60, _ => jars_of_a_week(edit town))
+  for one in 0..7 * 6 {
+    expect Set.of(weeks.map(spots => spots[one])).size == 6
+    for other in 0..one {
+      for distance in 0..6 {
+        expect weeks.count(spots => spots[one] == (spots[other] + distance) % 6) < 30
+      }
     }
   }
 }

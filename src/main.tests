@@ -1,7 +1,7 @@
 // These tests run the real main on a simulated network and clock.
 import tasks
 import server/scenarios { checkpoint, close, send_sigterm, wait, write_bytes }
-import ./samples { fresh_word }
+import ./samples { between, fresh_word }
 
 const too_late = "! A week is under way. If you were cut off, type back and your key.\n"
 
@@ -23,12 +23,6 @@ fn join_all(names: [Str]) {
   }
 
   for name in names { _ = receive(name) }
-}
-
-// Returns the text between two markers.
-fn between(text: Str, before: Str, after: Str) -> Text {
-  rest = text.cut_text(before).1 else panic("no \"{before}\" in: {text}")
-  rest.cut_text(after).0
 }
 
 // Has Ann, Bo and Cy begin a week, and returns Ann's key.

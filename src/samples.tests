@@ -41,3 +41,9 @@ pub fn started(deal: Deal = sample_deal, shop_count: ShopCount = 3) -> Town {
 pub fn text_for(client: Client, letters: [Letter]) -> Text {
   letters.filter(letter => letter.to == client).map(letter => letter.text).join("\n")
 }
+
+// Returns the text between two markers.
+pub fn between(text: Str, before: Str, after: Str) -> Text {
+  rest = text.cut_text(before).1 else panic("no \"{before}\" in: {text}")
+  rest.cut_text(after).0
+}

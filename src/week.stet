@@ -14,8 +14,11 @@ pub type Night = Int where 1 <= it <= last_night
 pub type Jars = Int where 0 <= it <= full_shelf
 pub type Ending = won | lost
 
-// All that chance decides. `hiding` has the place of each shop's jar on each night.
-pub data Deal { places: Places, hiding: [[Spot; max_shops]; last_night] }
+// The place of each shop's jar on each night.
+pub type Hiding = [[Spot; max_shops]; last_night]
+
+// All that chance decides.
+pub data Deal { places: Places, hiding: Hiding }
 
 // `whispered` and `searched` are what its keeper has done tonight.
 type Shop { jars: Jars, whispered: Whisper? = none, searched: Spot? = none }
