@@ -47,13 +47,14 @@ pub fn run(edit town: Town, client: Client, line: Str) -> List<Letter> {
 }
 
 fn obey(edit town: Town, client: Client, line: Str) -> List<Letter> {
+  claim before Town.join(_, _, _, key) { last draw_key returned key }
   claim before Town.start(_, _, deal) { last draw_deal returned deal }
 
   (verb, rest) = split_verb(line)
   match verb[..] {
     "" => []
     "help" => reply(client, help)
-    "join" => town.join(client, rest, key: codec.hex(Random.bytes(16)))
+    "join" => town.join(client, rest, key: draw_key())
     "back" => town.come_back(client, rest)
     "start" => town.start(client, draw_deal())
     "look" => town.look(client)
@@ -71,6 +72,13 @@ fn obey(edit town: Town, client: Client, line: Str) -> List<Letter> {
 fn reply(client: Client, text: Str) -> List<Letter> { [Letter { to: client, text }] }
 
 fn refuse(client: Client, reason: Str) -> List<Letter> { reply(client, "! {reason}") }
+
+// A key is 16 fresh random bytes, and owes nothing to anything that a player could see.
+fn draw_key() -> Text {
+  claim last Random.bytes(16) returned bytes and result == codec.hex(bytes)
+
+  codec.hex(Random.bytes(16))
+}
 
 fn draw_deal() -> Deal {
   claim last draw_hiding returned hiding and result.hiding == hiding

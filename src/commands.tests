@@ -179,3 +179,10 @@ test "knowing where one jar is doesn't tell where any other is" {
     }
   }
 }
+
+test "a key is the system's random bytes, whoever asks for it" (bytes: [u8; 16]) {
+  var town = Town(seed: 1)
+  Random.bytes.answer_next(copy bytes[..])
+  welcome = text_for(stranger, run(edit town, stranger, "join {each("Ann", "Bo")}"))
+  expect between(welcome, "  back ", "\n") == codec.hex(bytes)
+}

@@ -155,6 +155,16 @@ test "a player who is cut off loses nothing, and only their key gets their secre
   })
 }
 
+test "the key of an earlier shopkeeper with the same name opens nothing" with scenarios {
+  with_server(() => {
+    old_key = between(send("thief", "join Ann\n"), "  back ", "\n")
+    close("thief")
+    key = start_with_key()
+    expect send("thief", "back {old_key}\n").ends_with("! That key opens no shop.\n")
+    expect send("new", "back {key}\n").contains("Only you know that Bo's jar")
+  })
+}
+
 test "when a key is used twice at once, one connection keeps the shop" with scenarios {
   with_server(() => {
     key = start_with_key()
