@@ -1,7 +1,8 @@
 // What the players read about a week. `names` has the shopkeepers' names, in order of seats.
+// Nothing here is given the Week, so the only secrets that a text can tell are those in a View.
 import ./places { Places }
 import ./speech { Word }
-import ./week { Ending, Night, Report, Seat, View, Week, full_shelf, last_night }
+import ./week { Ending, Night, Report, Street, View, full_shelf, last_night }
 
 const days = ["Monday", "Tuesday", "Wednesday", "Thursday", "Friday", "Saturday", "Sunday"]
 
@@ -20,20 +21,20 @@ pub const opening = """
   """
 
 // Tonight as one shopkeeper knows it. This is the only text that says where a jar is hidden.
-pub fn briefing(week: Week, names: [Text], seat: Seat) -> Text {
-  view = week.view(seat)
+pub fn briefing(street: Street, view: View, names: [Text]) -> Text {
+  Street { night, places, shopfronts } = street
   colleague = names[view.colleague]
-  shelves = List.filled_by(names.size, each => "{names[each]} {week.jars(each)}")
+  shelves = List.filled_by(names.size, each => "{names[each]} {shopfronts[each].jars}")
   """
 
-    === {day_of(week.night)} night ({week.night} of {last_night}) ===
+    === {day_of(night)} night ({night} of {last_night}) ===
     Jars: {shelves.join(", ")}
     Hiding places:
-      {week.places()[..3].map(place => place.title()).join(", ")},
-      {week.places()[3..].map(place => place.title()).join(", ")}
-    Only you know that {colleague}'s jar is in the {week.places()[view.colleagues_jar].title()}.
+      {places[..3].map(place => place.title()).join(", ")},
+      {places[3..].map(place => place.title()).join(", ")}
+    Only you know that {colleague}'s jar is in the {places[view.colleagues_jar].title()}.
     {what_was_said(view, names)}
-    {what_was_heard(view, week.places(), names)}
+    {what_was_heard(view, places, names)}
     """
 }
 
@@ -58,25 +59,25 @@ pub fn what_was_heard(view: View, places: Places, names: [Text]) -> Text {
 pub const vocabulary_between_weeks =
   `The town knows "mustard". When the week begins, it will know the places' names too.`
 
-pub fn vocabulary(week: Week) -> Text {
-  words = week.vocabulary.keys().sorted()
+pub fn vocabulary(known_words: Set<Word>) -> Text {
+  words = known_words.keys().sorted()
   rows = words.chunks(8).map(row => "  {row.join(" ")}")
   "The town knows {words.size} words:\n{rows.join("\n")}"
 }
 
-pub fn verdict(week: Week, words: [Word]) -> Text {
-  known_words = week.known_among(words)
+pub fn verdict(words: [Word], known_words: [Word]) -> Text {
   if known_words.is_empty() { return "Safe tonight: {list_words(words)}." }
   "Careful! The town knows {list_words(known_words)}."
 }
 
 // Names those who could act now, and not those who are only waiting for their guide.
-pub fn waiting_for(week: Week, names: [Text]) -> Text {
+pub fn waiting_for(street: Street, names: [Text]) -> Text {
   var late = List<Text>()
   for seat, name in names {
-    if not week.has_whispered(seat) {
+    shop = street.shopfronts[seat]
+    if not shop.has_whispered {
       late.push("{name} to whisper")
-    } else if week.has_whispered(week.guide_of(seat)) and not week.has_searched(seat) {
+    } else if street.shopfronts[shop.guide].has_whispered and not shop.has_searched {
       late.push("{name} to search")
     }
   }
@@ -85,8 +86,7 @@ pub fn waiting_for(week: Week, names: [Text]) -> Text {
 }
 
 // How a night turned out, which everyone may know once it's over.
-pub fn night_report(week: Week, names: [Text], night: Night) -> Text {
-  reports = week.diary[night - 1]
+pub fn night_report(night: Night, reports: [Report], places: Places, names: [Text]) -> Text {
   var lines: List<Text> = ["", "--- What happened on {day_of(night)} night ---"]
   for seat, report in reports {
     colleague = names[report.colleague]
@@ -96,7 +96,7 @@ pub fn night_report(week: Week, names: [Text], night: Night) -> Text {
       lines.push("  A silent queue strips a jar from {names[seat]}'s shelves.")
     }
 
-    lines.push(search_result(colleague, reports[report.colleague], week.places()))
+    lines.push(search_result(colleague, reports[report.colleague], places))
   }
 
   lines.join("\n")
@@ -104,9 +104,9 @@ pub fn night_report(week: Week, names: [Text], night: Night) -> Text {
 
 pub fn morning_heading(after: Night) -> Text { "\n--- {days[after % days.size]} morning ---" }
 
-pub fn diary(week: Week, names: [Text]) -> Text {
-  if week.diary.is_empty() { return "The diary is empty until the first dawn." }
-  List.filled_by(week.diary.size, day => night_report(week, names, day + 1)).join("\n")
+pub fn diary(nights: [List<Report>], places: Places, names: [Text]) -> Text {
+  if nights.is_empty() { return "The diary is empty until the first dawn." }
+  List.filled_by(nights.size, day => night_report(day + 1, nights[day], places, names)).join("\n")
 }
 
 fn search_result(name: Str, report: Report, places: Places) -> Text {
@@ -118,21 +118,21 @@ fn search_result(name: Str, report: Report, places: Places) -> Text {
 
 fn list_words(words: [Word]) -> Text { Set.of(words).map(word => quote([word])).join(", ") }
 
-pub fn closing(week: Week, names: [Text], ending: Ending) -> Text {
+pub fn closing(ending: Ending, street: Street, vocabulary_size: Size, names: [Text]) -> Text {
   match ending {
     :won => {
-      jars = week.diary[last_night - 1].sum(report => Int(report.jars))
+      jars = street.shopfronts.sum(shop => Int(shop.jars))
       """
 
         === You win ===
         Every shop is still open, with {jars} of {names.size * full_shelf} jars between you.
-        The town knows {week.vocabulary.size} words. It has no idea what any of them meant.
+        The town knows {vocabulary_size} words. It has no idea what any of them meant.
         """
     }
     :lost => {
       var lines: List<Text> = ["", "=== You lose ==="]
       for seat, name in names {
-        if week.jars(seat) == 0 {
+        if street.shopfronts[seat].jars == 0 {
           lines.push("{name}'s shelves are bare, and the shutters come down.")
         }
       }

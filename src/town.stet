@@ -98,25 +98,28 @@ pub fn Town.start(edit self, client: Client, deal: Deal) -> List<Letter> fails R
 pub fn Town.look(self, client: Client) -> List<Letter> fails Refusal {
   week = @week else return [Letter { to: client, text: @roll_call() }]
   seat = @seat_of(client)
-  @tell(seat, "{story.briefing(week, @names(), seat)}\n{story.waiting_for(week, @names())}")
+  street = week.street()
+  briefing = story.briefing(street, week.view(seat), @names())
+  @tell(seat, "{briefing}\n{story.waiting_for(street, @names())}")
 }
 
 // The vocabulary is open to anyone, with or without a shop.
 pub fn Town.vocabulary(self) -> Text {
   week = @week else return story.vocabulary_between_weeks
-  story.vocabulary(week)
+  story.vocabulary(week.vocabulary)
 }
 
 pub fn Town.check_words(self, typed: Str) -> Text {
   week = @week else return story.vocabulary_between_weeks
   words = speech.read_words(typed)
   if words.is_empty() { fail Refusal.nothing_to_check }
-  story.verdict(week, words)
+  story.verdict(words, week.known_among(words))
 }
 
 pub fn Town.diary(self, client: Client) -> Text fails Refusal {
   _ = @seat_of(client)
-  story.diary(@week else fail Refusal.no_week, @names())
+  week = @week else fail Refusal.no_week
+  story.diary(week.diary, week.places(), @names())
 }
 
 pub fn Town.whisper(edit self, client: Client, typed: Str) -> List<Letter> {
@@ -141,7 +144,7 @@ pub fn Town.search(edit self, client: Client, typed: Str) -> List<Letter> {
 
   reply = "You slip out to the {week.places()[spot].title()}."
   if week.is_night_over() { return @tell(seat, reply) + @dawn() }
-  news = "{names[seat]} has gone searching. {story.waiting_for(week, names)}"
+  news = "{names[seat]} has gone searching. {story.waiting_for(week.street(), names)}"
   @tell(seat, reply) + @tell_everyone(news)
 }
 
@@ -151,12 +154,12 @@ fn Town.dawn(edit self) -> List<Letter> {
   week.dawn()
 
   names = @names()
+  report = story.night_report(night, week.diary[night - 1], week.places(), names)
   visits = customers.morning(week.diary, names, edit @rng)
-  var letters = @tell_everyone(
-    "{story.night_report(week, names, night)}\n{story.morning_heading(night)}\n{visits}"
-  )
+  var letters = @tell_everyone("{report}\n{story.morning_heading(night)}\n{visits}")
   if week.ending is some(ending) {
-    return letters + @end_week_with(story.closing(week, names, ending))
+    return letters
+      + @end_week_with(story.closing(ending, week.street(), week.vocabulary.size, names))
   }
 
   letters += @brief_everyone(week)
@@ -216,6 +219,9 @@ fn Town.tell_everyone(self, text: Str) -> List<Letter> {
 
 fn Town.brief_everyone(self, week: Week) -> List<Letter> {
   var letters = List<Letter>()
-  for seat in 0..@keepers.size { letters += @tell(seat, story.briefing(week, @names(), seat)) }
+  for seat in 0..@keepers.size {
+    letters += @tell(seat, story.briefing(week.street(), week.view(seat), @names()))
+  }
+
   letters
 }

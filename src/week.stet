@@ -76,6 +76,10 @@ pub data View {
   searched: Spot?,
 }
 
+// What every shopkeeper knows of tonight. `shopfronts` is in order of seats.
+pub data Street { night: Night, places: Places, shopfronts: List<Shopfront> }
+pub data Shopfront { jars: Jars, guide: Seat, has_whispered: Bool, has_searched: Bool }
+
 pub fn Week.new(deal: Deal, shop_count: ShopCount) -> Week {
   claim result.night == 1 and result.shops.size == shop_count and result.deal == deal
   claim result.ending is none
@@ -100,11 +104,16 @@ pub fn Week.shop_count(self) -> ShopCount { @shops.size }
 
 pub fn Week.places(self) -> Places { @deal.places }
 
-pub fn Week.jars(self, seat: Seat) -> Jars { @shops[seat].jars }
+pub fn Week.street(self) -> Street {
+  shopfronts = List.filled_by(@shops.size, seat => Shopfront {
+    jars: @shops[seat].jars,
+    guide: @guide_of(seat),
+    has_whispered: @shops[seat].whispered is not none,
+    has_searched: @shops[seat].searched is not none,
+  })
 
-pub fn Week.has_whispered(self, seat: Seat) -> Bool { @shops[seat].whispered is not none }
-
-pub fn Week.has_searched(self, seat: Seat) -> Bool { @shops[seat].searched is not none }
+  Street { night: @night, places: @deal.places, shopfronts }
+}
 
 // Returns those of `words` that would draw a queue tonight.
 pub fn Week.known_among(self, words: [Word]) -> List<Word> {
