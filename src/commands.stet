@@ -2,9 +2,8 @@
 import codec
 import random
 import ./places
-import ./speech { Mumble }
-import ./town { Client, Letter, Refusal, Town }
-import ./week { Deal, Hiding, Misstep, last_night, max_shops }
+import ./town { Action, Client, Letter, Town, refuse, reply }
+import ./week { Deal, Hiding, last_night, max_shops }
 
 pub const greeting = """
   NOBODY SAY MUSTARD
@@ -35,43 +34,36 @@ const help = """
     quit           hang up
   """
 
-// Returns what to tell the player and everyone else. A refusal changes nothing.
+// Returns what to tell the player and everyone else.
 pub fn run(edit town: Town, client: Client, line: Str) -> List<Letter> {
-  obey(edit town, client, line) catch failure {
-    refuse(client, match failure {
-      Refusal(refusal) => refusal.reason
-      Mumble(mumble) => mumble.reason
-      Misstep(misstep) => misstep.reason
-    })
+  claim before Town.act(_, actor, action) {
+    actor == client and match action {
+      :join(_, key, _) => last draw_key returned key
+      :start(deal) => last draw_deal returned deal
+      else => true
+    }
   }
-}
-
-fn obey(edit town: Town, client: Client, line: Str) -> List<Letter> {
-  claim before Town.join(_, _, _, key) { last draw_key returned key }
-  claim before Town.start(_, _, deal) { last draw_deal returned deal }
 
   (verb, rest) = split_verb(line)
-  match verb[..] {
-    "" => []
-    "help" => reply(client, help)
-    "join" => town.join(client, rest, key: draw_key())
-    "back" => town.come_back(client, rest)
-    "start" => town.start(client, draw_deal())
-    "look" => town.look(client)
-    "words" => reply(client, town.vocabulary())
-    "check" => reply(client, town.check_words(rest))
-    "diary" => reply(client, town.diary(client))
-    "whisper" => town.whisper(client, rest)
-    "search" => town.search(client, rest)
-    "abandon" => town.abandon(client)
-    "quit" => [Letter { to: client, text: "Good night.", is_last: true }]
-    else => refuse(client, "That isn't a command. Type help for the list.")
+  action: Action = match verb[..] {
+    "" => return []
+    "help" => return reply(client, help)
+    "join" => :join(rest, draw_key(), Clock.monotonic())
+    "back" => :come_back(rest)
+    "start" => :start(draw_deal())
+    "look" => :look
+    "words" => :list_words
+    "check" => :check_words(rest)
+    "diary" => :read_diary
+    "whisper" => :whisper(rest)
+    "search" => :search(rest)
+    "abandon" => :abandon
+    "quit" => return [Letter { to: client, text: "Good night.", is_last: true }]
+    else => return refuse(client, "That isn't a command. Type help for the list.")
   }
+
+  town.act(client, action)
 }
-
-fn reply(client: Client, text: Str) -> List<Letter> { [Letter { to: client, text }] }
-
-fn refuse(client: Client, reason: Str) -> List<Letter> { reply(client, "! {reason}") }
 
 // A key is 16 fresh random bytes, and owes nothing to anything that a player could see.
 fn draw_key() -> Text {

@@ -3,24 +3,24 @@ import ./week { Night, Seat, ShopCount }
 
 const stranger = Client(99)
 
-type Action = look | words | check_hints | diary | whisper | search(places.Spot) | reconnect
+type Move = look | words | check_hints | diary | whisper | search(places.Spot) | reconnect
 
 // Has each shopkeeper whisper a new word and find their jar, until `night` begins.
 fn town_at(night: Night, hiding: Hiding, shop_count: ShopCount) -> Town {
   var town = started(Deal { places: sample_places, hiding }, shop_count)
   for past in 0..night - 1 {
-    for seat in 0..shop_count { _ = town.whisper(Client(seat), fresh_word(past, seat)) }
+    for seat in 0..shop_count { _ = town.act(Client(seat), :whisper(fresh_word(past, seat))) }
     for seat in 0..shop_count {
-      _ = town.search(Client(seat), sample_places[hiding[past][seat]].first)
+      _ = town.act(Client(seat), :search(sample_places[hiding[past][seat]].first))
     }
   }
 
   town
 }
 
-fn act(edit town: Town, seat: Seat, action: Action, hint: Str) -> List<Letter> {
+fn act(edit town: Town, seat: Seat, move: Move, hint: Str) -> List<Letter> {
   client = Client(seat)
-  line = match action {
+  line = match move {
     :look => "look"
     :words => "words"
     :check_hints => "check red blue"
@@ -28,7 +28,7 @@ fn act(edit town: Town, seat: Seat, action: Action, hint: Str) -> List<Letter> {
     :whisper => "whisper {hint}"
     :search(spot) => "search {sample_places[spot].title()}"
     :reconnect => {
-      _ = town.disconnect(client)
+      _ = town.act(client, :disconnect(Clock.monotonic()))
       "back key-{["Ann", "Bo", "Cy", "Di", "Ed", "Flo"][seat]}"
     }
   }
@@ -42,7 +42,7 @@ test "until dawn, nothing that a player is sent depends on another's secret" (
   night: Night,
   shop_count: ShopCount,
   any_seat: Seat,
-  steps: List<(Seat, Action)>,
+  steps: List<(Seat, Move)>,
 ) {
   watcher = any_seat % shop_count
   stride = 1 + (night - 1) % (shop_count - 1)
@@ -57,12 +57,12 @@ test "until dawn, nothing that a player is sent depends on another's secret" (
   }
 
   var one = town_at(night, hiding, shop_count), other = town_at(night, moved, shop_count)
-  for (any_actor, action) in steps {
+  for (any_actor, move) in steps {
     seat = any_actor % shop_count
-    if seat == guide and action is :search(_) { continue }  // This holds off the dawn.
+    if seat == guide and move is :search(_) { continue }  // This holds off the dawn.
     other_hint = if seat == watcher or seat == guide { "red" } else { "blue" }
-    expect text_for(Client(watcher), act(edit one, seat, action, "red"))
-      == text_for(Client(watcher), act(edit other, seat, action, other_hint))
+    expect text_for(Client(watcher), act(edit one, seat, move, "red"))
+      == text_for(Client(watcher), act(edit other, seat, move, other_hint))
     for client in [Client(watcher), stranger] {
       for line in ["look", "words", "check red", "diary"] {
         expect run(edit one, client, line) == run(edit other, client, line)
@@ -82,7 +82,7 @@ fn play_week(
   watcher: Seat,
 ) -> List<Letter> {
   var town = joined(shop_count)
-  var letters = town.start(Client(0), Deal { places: sample_places, hiding })
+  var letters = town.act(Client(0), :start(Deal { places: sample_places, hiding }))
   for day, spots in searches {
     for seat in 0..shop_count {
       letters += act(edit town, seat, :whisper, fresh_word(day, seat))

@@ -25,7 +25,7 @@ pub fn fresh_word(night: Int, seat: Int) -> Word {
 pub fn joined(shop_count: ShopCount = 3) -> Town {
   var town = Town(seed: 1)
   for seat, name in ["Ann", "Bo", "Cy", "Di", "Ed", "Flo"][..shop_count] {
-    _ = town.join(Client(seat), name, key: "key-{name}")
+    _ = town.act(Client(seat), :join(name, "key-{name}", Clock.monotonic()))
   }
 
   town
@@ -34,7 +34,7 @@ pub fn joined(shop_count: ShopCount = 3) -> Town {
 // The same town, once its week has begun.
 pub fn started(deal: Deal = sample_deal, shop_count: ShopCount = 3) -> Town {
   var town = joined(shop_count)
-  _ = town.start(Client(0), deal)
+  _ = town.act(Client(0), :start(deal))
   town
 }
 

@@ -36,7 +36,7 @@ pub fn State.connect(edit self) -> Client {
 
 pub fn State.disconnect(edit self, edit tx: Tx, client: Client) {
   @outboxes.remove(client)
-  letters = @town.disconnect(client)
+  letters = @town.act(client, :disconnect(Clock.monotonic()))
   @post(edit tx, letters)
 }
 

@@ -1,11 +1,12 @@
-// Who keeps a shop in the town, and who is told what. Each action returns the letters to send.
+// Who keeps a shop in the town, and who is told what. `Town.act` is the only way to change a town
+// or to hear from it, and it returns the letters to send.
 import random { Rng }
 import sha256
 import ./customers
 import ./places
-import ./speech
+import ./speech { Mumble }
 import ./story
-import ./week { Deal, Seat, ShopCount, Week, max_shops, min_shops }
+import ./week { Deal, Misstep, Seat, ShopCount, Week, max_shops, min_shops }
 
 // How long a week waits, once all of its shopkeepers are away, before a newcomer may end it.
 const grace_period = 10m
@@ -15,6 +16,21 @@ pub type Client = distinct Int
 
 // Some lines for one client. If `is_last` is set, its connection is closed after them.
 pub data Letter { to: Client, text: Text, is_last: Bool = false }
+
+// What a client can do. An action carries the time and whatever is drawn at random, so that two
+// towns can be given the very same one and compared.
+pub type Action =
+  | join(name: Text, key: Text, now: MonotonicTime)
+  | come_back(key: Text)
+  | disconnect(now: MonotonicTime)
+  | start(Deal)
+  | look
+  | list_words
+  | check_words(typed: Text)
+  | read_diary
+  | whisper(typed: Text)
+  | search(typed: Text)
+  | abandon
 
 // Everyone sees a name, so it mustn't be able to pass for a message.
 pub type Name = Text where 1 <= it.size <= 16 and it.bytes.all(byte => byte.is_letter())
@@ -45,11 +61,47 @@ pub type Town { keepers: List<Keeper>, week: Week?, rng: Rng }
 
 pub fn Town.new(seed: Int) -> Town { Town { keepers: [], week: none, rng: random.new(seed) } }
 
-pub fn Town.join(edit self, client: Client, typed_name: Str, key: Str) -> List<Letter>
-    fails Refusal {
+// Returns what to tell the client and everyone else. A refusal changes nothing.
+pub fn Town.act(edit self, client: Client, action: Action) -> List<Letter> {
+  @attempt(client, action) catch failure {
+    refuse(client, match failure {
+      Refusal(refusal) => refusal.reason
+      Mumble(mumble) => mumble.reason
+      Misstep(misstep) => misstep.reason
+    })
+  }
+}
+
+fn Town.attempt(edit self, client: Client, action: Action) -> List<Letter> {
+  match action {
+    :join(name, key, now) => @join(client, name, key, now)
+    :come_back(key) => @come_back(client, key)
+    :disconnect(now) => @disconnect(client, now)
+    :start(deal) => @start(client, deal)
+    :look => @look(client)
+    :list_words => reply(client, @vocabulary())
+    :check_words(typed) => reply(client, @check_words(typed))
+    :read_diary => reply(client, @diary(client))
+    :whisper(typed) => @whisper(client, typed)
+    :search(typed) => @search(client, typed)
+    :abandon => @abandon(client)
+  }
+}
+
+pub fn reply(client: Client, text: Str) -> List<Letter> { [Letter { to: client, text }] }
+
+pub fn refuse(client: Client, reason: Str) -> List<Letter> { reply(client, "! {reason}") }
+
+fn Town.join(
+  edit self,
+  client: Client,
+  typed_name: Str,
+  key: Str,
+  now: MonotonicTime,
+) -> List<Letter> fails Refusal {
   if @find_seat(client) is not none { fail Refusal.already_joined }
   name = Name.of(typed_name) else fail Refusal.bad_name
-  if @is_deserted(Clock.monotonic()) { @end_week() }
+  if @is_deserted(now) { @end_week() }
   if @week is not none { fail Refusal.too_late }
   if @keepers.any(keeper => keeper.name.equals_no_case_ascii(name)) { fail Refusal.name_taken }
   if @keepers.size >= max_shops { fail Refusal.town_full }
@@ -61,7 +113,7 @@ pub fn Town.join(edit self, client: Client, typed_name: Str, key: Str) -> List<L
 }
 
 // The old connection may have died without our hearing of it, so the new one replaces it.
-pub fn Town.come_back(edit self, client: Client, key: Str) -> List<Letter> fails Refusal {
+fn Town.come_back(edit self, client: Client, key: Str) -> List<Letter> fails Refusal {
   if @find_seat(client) is not none { fail Refusal.already_joined }
   seat = @keepers.find_where(keeper => sha256.constant_time_eq(keeper.key, key))
     else return [Letter { to: client, text: "! That key opens no shop.", is_last: true }]
@@ -75,18 +127,18 @@ pub fn Town.come_back(edit self, client: Client, key: Str) -> List<Letter> fails
   letters + @tell_everyone("{@keepers[seat].name} is back.") + @look(client)
 }
 
-pub fn Town.disconnect(edit self, client: Client) -> List<Letter> {
+fn Town.disconnect(edit self, client: Client, now: MonotonicTime) -> List<Letter> {
   seat = @find_seat(client) else return []
   if @week is none {
     keeper = @keepers.remove(seat)
     return @tell_everyone("{keeper.name} leaves town. {@roll_call()}")
   }
 
-  @keepers[seat].presence = :away(Clock.monotonic())
+  @keepers[seat].presence = :away(now)
   @tell_everyone("{@keepers[seat].name} is away. Wait for them, or type abandon to end the week.")
 }
 
-pub fn Town.start(edit self, client: Client, deal: Deal) -> List<Letter> fails Refusal {
+fn Town.start(edit self, client: Client, deal: Deal) -> List<Letter> fails Refusal {
   _ = @seat_of(client)
   if @week is not none { fail Refusal.week_under_way }
   week = Week(deal, ShopCount.of(@keepers.size) else fail Refusal.too_few)
@@ -95,8 +147,8 @@ pub fn Town.start(edit self, client: Client, deal: Deal) -> List<Letter> fails R
   letters
 }
 
-pub fn Town.look(self, client: Client) -> List<Letter> fails Refusal {
-  week = @week else return [Letter { to: client, text: @roll_call() }]
+fn Town.look(self, client: Client) -> List<Letter> fails Refusal {
+  week = @week else return reply(client, @roll_call())
   seat = @seat_of(client)
   street = week.street()
   briefing = story.briefing(street, week.view(seat), @names())
@@ -104,25 +156,25 @@ pub fn Town.look(self, client: Client) -> List<Letter> fails Refusal {
 }
 
 // The vocabulary is open to anyone, with or without a shop.
-pub fn Town.vocabulary(self) -> Text {
+fn Town.vocabulary(self) -> Text {
   week = @week else return story.vocabulary_between_weeks
   story.vocabulary(week.vocabulary)
 }
 
-pub fn Town.check_words(self, typed: Str) -> Text {
+fn Town.check_words(self, typed: Str) -> Text {
   week = @week else return story.vocabulary_between_weeks
   words = speech.read_words(typed)
   if words.is_empty() { fail Refusal.nothing_to_check }
   story.verdict(words, week.known_among(words))
 }
 
-pub fn Town.diary(self, client: Client) -> Text fails Refusal {
+fn Town.diary(self, client: Client) -> Text fails Refusal {
   _ = @seat_of(client)
   week = @week else fail Refusal.no_week
   story.diary(week.diary, week.places(), @names())
 }
 
-pub fn Town.whisper(edit self, client: Client, typed: Str) -> List<Letter> {
+fn Town.whisper(edit self, client: Client, typed: Str) -> List<Letter> {
   seat = @seat_of(client)
   names = @names()
   edit week = @week else fail Refusal.no_week
@@ -135,7 +187,7 @@ pub fn Town.whisper(edit self, client: Client, typed: Str) -> List<Letter> {
 }
 
 // The last search of a night brings the dawn.
-pub fn Town.search(edit self, client: Client, typed: Str) -> List<Letter> {
+fn Town.search(edit self, client: Client, typed: Str) -> List<Letter> {
   seat = @seat_of(client)
   names = @names()
   edit week = @week else fail Refusal.no_week
@@ -168,7 +220,7 @@ fn Town.dawn(edit self) -> List<Letter> {
 }
 
 // Any one shopkeeper may do this, since they could as well sink the week by saying "mustard".
-pub fn Town.abandon(edit self, client: Client) -> List<Letter> fails Refusal {
+fn Town.abandon(edit self, client: Client) -> List<Letter> fails Refusal {
   seat = @seat_of(client)
   if @week is none { fail Refusal.no_week }
   @end_week_with("\n{@keepers[seat].name} abandons the week.")
