@@ -59,10 +59,51 @@ pub type Town { keepers: List<Keeper>, week: Week?, rng: Rng }
   claim @keepers.size <= max_shops
   claim if @week is some(week) { week.shop_count() == @keepers.size }
 
+  // No connection has two shops, and between weeks no shop is kept for someone who's away.
+  claim every seat, keeper in @keepers {
+    every other in 0..seat {
+      keeper.presence is :away(_) or keeper.presence != @keepers[other].presence
+    }
+  }
+  claim if @week is none {
+    every keeper in @keepers { keeper.presence is :here(_) }
+  }
+
 pub fn Town.new(seed: Int) -> Town { Town { keepers: [], week: none, rng: random.new(seed) } }
 
 // Returns what to tell the client and everyone else. A refusal changes nothing.
 pub fn Town.act(edit self, client: Client, action: Action) -> List<Letter> {
+  // A connection gets a shop only by joining between weeks, or by giving that shop's key.
+  claim every keeper in @keepers {
+    keeper.presence is :away(_)
+      or (old @keepers).has(keeper)
+      or keeper.presence == :here(client) and match action {
+        :join(name, key, _) => @week is none and keeper.name == name and keeper.key == key
+        :come_back(key) => keeper.key == key
+        else => false
+      }
+  }
+
+  // While a week lasts, each seat keeps its name and its key. It changes hands only when its own
+  // connection ends, or its key is given.
+  claim if @week is not none {
+    @keepers.size == old @keepers.size and every seat, before in old @keepers {
+      @keepers[seat] == before or match action {
+        :disconnect(now) => before.presence == :here(client)
+          and @keepers[seat] == Keeper { ..before, presence: :away(now) }
+        :come_back(key) => before.key == key
+          and @keepers[seat] == Keeper { ..before, presence: :here(client) }
+        else => false
+      }
+    }
+  }
+
+  // A connection that has ended keeps no shop.
+  claim if action is :disconnect(_) { not @has_shop(client) }
+
+  // Someone with no shop gets only the answers to what they ask.
+  claim every letter in result { letter.to == client or (old self).has_shop(letter.to) }
+
   @attempt(client, action) catch failure {
     refuse(client, match failure {
       Refusal(refusal) => refusal.reason
@@ -72,7 +113,13 @@ pub fn Town.act(edit self, client: Client, action: Action) -> List<Letter> {
   }
 }
 
+spec fn Town.has_shop(self, client: Client) -> Bool {
+  any keeper in @keepers { keeper.presence == :here(client) }
+}
+
 fn Town.attempt(edit self, client: Client, action: Action) -> List<Letter> {
+  claim if fails { identical(self, old self) }
+
   match action {
     :join(name, key, now) => @join(client, name, key, now)
     :come_back(key) => @come_back(client, key)
@@ -114,6 +161,11 @@ fn Town.join(
 
 // The old connection may have died without our hearing of it, so the new one replaces it.
 fn Town.come_back(edit self, client: Client, key: Str) -> List<Letter> fails Refusal {
+  // A shop's key always opens it, to a connection that has none.
+  claim if not (old self).has_shop(client) and any keeper in old @keepers { keeper.key == key } {
+    succeeds and @has_shop(client)
+  }
+
   if @find_seat(client) is not none { fail Refusal.already_joined }
   seat = @keepers.find_where(keeper => sha256.constant_time_eq(keeper.key, key))
     else return [Letter { to: client, text: "! That key opens no shop.", is_last: true }]
@@ -190,18 +242,20 @@ fn Town.whisper(edit self, client: Client, typed: Str) -> List<Letter> {
 fn Town.search(edit self, client: Client, typed: Str) -> List<Letter> {
   seat = @seat_of(client)
   names = @names()
-  edit week = @week else fail Refusal.no_week
+  var week = @week else fail Refusal.no_week
   spot = places.find(week.places(), speech.read_words(typed)) else fail Refusal.no_such_place
   week.search(seat, spot)
 
   reply = "You slip out to the {week.places()[spot].title()}."
-  if week.is_night_over() { return @tell(seat, reply) + @dawn() }
+  if week.is_night_over() { return @tell(seat, reply) + @dawn(week) }
   news = "{names[seat]} has gone searching. {story.waiting_for(week.street(), names)}"
+  @week = week
   @tell(seat, reply) + @tell_everyone(news)
 }
 
-fn Town.dawn(edit self) -> List<Letter> {
-  var week = @week.take() else panic("only a week has a dawn")
+fn Town.dawn(edit self, take week: Week) -> List<Letter> {
+  proved require week.shop_count() == @keepers.size
+
   night = week.night
   week.dawn()
 
@@ -264,12 +318,16 @@ fn Town.tell(self, seat: Seat, text: Str) -> List<Letter> {
 }
 
 fn Town.tell_everyone(self, text: Str) -> List<Letter> {
+  claim every letter in result { @has_shop(letter.to) }
+
   var letters = List<Letter>()
   for seat in 0..@keepers.size { letters += @tell(seat, text) }
   letters
 }
 
 fn Town.brief_everyone(self, week: Week) -> List<Letter> {
+  claim every letter in result { @has_shop(letter.to) }
+
   var letters = List<Letter>()
   for seat in 0..@keepers.size {
     letters += @tell(seat, story.briefing(week.street(), week.view(seat), @names()))
