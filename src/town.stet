@@ -59,6 +59,9 @@ pub type Town { keepers: List<Keeper>, week: Week?, rng: Rng }
   claim @keepers.size <= max_shops
   claim if @week is some(week) { week.shop_count() == @keepers.size }
 
+  // Dawn comes as soon as everyone has acted, and a week that has ended is put away.
+  claim if @week is some(week) { week.ending is none and not week.is_night_over() }
+
   // No connection has two shops, and between weeks no shop is kept for someone who's away.
   claim every seat, keeper in @keepers {
     every other in 0..seat {
@@ -255,6 +258,7 @@ fn Town.search(edit self, client: Client, typed: Str) -> List<Letter> {
 
 fn Town.dawn(edit self, take week: Week) -> List<Letter> {
   proved require week.shop_count() == @keepers.size
+  proved require week.ending is none and week.is_night_over()
 
   night = week.night
   week.dawn()

@@ -45,6 +45,11 @@ pub type Week {
   claim min_shops <= @shops.size <= max_shops
   claim @diary.size == if @ending is none { @night - 1 } else { @night }
 
+  // Nobody has searched before their guide has whispered, so a night can only end with a search.
+  claim every seat, shop in @shops {
+    shop.whispered is not none or @shops[@colleague_of(seat)].searched is none
+  }
+
   // The week is lost just when a shop is empty, and won just when seven nights pass without that.
   claim (@ending == :lost) == any shop in @shops { shop.jars == 0 }
   claim (@ending == :won) == (@diary.size == 7 and every shop in @shops { shop.jars > 0 })
@@ -215,13 +220,23 @@ spec fn Week.differs_only_at(self, seat: Seat, before: Week) -> Bool {
     and every other in 0..@shops.size { other == seat or @shops[other] == before.shops[other] }
 }
 
+// A night that isn't over always has someone whose whisper or search would be accepted.
+pub proof fn someone_can_always_act(week: Week) {
+  require not week.is_night_over()
+
+  claim any seat in 0..week.shops.size {
+    week.view(seat).whispered is none
+      or week.view(seat).heard is not none and week.view(seat).searched is none
+  }
+}
+
 pub fn Week.is_night_over(self) -> Bool {
   @shops.all(shop => shop.whispered is not none and shop.searched is not none)
 }
 
 // Settles the night. Then the town learns what it overheard, and the next night begins.
 pub fn Week.dawn(edit self) {
-  require @ending is none and @is_night_over()
+  proved require @ending is none and @is_night_over()
   claim @deal == old @deal and @shops.size == old @shops.size
   claim @diary == old @diary + [(old self).reports()]
   claim every seat in 0..@shops.size {
@@ -252,7 +267,7 @@ fn Week.overheard(self) -> List<Word> {
 }
 
 fn Week.reports(self) -> List<Report> {
-  require @is_night_over()
+  proved require @is_night_over()
   claim result.size == @shops.size
   claim every seat, report in result {
     @shops[seat].whispered == report.whispered
