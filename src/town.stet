@@ -116,6 +116,11 @@ pub fn Town.act(edit self, client: Client, action: Action) -> List<Letter> {
   }
 }
 
+// The letters that one client is sent, in order.
+spec fn mail(letters: [Letter], client: Client) -> [Letter] {
+  letters.filter(letter => letter.to == client)
+}
+
 spec fn Town.has_shop(self, client: Client) -> Bool {
   any keeper in @keepers { keeper.presence == :here(client) }
 }
@@ -323,17 +328,52 @@ fn Town.tell(self, seat: Seat, text: Str) -> List<Letter> {
 
 fn Town.tell_everyone(self, text: Str) -> List<Letter> {
   claim every letter in result { @has_shop(letter.to) }
+  claim every client: Client {
+    mail(result, client) == if @has_shop(client) { [Letter { to: client, text }] } else { [] }
+  }
 
   var letters = List<Letter>()
-  for seat in 0..@keepers.size { letters += @tell(seat, text) }
+  for seat in 0..@keepers.size {
+    invariant every client: Client {
+      mail(letters, client)
+        == if any done in 0..seat { @keepers[done].presence == :here(client) } {
+          [Letter { to: client, text }]
+        } else {
+          []
+        }
+    }
+
+    letters += @tell(seat, text)
+  }
+
   letters
 }
 
 fn Town.brief_everyone(self, week: Week) -> List<Letter> {
+  proved require week.shop_count() == @keepers.size
   claim every letter in result { @has_shop(letter.to) }
+  claim every seat, keeper in @keepers {
+    if keeper.presence is :here(client) {
+      mail(result, client) is [letter]
+        and not letter.is_last
+        and letter.text == story.briefing(week.street(), week.view(seat), @names())
+    }
+  }
 
   var letters = List<Letter>()
   for seat in 0..@keepers.size {
+    invariant every other, keeper in @keepers {
+      if keeper.presence is :here(client) {
+        if other >= seat {
+          mail(letters, client).size == 0
+        } else {
+          mail(letters, client) is [letter]
+            and not letter.is_last
+            and letter.text == story.briefing(week.street(), week.view(other), @names())
+        }
+      }
+    }
+
     letters += @tell(seat, story.briefing(week.street(), week.view(seat), @names()))
   }
 
