@@ -1,6 +1,6 @@
 // What the players read about a week. `names` has the shopkeepers' names, in order of seats.
 // Nothing here is given the Week, so the only secrets that a text can tell are those in a View.
-import ./places { Places }
+import ./places { Place, Places }
 import ./speech { Word }
 import ./week { Ending, Night, Report, Street, View, full_shelf, last_night }
 
@@ -56,6 +56,8 @@ pub fn what_was_heard(view: View, places: Places, names: [Text]) -> Text {
   "{guide} whispers to you: {quote(words)}\n{next}"
 }
 
+pub fn setting_out(place: Place) -> Text { "You slip out to the {place.title()}." }
+
 pub const vocabulary_between_weeks =
   `The town knows "mustard". When the week begins, it will know the places' names too.`
 
@@ -86,7 +88,7 @@ pub fn waiting_for(street: Street, names: [Text]) -> Text {
 }
 
 // How a night turned out, which everyone may know once it's over.
-pub fn night_report(night: Night, reports: [Report], places: Places, names: [Text]) -> Text {
+fn night_report(night: Night, reports: [Report], places: Places, names: [Text]) -> Text {
   var lines: List<Text> = ["", "--- What happened on {day_of(night)} night ---"]
   for seat, report in reports {
     colleague = names[report.colleague]
@@ -102,7 +104,11 @@ pub fn night_report(night: Night, reports: [Report], places: Places, names: [Tex
   lines.join("\n")
 }
 
-pub fn morning_heading(after: Night) -> Text { "\n--- {days[after % days.size]} morning ---" }
+// The latest of `nights`, and the customers' visits that follow it.
+pub fn morning(nights: [List<Report>], places: Places, visits: Str, names: [Text]) -> Text {
+  report = night_report(nights.size, nights[nights.size - 1], places, names)
+  "{report}\n\n--- {days[nights.size % days.size]} morning ---\n{visits}"
+}
 
 pub fn diary(nights: [List<Report>], places: Places, names: [Text]) -> Text {
   if nights.is_empty() { return "The diary is empty until the first dawn." }

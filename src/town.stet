@@ -1,12 +1,17 @@
 // Who keeps a shop in the town, and who is told what. `Town.act` is the only way to change a town
 // or to hear from it, and it returns the letters to send.
+part town_secrecy, proofs/town
+
 import random { Rng }
 import sha256
 import ./customers
-import ./places
-import ./speech { Mumble }
+import ./places { Places, Spot }
+import ./speech { Mumble, Whisper }
 import ./story
-import ./week { Deal, Misstep, Seat, ShopCount, Week, max_shops, min_shops }
+import ./week {
+  Deal, Misstep, Seat, ShopCount, Week, max_shops, min_shops, dawn_keeps_secrets, new_weeks_agree,
+  shows_same_jar, street_is_public, view_is_owned,
+}
 
 // How long a week waits, once all of its shopkeepers are away, before a newcomer may end it.
 const grace_period = 10m
@@ -105,7 +110,7 @@ pub fn Town.act(edit self, client: Client, action: Action) -> List<Letter> {
   claim if action is :disconnect(_) { not @has_shop(client) }
 
   // Someone with no shop gets only the answers to what they ask.
-  claim every letter in result { letter.to == client or (old self).has_shop(letter.to) }
+  claim (old self).may_be_sent(result, client)
 
   @attempt(client, action) catch failure {
     refuse(client, match failure {
@@ -119,6 +124,14 @@ pub fn Town.act(edit self, client: Client, action: Action) -> List<Letter> {
 // The letters that one client is sent, in order.
 spec fn mail(letters: [Letter], client: Client) -> [Letter] {
   letters.filter(letter => letter.to == client)
+}
+
+spec fn Town.may_be_sent(self, letters: [Letter], actor: Client) -> Bool {
+  every letter in letters { letter.to == actor or @has_shop(letter.to) }
+}
+
+spec fn connected(keepers: [Keeper]) -> [Keeper] {
+  keepers.filter(keeper => keeper.presence is :here(_))
 }
 
 spec fn Town.has_shop(self, client: Client) -> Bool {
@@ -154,6 +167,8 @@ fn Town.join(
   key: Str,
   now: MonotonicTime,
 ) -> List<Letter> fails Refusal {
+  claim if succeeds { (old self).may_be_sent(result, client) }
+
   if @find_seat(client) is not none { fail Refusal.already_joined }
   name = Name.of(typed_name) else fail Refusal.bad_name
   if @is_deserted(now) { @end_week() }
@@ -169,25 +184,41 @@ fn Town.join(
 
 // The old connection may have died without our hearing of it, so the new one replaces it.
 fn Town.come_back(edit self, client: Client, key: Str) -> List<Letter> fails Refusal {
+  claim if succeeds { (old self).may_be_sent(result, client) }
+  claim fails == (old self).has_shop(client)
+  claim identical(self, Town { ..old self, keepers: @keepers })
+  claim if succeeds and (old self).seat_for_key(key) is some(seat) {
+    @keepers
+      == (old @keepers).with_item_at(seat, Keeper { ..old @keepers[seat], presence: :here(client) })
+  } else {
+    @keepers == old @keepers
+  }
+
   // A shop's key always opens it, to a connection that has none.
   claim if not (old self).has_shop(client) and any keeper in old @keepers { keeper.key == key } {
     succeeds and @has_shop(client)
   }
 
   if @find_seat(client) is not none { fail Refusal.already_joined }
-  seat = @keepers.find_where(keeper => sha256.constant_time_eq(keeper.key, key))
+  seat = @seat_for_key(key)
     else return [Letter { to: client, text: "! That key opens no shop.", is_last: true }]
 
-  var letters = List<Letter>()
-  if replace(edit @keepers[seat].presence, :here(client)) is :here(previous) {
-    text = "! Your key was used on another connection."
-    letters.push(Letter { to: previous, text, is_last: true })
-  }
+  previous = replace(edit @keepers[seat].presence, :here(client))
+  dismiss(previous) + @welcome_back(client, seat)
+}
 
-  letters + @tell_everyone("{@keepers[seat].name} is back.") + @look(client)
+fn dismiss(presence: Presence) -> List<Letter> {
+  :here(client) = presence else return []
+  [Letter { to: client, text: "! Your key was used on another connection.", is_last: true }]
+}
+
+fn Town.welcome_back(self, client: Client, seat: Seat) -> List<Letter> fails Refusal {
+  @tell_everyone("{@keepers[seat].name} is back.") + @look(client)
 }
 
 fn Town.disconnect(edit self, client: Client, now: MonotonicTime) -> List<Letter> {
+  claim (old self).may_be_sent(result, client)
+
   seat = @find_seat(client) else return []
   if @week is none {
     keeper = @keepers.remove(seat)
@@ -199,15 +230,24 @@ fn Town.disconnect(edit self, client: Client, now: MonotonicTime) -> List<Letter
 }
 
 fn Town.start(edit self, client: Client, deal: Deal) -> List<Letter> fails Refusal {
+  claim if succeeds { (old self).may_be_sent(result, client) }
+  claim identical(self, Town { ..old self, week: @week })
+  claim succeeds == ((old self).has_shop(client) and old @week is none and old @keepers.size >= 3)
+  claim if succeeds {
+    @week is some(week) and identical(week, Week(deal, @keepers.size))
+  }
+
   _ = @seat_of(client)
   if @week is not none { fail Refusal.week_under_way }
   week = Week(deal, ShopCount.of(@keepers.size) else fail Refusal.too_few)
-  letters = @tell_everyone(story.opening) + @brief_everyone(week)
   @week = week
-  letters
+  @tell_everyone(story.opening) + @brief_everyone(week)
 }
 
 fn Town.look(self, client: Client) -> List<Letter> fails Refusal {
+  claim fails == (@week is not none and not @has_shop(client))
+  claim if succeeds { result is [letter] and letter.to == client }
+
   week = @week else return reply(client, @roll_call())
   seat = @seat_of(client)
   street = week.street()
@@ -235,11 +275,17 @@ fn Town.diary(self, client: Client) -> Text fails Refusal {
 }
 
 fn Town.whisper(edit self, client: Client, typed: Str) -> List<Letter> {
+  claim if succeeds { (old self).may_be_sent(result, client) }
+  claim identical(self, Town { ..old self, week: @week })
+
   seat = @seat_of(client)
-  names = @names()
   edit week = @week else fail Refusal.no_week
   week.whisper(seat, speech.read_whisper(typed))
+  @pass_on_whisper(week, seat)
+}
 
+fn Town.pass_on_whisper(self, week: Week, seat: Seat) -> List<Letter> {
+  names = @names()
   colleague = week.colleague_of(seat)
   said = story.what_was_said(week.view(seat), names)
   heard = story.what_was_heard(week.view(colleague), week.places(), names)
@@ -248,42 +294,69 @@ fn Town.whisper(edit self, client: Client, typed: Str) -> List<Letter> {
 
 // The last search of a night brings the dawn.
 fn Town.search(edit self, client: Client, typed: Str) -> List<Letter> {
-  seat = @seat_of(client)
-  names = @names()
-  var week = @week else fail Refusal.no_week
-  spot = places.find(week.places(), speech.read_words(typed)) else fail Refusal.no_such_place
-  week.search(seat, spot)
+  claim succeeds
+    == ((old self).find_seat(client) is some(seat)
+      and old @week is some(week)
+      and (read_spot(week.places(), typed) succeeds)
+      and week.view(seat).heard is not none
+      and week.view(seat).searched is none)
+  claim if succeeds { (old self).may_be_sent(result, client) }
+  claim @keepers == old @keepers or @week is none and @keepers == connected(old @keepers)
 
-  reply = "You slip out to the {week.places()[spot].title()}."
-  if week.is_night_over() { return @tell(seat, reply) + @dawn(week) }
-  news = "{names[seat]} has gone searching. {story.waiting_for(week.street(), names)}"
+  seat = @seat_of(client)
+  var week = @week else fail Refusal.no_week
+  spot = read_spot(week.places(), typed)
+  week.search(seat, spot)
+  @follow_search(week, seat, spot)
+}
+
+fn read_spot(among: Places, typed: Str) -> Spot {
+  places.find(among, speech.read_words(typed)) else fail Refusal.no_such_place
+}
+
+fn Town.follow_search(edit self, take week: Week, seat: Seat, spot: Spot) -> List<Letter> {
+  proved require week.shop_count() == @keepers.size and week.ending is none
+
+  letters = @tell(seat, story.setting_out(week.places()[spot]))
+  if week.is_night_over() { return letters + @dawn(week) }
   @week = week
-  @tell(seat, reply) + @tell_everyone(news)
+  letters + @announce_search(week, seat)
+}
+
+fn Town.announce_search(self, week: Week, seat: Seat) -> List<Letter> {
+  names = @names()
+  @tell_everyone("{names[seat]} has gone searching. {story.waiting_for(week.street(), names)}")
 }
 
 fn Town.dawn(edit self, take week: Week) -> List<Letter> {
   proved require week.shop_count() == @keepers.size
   proved require week.ending is none and week.is_night_over()
 
-  night = week.night
   week.dawn()
+  letters = @tell_of_morning(week)
+  letters + @end_or_go_on(week)
+}
 
-  names = @names()
-  report = story.night_report(night, week.diary[night - 1], week.places(), names)
-  visits = customers.morning(week.diary, names, edit @rng)
-  var letters = @tell_everyone("{report}\n{story.morning_heading(night)}\n{visits}")
+fn Town.tell_of_morning(edit self, week: Week) -> List<Letter> {
+  visits = customers.morning(week.diary, @names(), edit @rng)
+  @tell_everyone(story.morning(week.diary, week.places(), visits, @names()))
+}
+
+fn Town.end_or_go_on(edit self, take week: Week) -> List<Letter> {
+  proved require week.shop_count() == @keepers.size and not week.is_night_over()
+
   if week.ending is some(ending) {
-    return letters
-      + @end_week_with(story.closing(ending, week.street(), week.vocabulary.size, names))
+    return @end_week_with(story.closing(ending, week.street(), week.vocabulary.size, @names()))
   }
 
-  letters += @brief_everyone(week)
   @week = week
-  letters
+  @brief_everyone(week)
 }
 
 // Any one shopkeeper may do this, since they could as well sink the week by saying "mustard".
 fn Town.abandon(edit self, client: Client) -> List<Letter> fails Refusal {
+  claim if succeeds { (old self).may_be_sent(result, client) }
+
   seat = @seat_of(client)
   if @week is none { fail Refusal.no_week }
   @end_week_with("\n{@keepers[seat].name} abandons the week.")
@@ -295,17 +368,30 @@ fn Town.is_deserted(self, now: MonotonicTime) -> Bool {
 
 // Those who are still connected keep their shops for another week.
 fn Town.end_week(edit self) {
+  claim @week is none and @keepers == connected(old @keepers) and identical(@rng, old @rng)
+
   @week = none
   @keepers.retain(keeper => keeper.presence is :here(_))
 }
 
 fn Town.end_week_with(edit self, closing: Str) -> List<Letter> {
+  claim every letter in result { (old self).has_shop(letter.to) }
+
   @end_week()
   @tell_everyone("{closing}\n\n{@roll_call()}")
 }
 
 fn Town.find_seat(self, client: Client) -> Seat? {
+  claim (result is not none) == @has_shop(client)
+  claim every seat, keeper in @keepers { (result == seat) == (keeper.presence == :here(client)) }
+
   try @keepers.find_where(keeper => keeper.presence == :here(client))
+}
+
+fn Town.seat_for_key(self, key: Str) -> Seat? {
+  claim result == @keepers.find_where(keeper => keeper.key == key)
+
+  try @keepers.find_where(keeper => sha256.constant_time_eq(keeper.key, key))
 }
 
 fn Town.seat_of(self, client: Client) -> Seat fails Refusal {
@@ -352,6 +438,7 @@ fn Town.tell_everyone(self, text: Str) -> List<Letter> {
 fn Town.brief_everyone(self, week: Week) -> List<Letter> {
   proved require week.shop_count() == @keepers.size
   claim every letter in result { @has_shop(letter.to) }
+  claim every client: Client { @has_shop(client) or mail(result, client).size == 0 }
   claim every seat, keeper in @keepers {
     if keeper.presence is :here(client) {
       mail(result, client) is [letter]

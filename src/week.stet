@@ -1,5 +1,7 @@
 // The rules of one week. The hiding places and tonight's whispers are private to this module, and
 // `Week.view` is the only way to read them before dawn.
+part week_secrecy, proofs/week
+
 import ./places { Places, Spot }
 import ./speech { Whisper, Word }
 
@@ -141,9 +143,14 @@ fn Week.stride(self) -> Int {
 pub fn Week.colleague_of(self, seat: Seat) -> Seat {
   require seat < @shops.size
   claim result < @shops.size and result != seat
+  claim result == colleague_on(@night, seat, @shops.size)
 
   ahead = seat + @stride()
   if ahead < @shops.size { ahead } else { ahead - @shops.size }
+}
+
+spec fn colleague_on(night: Night, seat: Seat, shop_count: ShopCount) -> Int {
+  (seat + 1 + (night - 1) % (shop_count - 1)) % shop_count
 }
 
 // Who guides this shopkeeper tonight.
