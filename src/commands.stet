@@ -44,6 +44,9 @@ pub fn run(edit town: Town, client: Client, line: Str) -> List<Letter> {
     }
   }
 
+  // The town's letters are passed on as they are.
+  claim every Town.act returned letters { result == letters }
+
   (verb, rest) = split_verb(line)
   action: Action = match verb[..] {
     "" => return []

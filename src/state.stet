@@ -2,7 +2,7 @@
 // if it fails or panics, the state stays as it was and the other connections carry on.
 import shared_state { SharedState, Table, Tx, Visitor }
 import tasks
-import ./town { Client, Letter, Town }
+import ./town { Client, Letter, Town, mail }
 
 const max_outbox_size = 64 << 10  // A client that falls further behind than this is disconnected.
 const output_added = tasks.Notify.new()
@@ -17,6 +17,7 @@ pub type State {
   outboxes: Table<Client, Outbox> = Table(),
   connections_made: Int = 0,
 }
+  claim every method { @connections_made >= old @connections_made }
 
 fn State.visit_tables(edit self, edit visitor: Visitor) { @outboxes.visit(edit visitor) }
 
@@ -28,6 +29,10 @@ pub fn new() -> SharedState<State> {
 pub fn doorbell(client: Client) -> tasks.Notify { output_added.derive(Int(client)) }
 
 pub fn State.connect(edit self) -> Client {
+  // No number is given twice, so a new connection can't inherit a shop or an outbox.
+  claim old @connections_made < Int(result) <= @connections_made
+  claim @outboxes.get(result) == Outbox {}
+
   @connections_made += 1
   client = Client(@connections_made)
   @outboxes.put(client, Outbox {})
@@ -35,13 +40,32 @@ pub fn State.connect(edit self) -> Client {
 }
 
 pub fn State.disconnect(edit self, edit tx: Tx, client: Client) {
+  claim before State.post(_, _, letters) { last Town.act returned letters }
+  claim before Town.act(_, actor, action) { actor == client and action is :disconnect(_) }
+  claim Town.act called
+
   @outboxes.remove(client)
   letters = @town.act(client, :disconnect(Clock.monotonic()))
   @post(edit tx, letters)
 }
 
 pub fn State.post(edit self, edit tx: Tx, letters: [Letter]) {
-  for letter in letters {
+  // Each outbox gets the letters that are addressed to it, in order, and nothing else.
+  claim every client: Client {
+    if (old @outboxes).get(client) is some(before) {
+      @outboxes.get(client) is some(outbox)
+        and outbox.contents() == after_posting(before, mail(letters, client))
+    }
+  }
+
+  for done, letter in letters {
+    invariant every client: Client {
+      if (old @outboxes).get(client) is some(before) {
+        @outboxes.get(client) is some(outbox)
+          and outbox.contents() == after_posting(before, mail(letters[..done], client))
+      }
+    }
+
     edit outbox = @outboxes.at_to_edit(letter.to)
     if outbox.is_last { continue }
     if outbox.text.size + letter.text.size > max_outbox_size {
@@ -56,8 +80,29 @@ pub fn State.post(edit self, edit tx: Tx, letters: [Letter]) {
   }
 }
 
+spec data Contents { text: [u8], is_last: Bool }
+
+spec fn Outbox.contents(self) -> Contents { Contents { text: @text.bytes, is_last: @is_last } }
+
+// What an outbox holds once these letters, which are all for its client, have been posted.
+spec fn after_posting(outbox: Outbox, letters: [Letter]) -> Contents {
+  letter = letters.last() else return outbox.contents()
+  before = after_posting(outbox, letters[..letters.size - 1])
+  if before.is_last { return before }
+  if before.text.size + letter.text.size > 64 * 1024 {
+    return Contents { text: before.text + "! You have fallen too far behind.\n", is_last: true }
+  }
+
+  Contents { text: before.text + letter.text + "\n", is_last: letter.is_last }
+}
+
 pub fn State.has_output(self, client: Client) -> Bool { @outboxes.at(client).text != "" }
 
 pub fn State.take_outbox(edit self, client: Client) -> Outbox {
+  claim (old @outboxes).get(client) == result and @outboxes.get(client) == Outbox {}
+  claim every other: Client {
+    other == client or @outboxes.get(other) == (old @outboxes).get(other)
+  }
+
   replace(edit @outboxes.at_to_edit(client), Outbox {})
 }

@@ -5,7 +5,7 @@ import shared_state
 import tasks
 import server/listener
 import ./commands
-import ./state { Shared }
+import ./state { Shared, State }
 import ./town { Client }
 
 const max_line_size = 512
@@ -26,6 +26,14 @@ fn disconnect(client: Client) {
 }
 
 pub fn handle_connection(edit connection: listener.Connection) {
+  // A connection acts only under its own number, and is sent only what's in its own outbox.
+  claim before commands.run(_, client, _) { State.connect returned client }
+  claim before State.take_outbox(_, client) { State.connect returned client }
+  claim before listener.Connection.send(_, bytes) {
+    bytes == "{commands.greeting}\n"
+      or last State.take_outbox returned outbox and bytes == outbox.text
+  }
+
   visit = Visit { client: shared_state.change(Shared, (state, _) => state.connect()) }
   connection.send("{commands.greeting}\n")
   loop {
@@ -41,6 +49,8 @@ pub fn handle_connection(edit connection: listener.Connection) {
     ) else continue
 
     shared_state.change(Shared, (state, tx) => {
+      claim before State.post(_, _, letters) { last commands.run returned letters }
+
       letters = commands.run(edit state.town, visit.client, line.utf8_lossy())
       state.post(edit tx, letters)
     })

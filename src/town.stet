@@ -122,7 +122,7 @@ pub fn Town.act(edit self, client: Client, action: Action) -> List<Letter> {
 }
 
 // The letters that one client is sent, in order.
-spec fn mail(letters: [Letter], client: Client) -> [Letter] {
+pub spec fn mail(letters: [Letter], client: Client) -> [Letter] {
   letters.filter(letter => letter.to == client)
 }
 
