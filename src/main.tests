@@ -248,3 +248,23 @@ test "a line of over 512 bytes ends the connection" with scenarios {
     expect send("Ann", "{"a".repeat(513)}\n") == "! That line was too long. Good night.\n"
   })
 }
+
+test "news from other players doesn't put off the half hour of silence" with scenarios {
+  with_server(() => {
+    join_all(["Ann"])
+    wait(20m)
+    join_all(["Bo"])
+    wait(11m)
+    expect receive("Ann").ends_with("! You have been silent for half an hour. Good night.\n")
+  })
+}
+
+test "a line that's half typed survives the news that interrupts it" with scenarios {
+  with_server(() => {
+    _ = start_with_key()
+    expect send("Ann", "whisper cold pig") == ""
+    _ = send("Cy", "whisper mice\n")
+    expect receive("Ann").starts_with(`Cy whispers to you: "mice"`)
+    expect send("Ann", "eons\n") == "You whisper to Bo: \"cold pigeons\"\n"
+  })
+}

@@ -106,6 +106,16 @@ pub fn Town.act(edit self, client: Client, action: Action) -> List<Letter> {
     }
   }
 
+  // Asking, leaving and coming back don't touch the week.
+  claim if action is :look
+      | :list_words
+      | :check_words(_)
+      | :read_diary
+      | :disconnect(_)
+      | :come_back(_) {
+    identical(@week, old @week)
+  }
+
   // A connection that has ended keeps no shop.
   claim if action is :disconnect(_) { not @has_shop(client) }
 
@@ -168,6 +178,22 @@ fn Town.join(
   now: MonotonicTime,
 ) -> List<Letter> fails Refusal {
   claim if succeeds { (old self).may_be_sent(result, client) }
+
+  // Between weeks, a newcomer with a good name that's free gets a shop if there's one left.
+  claim if old @week is none {
+    succeeds
+      == (not (old self).has_shop(client)
+        and Name.of(typed_name) is not none
+        and old @keepers.size < 6
+        and every keeper in old @keepers { not keeper.name.equals_no_case_ascii(typed_name) })
+  }
+
+  // A newcomer ends a week only if all of its shopkeepers have been away for ten minutes.
+  claim if succeeds and old @week is not none {
+    every keeper in old @keepers { keeper.presence is :away(since) and now - since >= 10m }
+  }
+
+  claim if succeeds { @has_shop(client) }
 
   if @find_seat(client) is not none { fail Refusal.already_joined }
   name = Name.of(typed_name) else fail Refusal.bad_name
@@ -277,6 +303,18 @@ fn Town.diary(self, client: Client) -> Text fails Refusal {
 fn Town.whisper(edit self, client: Client, typed: Str) -> List<Letter> {
   claim if succeeds { (old self).may_be_sent(result, client) }
   claim identical(self, Town { ..old self, week: @week })
+
+  // A shopkeeper's first good whisper is accepted, and is the one that their colleague hears.
+  claim succeeds
+    == ((old self).find_seat(client) is some(seat)
+      and old @week is some(week)
+      and (speech.read_whisper(typed) succeeds)
+      and week.view(seat).whispered is none)
+  claim if succeeds {
+    @find_seat(client) is some(seat)
+      and @week is some(week)
+      and week.view(week.colleague_of(seat)).heard == speech.read_whisper(typed)
+  }
 
   seat = @seat_of(client)
   edit week = @week else fail Refusal.no_week

@@ -1,4 +1,4 @@
-import ./samples { sample_deal, started, text_for }
+import ./samples { joined, sample_deal, started, text_for }
 
 const ann = Client(0)
 const bo = Client(1)
@@ -116,4 +116,49 @@ test "whisper pigeons tonight, and tomorrow a customer asks you for them" {
   morning = text_for(ann, letters).split_text("--- Tuesday morning ---\n")[1].lines()
   expect morning[0].ends_with(" is at Ann's counter,")
   expect morning[1].contains(`"pigeons"`)
+}
+
+// The others keep their order, since a place in the list is a seat in the next week.
+test "a shopkeeper who leaves between weeks frees their shop and their key" {
+  var town = joined(4)
+  roll_call = "Shopkeepers: Bo, Cy, Di. Type start to begin."
+  letters = town.disconnect(ann, Clock.monotonic())
+  expect letters.map(letter => letter.to) == [bo, cy, Client(3)]
+  expect text_for(bo, letters) == "Ann leaves town. {roll_call}"
+  expect text_for(ann, town.look(ann)) == roll_call
+  expect town.come_back(ann, "key-Ann") is [only] and only.is_last
+  expect town.abandon(bo) fails :no_week
+}
+
+test "a key moves a shop's secrets to the new connection, and closes the old one" {
+  var town = started()
+  newcomer = Client(9)
+  expect town.come_back(newcomer, each("key-B", "key-Bob", "KEY-BO")) is [only] and only.is_last
+
+  letters = town.come_back(newcomer, "key-Bo")
+  expect letters.filter(letter => letter.to == bo)
+    == [Letter { to: bo, text: "! Your key was used on another connection.", is_last: true }]
+  expect text_for(newcomer, letters).contains("Cy's jar is in the drained baths.")
+  expect town.look(bo) fails :not_joined
+
+  // The old connection ends after the new one has the shop.
+  expect town.disconnect(bo, Clock.monotonic()).is_empty()
+  expect town.whisper(ann, "mice").map(letter => letter.to) == [ann, newcomer]
+}
+
+test "a deserted week is kept for exactly ten minutes after the last shopkeeper goes" {
+  var town = started()
+  now = Clock.monotonic()
+  for seat in 0..3 { _ = town.disconnect(Client(seat), now + 1m * seat) }
+  expect town.join(Client(9), "Di", "key", now + 12m - 1ms) fails :too_late
+  expect town.join(Client(9), "D1", "key", now + 12m) fails :bad_name
+  expect town.week is not none
+  expect text_for(Client(9), town.join(Client(9), "Ann", "key", now + 12m))
+    .ends_with("Shopkeepers: Ann. It takes three.")
+}
+
+test "between weeks, the town knows only mustard" {
+  town = joined()
+  expect town.check_words("mustard") == town.vocabulary()
+  expect town.vocabulary().starts_with(`The town knows "mustard". When the week begins`)
 }
