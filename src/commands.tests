@@ -186,3 +186,24 @@ test "a key is the system's random bytes, whoever asks for it" (bytes: [u8; 16])
   welcome = text_for(stranger, run(edit town, stranger, "join {each("Ann", "Bo")}"))
   expect between(welcome, "  back ", "\n") == codec.hex(bytes)
 }
+
+test "each week draws its places afresh, and any of them can come up" {
+  var town = joined(), seen = ""
+  for _ in 0..60 {
+    briefing = text_for(Client(0), run(edit town, Client(0), "start"))
+    seen += between(briefing, "Hiding places:", "Only you")
+    _ = run(edit town, Client(0), "abandon")
+  }
+
+  expect places.Place.all.all(place => seen.contains(place.title()))
+}
+
+test "a blank line is ignored, and each command in the help is understood" {
+  var town = joined()
+  expect run(edit town, stranger, " \t").is_empty()
+  commands = between(text_for(stranger, run(edit town, stranger, "help")), "Commands:\n", "\n\n")
+  expect commands.lines().size == 11
+  for line in commands.lines() {
+    expect not text_for(stranger, run(edit town, stranger, line)).contains("isn't a command")
+  }
+}

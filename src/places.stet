@@ -50,7 +50,17 @@ pub fn draw(edit rng: Rng) -> Places {
 
 // Finds the place that's named in full or by one of its words, with or without "the".
 pub fn find(places: Places, words: [Word]) -> Spot? {
+  claim if result is some(spot) { is_named(places[spot], words) }
+  claim if result is none {
+    every place in places { not is_named(place, words) }
+  }
+
   name = words.filter(word => word != "the")
   if name.is_empty() { return none }
   places.find_where(place => name.all(word => word == place.first or word == place.second))
+}
+
+spec fn is_named(place: Place, words: [Word]) -> Bool {
+  (words.has(place.first) or words.has(place.second))
+    and every word in words { word == place.first or word == place.second or word == "the" }
 }

@@ -14,6 +14,12 @@ test "a week has three whole pairs" (seed: Int) {
   expect places.all(place => places.count(other => Int(other) / 2 == Int(place) / 2) == 2)
 }
 
+// Listed as they're drawn, the look-alikes would sit side by side.
+test "a week's places are in alphabetical order" (seed: Int) {
+  var rng = random.new(seed)
+  expect draw(edit rng).map(place => place.title()).is_sorted()
+}
+
 expect find(sample_places, ["the", "bell", "loft"]) == 0
 expect find(sample_places, ["baths"]) == 2
 expect find(sample_places, ["bell", "baths"]) is none

@@ -17,3 +17,16 @@ test "words read the same once they've been passed on" (typed: Text) {
   expect read_words(words.join(" ")) == words
   expect read_words(typed.upper_ascii()) == words
 }
+
+test "of the first 256 characters, only letters, spaces and ASCII punctuation are accepted" {
+  for code in 0..256 {
+    char = Char(u8(code))
+    typed = "a{char}b"
+    match char {
+      'a'..='z' | 'A'..='Z' => expect read_words(typed) == [typed.lower_ascii()]
+      '\'' => expect read_words(typed) == ["ab"]
+      '\t' | ' '..='/' | ':'..='@' | '['..='`' | '{'..='~' => expect read_words(typed) == ["a", "b"]
+      else => expect read_words(typed) fails :not_letters
+    }
+  }
+}

@@ -290,6 +290,11 @@ fn Week.report(self, seat: Seat) -> Report {
   claim @shops[seat].whispered == result.whispered and @shops[seat].searched == result.searched
   claim result.found == @has_found_jar(seat)
   claim (result.known_words.size > 0) == @has_used_known_word(seat)
+  claim result.colleague == @colleague_of(seat)
+  claim every word: Word {
+    result.known_words.has(word) == (result.whispered.has(word) and @vocabulary.has(word))
+  }
+
   claim result.jars == max(@shops[seat].jars - @slips(seat), 0)
 
   shop = @shops[seat]
