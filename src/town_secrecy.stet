@@ -4,7 +4,7 @@ part of town
 
 // Whatever anyone does, the watcher is sent the same letters in both towns, and the towns go on
 // agreeing. So it holds for any run of joins, departures, reconnections, nights and weeks.
-pub fn secrets_reach_only_their_owners(
+pub fn no_connection_learns_anothers_secret(
   a: Town,
   b: Town,
   watcher: Client,
