@@ -91,9 +91,6 @@ fn draw_hiding() -> Hiding {
   var hiding: Hiding = [[0; max_shops]; last_night]
   for jar in 0..last_night * max_shops {
     invariant Random.below.calls.size == jar
-    invariant every done in 0..jar {
-      Random.below.calls[done].result == hiding[done / 6][done % 6]
-    }
 
     hiding[jar / max_shops][jar % max_shops] = Random.below(places.places_per_week)
   }

@@ -9,8 +9,8 @@ import ./places { Places, Spot }
 import ./speech { Mumble, Whisper }
 import ./story
 import ./week {
-  Deal, Misstep, Seat, ShopCount, Week, max_shops, min_shops, dawn_keeps_secrets, new_weeks_agree,
-  shows_same_jar, street_is_public, view_is_owned,
+  Deal, Misstep, Seat, ShopCount, Week, max_shops, min_shops, dawn_keeps_secrets, shows_same_jar,
+  street_is_public,
 }
 
 // How long a week waits, once all of its shopkeepers are away, before a newcomer may end it.

@@ -75,11 +75,6 @@ fn join_in_both(
   }
 
   other_letters = b.join(actor, name, other_key, now) catch _ { return proof_only(false) }
-  prove differ_only_in_keys(a.keepers, b.keepers)
-  prove a.agrees_for(b, watcher)
-  proof names_are_public(a, b)
-  proof seats_are_public(a, b, watcher)
-  prove is_same_mail(letters, other_letters, watcher)
   proof_only(is_same_mail(letters, other_letters, watcher) and a.agrees_for(b, watcher))
 }
 
@@ -96,17 +91,13 @@ fn come_back_in_both(
   claim result
 
   proof seats_are_public(a, b, actor)
-  proof seats_are_public(a, b, watcher)
   spec opened = a.seat_for_key(key)
   letters = a.come_back(actor, key) catch failure {
     return fails_too(failure, actor == watcher, () => b.come_back(actor, other_key))
   }
 
   other_letters = b.come_back(actor, other_key) catch _ { return proof_only(false) }
-  prove differ_only_in_keys(a.keepers, b.keepers)
-  prove a.agrees_for(b, watcher)
   proof if opened is some(seat) { welcomes_agree(a, b, watcher, actor, seat) }
-  prove is_same_mail(letters, other_letters, watcher)
   proof_only(is_same_mail(letters, other_letters, watcher) and a.agrees_for(b, watcher))
 }
 
@@ -124,11 +115,6 @@ fn disconnect_in_both(
   proof seats_are_public(a, b, watcher)
   letters = a.disconnect(actor, now)
   other_letters = b.disconnect(actor, now)
-  prove differ_only_in_keys(a.keepers, b.keepers)
-  prove a.agrees_for(b, watcher)
-  proof names_are_public(a, b)
-  proof seats_are_public(a, b, watcher)
-  prove is_same_mail(letters, other_letters, watcher)
   proof_only(is_same_mail(letters, other_letters, watcher) and a.agrees_for(b, watcher))
 }
 
@@ -136,19 +122,12 @@ fn abandon_in_both(take a: Town, take b: Town, watcher: Client, actor: Client) -
   proved require a.agrees_for(b, watcher)
   claim result
 
-  proof seats_are_public(a, b, actor)
-  proof seats_are_public(a, b, watcher)
   proof same_keepers_stay(a.keepers, b.keepers)
   letters = a.abandon(actor) catch failure {
     return fails_too(failure, actor == watcher, () => b.abandon(actor))
   }
 
   other_letters = b.abandon(actor) catch _ { return proof_only(false) }
-  prove differ_only_in_keys(a.keepers, b.keepers)
-  prove a.agrees_for(b, watcher)
-  proof names_are_public(a, b)
-  proof seats_are_public(a, b, watcher)
-  prove is_same_mail(letters, other_letters, watcher)
   proof_only(is_same_mail(letters, other_letters, watcher) and a.agrees_for(b, watcher))
 }
 
@@ -164,19 +143,12 @@ fn start_in_both(
   proved require deals_agree(a, watcher, deal, other)
   claim result
 
-  proof seats_are_public(a, b, actor)
-  proof seats_are_public(a, b, watcher)
-  proof if a.keepers.size >= 3 { new_weeks_agree(deal, other, a.keepers.size) }
   letters = a.start(actor, deal) catch failure {
     return fails_too(failure, actor == watcher, () => b.start(actor, other))
   }
 
   other_letters = b.start(actor, other) catch _ { return proof_only(false) }
-  prove differ_only_in_keys(a.keepers, b.keepers)
-  prove if a.week is some(week) and b.week is some(other_week) { week.agrees_in_public(other_week) }
-  prove a.agrees_for(b, watcher)
   proof briefings_agree(a, b, watcher)
-  prove is_same_mail(letters, other_letters, watcher)
   proof_only(is_same_mail(letters, other_letters, watcher) and a.agrees_for(b, watcher))
 }
 
@@ -199,7 +171,6 @@ fn whisper_in_both(
   }
 
   other_letters = b.whisper(actor, other) catch _ { return proof_only(false) }
-  prove differ_only_in_keys(a.keepers, b.keepers)
   prove if a.week is some(week) and b.week is some(other_week) { week.agrees_in_public(other_week) }
   prove a.agrees_for(b, watcher)
   proof if a.find_seat(actor) is some(seat) { whispers_pass_on_alike(a, b, watcher, seat) }
@@ -220,7 +191,6 @@ fn search_in_both(
   claim result
 
   proof seats_are_public(a, b, actor)
-  proof seats_are_public(a, b, watcher)
   var a_again = copy a, b_again = copy b
   prove if a.week is some(week) and b.week is some(other_week) {
     week.places() == other_week.places()
@@ -240,7 +210,6 @@ fn search_in_both(
   other_spot = read_spot(other_week.places(), other) catch _ { return proof_only(false) }
   week.search(seat, spot) catch _ { return proof_only(false) }
   other_week.search(seat, other_spot) catch _ { return proof_only(false) }
-  prove weeks_agree(week, other_week, a_again.find_seat(watcher))
   sent = follow_search_in_both(
     edit a_again,
     edit b_again,
@@ -254,7 +223,6 @@ fn search_in_both(
   prove identical(letters, sent.0) and identical(other_letters, sent.1)
   prove identical(a, a_again)
   prove identical(b, b_again)
-  prove is_same_mail(letters, other_letters, watcher)
   proof_only(is_same_mail(letters, other_letters, watcher) and a.agrees_for(b, watcher))
 }
 
@@ -321,7 +289,6 @@ fn dawn_in_both(
   claim is_same_mail(result.0, result.1, watcher) and a.agrees_for(b, watcher)
 
   _ = dawn_keeps_secrets(week, other_week, a.find_seat(watcher))
-  proof street_is_public(week, other_week)
   var next = copy week, other_next = copy other_week
   next.dawn()
   other_next.dawn()
@@ -334,7 +301,6 @@ fn dawn_in_both(
   news = a_again.tell_of_morning(next)
   other_news = b_again.tell_of_morning(other_next)
   prove identical(a_again.rng, b_again.rng)
-  proof names_are_public(a_again, b_again)
   proof seats_are_public(a_again, b_again, watcher)
   prove is_same_mail(news, other_news, watcher)
   sent = end_or_go_on_in_both(edit a_again, edit b_again, watcher, next, other_next)
@@ -371,13 +337,8 @@ fn end_or_go_on_in_both(
   proof same_keepers_stay(a.keepers, b.keepers)
   letters = a.end_or_go_on(week)
   other_letters = b.end_or_go_on(other_week)
-  prove differ_only_in_keys(a.keepers, b.keepers)
-  prove a.agrees_for(b, watcher)
-  proof names_are_public(a, b)
   proof seats_are_public(a, b, watcher)
   proof briefings_agree(a, b, watcher)
-  prove if week.ending is none { is_same_mail(letters, other_letters, watcher) }
-  prove if week.ending is not none { is_same_mail(letters, other_letters, watcher) }
   (letters, other_letters)
 }
 
@@ -416,10 +377,7 @@ proof fn weeks_read_alike(a: Town, b: Town, watcher: Client) {
     week.view(seat) == other_week.view(seat)
   }
 
-  if a.week is some(week) and b.week is some(other_week) {
-    street_is_public(week, other_week)
-    if a.find_seat(watcher) is some(seat) { view_is_owned(week, other_week, seat) }
-  }
+  if a.week is some(week) and b.week is some(other_week) { street_is_public(week, other_week) }
 }
 
 proof fn looks_agree(a: Town, b: Town, watcher: Client, actor: Client) {
@@ -457,7 +415,6 @@ proof fn briefings_agree(a: Town, b: Town, watcher: Client) {
     is_same_mail(letters, other_letters, watcher)
   }
 
-  seats_are_public(a, b, watcher)
   names_are_public(a, b)
   weeks_read_alike(a, b, watcher)
 }

@@ -8,12 +8,6 @@ pub proof fn street_is_public(a: Week, b: Week) {
   claim a.is_night_over() == b.is_night_over()
 }
 
-pub proof fn view_is_owned(a: Week, b: Week, seat: Seat) {
-  require a.agrees_for(b, seat)
-
-  claim a.view(seat) == b.view(seat)
-}
-
 proof fn reports_are_public(a: Week, b: Week) {
   require a.ending is none and a.is_night_over() and a.agrees_at_dawn(b)
 
@@ -22,17 +16,6 @@ proof fn reports_are_public(a: Week, b: Week) {
   }
 
   claim a.overheard() == b.overheard()
-}
-
-pub proof fn new_weeks_agree(a: Deal, b: Deal, shop_count: ShopCount) {
-  require a.places == b.places
-
-  claim Week(a, shop_count).agrees_in_public(Week(b, shop_count))
-  claim every seat in 0..shop_count {
-    if shows_same_jar(a, b, 1, seat, shop_count) {
-      Week(a, shop_count).agrees_for(Week(b, shop_count), seat)
-    }
-  }
 }
 
 pub fn dawn_keeps_secrets(take a: Week, take b: Week, watched: Seat?) -> ProofOnly<Bool> {
