@@ -14,6 +14,8 @@
 5. If we all whisper new words and find our jars, every shop stays open and we win.
 6. We win only by getting through seven nights with a jar in every shop.
 7. Tomorrow's customer asks me for something that I whispered tonight, and by the last night the customers say nothing but our old hints.
+8. Knowing where one jar is tells me nothing about any other.
+9. Another connection gets my shop only with my key, which only I am told and nobody can guess.
 
 ## Other rules that a player would notice
 - A word is made of the letters A to Z. Capitals are ignored, apostrophes are dropped, and other punctuation separates words. The listener gets just the words.
