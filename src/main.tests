@@ -175,6 +175,17 @@ test "when a key is used twice at once, one connection keeps the shop" with scen
   })
 }
 
+// Whichever of them gets there first, the other closes it while its next line is already waiting.
+test "a connection that a key has closed can't take the shop back as it goes" with scenarios {
+  with_server(() => {
+    key = start_with_key()
+    lines = "back {key}\n".repeat(3)
+    _ = simulate(only: [], () => tasks.map(["x", "y"], name => send(name, lines)))
+    expect not send("Cy", "whisper pigeons\n").contains("Ann is away.")
+    expect ["x", "y"].count(name => receive(name).contains("pigeons")) == 1
+  })
+}
+
 test "a shopkeeper can abandon the week, which frees the shop of one who is away" with scenarios {
   with_server(() => {
     key = start_with_key()
