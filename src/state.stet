@@ -2,6 +2,7 @@
 // if it fails or panics, the state stays as it was and the other connections carry on.
 import shared_state { SharedState, Table, Tx, Visitor }
 import tasks
+import ./commands
 import ./town { Client, Letter, Town, mail }
 
 const max_outbox_size = 64 << 10  // A client that falls further behind than this is disconnected.
@@ -12,11 +13,7 @@ pub shared port Shared = SharedState<State>
 // What a client has yet to be sent. If `is_last` is set, its connection ends after that.
 pub data Outbox { text: Text = "", is_last: Bool = false }
 
-pub type State {
-  pub town: Town,
-  outboxes: Table<Client, Outbox> = Table(),
-  connections_made: Int = 0,
-}
+pub type State { town: Town, outboxes: Table<Client, Outbox> = Table(), connections_made: Int = 0 }
   claim every method { @connections_made >= old @connections_made }
 
 fn State.visit_tables(edit self, edit visitor: Visitor) { @outboxes.visit(edit visitor) }
@@ -39,6 +36,19 @@ pub fn State.connect(edit self) -> Client {
   client
 }
 
+// Runs a line that the client typed, and posts the letters that come of it.
+pub fn State.hear(edit self, edit tx: Tx, client: Client, line: Str) {
+  claim before State.post(_, _, letters) { last commands.run returned letters }
+
+  // A connection that has been told to close changes nothing, and any other has its line run.
+  claim if (old @outboxes).get(client) is some(outbox) {
+    if outbox.is_last { identical(self, old self) } else { commands.run(_, client, line) called }
+  }
+
+  letters = commands.run(edit @town, client, line)
+  @post(edit tx, letters)
+}
+
 pub fn State.disconnect(edit self, edit tx: Tx, client: Client) {
   claim before State.post(_, _, letters) { last Town.act returned letters }
   claim before Town.act(_, actor, action) { actor == client and action is :disconnect(_) }
@@ -49,7 +59,7 @@ pub fn State.disconnect(edit self, edit tx: Tx, client: Client) {
   @post(edit tx, letters)
 }
 
-pub fn State.post(edit self, edit tx: Tx, letters: [Letter]) {
+fn State.post(edit self, edit tx: Tx, letters: [Letter]) {
   // Each outbox gets the letters that are addressed to it, in order, and nothing else.
   claim every client: Client {
     if (old @outboxes).get(client) is some(before) {

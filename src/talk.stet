@@ -34,6 +34,12 @@ pub fn handle_connection(edit connection: listener.Connection) {
       or last State.take_outbox returned outbox and bytes == outbox.text
   }
 
+  // Every line goes through State.hear, and none follows the last of the outbox.
+  claim never uses commands.run except [State.hear]
+  claim before State.hear(_, _, _, _) {
+    last State.take_outbox returned outbox and not outbox.is_last
+  }
+
   visit = Visit { client: shared_state.change(Shared, (state, _) => state.connect()) }
   connection.send("{commands.greeting}\n")
   loop {
@@ -48,12 +54,7 @@ pub fn handle_connection(edit connection: listener.Connection) {
       () => shared_state.read(Shared, state => state.has_output(visit.client)),
     ) else continue
 
-    shared_state.change(Shared, (state, tx) => {
-      claim before State.post(_, _, letters) { last commands.run returned letters }
-
-      letters = commands.run(edit state.town, visit.client, line.utf8_lossy())
-      state.post(edit tx, letters)
-    })
+    shared_state.change(Shared, (state, tx) => state.hear(edit tx, visit.client, line.utf8_lossy()))
   }
 }
 
