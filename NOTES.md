@@ -31,6 +31,6 @@
 - Any shopkeeper can start or abandon a week. Nobody can join during one.
 - Hanging up between weeks frees the shop. During a week, the shop is kept and the night waits. Once all the shopkeepers have been away for ten minutes, the next `join` ends the week.
 - When a week ends, those who are connected keep their shops, and the town forgets what it learned.
-- Using a key closes the connection that had the shop. A wrong key closes the connection that tried it.
+- Using a key closes the connection that had the shop, and any lines that it still has waiting are ignored. A wrong key closes the connection that tried it.
 - A connection is also closed after half an hour of silence, for a line of over 512 bytes, or when it has left more than 64 KB waiting to be sent.
 - `words` and `check` work without a shop. Nothing else about a week is shown to someone who has none.

@@ -45,6 +45,9 @@ pub fn State.hear(edit self, edit tx: Tx, client: Client, line: Str) {
     if outbox.is_last { identical(self, old self) } else { commands.run(_, client, line) called }
   }
 
+  // The line may have been waiting while another connection's command closed this one.
+  if @outboxes.at(client).is_last { return }
+
   letters = commands.run(edit @town, client, line)
   @post(edit tx, letters)
 }
