@@ -23,7 +23,7 @@ fn act(edit town: Town, seat: Seat, move: Move, hint: Str) -> List<Letter> {
   line = match move {
     :look => "look"
     :words => "words"
-    :check_hints => "check red blue"
+    :check_hints => "check red blue {hint}"
     :diary => "diary"
     :whisper => "whisper {hint}"
     :search(spot) => "search {sample_places[spot].title()}"
@@ -36,7 +36,8 @@ fn act(edit town: Town, seat: Seat, move: Move, hint: Str) -> List<Letter> {
   run(edit town, client, line)
 }
 
-// Two towns differ in every secret that isn't the watcher's, and the same things are done in each.
+// Two towns differ in every secret that isn't the watcher's, and the same kinds of move are made
+// in each.
 test "until dawn, nothing that a player is sent depends on another's secret" (
   hiding: Hiding,
   night: Night,
@@ -57,18 +58,37 @@ test "until dawn, nothing that a player is sent depends on another's secret" (
   }
 
   var one = town_at(night, hiding, shop_count), other = town_at(night, moved, shop_count)
+  var has_heard = false
   for (any_actor, move) in steps {
     seat = any_actor % shop_count
-    if seat == guide and move is :search(_) { continue }  // This holds off the dawn.
-    other_hint = if seat == watcher or seat == guide { "red" } else { "blue" }
-    expect text_for(Client(watcher), act(edit one, seat, move, "red"))
-      == text_for(Client(watcher), act(edit other, seat, move, other_hint))
+    is_heard = seat == guide and move is :whisper and not has_heard
+    has_heard = has_heard or is_heard
+    other_hint = if seat == watcher { "red" } else if is_heard { "R'ed!" } else { "blue" }
+    other_move: Move = match move {
+      :search(spot) if seat != watcher => :search((spot + 1) % 6)
+      else => move
+    }
+
+    sent = text_for(Client(watcher), act(edit one, seat, move, "red"))
+    if move is :search(_) and sent.contains("--- What happened") { return }
+    expect sent == text_for(Client(watcher), act(edit other, seat, other_move, other_hint))
     for client in [Client(watcher), stranger] {
       for line in ["look", "words", "check red", "diary"] {
         expect run(edit one, client, line) == run(edit other, client, line)
       }
     }
   }
+}
+
+// Ann's is the only search that's left, but it can't bring the dawn until Cy has whispered.
+test "a search that comes too early doesn't tell whether the jar is there" {
+  var town = started()
+  for (seat, line) in [(0, "whisper a"), (1, "whisper b"), (1, "search ice"), (2, "search ice")] {
+    _ = run(edit town, Client(seat), line)
+  }
+
+  expect act(edit town, 0, :search(each(0..6)), "")
+    == [Letter { to: Client(0), text: "! Wait for your guide's whisper before you search." }]
 }
 
 type NightsPlayed = Int where 0 <= it <= 7
