@@ -74,6 +74,7 @@ spec fn actions_agree(
       name == other_name and now == other_now and (key == other_key or actor != watcher)
     (:come_back(key), :come_back(other_key)) => keys_agree(a, b, watcher, actor, key, other_key)
     (:start(deal), :start(other_deal)) => deals_agree(a, watcher, deal, other_deal)
+    (:check_words(typed), :check_words(other_typed)) => typed == other_typed or actor != watcher
     (:whisper(typed), :whisper(other_typed)) =>
       whispers_agree(a, watcher, actor, typed, other_typed)
     (:search(typed), :search(other_typed)) =>
@@ -82,7 +83,7 @@ spec fn actions_agree(
   }
 }
 
-// Everyone may learn which shop a key opened. Whoever gave it may learn that shop's secrets.
+// Everyone may learn which shop a key opened. Whoever it let in may learn that shop's secrets.
 spec fn keys_agree(
   a: Town,
   b: Town,
@@ -92,9 +93,12 @@ spec fn keys_agree(
   other_key: Text,
 ) -> Bool {
   a.seat_for_key(key) == b.seat_for_key(other_key)
-    and if actor == watcher and a.week is some(week) and b.week is some(other_week) {
-      weeks_agree(week, other_week, a.seat_for_key(key))
-    }
+    and if actor == watcher
+        and not a.has_shop(actor)
+        and a.week is some(week)
+        and b.week is some(other_week) {
+          weeks_agree(week, other_week, a.seat_for_key(key))
+        }
 }
 
 // Of a new week, a shopkeeper may learn the places, and their first colleague's jar.
@@ -105,7 +109,8 @@ spec fn deals_agree(town: Town, watcher: Client, deal: Deal, other: Deal) -> Boo
     }
 }
 
-// Only the whisperer and their colleague may learn the words.
+// Only the whisperer may learn what was typed. Their colleague may learn the words of their first
+// whisper tonight, as the town will hear them.
 spec fn whispers_agree(
   town: Town,
   watcher: Client,
@@ -116,7 +121,9 @@ spec fn whispers_agree(
   is_for_watcher = town.week is some(week)
     and town.find_seat(watcher) is some(seat)
     and town.find_seat(actor) == week.guide_of(seat)
-  if actor == watcher or is_for_watcher { return typed == other }
+    and week.view(seat).heard is none
+  if actor == watcher { return typed == other }
+  if is_for_watcher { return whisper_in(typed) == whisper_in(other) }
   (whisper_in(typed) is none) == (whisper_in(other) is none)
 }
 
@@ -132,16 +139,16 @@ spec fn searches_agree(
 ) -> Bool {
   require a.agrees_for(b, watcher)
 
-  week = a.week else return typed == other
+  if actor == watcher and typed != other { return false }
+  week = a.week else return true
   other_week = b.week else return false
-  seat = a.find_seat(actor) else return typed == other
-  spot = spot_in(week.places(), typed) else return typed == other
+  seat = a.find_seat(actor) else return true
+  spot = spot_in(week.places(), typed) else return spot_in(week.places(), other) is none
   other_spot = spot_in(week.places(), other) else return false
-  (typed == other or actor != watcher)
-    and if week.is_last_to_search(seat) {
-      week.ends_night_alike(other_week, seat, spot, other_spot)
-        and week.shows_same_jar_tomorrow(other_week, a.find_seat(watcher))
-    }
+  if week.can_end_night(seat) {
+    week.ends_night_alike(other_week, seat, spot, other_spot)
+      and week.shows_same_jar_tomorrow(other_week, a.find_seat(watcher))
+  }
 }
 
 fn whisper_in(typed: Str) -> Whisper? {

@@ -47,8 +47,11 @@ pub spec fn Week.agrees_at_dawn(self, other: Week) -> Bool {
   }
 }
 
-pub spec fn Week.is_last_to_search(self, seat: Seat) -> Bool {
-  every other, shop in @shops { other == seat or shop.searched is not none }
+// Whether this shopkeeper's search would be accepted, and is the only one that's left.
+pub spec fn Week.can_end_night(self, seat: Seat) -> Bool {
+  seat < @shops.size
+    and @shops[@guide_of(seat)].whispered is not none
+    and every other, shop in @shops { (shop.searched is none) == (other == seat) }
 }
 
 // The last search of a night is told at dawn along with the rest.

@@ -18,6 +18,8 @@ inline fn prove_for_action(
       come_back_in_both(a, b, watcher, actor, key, other_key)
     (:disconnect(now), _) => disconnect_in_both(a, b, watcher, actor, now)
     (:start(deal), :start(other_deal)) => start_in_both(a, b, watcher, actor, deal, other_deal)
+    (:check_words(typed), :check_words(other_typed)) =>
+      check_in_both(a, b, watcher, actor, typed, other_typed)
     (:whisper(typed), :whisper(other_typed)) =>
       whisper_in_both(a, b, watcher, actor, typed, other_typed)
     (:search(typed), :search(other_typed)) =>
@@ -44,13 +46,28 @@ fn ask_in_both(
   action: Action,
 ) -> ProofOnly<Bool> {
   proved require a.agrees_for(b, watcher)
-  proved require action is :look | :list_words | :check_words(_) | :read_diary
+  proved require action is :look | :list_words | :read_diary
   claim result
 
   proof seats_are_public(a, b, actor)
   proof names_are_public(a, b)
   proof looks_agree(a, b, watcher, actor)
   act_in_both(a, b, watcher, actor, action, action)
+}
+
+fn check_in_both(
+  a: Town,
+  b: Town,
+  watcher: Client,
+  actor: Client,
+  typed: Text,
+  other: Text,
+) -> ProofOnly<Bool> {
+  proved require a.agrees_for(b, watcher)
+  proved require typed == other or actor != watcher
+  claim result
+
+  act_in_both(a, b, watcher, actor, :check_words(typed), :check_words(other))
 }
 
 fn join_in_both(
