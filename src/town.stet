@@ -116,6 +116,13 @@ pub fn Town.act(edit self, client: Client, action: Action) -> List<Letter> {
     identical(@week, old @week)
   }
 
+  // Someone with no shop leaves the week as it is, unless they join once it's been deserted for ten
+  // minutes.
+  claim (old self).has_shop(client)
+    or identical(@week, old @week)
+    or action is :join(_, _, now)
+      and every keeper in old @keepers { keeper.presence is :away(since) and now - since >= 10m }
+
   // A connection that has ended keeps no shop.
   claim if action is :disconnect(_) { not @has_shop(client) }
 
