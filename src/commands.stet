@@ -44,8 +44,11 @@ pub fn run(edit town: Town, client: Client, line: Str) -> List<Letter> {
     }
   }
 
-  // The town's letters are passed on as they are.
+  // The town's letters are passed on as they are, and any other is for the player who typed.
   claim every Town.act returned letters { result == letters }
+  claim if Town.act never called {
+    every letter in result { letter.to == client }
+  }
 
   (verb, rest) = split_verb(line)
   action: Action = match verb[..] {

@@ -19,6 +19,9 @@ pub type State { town: Town, outboxes: Table<Client, Outbox> = Table(), connecti
 fn State.visit_tables(edit self, edit visitor: Visitor) { @outboxes.visit(edit visitor) }
 
 pub fn new() -> SharedState<State> {
+  // The customers differ from one run of the server to the next.
+  claim before Town.new(seed) { last Random.below(Int.max_value()) returned seed }
+
   shared_state.new(State { town: Town(Random.below(Int.max_value())) }, State.visit_tables)
 }
 
@@ -29,6 +32,9 @@ pub fn State.connect(edit self) -> Client {
   // No number is given twice, so a new connection can't inherit a shop or an outbox.
   claim old @connections_made < Int(result) <= @connections_made
   claim @outboxes.get(result) == Outbox {}
+  claim every other: Client {
+    other == result or @outboxes.get(other) == (old @outboxes).get(other)
+  }
 
   @connections_made += 1
   client = Client(@connections_made)
@@ -39,6 +45,7 @@ pub fn State.connect(edit self) -> Client {
 // Runs a line that the client typed, and posts the letters that come of it.
 pub fn State.hear(edit self, edit tx: Tx, client: Client, line: Str) {
   claim before State.post(_, _, letters) { last commands.run returned letters }
+  claim State.post.calls.size == commands.run.calls.size
 
   // A connection that has been told to close changes nothing, and any other has its line run.
   claim if (old @outboxes).get(client) is some(outbox) {
@@ -56,6 +63,7 @@ pub fn State.disconnect(edit self, edit tx: Tx, client: Client) {
   claim before State.post(_, _, letters) { last Town.act returned letters }
   claim before Town.act(_, actor, action) { actor == client and action is :disconnect(_) }
   claim Town.act called
+  claim State.post.calls.size == Town.act.calls.size
 
   @outboxes.remove(client)
   letters = @town.act(client, :disconnect(Clock.monotonic()))
