@@ -2,9 +2,14 @@
 
 ## Open questions about the spec
 - **Does a whisper with two learned words cost two jars?** Here it costs one: a whisper draws one queue at most.
-- **Is "pigeon" the same word as "pigeons"?** Here it isn't. The town knows only the spellings that it has heard, whatever their case and punctuation, so a deliberate misspelling gets past it once.
+- **Is "pigeon" the same word as "pigeons"?** Here it isn't. The town knows only the spellings that it has heard, so a deliberate misspelling gets past it once. So do "mustard's" and "mus-tard", which it hears as "mustards" and "mus tard".
+- **Must a whisper be made of real words?** Here any run of letters will do, so "itisinthebellloft" is one safe word, and players who are willing to do that can't lose. A dictionary, or a ban on words that contain a known one, would stop it, but would also refuse some private jokes.
 - **Are the places the same all week, or just the same for everyone?** Here they're both, so that the good hints run out.
 - **How long is a secret kept?** Where a jar is hidden is told only to its guide, ever. But at dawn everyone hears each whisper, where each shopkeeper searched, and whether the jar was there.
+- **Who may join?** Here anyone who can reach the server may, and nobody can be thrown out. So a stranger can sit in the free shops, abandon every week, or use up the connections so that a player who was cut off can't come back. A password for the server would keep strangers from the shops.
+- **Should a player who was cut off be told what they missed?** Here they get tonight's briefing and the diary, but not the morning's customers. If the week ended meanwhile, their key is refused, and they aren't told how it ended. The town could keep that news for them.
+- **Should `abandon` ask first?** Here it doesn't, and the rest of the line is ignored. So typing the hint "abandon hope" without `whisper` ends the week for everyone.
+- **Should waiting count as silence?** Here it does, so a player who waits half an hour for a slow colleague is cut off, and needs their key. The limit could apply only to those who have a move.
 
 ## What must always hold
 1. Only my guide is told where my jar is. Until dawn, only I hear what my guide whispers.
