@@ -93,7 +93,7 @@ fn draw_hiding() -> Hiding {
 
   var hiding: Hiding = [[0; max_shops]; last_night]
   for jar in 0..last_night * max_shops {
-    invariant Random.below.calls.size == jar
+    invariant Random.below.calls.size == jar  // So the next draw is the one for this jar.
 
     hiding[jar / max_shops][jar % max_shops] = Random.below(places.places_per_week)
   }

@@ -311,7 +311,6 @@ fn dawn_in_both(
   other_next.dawn()
   prove next.agrees_in_public(other_next)
   prove if next.ending is none { weeks_agree(next, other_next, a.find_seat(watcher)) }
-  proof names_are_public(a, b)
 
   var a_again = copy a, b_again = copy b
   prove identical(next.diary, other_next.diary) and identical(a_again.names(), b_again.names())
