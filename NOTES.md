@@ -1,15 +1,9 @@
 # Notes
 
 ## Open questions about the spec
-- **Does a whisper with two learned words cost two jars?** Here it costs one: a whisper draws one queue at most.
 - **Is "pigeon" the same word as "pigeons"?** Here it isn't. The town knows only the spellings that it has heard, so a deliberate misspelling gets past it once. So do "mustard's" and "mus-tard", which it hears as "mustards" and "mus tard".
 - **Must a whisper be made of real words?** Here any run of letters will do, so "itisinthebellloft" is one safe word, and players who are willing to do that can't lose. A dictionary, or a ban on words that contain a known one, would stop it, but would also refuse some private jokes.
-- **Are the places the same all week, or just the same for everyone?** Here they're both, so that the good hints run out.
-- **How long is a secret kept?** Where a jar is hidden is told only to its guide, ever. But at dawn everyone hears each whisper, where each shopkeeper searched, and whether the jar was there.
-- **Who may join?** Here anyone who can reach the server may, and nobody can be thrown out. So a stranger can sit in the free shops, abandon every week, or use up the connections so that a player who was cut off can't come back. A password for the server would keep strangers from the shops.
-- **Should a player who was cut off be told what they missed?** Here they get tonight's briefing and the diary, but not the morning's customers. If the week ended meanwhile, their key is refused, and they aren't told how it ended. The town could keep that news for them.
 - **Should `abandon` ask first?** Here it doesn't, and the rest of the line is ignored. So typing the hint "abandon hope" without `whisper` ends the week for everyone.
-- **Should waiting count as silence?** Here it does, so a player who waits half an hour for a slow colleague is cut off, and needs their key. The limit could apply only to those who have a move.
 
 ## What must always hold
 1. Only my guide is told where my jar is. Until dawn, only I hear what my guide whispers.
@@ -26,16 +20,18 @@
 - A word is made of the letters A to Z. Capitals are ignored, apostrophes are dropped, and other punctuation separates words. The listener gets just the words.
 - A whisper with a digit, an accent or any other character is refused. Anything that's refused costs nothing and teaches the town nothing.
 - "The" isn't part of a place's name, so it can be whispered safely on one night.
-- A whisper with a known word is still delivered, without a warning. The queue comes at dawn.
+- A whisper with a known word is still delivered, without a warning. The queue comes at dawn, and a whisper draws one queue at most.
+- Dawn makes each whisper and search public, and whether the jar was there. It never says where a missed jar was.
 - A new word is safe for everyone who whispers it on the same night.
 - A lost jar never comes back. A shop with one jar that slips twice in a night just ends with none.
-- The week's places are three look-alike pairs, out of twelve. Several jars may be in one place.
+- The week's places are three look-alike pairs, out of twelve, and stay the same all week. Several jars may be in one place.
 - Who guides whom changes every night.
 - A night has no time limit, and there's no chat.
 - A name is 1 to 16 letters, and two shopkeepers' names must differ by more than case.
 - Any shopkeeper can start or abandon a week. Nobody can join during one.
 - Hanging up between weeks frees the shop. During a week, the shop is kept and the night waits. Once all the shopkeepers have been away for ten minutes, the next `join` ends the week.
+- A player who comes back gets tonight's briefing, and can read the diary. They aren't told the customers that they missed, or how a week ended without them.
 - When a week ends, those who are connected keep their shops, and the town forgets what it learned.
 - Using a key closes the connection that had the shop, and any lines that it still has waiting are ignored. A wrong key closes the connection that tried it.
-- A connection is also closed after half an hour of silence, for a line of over 512 bytes, or when it has left more than 64 KB waiting to be sent.
+- A connection is also closed after half an hour of silence, even if it's waiting for a colleague, for a line of over 512 bytes, or when it has left more than 64 KB waiting to be sent.
 - `words` and `check` work without a shop. Nothing else about a week is shown to someone who has none.
