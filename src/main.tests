@@ -199,6 +199,24 @@ test "a shopkeeper can abandon the week, which frees the shop of one who is away
   })
 }
 
+test "a hint that begins with abandon or quit ends nothing" with scenarios {
+  with_server(() => {
+    _ = start_with_key()
+    before = send("Ann", "look\n")
+    expect send("Ann", "abandon hope\n")
+      == "! Type abandon by itself to end the week for everyone.\n"
+    expect send("Ann", "quit stalling\n") == "! Type quit by itself to hang up.\n"
+    expect receive("Bo") == "" and receive("Cy") == ""
+    expect send("Ann", "look\n") == before
+
+    _ = send("Bo", "whisper abandon hope\n")
+    expect receive("Cy").starts_with(`Bo whispers to you: "abandon hope"`)
+    _ = send("Cy", "abandon  \r\n")
+    for name in ["Ann", "Bo"] { expect receive(name).contains("Cy abandons the week.") }
+    expect write_bytes("Ann", "quit  \r\n", 1s).is_closed()
+  })
+}
+
 test "a newcomer can end a week only once everyone has been away for ten minutes" with scenarios {
   with_server(() => {
     _ = start_with_key()
