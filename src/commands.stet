@@ -50,6 +50,16 @@ pub fn run(edit town: Town, client: Client, line: Str) -> List<Letter> {
     every letter in result { letter.to == client }
   }
 
+  // The week is abandoned, or the player hung up on, just when they type that word by itself.
+  claim before Town.act(_, _, action) { (action is :abandon) == says_only(line, "abandon") }
+  claim if Town.act never called {
+    identical(town, old town)
+      and not says_only(line, "abandon")
+      and (any letter in result { letter.is_last }) == says_only(line, "quit")
+  } else {
+    not says_only(line, "quit")
+  }
+
   (verb, rest) = split_verb(line)
   action: Action = match verb[..] {
     "" => return []
@@ -69,6 +79,11 @@ pub fn run(edit town: Town, client: Client, line: Str) -> List<Letter> {
   }
 
   town.act(client, action)
+}
+
+spec fn says_only(line: Str, command: Str) -> Bool {
+  (verb, rest) = split_verb(line)
+  verb == command and rest.is_blank()
 }
 
 // A key is 16 fresh random bytes, and owes nothing to anything that a player could see.

@@ -145,7 +145,19 @@ test "no dawn or ending gives away a jar that was missed, or one that's still to
   expect text_for(stranger, one) == text_for(stranger, other)
 }
 
-type Verb = help | join | back | start | look | words | check | whisper | search | diary | abandon
+type Verb =
+  | help
+  | join
+  | back
+  | start
+  | look
+  | words
+  | check
+  | whisper
+  | search
+  | diary
+  | abandon
+  | quit
 
 test "whatever is typed, nobody is sent a control character, and a refusal changes nothing" (
   steps: List<(Seat, Verb, Text)>,
@@ -160,6 +172,33 @@ test "whatever is typed, nobody is sent a control character, and a refusal chang
       expect run(edit town, Client(0), "look") == before
     }
   }
+}
+
+test "no line of several words ends a shopkeeper's week or connection" (verb: Verb, rest: Text) {
+  if rest.is_blank() { return }
+  var town = started()
+  letters = run(edit town, Client(0), "{verb.name}{each(" ", "\t", ", ", "")}{rest}")
+  expect letters.all(letter => not letter.is_last)
+  expect text_for(Client(0), run(edit town, Client(0), "look")).contains("Monday night")
+}
+
+test "abandon and quit are refused with more after them, with or without a shop or a week" {
+  var town = if each(false, true) { started() } else { joined() }
+  client = each(Client(0), stranger)
+  rest = each(" hope", "\t!", "  0 ", " é")
+  expect run(edit town, client, "Abandon{rest}")
+    == [Letter { to: client, text: "! Type abandon by itself to end the week for everyone." }]
+  expect run(edit town, client, " QUIT{rest}")
+    == [Letter { to: client, text: "! Type quit by itself to hang up." }]
+}
+
+test "abandon and quit work at once when only blank space follows" {
+  var town = started()
+  blank = each("", "  ", "\t\r", " \u{a0}")
+  expect text_for(Client(1), run(edit town, Client(0), "abandon{blank}"))
+    .starts_with("\nAnn abandons the week.")
+  expect run(edit town, Client(0), "quit{blank}")
+    == [Letter { to: Client(0), text: "Good night.", is_last: true }]
 }
 
 // Starts a week as a player would, and plays it flawlessly. Returns where the jars were, night by
