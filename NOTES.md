@@ -3,7 +3,6 @@
 ## Open questions about the spec
 - **Is "pigeon" the same word as "pigeons"?** Here it isn't. The town knows only the spellings that it has heard, so a deliberate misspelling gets past it once. So do "mustard's" and "mus-tard", which it hears as "mustards" and "mus tard".
 - **Must a whisper be made of real words?** Here any run of letters will do, so "itisinthebellloft" is one safe word, and players who are willing to do that can't lose. A dictionary, or a ban on words that contain a known one, would stop it, but would also refuse some private jokes.
-- **Should `abandon` ask first?** Here it doesn't, and the rest of the line is ignored. So typing the hint "abandon hope" without `whisper` ends the week for everyone.
 
 ## What must always hold
 1. Only my guide is told where my jar is. Until dawn, only I hear what my guide whispers.
@@ -15,6 +14,7 @@
 7. Tomorrow's customer asks me for something that I whispered tonight, and by the last night the customers say nothing but our old hints.
 8. Knowing where one jar is tells me nothing about any other.
 9. Another connection gets my shop only with my key, which only I am told and nobody can guess.
+10. A line that's refused changes nothing, and nobody else hears of it.
 
 ## Other rules that a player would notice
 - A word is made of the letters A to Z. Capitals are ignored, apostrophes are dropped, and other punctuation separates words. The listener gets just the words.
@@ -29,6 +29,7 @@
 - A night has no time limit, and there's no chat.
 - A name is 1 to 16 letters, and two shopkeepers' names must differ by more than case.
 - Any shopkeeper can start or abandon a week. Nobody can join during one.
+- `abandon` and `quit` work at once, but only by themselves. If anything but blank space follows, the line is refused, with or without a shop or a week. With no space between, as in `quit!`, it's refused as no command at all.
 - Hanging up between weeks frees the shop. During a week, the shop is kept and the night waits. Once all the shopkeepers have been away for ten minutes, the next `join` ends the week.
 - A player who comes back gets tonight's briefing, and can read the diary. They aren't told the customers that they missed, or how a week ended without them.
 - When a week ends, those who are connected keep their shops, and the town forgets what it learned.

@@ -73,8 +73,10 @@ pub fn run(edit town: Town, client: Client, line: Str) -> List<Letter> {
     "diary" => :read_diary
     "whisper" => :whisper(rest)
     "search" => :search(rest)
-    "abandon" => :abandon
-    "quit" => return [Letter { to: client, text: "Good night.", is_last: true }]
+    "abandon" if rest.is_blank() => :abandon
+    "abandon" => return refuse(client, "Type abandon by itself to end the week for everyone.")
+    "quit" if rest.is_blank() => return [Letter { to: client, text: "Good night.", is_last: true }]
+    "quit" => return refuse(client, "Type quit by itself to hang up.")
     else => return refuse(client, "That isn't a command. Type help for the list.")
   }
 
