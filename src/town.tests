@@ -97,6 +97,14 @@ test "the town learns a whisper at dawn, and never learns a checked word" {
   expect town.check_words("?") fails :nothing_to_check
 }
 
+test "a letter stuck on a known word doesn't get it past the town" {
+  var town = started()
+  disguise = each("mustard's", "itisinthebellloft", "bath")
+  expect town.check_words(disguise).starts_with("Careful!")
+  letters = play_night(edit town, [disguise, "a", "b"], ["loft", "cellar", "baths"])
+  expect text_for(ann, letters).contains("Jars: Ann 2, Bo 3, Cy 3")
+}
+
 test "the diary has the nights that are over, and nothing of tonight" {
   var town = started()
   _ = play_night(edit town, ["mice", "soap", "pigeons"], ["loft", "cellar", "baths"])
