@@ -1,7 +1,7 @@
 // Plays whole weeks by typed lines, beside a plain model of what each player should read. The model
 // is written from NOTES.md, and calls none of the game's rules or wording.
 import ./commands
-import ./samples { between, fresh_word, joined, sample_places, text_for }
+import ./samples { between, fresh_word, joined, sample_places, started, text_for }
 import ./town { Client, Letter, Town }
 import ./week { Deal, Hiding, Night, Seat, ShopCount }
 
@@ -13,7 +13,35 @@ const titles = [
 ]
 
 // A shopkeeper whispers four new words and finds their jar, except where they depart from that.
-type Departure = says_mustard | names_a_place | says_pigeons | repeats_first_hint | misses
+type Departure =
+  | says_mustard
+  | names_a_place
+  | says_pigeons
+  | repeats_first_hint
+  | misses
+  | says_like(Lookalike)
+
+// Words that are close to one another, or to the places' names, on both sides of each limit.
+type Lookalike =
+  | s
+  | ss
+  | cat
+  | cats
+  | catss
+  | catsup
+  | cathedral
+  | ices
+  | icy
+  | bel
+  | bells
+  | rebellion
+  | bat
+  | bath
+  | bathtub
+  | drain
+  | pigeon
+  | pigeonhole
+  | clockhouse
 
 // One shopkeeper's night.
 data Turn { words: List<Text>, spot: Int, has_whispered: Bool = false, has_searched: Bool = false }
@@ -46,6 +74,7 @@ fn Model.plan_turn(self, seat: Int, departures: [(Night, Seat, Departure)]) -> T
       :names_a_place => turn.words[1] = "ice"
       :says_pigeons => turn.words[2] = "pigeons"
       :repeats_first_hint => turn.words[3] = fresh_word(0, 0) + "d".repeat(30)
+      :says_like(word) => turn.words[Int(word) % 4] = word.name
       :misses => turn.spot = (turn.spot + 1) % 6
     }
   }
@@ -105,12 +134,39 @@ fn Model.waiting(self) -> Text {
 
 fn quote_each(words: [Text]) -> Text { words.map(word => "\"{word}\"").join(", ") }
 
+// Whether `listed` gives `word` away, found by trying every run of the word's letters.
+fn betrays(listed: Str, word: Str) -> Bool {
+  if word == listed or word == "{listed}s" or "{word}s" == listed { return true }
+  for start in 0..word.size {
+    for end in start + 4..=min(word.size, start + listed.size) {
+      if word[start..end] == listed or "{word[start..end]}s" == listed { return true }
+    }
+  }
+
+  false
+}
+
+fn known_among(words: [Text], list: [Text]) -> List<Text> {
+  var known_words = List<Text>()
+  for word in words {
+    if list.any(listed => betrays(listed, word)) { known_words.push_unique(word) }
+  }
+
+  known_words
+}
+
+fn verdict(words: [Text], list: [Text]) -> Text {
+  known_words = known_among(words, list)
+  if known_words.is_empty() { return "Safe tonight: {quote_each(Set.of(words).keys())}." }
+  "Careful! The town knows {quote_each(known_words)}."
+}
+
 fn Model.settle_night(edit self) {
   var report = "\n--- What happened on {days[@day]} night ---"
   for seat, turn in @turns {
     colleague = @colleague(seat)
     report += "\n{names[seat]} whispered \"{@hint(seat)}\" to {names[colleague]}."
-    known_words = turn.words.filter(word => @known.has(word))
+    known_words = known_among(turn.words, @known)
     if not known_words.is_empty() {
       @jars[seat] = max(@jars[seat] - 1, 0)
       report += "\n  But the town knew {quote_each(known_words)}."
@@ -179,13 +235,7 @@ fn expect_same_answers(edit town: Town, model: Model, seat: Int) {
   }
 
   words: List<Text> = ["owl", "mice", "soap", "eels"] + model.turns[seat].words
-  known_words = words.filter(word => model.known.has(word))
-  expect ask(edit town, seat, "check {words.join(" ")}")
-    == if known_words.is_empty() {
-      "Safe tonight: {quote_each(words)}."
-    } else {
-      "Careful! The town knows {quote_each(known_words)}."
-    }
+  expect ask(edit town, seat, "check {words.join(" ")}") == verdict(words, model.known)
 }
 
 // Goes round the shops from `first`, each time whispering and then searching if they can. Returns
@@ -284,4 +334,42 @@ test "the model agrees on a narrow win, and on a loss on the last night" {
   ]
   if each(false, true) { departures.push((7, 5, :misses)) }
   play_week([[5, 0, 3, 3, 1, 2]; 7], 6, 2, departures)
+}
+
+// With so few letters, words often hold one another, or differ by an "s".
+type Glyph = a | s
+type Spelling = List<Glyph> where 1 <= it.size <= 7
+type Hint = List<Spelling> where 1 <= it.size <= 4
+
+fn spell(hint: Hint) -> List<Text> { hint.map(word => word.map(glyph => glyph.name).join("")) }
+
+test "a queue comes just when a check at any time that night would have warned of it" (
+  nights: [[Hint; 3]; 3],
+) {
+  var town = started()
+  var list = "mustard {titles.join(" ")}".words().map(word => Text(word))
+  var jars = [3, 3, 3]
+  for hints in nights {
+    whispers = hints.map(hint => spell(hint))
+    var letters = List<Letter>()
+    for step in 0..6 {
+      for seat, words in whispers {
+        expect ask(edit town, seat, "check {words.join(" ")}") == verdict(words, list)
+      }
+
+      mover = step % 3
+      line = if step < 3 { "whisper {whispers[mover].join(" ")}" } else { "search {titles[mover]}" }
+      letters = type_line(edit town, mover, line)
+    }
+
+    dawn = text_for(Client(0), letters)
+    for seat, words in whispers {
+      was_warned = verdict(words, list).starts_with("Careful!")
+      expect dawn.contains("strips a jar from {names[seat]}'s") == was_warned
+      if was_warned { jars[seat] -= 1 }
+    }
+
+    expect dawn.contains("Jars: Ann {jars[0]}, Bo {jars[1]}, Cy {jars[2]}\n")
+    for words in whispers { list += words }
+  }
 }

@@ -30,3 +30,12 @@ pub fn read_words(typed: Str) -> List<Word> fails Mumble {
 pub fn read_whisper(typed: Str) -> Whisper fails Mumble {
   Whisper.of(read_words(typed)) else fail Mumble.wrong_length
 }
+
+// Whether a town that has `listed` on its list knows `word` because of it.
+pub spec fn gives_away(listed: [u8], word: [u8]) -> Bool {
+  word == listed
+    or word == listed + "s"
+    or word + "s" == listed
+    or listed.size >= 4 and word.contains(listed)
+    or listed.size >= 5 and listed.ends_with("s") and word.contains(listed[..listed.size - 1])
+}

@@ -3,7 +3,7 @@
 part week_secrecy, proofs/week
 
 import ./places { Places, Spot }
-import ./speech { Whisper, Word }
+import ./speech { Whisper, Word, gives_away }
 
 pub const min_shops = 3
 pub const max_shops = 6
@@ -125,10 +125,14 @@ pub fn Week.street(self) -> Street {
 // Returns those of `words` that would draw a queue tonight.
 pub fn Week.known_among(self, words: [Word]) -> List<Word> {
   claim every word: Word {
-    result.has(word) == (words.has(word) and @vocabulary.has(word))
+    result.has(word) == (words.has(word) and @knows(word))
   }
 
   words.filter(word => @vocabulary.has(word))
+}
+
+spec fn Week.knows(self, word: Word) -> Bool {
+  any listed in @vocabulary { gives_away(listed, word) }
 }
 
 // How many seats along each guide's colleague sits. It changes nightly, so everyone guides
@@ -292,7 +296,7 @@ fn Week.report(self, seat: Seat) -> Report {
   claim (result.known_words.size > 0) == @has_used_known_word(seat)
   claim result.colleague == @colleague_of(seat)
   claim every word: Word {
-    result.known_words.has(word) == (result.whispered.has(word) and @vocabulary.has(word))
+    result.known_words.has(word) == (result.whispered.has(word) and @knows(word))
   }
 
   claim result.jars == max(@shops[seat].jars - @slips(seat), 0)
@@ -316,7 +320,7 @@ spec fn Week.has_found_jar(self, seat: Seat) -> Bool {
 }
 
 spec fn Week.has_used_known_word(self, seat: Seat) -> Bool {
-  @shops[seat].whispered is some(words) and any word in words { @vocabulary.has(word) }
+  @shops[seat].whispered is some(words) and any word in words { @knows(word) }
 }
 
 spec fn Week.slips(self, seat: Seat) -> Int {
