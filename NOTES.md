@@ -1,15 +1,14 @@
 # Notes
 
 ## Open questions about the spec
-- **Is "pigeon" the same word as "pigeons"?** Here it isn't. The town knows only the spellings that it has heard, so a deliberate misspelling gets past it once. So do "mustard's" and "mus-tard", which it hears as "mustards" and "mus tard".
-- **Must a whisper be made of real words?** Here any run of letters will do, so "itisinthebellloft" is one safe word, and players who are willing to do that can't lose. A dictionary, or a ban on words that contain a known one, would stop it, but would also refuse some private jokes.
+None.
 
 ## What must always hold
 1. Only my guide is told where my jar is. Until dawn, only I hear what my guide whispers.
 2. Every night I guide one colleague and one colleague guides me, among the same places that everyone sees.
-3. The town knows "mustard", the words in the place names and what we whispered on earlier nights, and nothing else.
-4. What I'm told of the town's vocabulary holds all night. A queue takes a jar from me if I whisper a word that it knows, and never otherwise.
-5. If we all whisper new words and find our jars, every shop stays open and we win.
+3. The town's list has "mustard", the words in the place names and what we whispered on earlier nights, just as we whispered it, and nothing else. The town knows a word only if that list gives it away, as README.md says.
+4. A queue takes a jar from me just when `check`, at any time that night, would have warned me of a word in my whisper. Nothing whispered tonight changes what `check` says before dawn.
+5. If we all whisper words that the town doesn't know and find our jars, every shop stays open and we win.
 6. We win only by getting through seven nights with a jar in every shop.
 7. Tomorrow's customer asks me for something that I whispered tonight, and by the last night the customers say nothing but our old hints.
 8. Knowing where one jar is tells me nothing about any other.
@@ -22,7 +21,8 @@
 - "The" isn't part of a place's name, so it can be whispered safely on one night.
 - A whisper with a known word is still delivered, without a warning. The queue comes at dawn, and a whisper draws one queue at most.
 - Dawn makes each whisper and search public, and whether the jar was there. It never says where a missed jar was.
-- A new word is safe for everyone who whispers it on the same night.
+- A word that the town doesn't know is safe for everyone who whispers it on the same night.
+- The morning's customer prefers a word that drew no queue, and then a long one. So after "rebellion cat" is caught by "bell", they ask for "cat".
 - A lost jar never comes back. A shop with one jar that slips twice in a night just ends with none.
 - The week's places are three look-alike pairs, out of twelve, and stay the same all week. Several jars may be in one place.
 - Who guides whom changes every night.

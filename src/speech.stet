@@ -31,6 +31,24 @@ pub fn read_whisper(typed: Str) -> Whisper fails Mumble {
   Whisper.of(read_words(typed)) else fail Mumble.wrong_length
 }
 
+// Returns the listed word by which the town knows `word`. That's the word itself if it's listed,
+// and otherwise the first in alphabetical order that gives it away.
+pub fn find_source(list: Set<Word>, word: Word) -> Word? {
+  claim (result is not none) == any listed in list { gives_away(listed, word) }
+
+  if list.has(word) { return word }
+  list.filter(listed => is_heard_in(listed, word)).keys().min()
+}
+
+// A word of under four letters is heard only by itself, give or take an "s".
+fn is_heard_in(listed: Str, word: Str) -> Bool {
+  claim result == gives_away(listed, word)
+
+  stem = if listed.size >= 5 { listed.trim_suffix("s") } else { listed }
+  if stem.size >= 4 and word.contains(stem) { return true }
+  word == listed or word.strip_suffix("s") == listed or listed.strip_suffix("s") == word
+}
+
 // Whether a town that has `listed` on its list knows `word` because of it.
 pub spec fn gives_away(listed: [u8], word: [u8]) -> Bool {
   word == listed

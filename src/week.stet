@@ -124,11 +124,9 @@ pub fn Week.street(self) -> Street {
 
 // Returns those of `words` that would draw a queue tonight.
 pub fn Week.known_among(self, words: [Word]) -> List<Word> {
-  claim every word: Word {
-    result.has(word) == (words.has(word) and @knows(word))
-  }
+  claim every word: Word { result.has(word) == (words.has(word) and @knows(word)) }
 
-  words.filter(word => @vocabulary.has(word))
+  words.filter(word => speech.find_source(@vocabulary, word) is not none)
 }
 
 spec fn Week.knows(self, word: Word) -> Bool {

@@ -61,7 +61,7 @@ test "a new word is safe for everyone tonight, and for nobody tomorrow" {
   play_night(edit week, [["pigeons"], ["pigeons", "pigeons"], ["soap"]], [0, 1, 2])
   expect shelves(week) == [3, 3, 3]
   play_night(edit week, [["pigeon"], ["mice"], ["wet", "pigeons"]], [0, 1, 2])
-  expect shelves(week) == [3, 3, 2]
+  expect shelves(week) == [2, 3, 2]
 }
 
 test "a queue takes one jar however many words drew it, and a missed jar costs another" {
