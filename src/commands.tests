@@ -36,6 +36,10 @@ fn act(edit town: Town, seat: Seat, move: Move, hint: Str) -> List<Letter> {
   run(edit town, client, line)
 }
 
+fn answer(edit town: Town, seat: Seat, line: Str) -> Text {
+  text_for(Client(seat), run(edit town, Client(seat), line))
+}
+
 // Two towns differ in every secret that isn't the watcher's, and the same kinds of move are made
 // in each.
 test "until dawn, nothing that a player is sent depends on another's secret" (
@@ -199,6 +203,50 @@ test "abandon and quit work at once when only blank space follows" {
     .starts_with("\nAnn abandons the week.")
   expect run(edit town, Client(0), "quit{blank}")
     == [Letter { to: Client(0), text: "Good night.", is_last: true }]
+}
+
+test "check, dawn and the diary say which listed word gave a word away" {
+  among: places.Places = [
+    :bell_loft,
+    :drained_baths,
+    :dry_fountain,
+    :puppet_theatre,
+    :stopped_clock,
+    :wax_museum,
+  ]
+  var town = started(Deal { places: among, hiding: [[0; 6]; 7] })
+  expect answer(edit town, 0, "check mustard's itisinthebellloft clock")
+    == `Careful! The town knows "mustards" (from "mustard"), `
+      + `"itisinthebellloft" (from "bell"), "clock".`
+  expect answer(edit town, 0, "check bath bathtub rebellion waxs")
+    == `Careful! The town knows "bath" (from "baths"), "bathtub" (from "baths"), `
+      + `"rebellion" (from "bell"), "waxs" (from "wax").`
+  expect answer(edit town, 0, "check waxy laundry bel drain")
+    == `Safe tonight: "waxy", "laundry", "bel", "drain".`
+
+  expect answer(edit town, 0, "whisper bells bath") == `You whisper to Bo: "bells bath"`
+  expect answer(edit town, 1, "look").contains(`Ann whispers to you: "bells bath"`)
+  _ = answer(edit town, 1, "whisper pigeons cat")
+  expect answer(edit town, 2, "check pigeon cats") == `Safe tonight: "pigeon", "cats".`
+  _ = answer(edit town, 2, "whisper pigeonhole")
+  for seat in 0..2 { _ = answer(edit town, seat, "search loft") }
+  dawn = answer(edit town, 2, "search loft")
+  monday = """
+    Ann whispered "bells bath" to Bo.
+      But the town knew "bells" (from "bell"), "bath" (from "baths").
+    """
+  expect dawn.contains(monday) and dawn.contains("Jars: Ann 2, Bo 3, Cy 3")
+
+  expect answer(edit town, 0, "words").starts_with("""
+    The town knows 18 words:
+      bath baths bell bells cat clock drained dry
+      fountain loft museum mustard pigeonhole pigeons puppet stopped
+      theatre wax
+    """)
+  expect answer(edit town, 0, "check bells pigeon cats cathedral pigeonholes")
+    == `Careful! The town knows "bells", "pigeon" (from "pigeons"), "cats" (from "cat"), `
+      + `"pigeonholes" (from "pigeonhole").`
+  expect answer(edit town, 0, "diary").contains(monday)
 }
 
 // Starts a week as a player would, and plays it flawlessly. Returns where the jars were, night by

@@ -103,7 +103,7 @@ spec fn is_old_hint(diary: [List<Report>], hint: Whisper) -> Bool {
 fn most_striking_word(report: Report) -> Word {
   claim report.whispered.has(result)
 
-  report.whispered.max_by(word => (not report.known_words.has(word), word.size))
+  report.whispered.max_by(word => (report.known_words.all(known => known.word != word), word.size))
     else panic("a whisper has a word")
 }
 

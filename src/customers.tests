@@ -3,7 +3,7 @@ import ./samples { fresh_word }
 
 const names: List<Text> = ["Ann", "Bo", "Cy", "Di", "Ed", "Flo"]
 
-fn report_of(whispered: Whisper, known_words: List<Word> = []) -> Report {
+fn report_of(whispered: Whisper, known_words: List<speech.KnownWord> = []) -> Report {
   Report { colleague: 0, whispered, known_words, searched: 0, found: true, jars: 3 }
 }
 
@@ -12,7 +12,11 @@ fn diary_of(nights: Size) -> List<List<Report>> {
 }
 
 expect most_striking_word(report_of(["the", "pigeons", "nest"])) == "pigeons"
-expect most_striking_word(report_of(["mustard", "owl"], known_words: ["mustard"])) == "owl"
+
+test "a customer passes over a word that drew a queue" {
+  known = speech.KnownWord { word: each("mustard", "mustards"), source: "mustard" }
+  expect most_striking_word(report_of([known.word, "owl"], known_words: [known])) == "owl"
+}
 
 test "each counter is asked for its keeper's word, and only old hints are quoted" (seed: Int) {
   nights = each(1..=7)

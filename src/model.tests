@@ -146,10 +146,15 @@ fn betrays(listed: Str, word: Str) -> Bool {
   false
 }
 
+// Returns those of `words` that the town knows, as a player reads them.
 fn known_among(words: [Text], list: [Text]) -> List<Text> {
   var known_words = List<Text>()
   for word in words {
-    if list.any(listed => betrays(listed, word)) { known_words.push_unique(word) }
+    if list.has(word) {
+      known_words.push_unique("\"{word}\"")
+    } else if list.sorted().first_where(listed => betrays(listed, word)) is some(source) {
+      known_words.push_unique("\"{word}\" (from \"{source}\")")
+    }
   }
 
   known_words
@@ -158,7 +163,7 @@ fn known_among(words: [Text], list: [Text]) -> List<Text> {
 fn verdict(words: [Text], list: [Text]) -> Text {
   known_words = known_among(words, list)
   if known_words.is_empty() { return "Safe tonight: {quote_each(Set.of(words).keys())}." }
-  "Careful! The town knows {quote_each(known_words)}."
+  "Careful! The town knows {known_words.join(", ")}."
 }
 
 fn Model.settle_night(edit self) {
@@ -169,7 +174,7 @@ fn Model.settle_night(edit self) {
     known_words = known_among(turn.words, @known)
     if not known_words.is_empty() {
       @jars[seat] = max(@jars[seat] - 1, 0)
-      report += "\n  But the town knew {quote_each(known_words)}."
+      report += "\n  But the town knew {known_words.join(", ")}."
       report += "\n  A silent queue strips a jar from {names[seat]}'s shelves."
     }
 

@@ -6,6 +6,9 @@ pub const max_whisper_words = 4
 pub type Word = Text where it.size > 0 and it.bytes.all(byte => byte is 'a'..='z')
 pub type Whisper = List<Word> where 1 <= it.size <= max_whisper_words
 
+// A word that the town knows. `source` is the listed word that gave it away, which may be itself.
+pub data KnownWord { word: Word, source: Word }
+
 pub table Mumble | reason: Str {
   not_letters    | "Use the letters A to Z, and spell out any number."
   wrong_length   | "A whisper is one to four words."
@@ -35,6 +38,7 @@ pub fn read_whisper(typed: Str) -> Whisper fails Mumble {
 // and otherwise the first in alphabetical order that gives it away.
 pub fn find_source(list: Set<Word>, word: Word) -> Word? {
   claim (result is not none) == any listed in list { gives_away(listed, word) }
+  claim if result is some(source) { is_source(list, source, word) }
 
   if list.has(word) { return word }
   list.filter(listed => is_heard_in(listed, word)).keys().min()
@@ -56,4 +60,11 @@ pub spec fn gives_away(listed: [u8], word: [u8]) -> Bool {
     or word + "s" == listed
     or listed.size >= 4 and word.contains(listed)
     or listed.size >= 5 and listed.ends_with("s") and word.contains(listed[..listed.size - 1])
+}
+
+pub spec fn is_source(list: Set<Word>, source: Word, word: Word) -> Bool {
+  if list.has(word) { return source == word }
+  list.has(source)
+    and gives_away(source, word)
+    and every listed in list { source <= listed or not gives_away(listed, word) }
 }

@@ -1,7 +1,7 @@
 // What the players read about a week. `names` has the shopkeepers' names, in order of seats.
 // Nothing here is given the Week, so the only secrets that a text can tell are those in a View.
 import ./places { Place, Places }
-import ./speech { Word }
+import ./speech { KnownWord, Word }
 import ./week { Ending, Night, Report, Street, View, full_shelf, last_night }
 
 const days = ["Monday", "Tuesday", "Wednesday", "Thursday", "Friday", "Saturday", "Sunday"]
@@ -67,9 +67,9 @@ pub fn vocabulary(known_words: Set<Word>) -> Text {
   "The town knows {words.size} words:\n{rows.join("\n")}"
 }
 
-pub fn verdict(words: [Word], known_words: [Word]) -> Text {
+pub fn verdict(words: [Word], known_words: [KnownWord]) -> Text {
   if known_words.is_empty() { return "Safe tonight: {list_words(words)}." }
-  "Careful! The town knows {list_words(known_words)}."
+  "Careful! The town knows {list_known(known_words)}."
 }
 
 // Names those who could act now, and not those who are only waiting for their guide.
@@ -94,7 +94,7 @@ fn night_report(night: Night, reports: [Report], places: Places, names: [Text]) 
     colleague = names[report.colleague]
     lines.push("{names[seat]} whispered {quote(report.whispered)} to {colleague}.")
     if not report.known_words.is_empty() {
-      lines.push("  But the town knew {list_words(report.known_words)}.")
+      lines.push("  But the town knew {list_known(report.known_words)}.")
       lines.push("  A silent queue strips a jar from {names[seat]}'s shelves.")
     }
 
@@ -123,6 +123,15 @@ fn search_result(name: Str, report: Report, places: Places) -> Text {
 }
 
 fn list_words(words: [Word]) -> Text { Set.of(words).map(word => quote([word])).join(", ") }
+
+fn list_known(known_words: [KnownWord]) -> Text {
+  Set.of(known_words).map(known => quote_with_source(known)).join(", ")
+}
+
+fn quote_with_source(known: KnownWord) -> Text {
+  if known.source == known.word { return quote([known.word]) }
+  "{quote([known.word])} (from {quote([known.source])})"
+}
 
 pub fn closing(ending: Ending, street: Street, vocabulary_size: Size, names: [Text]) -> Text {
   match ending {

@@ -3,7 +3,7 @@
 part week_secrecy, proofs/week
 
 import ./places { Places, Spot }
-import ./speech { Whisper, Word, gives_away }
+import ./speech { KnownWord, Whisper, Word, gives_away, is_source }
 
 pub const min_shops = 3
 pub const max_shops = 6
@@ -29,7 +29,7 @@ type Shop { jars: Jars, whispered: Whisper? = none, searched: Spot? = none }
 pub data Report {
   colleague: Seat,
   whispered: Whisper,
-  known_words: List<Word>,  // those that the town knew already, which drew a queue
+  known_words: List<KnownWord>,  // those that the town knew already, which drew a queue
   searched: Spot,
   found: Bool,
   jars: Jars,  // what the shop has left
@@ -123,10 +123,14 @@ pub fn Week.street(self) -> Street {
 }
 
 // Returns those of `words` that would draw a queue tonight.
-pub fn Week.known_among(self, words: [Word]) -> List<Word> {
-  claim every word: Word { result.has(word) == (words.has(word) and @knows(word)) }
+pub fn Week.known_among(self, words: [Word]) -> List<KnownWord> {
+  claim every word: Word {
+    (any known in result { known.word == word }) == (words.has(word) and @knows(word))
+  }
 
-  words.filter(word => speech.find_source(@vocabulary, word) is not none)
+  claim every known in result { is_source(@vocabulary, known.source, known.word) }
+
+  words.filter_map(word => KnownWord { word, source: try speech.find_source(@vocabulary, word) })
 }
 
 spec fn Week.knows(self, word: Word) -> Bool {
@@ -293,10 +297,7 @@ fn Week.report(self, seat: Seat) -> Report {
   claim result.found == @has_found_jar(seat)
   claim (result.known_words.size > 0) == @has_used_known_word(seat)
   claim result.colleague == @colleague_of(seat)
-  claim every word: Word {
-    result.known_words.has(word) == (result.whispered.has(word) and @knows(word))
-  }
-
+  claim result.known_words == @known_among(result.whispered)
   claim result.jars == max(@shops[seat].jars - @slips(seat), 0)
 
   shop = @shops[seat]
