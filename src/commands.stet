@@ -2,6 +2,7 @@
 import codec
 import random
 import ./places
+import ./story
 import ./town { Action, Client, Letter, Town, refuse, reply }
 import ./week { Deal, Hiding, last_night, max_shops }
 
@@ -16,6 +17,7 @@ const help = """
   them there with a whisper. Someone else does the same for you.
   The town overhears everything. It starts out knowing "mustard" and the words
   in the places' names, and at each dawn it learns all that was whispered.
+  {story.catches_more}
   You have three jars. You lose one if you search the wrong place, and one if
   your whisper has any word that the town knows.
   You all win if every shop still has a jar after seven nights.
@@ -24,7 +26,7 @@ const help = """
     join NAME      take a shop
     start          begin the week, once there are three to six of you
     look           see how things stand
-    words          list every word that the town knows
+    words          see the town's list of words
     check WORDS    ask, unheard, whether the town knows these
     whisper WORDS  guide your colleague, once a night, in one to four words
     search PLACE   go after your own jar, once a night

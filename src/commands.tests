@@ -305,6 +305,13 @@ test "each week draws its places afresh, and any of them can come up" {
   expect places.Place.all.all(place => seen.contains(place.title()))
 }
 
+test "the help, the opening and the list of words warn of plurals and hidden words" {
+  var town = joined()
+  for line in ["help", "words", "start", "words"] {
+    expect answer(edit town, 0, line).contains("catches plurals, and words hidden in longer ones")
+  }
+}
+
 test "a blank line is ignored, and each command in the help is understood" {
   var town = joined()
   expect run(edit town, stranger, " \t").is_empty()

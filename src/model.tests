@@ -234,7 +234,8 @@ fn ask(edit town: Town, seat: Int, line: Str) -> Text {
 fn expect_same_answers(edit town: Town, model: Model, seat: Int) {
   expect ask(edit town, seat, "look") == "{model.briefing(seat)}\n{model.waiting()}"
   expect ask(edit town, seat, "words").words().list().join(" ")
-    == "The town knows {model.known.size} words: {model.known.sorted().join(" ")}"
+    == "The town knows {model.known.size} words: {model.known.sorted().join(" ")} "
+      + "The town also catches plurals, and words hidden in longer ones."
   if model.day > 0 {
     expect ask(edit town, seat, "diary") == model.reports.join("\n")
   }

@@ -10,6 +10,8 @@ fn day_of(night: Night) -> Text { days[night - 1] }
 
 pub fn quote(words: [Word]) -> Text { "\"{words.join(" ")}\"" }
 
+pub const catches_more = "The town also catches plurals, and words hidden in longer ones."
+
 pub const opening = """
 
   The town is running out of mustard. Each of you has {full_shelf} jars, and sells one a day.
@@ -17,6 +19,7 @@ pub const opening = """
   The town is listening. It knows "mustard", and every word in the places' names.
   Whatever you whisper tonight, it will know tomorrow. Whisper a word that it
   knows, and a queue takes one of your jars. To be sure, type check WORDS first.
+  {catches_more}
   Keep a jar in every shop for seven nights.
   """
 
@@ -58,13 +61,15 @@ pub fn what_was_heard(view: View, places: Places, names: [Text]) -> Text {
 
 pub fn setting_out(place: Place) -> Text { "You slip out to the {place.title()}." }
 
-pub const vocabulary_between_weeks =
-  `The town knows "mustard". When the week begins, it will know the places' names too.`
+pub const vocabulary_between_weeks = """
+  The town knows "mustard". When the week begins, it will know the places' names too.
+  {catches_more}
+  """
 
 pub fn vocabulary(known_words: Set<Word>) -> Text {
   words = known_words.keys().sorted()
   rows = words.chunks(8).map(row => "  {row.join(" ")}")
-  "The town knows {words.size} words:\n{rows.join("\n")}"
+  "The town knows {words.size} words:\n{rows.join("\n")}\n{catches_more}"
 }
 
 pub fn verdict(words: [Word], known_words: [KnownWord]) -> Text {

@@ -86,6 +86,7 @@ test "the town learns a whisper at dawn, and never learns a checked word" {
     The town knows 13 words:
       baths bell cellar cheese clock drained dry fountain
       house ice loft mustard stopped
+    The town also catches plurals, and words hidden in longer ones.
     """
   expect town.check_words("Pigeons, owls") == `Safe tonight: "pigeons", "owls".`
   _ = play_night(edit town, ["mice", "soap", "pigeons"], ["loft", "cellar"])
