@@ -85,6 +85,20 @@ def play():
         ending = player.read_through("Type start to begin")
         assert "=== You lose ===" in ending and ending.count("shelves are bare") == 6, ending
 
+    # The longest diary: everyone is caught twice, each time by four of the longest words.
+    players[0].send("start")
+    for night in range(6):
+        jars = read_briefings(players)
+        ending = " " if night >= 4 else "s "
+        whispers = [longest_whisper(night % 4, seat) + " " for seat in range(6)]
+        play_night(players, jars, [words.replace("z ", ending).strip() for words in whispers])
+    read_briefings(players)
+    for player in players:
+        player.send("diary")
+        player.send("look")
+        diary = player.read_through("Jars:")
+        assert diary.count('s")') == 2 * 6 * 4 and diary.count("What happened") == 6, diary
+
 
 command = [os.environ["PROGRAM"], "--listen", f"127.0.0.1:{PORT}"]
 server = subprocess.Popen(command, stdout=subprocess.PIPE)
