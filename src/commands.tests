@@ -171,8 +171,8 @@ test "whatever is typed, nobody is sent a control character, and a refusal chang
     before = run(edit town, Client(0), "look")
     letters = run(edit town, Client(seat), "{verb.name} {rest}")
     expect letters.all(letter => letter.text.bytes.all(byte => byte is '\n' | ' '..='~'))
-    if letters is [only] and only.text.starts_with("! ") {
-      expect only.to == Client(seat)
+    if letters.any(letter => letter.text.starts_with("! ")) {
+      expect letters is [only] and only.to == Client(seat)
       expect run(edit town, Client(0), "look") == before
     }
   }
