@@ -1,5 +1,5 @@
 // Plays whole weeks by typed lines, beside a plain model of what each player should read. The model
-// is written from NOTES.md, and calls none of the game's rules or wording.
+// is written from NOTES.md and README.md, and calls none of the game's rules or wording.
 import ./commands
 import ./samples { between, fresh_word, joined, sample_places, started, text_for }
 import ./town { Client, Letter, Town }

@@ -116,6 +116,9 @@ pub fn Town.act(edit self, client: Client, action: Action) -> List<Letter> {
     identical(@week, old @week)
   }
 
+  // The town's list stays as it stood at nightfall, whatever anyone does before dawn.
+  claim learns_only_at_dawn(old @week, @week)
+
   // Someone with no shop leaves the week as it is, unless they join once it's been deserted for ten
   // minutes.
   claim (old self).has_shop(client)
@@ -145,6 +148,12 @@ pub spec fn mail(letters: [Letter], client: Client) -> [Letter] {
 
 spec fn Town.may_be_sent(self, letters: [Letter], actor: Client) -> Bool {
   every letter in letters { letter.to == actor or @has_shop(letter.to) }
+}
+
+spec fn learns_only_at_dawn(before: Week?, after: Week?) -> Bool {
+  if before is some(earlier) and after is some(later) and later.night == earlier.night {
+    identical(later.vocabulary, earlier.vocabulary)
+  }
 }
 
 spec fn connected(keepers: [Keeper]) -> [Keeper] {
@@ -347,6 +356,7 @@ fn Town.search(edit self, client: Client, typed: Str) -> List<Letter> {
       and week.view(seat).searched is none)
   claim if succeeds { (old self).may_be_sent(result, client) }
   claim @keepers == old @keepers or @week is none and @keepers == connected(old @keepers)
+  claim learns_only_at_dawn(old @week, @week)
 
   seat = @seat_of(client)
   var week = @week else fail Refusal.no_week

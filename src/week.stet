@@ -233,6 +233,16 @@ spec fn Week.differs_only_at(self, seat: Seat, before: Week) -> Bool {
     and every other in 0..@shops.size { other == seat or @shops[other] == before.shops[other] }
 }
 
+// Checking my whisper at any time that night gives the very words that dawn holds against me.
+pub proof fn check_foretells_the_queue(earlier: Week, at_dawn: Week, seat: Seat) {
+  require identical(earlier.vocabulary, at_dawn.vocabulary) and seat < at_dawn.shops.size
+
+  claim if at_dawn.report(seat) returns report {
+    report.known_words == earlier.known_among(report.whispered)
+      and at_dawn.has_used_known_word(seat) == (earlier.known_among(report.whispered).size > 0)
+  }
+}
+
 // A night that isn't over always has someone whose whisper or search would be accepted.
 pub proof fn someone_can_always_act(week: Week) {
   require not week.is_night_over()
