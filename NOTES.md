@@ -13,7 +13,7 @@ None.
 7. Tomorrow's customer asks me for something that I whispered tonight, and by the last night the customers say nothing but our old hints.
 8. Knowing where one jar is tells me nothing about any other.
 9. Another connection gets my shop only with my key, which only I am told and nobody can guess.
-10. A line that's refused changes nothing, and nobody else hears of it.
+10. A line that's refused changes nothing, and nobody else hears of it. A wrong key or a line of over 512 bytes still closes the connection, as below, and the others hear if that leaves a shop without its keeper.
 
 ## Other rules that a player would notice
 - A word is made of the letters A to Z. Capitals are ignored, apostrophes are dropped, and other punctuation separates words. The listener gets just the words.
