@@ -1,19 +1,23 @@
 # Notes
 
 ## Open questions about the spec
-None.
+- Should the last two players be able to excuse one of them on Sunday, when there's no next night to play? For now it's refused as on any night, since Sunday itself may have to start again.
+- Should the notice that an excused player is away still say "Wait for them, or type abandon"? Nobody is waiting for them. For now it does, as the ticket keeps the old notice wherever `excuse` would be refused.
 
 ## What must always hold
 1. Only my guide is told where my jar is. Until dawn, only I hear what my guide whispers.
-2. Every night I guide one colleague and one colleague guides me, among the same places that everyone sees.
+2. Every night that I play, I'm paired to guide one colleague and to be guided by one, among the same places that everyone sees.
 3. The town's list has "mustard", the words in the place names and what we whispered on earlier nights, just as we whispered it, and nothing else. The town knows a word only if that list gives it away, as README.md says.
 4. A queue takes a jar from me just when `check`, at any time that night, would have warned me of a word in my whisper. Nothing whispered tonight changes what `check` says before dawn.
 5. If we all whisper words that the town doesn't know and find our jars, every shop stays open and we win.
 6. We win only by getting through seven nights with a jar in every shop.
-7. Tomorrow's customer asks me for something that I whispered tonight, and by the last night the customers say nothing but our old hints.
+7. I get a customer tomorrow just if I whisper tonight. They ask me for something that I whispered, and by the last night the customers say nothing but our old hints.
 8. Knowing where one jar is tells me nothing about any other.
 9. Another connection gets my shop only with my key, which only I am told and nobody can guess.
 10. A line that's refused changes nothing, and nobody else hears of it. A wrong key or a line of over 512 bytes still closes the connection, as below, and the others hear if that leaves a shop without its keeper.
+11. Excusing someone never costs any shop a jar, and never saves one that a whisper or search already made would lose.
+12. The night never waits for an excused player, or for a move that can't be made, and no night counts without a whisper.
+13. From the moment I'm excused until I play again, I'm told no new secret.
 
 ## Other rules that a player would notice
 - A word is made of the letters A to Z. Capitals are ignored, apostrophes are dropped, and other punctuation separates words. The listener gets just the words.
@@ -25,12 +29,19 @@ None.
 - The morning's customer prefers a word that drew no queue, and then a long one. So after "rebellion cat" is caught by "bell", they ask for "cat".
 - A lost jar never comes back. A shop with one jar that slips twice in a night just ends with none.
 - The week's places are three look-alike pairs, out of twelve, and stay the same all week. Several jars may be in one place.
-- Who guides whom changes every night.
+- At nightfall on night n, with k playing in the order of joining, each guides the one who is 1 + (n − 1) mod (k − 1) places further round. So two players guide each other.
+- A request to excuse someone can't be withdrawn. It lapses at nightfall, even if that's the same night starting again, and not when anyone leaves or comes back. The one who's named hears of it too.
+- Too few players is a reason to refuse the first request as well as the second. If the second is refused, the first still stands.
+- An excused player's briefing has no secrets from the moment that they're excused, not even those that they've been told.
+- Someone who has typed `resume` is still excused, and marked so, until nightfall. Their partners stay let off, and their briefing says that they'll play again. Anything after the word `resume` is ignored.
+- Partners are told that they're let off even if the night then ends at once. Everyone is told when a night starts again.
+- In the dawn report and the diary, a whisper that wasn't made reads `Cy whispered nothing to Di.`, and a search that wasn't made reads `Di stayed in.` Someone excused for the whole night gets only `Di was excused.` Nobody learns where an unsearched jar was.
+- The notice that someone is away suggests `excuse` to each reader who could type it without being refused. Anyone else, such as one who has asked already, is told of `abandon`.
 - A night has no time limit, and there's no chat.
 - A name is 1 to 16 letters, and two shopkeepers' names must differ by more than case.
 - Any shopkeeper can start or abandon a week. Nobody can join during one.
 - `abandon` and `quit` work at once, but only by themselves. If anything but blank space follows, the line is refused, with or without a shop or a week. With no space between, as in `quit!`, it's refused as no command at all.
-- Hanging up between weeks frees the shop. During a week, the shop is kept and the night waits. Once all the shopkeepers have been away for ten minutes, the next `join` ends the week.
+- Hanging up between weeks frees the shop. During a week, the shop is kept, and the night waits for any move that its keeper owes. Once all the shopkeepers have been away for ten minutes, the next `join` ends the week.
 - A player who comes back gets tonight's briefing, and can read the diary. They aren't told the customers that they missed, or how a week ended without them.
 - When a week ends, those who are connected keep their shops, and the town forgets what it learned.
 - Using a key closes the connection that had the shop, and any lines that it still has waiting are ignored. A wrong key closes the connection that tried it.
