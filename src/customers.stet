@@ -1,7 +1,7 @@
 // The morning's customers. All that they say comes from the diary, so they can't give away a
 // secret.
 import random { Rng }
-import ./speech { Whisper, Word }
+import ./speech { KnownWord, Whisper, Word }
 import ./week { Report, Seat }
 
 // `asking` is a customer who is described as wanting one word, and may then add some old hints.
@@ -46,15 +46,16 @@ const asides = [
   "And later, through the letterbox",
 ]
 
-// Describes one customer at each shop, on the morning after the diary's last night.
+// Describes one customer for each shopkeeper who whispered on the diary's last night.
 pub fn morning(diary: [List<Report>], names: [Text], edit rng: Rng) -> Text {
   visitors = rng.sample(cast, names.size)
   wants = rng.sample(requests, names.size)
   manners = rng.sample(asides, names.size)
   var lines = List<Text>()
   for seat, name in names {
+    talk = choose_talk(diary, seat, edit rng) else continue
     lines.push("{visitors[seat]} is at {name}'s counter,")
-    match choose_talk(diary, seat, edit rng) {
+    match talk {
       :asking(word, hints) => {
         (before, after) = wants[seat]
         lines.push("  {before} \"{word}\"{after}")
@@ -68,28 +69,32 @@ pub fn morning(diary: [List<Report>], names: [Text], edit rng: Rng) -> Text {
 }
 
 // The customers slip further into the players' hints as the week goes on.
-fn choose_talk(diary: [List<Report>], seat: Seat, edit rng: Rng) -> Talk {
+fn choose_talk(diary: [List<Report>], seat: Seat, edit rng: Rng) -> Talk? {
   require diary.size > 0 and seat < diary[diary.size - 1].size
 
-  // The customer asks for a word from this shopkeeper's latest whisper, or says all of it.
-  claim match result {
-    :asking(word, _) => diary[diary.size - 1][seat].whispered.has(word)
-    :reciting(hints) => hints.has(diary[diary.size - 1][seat].whispered)
+  // Just those who whispered get a customer, who asks for a word of that whisper or says all of it.
+  claim match (diary[diary.size - 1][seat].whispered, result) {
+    (some(words), some(:asking(word, _))) => words.has(word)
+    (some(words), some(:reciting(hints))) => hints.has(words)
+    (none, none) => true
+    else => false
   }
 
   // From the morning before the last night, they say nothing but old hints.
-  claim if diary.size >= 6 { result is :reciting(_) }
-  claim match result {
-    :asking(_, hints) | :reciting(hints) => every hint in hints { is_old_hint(diary, hint) }
+  claim if diary.size >= 6 and result is some(talk) { talk is :reciting(_) }
+  claim if result is some(:asking(_, hints) | :reciting(hints)) {
+    every hint in hints { is_old_hint(diary, hint) }
   }
 
   latest = diary[diary.size - 1][seat]
+  words = try latest.whispered
+  word = most_striking_word(words, latest.known_words)
   earlier = diary[..diary.size - 1]
   match diary.size {
-    1..=2 => :asking(most_striking_word(latest), [])
-    3..=4 => :asking(most_striking_word(latest), draw_hints(earlier, 1, edit rng))
-    5 => :asking(most_striking_word(latest), draw_hints(earlier, 2, edit rng))
-    else => :reciting([latest.whispered] + draw_hints(earlier, 3, edit rng))
+    1..=2 => :asking(word, [])
+    3..=4 => :asking(word, draw_hints(earlier, 1, edit rng))
+    5 => :asking(word, draw_hints(earlier, 2, edit rng))
+    else => :reciting([words] + draw_hints(earlier, 3, edit rng))
   }
 }
 
@@ -100,10 +105,10 @@ spec fn is_old_hint(diary: [List<Report>], hint: Whisper) -> Bool {
 }
 
 // Prefers a word that's new to the town, and then a long one, so as to pass over "the" and "of".
-fn most_striking_word(report: Report) -> Word {
-  claim report.whispered.has(result)
+fn most_striking_word(words: Whisper, known_words: [KnownWord]) -> Word {
+  claim words.has(result)
 
-  report.whispered.max_by(word => (report.known_words.all(known => known.word != word), word.size))
+  words.max_by(word => (known_words.all(known => known.word != word), word.size))
     else panic("a whisper has a word")
 }
 
@@ -113,8 +118,8 @@ fn draw_hints(diary: [List<Report>], count: Size, edit rng: Rng) -> List<Whisper
 
   var hints = List<Whisper>()
   for night in rng.sample(List.filled_by(diary.size, night => night), count) {
-    reports = diary[night]
-    hints.push(reports[rng.below(reports.size)].whispered)
+    whispers = diary[night].filter_map(report => report.whispered)
+    hints.push(whispers[rng.below(whispers.size)])
   }
 
   hints

@@ -96,14 +96,19 @@ pub fn waiting_for(street: Street, names: [Text]) -> Text {
 fn night_report(night: Night, reports: [Report], places: Places, names: [Text]) -> Text {
   var lines: List<Text> = ["", "--- What happened on {day_of(night)} night ---"]
   for seat, report in reports {
-    colleague = names[report.colleague]
-    lines.push("{names[seat]} whispered {quote(report.whispered)} to {colleague}.")
+    colleague = report.colleague else {
+      lines.push("{names[seat]} was excused.")
+      continue
+    }
+
+    said = report.whispered.map(words => quote(words)) else "nothing"
+    lines.push("{names[seat]} whispered {said} to {names[colleague]}.")
     if not report.known_words.is_empty() {
       lines.push("  But the town knew {list_known(report.known_words)}.")
       lines.push("  A silent queue strips a jar from {names[seat]}'s shelves.")
     }
 
-    lines.push(search_result(colleague, reports[report.colleague], places))
+    lines.push(search_result(names[colleague], reports[colleague], places))
   }
 
   lines.join("\n")
@@ -121,7 +126,8 @@ pub fn diary(nights: [List<Report>], places: Places, names: [Text]) -> Text {
 }
 
 fn search_result(name: Str, report: Report, places: Places) -> Text {
-  place = places[report.searched]
+  spot = report.searched else return "  {name} stayed in."
+  place = places[spot]
   searched = "  {name} searched the {place.title()}, and found"
   if report.found { return "{searched} the jar." }
   "{searched} only {place.instead}.\n  {name} has nothing to replace the jar that's sold today."

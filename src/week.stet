@@ -25,12 +25,12 @@ pub data Deal { places: Places, hiding: Hiding }
 // `whispered` and `searched` are what its keeper has done tonight.
 type Shop { jars: Jars, whispered: Whisper? = none, searched: Spot? = none }
 
-// One shopkeeper's night, as everyone hears of it at dawn.
+// One shopkeeper's night, as everyone hears of it at dawn. A move that wasn't made is none.
 pub data Report {
-  colleague: Seat,
-  whispered: Whisper,
+  colleague: Seat?,  // none if they were excused for the whole night
+  whispered: Whisper?,
   known_words: List<KnownWord>,  // those that the town knew already, which drew a queue
-  searched: Spot,
+  searched: Spot?,
   found: Bool,
   jars: Jars,  // what the shop has left
 }
@@ -63,7 +63,9 @@ pub type Week {
 
 spec fn is_flawless(diary: [List<Report>]) -> Bool {
   every reports in diary {
-    every report in reports { report.found and report.known_words.size == 0 }
+    every report in reports {
+      (report.found or report.searched is none) and report.known_words.size == 0
+    }
   }
 }
 
@@ -237,9 +239,9 @@ spec fn Week.differs_only_at(self, seat: Seat, before: Week) -> Bool {
 pub proof fn check_foretells_the_queue(earlier: Week, at_dawn: Week, seat: Seat) {
   require identical(earlier.vocabulary, at_dawn.vocabulary) and seat < at_dawn.shops.size
 
-  claim if at_dawn.report(seat) returns report {
-    report.known_words == earlier.known_among(report.whispered)
-      and at_dawn.has_used_known_word(seat) == (earlier.known_among(report.whispered).size > 0)
+  claim if at_dawn.report(seat) returns report and report.whispered is some(words) {
+    report.known_words == earlier.known_among(words)
+      and at_dawn.has_used_known_word(seat) == (earlier.known_among(words).size > 0)
   }
 }
 
@@ -307,18 +309,18 @@ fn Week.report(self, seat: Seat) -> Report {
   claim result.found == @has_found_jar(seat)
   claim (result.known_words.size > 0) == @has_used_known_word(seat)
   claim result.colleague == @colleague_of(seat)
-  claim result.known_words == @known_among(result.whispered)
+  claim if result.whispered is some(words) { result.known_words == @known_among(words) }
   claim result.jars == max(@shops[seat].jars - @slips(seat), 0)
 
   shop = @shops[seat]
-  whispered = shop.whispered else panic("the night isn't over")
-  searched = shop.searched else panic("the night isn't over")
-  known_words = @known_among(whispered)
+  whispered = shop.whispered
+  searched = shop.searched
+  known_words = if whispered is some(words) { @known_among(words) } else { [] }
   found = searched == @jar_of(seat)
 
   // The day's customer buys a jar, which the one that was found replaces.
   var jars: Int = shop.jars
-  if not found { jars -= 1 }
+  if searched is not none and not found { jars -= 1 }
   if not known_words.is_empty() and jars > 0 { jars -= 1 }
   Report { colleague: @colleague_of(seat), whispered, known_words, searched, found, jars }
 }
@@ -332,8 +334,10 @@ spec fn Week.has_used_known_word(self, seat: Seat) -> Bool {
   @shops[seat].whispered is some(words) and any word in words { @knows(word) }
 }
 
+// A move that's never made costs nothing.
 spec fn Week.slips(self, seat: Seat) -> Int {
-  (if @has_found_jar(seat) { 0 } else { 1 }) + (if @has_used_known_word(seat) { 1 } else { 0 })
+  has_missed = @shops[seat].searched is not none and not @has_found_jar(seat)
+  (if has_missed { 1 } else { 0 }) + (if @has_used_known_word(seat) { 1 } else { 0 })
 }
 
 spec fn Week.was_whispered(self, word: Word) -> Bool {
