@@ -24,9 +24,19 @@ pub const opening = """
   """
 
 // Tonight as one shopkeeper knows it. This is the only text that says where a jar is hidden.
-pub fn briefing(street: Street, view: View, names: [Text]) -> Text {
+pub fn briefing(street: Street, view: View?, names: [Text]) -> Text {
+  known = view else return street_scene(street, names)
+  place = street.places[known.colleagues_jar]
+  """
+    {street_scene(street, names)}
+    Only you know that {names[known.colleague]}'s jar is in the {place.title()}.
+    {what_was_said(known, names)}
+    {what_was_heard(known, street.places, names)}
+    """
+}
+
+fn street_scene(street: Street, names: [Text]) -> Text {
   Street { night, places, shopfronts } = street
-  colleague = names[view.colleague]
   shelves = List.filled_by(names.size, each => "{names[each]} {shopfronts[each].jars}")
   """
 
@@ -35,9 +45,6 @@ pub fn briefing(street: Street, view: View, names: [Text]) -> Text {
     Hiding places:
       {places[..3].map(place => place.title()).join(", ")},
       {places[3..].map(place => place.title()).join(", ")}
-    Only you know that {colleague}'s jar is in the {places[view.colleagues_jar].title()}.
-    {what_was_said(view, names)}
-    {what_was_heard(view, places, names)}
     """
 }
 
@@ -82,9 +89,9 @@ pub fn waiting_for(street: Street, names: [Text]) -> Text {
   var late = List<Text>()
   for seat, name in names {
     shop = street.shopfronts[seat]
-    if not shop.has_whispered {
+    if shop.can_whisper {
       late.push("{name} to whisper")
-    } else if street.shopfronts[shop.guide].has_whispered and not shop.has_searched {
+    } else if shop.can_search {
       late.push("{name} to search")
     }
   }

@@ -325,11 +325,12 @@ fn Town.whisper(edit self, client: Client, typed: Str) -> List<Letter> {
     == ((old self).find_seat(client) is some(seat)
       and old @week is some(week)
       and (speech.read_whisper(typed) succeeds)
-      and week.view(seat).whispered is none)
+      and week.can_whisper(seat))
   claim if succeeds {
     @find_seat(client) is some(seat)
       and @week is some(week)
-      and week.view(week.colleague_of(seat)).heard == speech.read_whisper(typed)
+      and week.colleague_of(seat) is some(colleague)
+      and week.view(colleague)?.heard == speech.read_whisper(typed)
   }
 
   seat = @seat_of(client)
@@ -340,10 +341,11 @@ fn Town.whisper(edit self, client: Client, typed: Str) -> List<Letter> {
 
 fn Town.pass_on_whisper(self, week: Week, seat: Seat) -> List<Letter> {
   names = @names()
-  colleague = week.colleague_of(seat)
-  said = story.what_was_said(week.view(seat), names)
-  heard = story.what_was_heard(week.view(colleague), week.places(), names)
-  @tell(seat, said) + @tell(colleague, heard)
+  view = week.view(seat) else panic("only a player can whisper")
+  colleagues_view = week.view(view.colleague) else panic("only a player can be whispered to")
+  said = story.what_was_said(view, names)
+  heard = story.what_was_heard(colleagues_view, week.places(), names)
+  @tell(seat, said) + @tell(view.colleague, heard)
 }
 
 // The last search of a night brings the dawn.
@@ -352,8 +354,7 @@ fn Town.search(edit self, client: Client, typed: Str) -> List<Letter> {
     == ((old self).find_seat(client) is some(seat)
       and old @week is some(week)
       and (read_spot(week.places(), typed) succeeds)
-      and week.view(seat).heard is not none
-      and week.view(seat).searched is none)
+      and week.can_search(seat))
   claim if succeeds { (old self).may_be_sent(result, client) }
   claim @keepers == old @keepers or @week is none and @keepers == connected(old @keepers)
   claim learns_only_at_dawn(old @week, @week)

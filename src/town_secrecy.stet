@@ -105,7 +105,13 @@ spec fn keys_agree(
 spec fn deals_agree(town: Town, watcher: Client, deal: Deal, other: Deal) -> Bool {
   deal.places == other.places
     and if town.find_seat(watcher) is some(seat) and town.keepers.size >= 3 {
-      shows_same_jar(deal, other, 1, seat, town.keepers.size)
+      shows_same_jar(
+        deal.hiding,
+        other.hiding,
+        1,
+        List.filled_by(town.keepers.size, each => each),
+        seat,
+      )
     }
 }
 
@@ -120,8 +126,9 @@ spec fn whispers_agree(
 ) -> Bool {
   is_for_watcher = town.week is some(week)
     and town.find_seat(watcher) is some(seat)
-    and town.find_seat(actor) == week.guide_of(seat)
-    and week.view(seat).heard is none
+    and week.view(seat) is some(view)
+    and town.find_seat(actor) == view.guide
+    and view.heard is none
   if actor == watcher { return typed == other }
   if is_for_watcher { return whisper_in(typed) == whisper_in(other) }
   (whisper_in(typed) is none) == (whisper_in(other) is none)

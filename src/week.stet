@@ -2,6 +2,7 @@
 // `Week.view` is the only way to read them before dawn.
 part week_secrecy, proofs/week
 
+import ./pairs { Partners, guides, min_players, pair_up }
 import ./places { Places, Spot }
 import ./speech { KnownWord, Whisper, Word, gives_away, is_source }
 
@@ -22,8 +23,13 @@ pub type Hiding = [[Spot; max_shops]; last_night]
 // All that chance decides.
 pub data Deal { places: Places, hiding: Hiding }
 
-// `whispered` and `searched` are what its keeper has done tonight.
-type Shop { jars: Jars, whispered: Whisper? = none, searched: Spot? = none }
+// All but `jars` is about its keeper tonight.
+type Shop {
+  jars: Jars,
+  partners: Partners? = none,  // none if they weren't playing at nightfall
+  whispered: Whisper? = none,
+  searched: Spot? = none,
+}
 
 // One shopkeeper's night, as everyone hears of it at dawn. A move that wasn't made is none.
 pub data Report {
@@ -47,9 +53,25 @@ pub type Week {
   claim min_shops <= @shops.size <= max_shops
   claim @diary.size == if @ending is none { @night - 1 } else { @night }
 
-  // Nobody has searched before their guide has whispered, so a night can only end with a search.
+  // Whoever is paired guides one other, and is guided by one other.
   claim every seat, shop in @shops {
-    shop.whispered is not none or @shops[@colleague_of(seat)].searched is none
+    if shop.partners is some(Partners { colleague, guide }) {
+      colleague < @shops.size and guide < @shops.size and colleague != seat
+    }
+  }
+  claim every seat, shop in @shops {
+    every other, other_shop in @shops {
+      (shop.partners?.colleague == other) == (other_shop.partners?.guide == seat)
+    }
+  }
+
+  // Nobody has whispered without a colleague, or searched before their guide has whispered.
+  claim every shop in @shops {
+    if shop.partners is some(partners) {
+      shop.searched is none or @shops[partners.guide].whispered is not none
+    } else {
+      shop.whispered is none and shop.searched is none
+    }
   }
 
   // The week is lost just when a shop is empty, and won just when seven nights pass without that.
@@ -87,12 +109,13 @@ pub data View {
 
 // What every shopkeeper knows of tonight. `shopfronts` is in order of seats.
 pub data Street { night: Night, places: Places, shopfronts: List<Shopfront> }
-pub data Shopfront { jars: Jars, guide: Seat, has_whispered: Bool, has_searched: Bool }
+pub data Shopfront { jars: Jars, can_whisper: Bool, can_search: Bool }
 
 pub fn Week.new(deal: Deal, shop_count: ShopCount) -> Week {
   claim result.night == 1 and result.shops.size == shop_count and result.deal == deal
   claim result.ending is none
-  claim every shop in result.shops { shop == Shop { jars: 3 } }
+  claim every shop in result.shops { shop.jars == 3 }
+  claim is_nightfall(1, List.filled(shop_count, Shop { jars: 3 }), result.shops)
   claim every word: Word {
     result.vocabulary.has(word) == (word == "mustard" or is_in_a_name(deal.places, word))
   }
@@ -101,7 +124,7 @@ pub fn Week.new(deal: Deal, shop_count: ShopCount) -> Week {
   vocabulary.add("mustard")
   vocabulary.extend(deal.places.map(place => place.first))
   vocabulary.extend(deal.places.map(place => place.second))
-  shops = List.filled(shop_count, Shop { jars: full_shelf })
+  shops = at_nightfall(1, List.filled(shop_count, Shop { jars: full_shelf }))
   Week { deal, night: 1, shops, vocabulary, diary: [], ending: none }
 }
 
@@ -116,9 +139,8 @@ pub fn Week.places(self) -> Places { @deal.places }
 pub fn Week.street(self) -> Street {
   shopfronts = List.filled_by(@shops.size, seat => Shopfront {
     jars: @shops[seat].jars,
-    guide: @guide_of(seat),
-    has_whispered: @shops[seat].whispered is not none,
-    has_searched: @shops[seat].searched is not none,
+    can_whisper: @can_whisper(seat),
+    can_search: @can_search(seat),
   })
 
   Street { night: @night, places: @deal.places, shopfronts }
@@ -139,48 +161,54 @@ spec fn Week.knows(self, word: Word) -> Bool {
   any listed in @vocabulary { gives_away(listed, word) }
 }
 
-// How many seats along each guide's colleague sits. It changes nightly, so everyone guides
-// everyone.
-fn Week.stride(self) -> Int {
-  claim 1 <= result < @shops.size
+// Pairs up those who are playing, and keeps nothing of the night before but the jars.
+fn at_nightfall(night: Night, shops: [Shop]) -> List<Shop> {
+  proved require min_shops <= shops.size <= max_shops
+  claim is_nightfall(night, shops, result)
+  claim every seat, shop in result { shop.jars == shops[seat].jars }
 
-  1 + (@night - 1) % (@shops.size - 1)
+  partners = pair_up(night, players_among(shops), shops.size)
+  List.filled_by(shops.size, seat => Shop { jars: shops[seat].jars, partners: partners[seat] })
+}
+
+spec fn is_nightfall(night: Night, before: [Shop], after: [Shop]) -> Bool {
+  after.size == before.size and every seat, shop in after {
+    shop == Shop { jars: shop.jars, partners: shop.partners }
+      and shop.partners is some(partners)
+      and guides(night, players_among(before), seat, partners.colleague)
+  }
+}
+
+// The seats of those who would play if night fell now.
+fn players_among(shops: [Shop]) -> List<Seat> {
+  require shops.size <= max_shops
+
+  List.filled_by(shops.size, seat => seat)
 }
 
 // Whom this shopkeeper guides tonight.
-pub fn Week.colleague_of(self, seat: Seat) -> Seat {
-  require seat < @shops.size
-  claim result < @shops.size and result != seat
-  claim result == colleague_on(@night, seat, @shops.size)
-
-  ahead = seat + @stride()
-  if ahead < @shops.size { ahead } else { ahead - @shops.size }
-}
-
-spec fn colleague_on(night: Night, seat: Seat, shop_count: ShopCount) -> Int {
-  (seat + 1 + (night - 1) % (shop_count - 1)) % shop_count
-}
+pub fn Week.colleague_of(self, seat: Seat) -> Seat? { @shops[seat].partners?.colleague }
 
 // Who guides this shopkeeper tonight.
-pub fn Week.guide_of(self, seat: Seat) -> Seat {
-  require seat < @shops.size
-  claim result < @shops.size and result != seat
-  claim every other in 0..@shops.size { (@colleague_of(other) == seat) == (other == result) }
-
-  behind = seat - @stride()
-  if behind >= 0 { behind } else { behind + @shops.size }
-}
+pub fn Week.guide_of(self, seat: Seat) -> Seat? { @shops[seat].partners?.guide }
 
 fn Week.jar_of(self, seat: Seat) -> Spot { @deal.hiding[@night - 1][seat] }
 
-pub fn Week.view(self, seat: Seat) -> View {
-  require seat < @shops.size
-  claim result.colleague == @colleague_of(seat) and result.guide == @guide_of(seat)
-  claim result.colleagues_jar == @jar_of(result.colleague)
-  claim result.heard == @shops[result.guide].whispered
+fn Week.heard_by(self, seat: Seat) -> Whisper? { @shops[try @guide_of(seat)].whispered }
 
-  colleague = @colleague_of(seat)
-  guide = @guide_of(seat)
+// Someone who isn't playing has no view, and so no secrets.
+pub fn Week.view(self, seat: Seat) -> View? {
+  require seat < @shops.size
+  claim (result is none) == (@shops[seat].partners is none)
+  claim if result is some(view) {
+    view.colleague == @colleague_of(seat)
+      and view.guide == @guide_of(seat)
+      and @guide_of(view.colleague) == seat
+      and view.colleagues_jar == @jar_of(view.colleague)
+      and view.heard == @shops[view.guide].whispered
+  }
+
+  Partners { colleague, guide } = try @shops[seat].partners
   View {
     colleague,
     colleagues_jar: @jar_of(colleague),
@@ -195,16 +223,23 @@ pub fn Week.view(self, seat: Seat) -> View {
 // can't tell the difference.
 pub proof fn secrets_reach_only_their_owners(a: Week, b: Week, seat: Seat) {
   require a.night == b.night and a.shops.size == b.shops.size and seat < a.shops.size
-  require a.shops[seat] == b.shops[seat]
-  require a.shops[a.guide_of(seat)].whispered == b.shops[a.guide_of(seat)].whispered
-  require a.jar_of(a.colleague_of(seat)) == b.jar_of(a.colleague_of(seat))
+  require a.shops[seat] == b.shops[seat] and a.heard_by(seat) == b.heard_by(seat)
+  require if a.colleague_of(seat) is some(colleague) { a.jar_of(colleague) == b.jar_of(colleague) }
 
   claim a.view(seat) == b.view(seat)
 }
 
+pub fn Week.can_whisper(self, seat: Seat) -> Bool {
+  @colleague_of(seat) is not none and @shops[seat].whispered is none
+}
+
+pub fn Week.can_search(self, seat: Seat) -> Bool {
+  @heard_by(seat) is not none and @shops[seat].searched is none
+}
+
 pub fn Week.whisper(edit self, seat: Seat, words: Whisper) fails Misstep {
   require seat < @shops.size
-  claim succeeds == (old @shops[seat].whispered is none)
+  claim succeeds == (old self).can_whisper(seat)
   claim if fails { identical(self, old self) }
   claim if succeeds {
     @shops[seat] == Shop { ..old @shops[seat], whispered: words }
@@ -218,12 +253,12 @@ pub fn Week.whisper(edit self, seat: Seat, words: Whisper) fails Misstep {
 
 pub fn Week.search(edit self, seat: Seat, spot: Spot) fails Misstep {
   require seat < @shops.size
-  claim succeeds == ((old self).view(seat).heard is not none and old @shops[seat].searched is none)
+  claim succeeds == (old self).can_search(seat)
   claim if fails { identical(self, old self) }
   claim if succeeds { @shops[seat] == Shop { ..old @shops[seat], searched: spot } }
   claim @differs_only_at(seat, old self)
 
-  if @shops[@guide_of(seat)].whispered is none { fail Misstep.nothing_heard }
+  if @heard_by(seat) is none { fail Misstep.nothing_heard }
   if @shops[seat].searched is not none { fail Misstep.already_searched }
   @shops[seat].searched = spot
 }
@@ -249,14 +284,17 @@ pub proof fn check_foretells_the_queue(earlier: Week, at_dawn: Week, seat: Seat)
 pub proof fn someone_can_always_act(week: Week) {
   require not week.is_night_over()
 
-  claim any seat in 0..week.shops.size {
-    week.view(seat).whispered is none
-      or week.view(seat).heard is not none and week.view(seat).searched is none
-  }
+  claim any seat in 0..week.shops.size { week.can_whisper(seat) or week.can_search(seat) }
 }
 
 pub fn Week.is_night_over(self) -> Bool {
-  @shops.all(shop => shop.whispered is not none and shop.searched is not none)
+  claim result == every seat in 0..@shops.size { not @can_whisper(seat) and not @can_search(seat) }
+
+  for seat in 0..@shops.size {
+    if @can_whisper(seat) or @can_search(seat) { return false }
+  }
+
+  true
 }
 
 // Settles the night. Then the town learns what it overheard, and the next night begins.
@@ -265,8 +303,10 @@ pub fn Week.dawn(edit self) {
   claim @deal == old @deal and @shops.size == old @shops.size
   claim @diary == old @diary + [(old self).reports()]
   claim every seat in 0..@shops.size {
-    @shops[seat] == Shop { jars: max(old @shops[seat].jars - (old self).slips(seat), 0) }
+    @shops[seat].jars == max(old @shops[seat].jars - (old self).slips(seat), 0)
   }
+
+  claim is_nightfall(@night, old @shops, @shops)
 
   claim every word: Word {
     @vocabulary.has(word) == ((old @vocabulary).has(word) or (old self).was_whispered(word))
@@ -274,7 +314,7 @@ pub fn Week.dawn(edit self) {
 
   reports = @reports()
   @vocabulary.extend(@overheard())
-  @shops = reports.map(report => Shop { jars: report.jars })
+  for seat, report in reports { @shops[seat].jars = report.jars }
   @diary.push(reports)
   if @shops.any(shop => shop.jars == 0) {
     @ending = :lost
@@ -283,6 +323,8 @@ pub fn Week.dawn(edit self) {
   } else {
     @night += 1
   }
+
+  @shops = at_nightfall(@night, @shops)
 }
 
 fn Week.overheard(self) -> List<Word> {
@@ -325,10 +367,8 @@ fn Week.report(self, seat: Seat) -> Report {
   Report { colleague: @colleague_of(seat), whispered, known_words, searched, found, jars }
 }
 
-// Whether they searched the place that their guide was shown.
-spec fn Week.has_found_jar(self, seat: Seat) -> Bool {
-  @shops[seat].searched == @view(@guide_of(seat)).colleagues_jar
-}
+// Whether they searched where their jar is, which is the place that `view` shows their guide.
+spec fn Week.has_found_jar(self, seat: Seat) -> Bool { @shops[seat].searched == @jar_of(seat) }
 
 spec fn Week.has_used_known_word(self, seat: Seat) -> Bool {
   @shops[seat].whispered is some(words) and any word in words { @knows(word) }

@@ -7,10 +7,16 @@ fn play_night(edit week: Week, whispers: [Whisper], searches: [Spot]) {
   week.dawn()
 }
 
+// Where this shopkeeper's guide is told that their jar is.
+fn jar_shown_for(week: Week, seat: Seat) -> Spot {
+  guide = week.guide_of(seat) else panic("no guide")
+  week.view(guide)?.colleagues_jar else panic("the guide isn't playing")
+}
+
 fn play_flawless_night(edit week: Week) {
   count = week.shop_count()
   whispers = List<Whisper>.filled_by(count, seat => [fresh_word(week.night, seat)])
-  searches = List.filled_by(count, seat => week.view(week.guide_of(seat)).colleagues_jar)
+  searches = List.filled_by(count, seat => jar_shown_for(week, seat))
   play_night(edit week, whispers, searches)
 }
 
@@ -18,9 +24,9 @@ fn shelves(week: Week) -> List<Jars> { week.shops.map(shop => shop.jars) }
 
 test "everyone guides every colleague during a week" (deal: Deal) {
   shop_count = each(3..=6)
-  var week = Week(deal, shop_count), pairs = Set<(Int, Int)>()
+  var week = Week(deal, shop_count), pairs = Set<(Int, Seat?)>()
   for _ in 1..=7 {
-    for seat in 0..shop_count { pairs.add((seat, week.view(seat).colleague)) }
+    for seat in 0..shop_count { pairs.add((seat, week.view(seat)?.colleague)) }
     play_flawless_night(edit week)
   }
 
@@ -32,12 +38,12 @@ test "a shopkeeper whispers once, and searches once after hearing their guide" (
   expect week.search(1, 4) fails :nothing_heard
   week.whisper(0, ["pigeons"])
   expect week.whisper(0, ["doves"]) fails :already_whispered
-  expect week.view(1).heard == ["pigeons"]
-  expect week.view(2).heard is none
+  expect week.view(1)?.heard == ["pigeons"]
+  expect week.view(2) is some(view) and view.heard is none
 
   week.search(1, 4)
   expect week.search(1, 5) fails :already_searched
-  expect week.view(1).searched == 4
+  expect week.view(1)?.searched == 4
 }
 
 test "flawless play wins on the seventh morning" (deal: Deal, shop_count: ShopCount) {

@@ -2,8 +2,8 @@
 // town_secrecy.stet proves that nobody is sent any more than this.
 part of week
 
-// Everyone may know the places, the night, the vocabulary, the diary, the shelves and who has
-// acted.
+// Everyone may know the places, the night, the vocabulary, the diary, the shelves, who guides whom
+// and who has acted.
 pub spec fn Week.agrees_in_public(self, other: Week) -> Bool {
   @deal.places == other.deal.places
     and @night == other.night
@@ -13,6 +13,7 @@ pub spec fn Week.agrees_in_public(self, other: Week) -> Bool {
     and @shops.size == other.shops.size
     and every seat, shop in @shops {
       shop.jars == other.shops[seat].jars
+        and shop.partners == other.shops[seat].partners
         and (shop.whispered is none) == (other.shops[seat].whispered is none)
         and (shop.searched is none) == (other.shops[seat].searched is none)
     }
@@ -24,19 +25,23 @@ pub spec fn Week.agrees_for(self, other: Week, seat: Seat) -> Bool {
   @agrees_in_public(other)
     and seat < @shops.size
     and @shops[seat] == other.shops[seat]
-    and @shops[@guide_of(seat)].whispered == other.shops[@guide_of(seat)].whispered
-    and shows_same_jar(@deal, other.deal, @night, seat, @shops.size)
+    and @heard_by(seat) == other.heard_by(seat)
+    and if @colleague_of(seat) is some(colleague) { @jar_of(colleague) == other.jar_of(colleague) }
 }
 
+// Whether the jar that this shopkeeper is shown at nightfall, if any, is in the same place.
 pub spec fn shows_same_jar(
-  a: Deal,
-  b: Deal,
+  a: Hiding,
+  b: Hiding,
   night: Night,
+  players: [Seat],
   seat: Seat,
-  shop_count: ShopCount,
 ) -> Bool {
-  colleague = colleague_on(night, seat, shop_count)
-  a.hiding[night - 1][colleague] == b.hiding[night - 1][colleague]
+  every colleague in 0..max_shops {
+    if guides(night, players, seat, colleague) {
+      a[night - 1][colleague] == b[night - 1][colleague]
+    }
+  }
 }
 
 // At dawn everyone may know each whisper, each search, and whether the jar was there.
@@ -49,9 +54,9 @@ pub spec fn Week.agrees_at_dawn(self, other: Week) -> Bool {
 
 // Whether this shopkeeper's search would be accepted, and is the only one that's left.
 pub spec fn Week.can_end_night(self, seat: Seat) -> Bool {
-  seat < @shops.size
-    and @shops[@guide_of(seat)].whispered is not none
-    and every other, shop in @shops { (shop.searched is none) == (other == seat) }
+  seat < @shops.size and every other in 0..@shops.size {
+    not @can_whisper(other) and @can_search(other) == (other == seat)
+  }
 }
 
 // The last search of a night is told at dawn along with the rest.
@@ -69,6 +74,6 @@ pub spec fn Week.ends_night_alike(
 
 pub spec fn Week.shows_same_jar_tomorrow(self, other: Week, watched: Seat?) -> Bool {
   if watched is some(seat) and @night < 7 {
-    shows_same_jar(@deal, other.deal, @night + 1, seat, @shops.size)
+    shows_same_jar(@deal.hiding, other.deal.hiding, @night + 1, players_among(@shops), seat)
   }
 }
