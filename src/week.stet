@@ -2,7 +2,7 @@
 // `Week.view` is the only way to read them before dawn.
 part week_secrecy, proofs/week
 
-import ./pairs { Partners, guides, min_players, pair_up }
+import ./pairs { Partners, guides, is_in_order, min_players, pair_up }
 import ./places { Places, Spot }
 import ./speech { KnownWord, Whisper, Word, gives_away, is_source }
 
@@ -23,12 +23,17 @@ pub type Hiding = [[Spot; max_shops]; last_night]
 // All that chance decides.
 pub data Deal { places: Places, hiding: Hiding }
 
-// All but `jars` is about its keeper tonight.
+// A shopkeeper who is excused makes no more moves, and is left out of the pairs at nightfall.
+pub type Standing = playing | excused
+
+// All but `jars` and `standing` is about its keeper tonight.
 type Shop {
   jars: Jars,
+  standing: Standing = :playing,
   partners: Partners? = none,  // none if they weren't playing at nightfall
   whispered: Whisper? = none,
   searched: Spot? = none,
+  asker: Seat? = none,  // who has asked to go on without them
 }
 
 // One shopkeeper's night, as everyone hears of it at dawn. A move that wasn't made is none.
@@ -52,6 +57,12 @@ pub type Week {
 }
   claim min_shops <= @shops.size <= max_shops
   claim @diary.size == if @ending is none { @night - 1 } else { @night }
+
+  // There are always two to play the next night.
+  claim players_among(@shops).size >= 2
+
+  // Whoever is playing is paired.
+  claim every shop in @shops { shop.standing != :playing or shop.partners is not none }
 
   // Whoever is paired guides one other, and is guided by one other.
   claim every seat, shop in @shops {
@@ -95,6 +106,12 @@ pub table Misstep   | reason: Str {
   already_whispered | "You have had your one whisper tonight."
   nothing_heard     | "Wait for your guide's whisper before you search."
   already_searched  | "You have had your one search tonight."
+  sitting_out       | "You are excused, and have no moves tonight."
+  no_whisper_needed | "Your colleague is excused, so no whisper is needed tonight."
+  no_search_needed  | "Your guide is excused, so no search is needed tonight."
+  already_excused   | "That shopkeeper is excused already."
+  already_asked     | "You have asked that already tonight. It takes another shopkeeper to agree."
+  too_few_left      | "That would leave fewer than two to play."
 }
 
 // What one shopkeeper knows of tonight.
@@ -109,7 +126,7 @@ pub data View {
 
 // What every shopkeeper knows of tonight. `shopfronts` is in order of seats.
 pub data Street { night: Night, places: Places, shopfronts: List<Shopfront> }
-pub data Shopfront { jars: Jars, can_whisper: Bool, can_search: Bool }
+pub data Shopfront { jars: Jars, standing: Standing, can_whisper: Bool, can_search: Bool }
 
 pub fn Week.new(deal: Deal, shop_count: ShopCount) -> Week {
   claim result.night == 1 and result.shops.size == shop_count and result.deal == deal
@@ -139,6 +156,7 @@ pub fn Week.places(self) -> Places { @deal.places }
 pub fn Week.street(self) -> Street {
   shopfronts = List.filled_by(@shops.size, seat => Shopfront {
     jars: @shops[seat].jars,
+    standing: @shops[seat].standing,
     can_whisper: @can_whisper(seat),
     can_search: @can_search(seat),
   })
@@ -161,29 +179,40 @@ spec fn Week.knows(self, word: Word) -> Bool {
   any listed in @vocabulary { gives_away(listed, word) }
 }
 
-// Pairs up those who are playing, and keeps nothing of the night before but the jars.
+// Pairs up those who are playing, and keeps nothing of the night before but the jars and the
+// excusals.
 fn at_nightfall(night: Night, shops: [Shop]) -> List<Shop> {
-  proved require min_shops <= shops.size <= max_shops
+  proved require min_shops <= shops.size <= max_shops and players_among(shops).size >= min_players
   claim is_nightfall(night, shops, result)
   claim every seat, shop in result { shop.jars == shops[seat].jars }
 
   partners = pair_up(night, players_among(shops), shops.size)
-  List.filled_by(shops.size, seat => Shop { jars: shops[seat].jars, partners: partners[seat] })
+  List.filled_by(shops.size, seat => Shop {
+    jars: shops[seat].jars,
+    standing: shops[seat].standing,
+    partners: partners[seat],
+  })
 }
 
 spec fn is_nightfall(night: Night, before: [Shop], after: [Shop]) -> Bool {
   after.size == before.size and every seat, shop in after {
-    shop == Shop { jars: shop.jars, partners: shop.partners }
-      and shop.partners is some(partners)
-      and guides(night, players_among(before), seat, partners.colleague)
+    if before[seat].standing is :excused {
+      shop == Shop { jars: shop.jars, standing: :excused }
+    } else {
+      shop.partners is some(partners)
+        and shop == Shop { jars: shop.jars, partners }
+        and guides(night, players_among(before), seat, partners.colleague)
+    }
   }
 }
 
 // The seats of those who would play if night fell now.
 fn players_among(shops: [Shop]) -> List<Seat> {
   require shops.size <= max_shops
+  claim is_in_order(result, shops.size)
+  claim every seat, shop in shops { result.has(seat) == (shop.standing != :excused) }
 
-  List.filled_by(shops.size, seat => seat)
+  List<Seat>.filled_by(shops.size, seat => seat).filter(seat => shops[seat].standing != :excused)
 }
 
 // Whom this shopkeeper guides tonight.
@@ -196,10 +225,12 @@ fn Week.jar_of(self, seat: Seat) -> Spot { @deal.hiding[@night - 1][seat] }
 
 fn Week.heard_by(self, seat: Seat) -> Whisper? { @shops[try @guide_of(seat)].whispered }
 
-// Someone who isn't playing has no view, and so no secrets.
+pub fn Week.is_excused(self, seat: Seat) -> Bool { @shops[seat].standing != :playing }
+
+// Someone who is excused has no view, and so no secrets.
 pub fn Week.view(self, seat: Seat) -> View? {
   require seat < @shops.size
-  claim (result is none) == (@shops[seat].partners is none)
+  claim (result is none) == @is_excused(seat)
   claim if result is some(view) {
     view.colleague == @colleague_of(seat)
       and view.guide == @guide_of(seat)
@@ -208,6 +239,7 @@ pub fn Week.view(self, seat: Seat) -> View? {
       and view.heard == @shops[view.guide].whispered
   }
 
+  if @is_excused(seat) { return none }
   Partners { colleague, guide } = try @shops[seat].partners
   View {
     colleague,
@@ -230,11 +262,26 @@ pub proof fn secrets_reach_only_their_owners(a: Week, b: Week, seat: Seat) {
 }
 
 pub fn Week.can_whisper(self, seat: Seat) -> Bool {
-  @colleague_of(seat) is not none and @shops[seat].whispered is none
+  @has_yet_to_whisper(seat) and not @is_let_off_whispering(seat)
 }
 
 pub fn Week.can_search(self, seat: Seat) -> Bool {
-  @heard_by(seat) is not none and @shops[seat].searched is none
+  not @is_excused(seat) and @heard_by(seat) is not none and @shops[seat].searched is none
+}
+
+fn Week.has_yet_to_whisper(self, seat: Seat) -> Bool {
+  not @is_excused(seat) and @shops[seat].whispered is none
+}
+
+pub fn Week.is_let_off_whispering(self, seat: Seat) -> Bool {
+  @has_yet_to_whisper(seat) and @colleague_of(seat) is some(colleague) and @is_excused(colleague)
+}
+
+pub fn Week.is_let_off_searching(self, seat: Seat) -> Bool {
+  not @is_excused(seat)
+    and @heard_by(seat) is none
+    and @guide_of(seat) is some(guide)
+    and @is_excused(guide)
 }
 
 pub fn Week.whisper(edit self, seat: Seat, words: Whisper) fails Misstep {
@@ -247,7 +294,9 @@ pub fn Week.whisper(edit self, seat: Seat, words: Whisper) fails Misstep {
 
   claim @differs_only_at(seat, old self)
 
+  if @is_excused(seat) { fail Misstep.sitting_out }
   if @shops[seat].whispered is not none { fail Misstep.already_whispered }
+  if @is_let_off_whispering(seat) { fail Misstep.no_whisper_needed }
   @shops[seat].whispered = words
 }
 
@@ -258,9 +307,46 @@ pub fn Week.search(edit self, seat: Seat, spot: Spot) fails Misstep {
   claim if succeeds { @shops[seat] == Shop { ..old @shops[seat], searched: spot } }
   claim @differs_only_at(seat, old self)
 
+  if @is_excused(seat) { fail Misstep.sitting_out }
+  if @is_let_off_searching(seat) { fail Misstep.no_search_needed }
   if @heard_by(seat) is none { fail Misstep.nothing_heard }
   if @shops[seat].searched is not none { fail Misstep.already_searched }
   @shops[seat].searched = spot
+}
+
+// Why `asker` may not ask to excuse the shopkeeper in `seat`, or none if they may.
+pub fn Week.objection(self, asker: Seat, seat: Seat) -> Misstep? {
+  if @is_excused(seat) { return :already_excused }
+  if @shops[seat].asker == asker { return :already_asked }
+  if players_among(@shops).size <= min_players { return :too_few_left }
+  none
+}
+
+// Naming yourself works at once. Excusing another takes two shopkeepers on the same night.
+pub fn Week.excuse(edit self, asker: Seat, seat: Seat) fails Misstep {
+  require asker < @shops.size and seat < @shops.size
+  claim succeeds
+    == (old @shops[seat].standing is :playing
+      and old @shops[seat].asker != asker
+      and (old @shops).count(shop => shop.standing != :excused) >= 3)
+  claim if fails { identical(self, old self) }
+  claim if succeeds {
+    @shops[seat]
+      == if asker == seat or old @shops[seat].asker is not none {
+        Shop { ..old @shops[seat], standing: :excused }
+      } else {
+        Shop { ..old @shops[seat], asker }
+      }
+  }
+
+  claim @differs_only_at(seat, old self)
+
+  if @objection(asker, seat) is some(misstep) { fail misstep }
+  if asker == seat or @shops[seat].asker is not none {
+    @shops[seat].standing = :excused
+  } else {
+    @shops[seat].asker = asker
+  }
 }
 
 // Only dawn changes the vocabulary, so what a player checks before whispering holds all night.

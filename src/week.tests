@@ -86,3 +86,66 @@ test "a shop that empties on the last night loses the week" {
   play_night(edit week, [["c"], ["d"], ["e"]], [5, 1, 2])
   expect week.ending == :lost
 }
+
+test "excusing another takes two different shopkeepers on the same night" {
+  var week = Week(sample_deal, 4)
+  week.excuse(0, 3)
+  expect week.excuse(0, 3) fails :already_asked
+  play_flawless_night(edit week)
+  week.excuse(1, 3)
+  expect not week.is_excused(3)
+
+  week.excuse(each(0, 2, 3), 3)
+  expect week.is_excused(3) and week.view(3) is none
+  expect week.excuse(each(0..4), 3) fails :already_excused
+}
+
+test "an excusal has to leave two to play, even if it was asked for while there were more" {
+  var week = Week(sample_deal, 3)
+  week.excuse(0, 1)
+  week.excuse(2, 2)
+  expect week.excuse(each(1, 2), 1) fails :too_few_left
+  expect week.excuse(1, 0) fails :too_few_left
+}
+
+test "an excused player's partners are let off, and the moves that weren't made cost nothing" {
+  var week = Week(sample_deal, 4)
+  week.excuse(3, 3)
+  expect week.whisper(3, ["owl"]) fails :sitting_out
+  expect week.whisper(2, ["owl"]) fails :no_whisper_needed
+  expect week.search(0, 0) fails :no_search_needed
+
+  for seat in 0..2 {
+    week.whisper(seat, ["pigeons"])
+    expect not week.is_night_over()
+    week.search(seat + 1, seat + 1)
+  }
+
+  expect week.is_night_over()
+  week.dawn()
+  expect shelves(week) == [3, 3, 3, 3]
+  expect List.filled_by(4, seat => week.colleague_of(seat)) == [2, 0, 1, none]
+}
+
+test "an excused player's whisper and search stand, even if that loses the week" {
+  var week = Week(sample_deal, 3)
+  play_night(edit week, [["mustard"], ["a"], ["b"]], [0, 1, 2])
+  week.whisper(0, ["mustard", "owl"])
+  week.whisper(1, ["c"])
+  week.search(0, 5)
+  week.excuse(0, 0)
+  expect week.can_search(2)
+
+  week.whisper(2, ["d"])
+  week.search(2, 2)
+  week.search(1, 1)
+  week.dawn()
+  expect shelves(week) == [0, 3, 3] and week.ending == :lost and week.vocabulary.has("owl")
+}
+
+test "a player who is excused after hearing their guide can't search" {
+  var week = Week(sample_deal, 3)
+  week.whisper(0, ["owl"])
+  week.excuse(1, 1)
+  expect week.search(1, 1) fails :sitting_out
+}

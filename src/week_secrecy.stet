@@ -2,8 +2,8 @@
 // town_secrecy.stet proves that nobody is sent any more than this.
 part of week
 
-// Everyone may know the places, the night, the vocabulary, the diary, the shelves, who guides whom
-// and who has acted.
+// Everyone may know the places, the night, the vocabulary, the diary, the shelves, who guides whom,
+// who has acted, who is excused and who has asked for that.
 pub spec fn Week.agrees_in_public(self, other: Week) -> Bool {
   @deal.places == other.deal.places
     and @night == other.night
@@ -13,20 +13,25 @@ pub spec fn Week.agrees_in_public(self, other: Week) -> Bool {
     and @shops.size == other.shops.size
     and every seat, shop in @shops {
       shop.jars == other.shops[seat].jars
+        and shop.standing == other.shops[seat].standing
+        and shop.asker == other.shops[seat].asker
         and shop.partners == other.shops[seat].partners
         and (shop.whispered is none) == (other.shops[seat].whispered is none)
         and (shop.searched is none) == (other.shops[seat].searched is none)
     }
 }
 
-// A shopkeeper may also know what they've done tonight, their guide's whisper and their colleague's
-// jar.
+// A shopkeeper who is playing may also know what they've done tonight, their guide's whisper and
+// their colleague's jar. One who is excused may know no more than everyone does.
 pub spec fn Week.agrees_for(self, other: Week, seat: Seat) -> Bool {
   @agrees_in_public(other)
     and seat < @shops.size
-    and @shops[seat] == other.shops[seat]
-    and @heard_by(seat) == other.heard_by(seat)
-    and if @colleague_of(seat) is some(colleague) { @jar_of(colleague) == other.jar_of(colleague) }
+    and if @shops[seat].standing is :playing
+        and @shops[seat].partners is some(Partners { colleague, guide }) {
+          @shops[seat] == other.shops[seat]
+            and @shops[guide].whispered == other.shops[guide].whispered
+            and @jar_of(colleague) == other.jar_of(colleague)
+        }
 }
 
 // Whether the jar that this shopkeeper is shown at nightfall, if any, is in the same place.
