@@ -23,8 +23,9 @@ pub type Hiding = [[Spot; max_shops]; last_night]
 // All that chance decides.
 pub data Deal { places: Places, hiding: Hiding }
 
-// A shopkeeper who is excused makes no more moves, and is left out of the pairs at nightfall.
-pub type Standing = playing | excused
+// A shopkeeper who is excused makes no more moves, and is left out of the pairs at nightfall. One
+// who is `resuming` is still excused tonight, and plays again from nightfall.
+pub type Standing = playing | excused | resuming
 
 // All but `jars` and `standing` is about its keeper tonight.
 type Shop {
@@ -57,6 +58,11 @@ pub type Week {
 }
   claim min_shops <= @shops.size <= max_shops
   claim @diary.size == if @ending is none { @night - 1 } else { @night }
+
+  // No night counts without a whisper.
+  claim every reports in @diary {
+    any report in reports { report.whispered is not none }
+  }
 
   // There are always two to play the next night.
   claim players_among(@shops).size >= 2
@@ -112,6 +118,8 @@ pub table Misstep   | reason: Str {
   already_excused   | "That shopkeeper is excused already."
   already_asked     | "You have asked that already tonight. It takes another shopkeeper to agree."
   too_few_left      | "That would leave fewer than two to play."
+  not_excused       | "Only someone who is excused can resume."
+  already_resuming  | "You are already due to resume."
 }
 
 // What one shopkeeper knows of tonight.
@@ -189,7 +197,7 @@ fn at_nightfall(night: Night, shops: [Shop]) -> List<Shop> {
   partners = pair_up(night, players_among(shops), shops.size)
   List.filled_by(shops.size, seat => Shop {
     jars: shops[seat].jars,
-    standing: shops[seat].standing,
+    standing: if shops[seat].standing is :excused { :excused } else { :playing },
     partners: partners[seat],
   })
 }
@@ -349,6 +357,23 @@ pub fn Week.excuse(edit self, asker: Seat, seat: Seat) fails Misstep {
   }
 }
 
+pub fn Week.resume(edit self, seat: Seat) fails Misstep {
+  require seat < @shops.size
+  claim succeeds == (old @shops[seat].standing is :excused)
+  claim if fails { identical(self, old self) }
+  claim if succeeds {
+    @shops[seat] == Shop { ..old @shops[seat], standing: :resuming }
+  }
+
+  claim @differs_only_at(seat, old self)
+
+  match @shops[seat].standing {
+    :playing => fail Misstep.not_excused
+    :resuming => fail Misstep.already_resuming
+    :excused => @shops[seat].standing = :resuming
+  }
+}
+
 // Only dawn changes the vocabulary, so what a player checks before whispering holds all night.
 spec fn Week.differs_only_at(self, seat: Seat, before: Week) -> Bool {
   identical(self, Week { ..before, shops: @shops })
@@ -383,9 +408,32 @@ pub fn Week.is_night_over(self) -> Bool {
   true
 }
 
+pub fn Week.has_whisper(self) -> Bool { @shops.any(shop => shop.whispered is not none) }
+
+// A night that's over without a whisper doesn't count. Its guides have seen where the jars were, so
+// it starts again with a new `hiding`.
+pub fn Week.start_night_again(edit self, hiding: Hiding) {
+  proved require @ending is none and @is_night_over() and not @has_whisper()
+  claim identical(self, Week {
+    ..old self,
+    deal: Deal { places: old @deal.places, hiding },
+    shops: @shops,
+  })
+
+  claim is_nightfall(@night, old @shops, @shops)
+
+  // No jar is lost by it, and none is saved.
+  claim every seat, shop in @shops {
+    shop.jars == old @shops[seat].jars and (old self).slips(seat) == 0
+  }
+
+  @deal.hiding = hiding
+  @shops = at_nightfall(@night, @shops)
+}
+
 // Settles the night. Then the town learns what it overheard, and the next night begins.
 pub fn Week.dawn(edit self) {
-  proved require @ending is none and @is_night_over()
+  proved require @ending is none and @is_night_over() and @has_whisper()
   claim @deal == old @deal and @shops.size == old @shops.size
   claim @diary == old @diary + [(old self).reports()]
   claim every seat in 0..@shops.size {

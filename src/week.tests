@@ -149,3 +149,34 @@ test "a player who is excused after hearing their guide can't search" {
   week.excuse(1, 1)
   expect week.search(1, 1) fails :sitting_out
 }
+
+test "someone who resumes stays excused until nightfall, but counts as one of the next night's two" {
+  var week = Week(sample_deal, 3)
+  expect week.resume(2) fails :not_excused
+  week.excuse(2, 2)
+  week.resume(2)
+  expect week.resume(2) fails :already_resuming
+  expect week.excuse(2, 2) fails :already_excused
+  expect week.whisper(2, ["owl"]) fails :sitting_out
+  expect week.whisper(1, ["owl"]) fails :no_whisper_needed
+
+  week.whisper(0, ["owl"])
+  week.excuse(1, 1)
+  expect week.is_night_over() and week.has_whisper()
+  week.dawn()
+  expect List.filled_by(3, seat => week.colleague_of(seat)) == [2, none, 0]
+}
+
+test "a night with no whisper starts again, with new jars and pairs, and requests lapse" {
+  var week = Week(sample_deal, 5)
+  week.excuse(1, 3)
+  for seat in [0, 2, 4] { week.excuse(seat, seat) }
+  week.resume(4)
+  expect week.is_night_over() and not week.has_whisper()
+
+  week.start_night_again([[5, 4, 3, 2, 1, 0]; 7])
+  expect week.night == 1 and week.diary.is_empty() and shelves(week) == [3, 3, 3, 3, 3]
+  expect List.filled_by(5, seat => week.view(seat)?.colleagues_jar) == [none, 2, none, 1, 4]
+  week.excuse(4, 3)
+  expect not week.is_excused(3)
+}
