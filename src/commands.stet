@@ -32,6 +32,8 @@ const help = """
     search PLACE   go after your own jar, once a night
     diary          read back the week's whispers and searches
     back KEY       return to your shop after being cut off
+    excuse NAME    go on without someone: yourself, or another if two of you ask
+    resume         play again from nightfall, after being excused
     abandon        end the week for everyone
     quit           hang up
   """
@@ -42,6 +44,7 @@ pub fn run(edit town: Town, client: Client, line: Str) -> List<Letter> {
     actor == client and match action {
       :join(_, key, _) => last draw_key returned key
       :start(deal) => last draw_deal returned deal
+      :excuse(_, hiding) => last draw_hiding returned hiding
       else => true
     }
   }
@@ -75,6 +78,8 @@ pub fn run(edit town: Town, client: Client, line: Str) -> List<Letter> {
     "diary" => :read_diary
     "whisper" => :whisper(rest)
     "search" => :search(rest)
+    "excuse" => :excuse(rest, draw_hiding())
+    "resume" => :resume
     "abandon" if rest.is_blank() => :abandon
     "abandon" => return refuse(client, "Type abandon by itself to end the week for everyone.")
     "quit" if rest.is_blank() => return [Letter { to: client, text: "Good night.", is_last: true }]

@@ -160,6 +160,8 @@ type Verb =
   | whisper
   | search
   | diary
+  | excuse
+  | resume
   | abandon
   | quit
 
@@ -287,6 +289,21 @@ test "knowing where one jar is doesn't tell where any other is" {
   }
 }
 
+test "a night that starts again has its jars hidden by new draws" {
+  var town = started(), seen = Set<Text>()
+  _ = answer(edit town, 2, "excuse Cy")
+  for round in 0..240 {
+    (leaver, resumer) = if round % 2 == 0 { (1, 2) } else { (2, 1) }
+    _ = answer(edit town, resumer, "resume")
+    heard =
+      text_for(Client(0), run(edit town, Client(leaver), "excuse {["Ann", "Bo", "Cy"][leaver]}"))
+    expect heard.contains("hidden afresh.\n\n=== Monday night (1 of 7) ===")
+    seen.add(between(heard, "Only you know that ", "."))
+  }
+
+  expect seen.size == 2 * 6
+}
+
 test "a key is the system's random bytes, whoever asks for it" (bytes: [u8; 16]) {
   var town = Town(seed: 1)
   Random.bytes.answer_next(copy bytes[..])
@@ -316,7 +333,7 @@ test "a blank line is ignored, and each command in the help is understood" {
   var town = joined()
   expect run(edit town, stranger, " \t").is_empty()
   commands = between(text_for(stranger, run(edit town, stranger, "help")), "Commands:\n", "\n\n")
-  expect commands.lines().size == 11
+  expect commands.lines().size == 13
   for line in commands.lines() {
     expect not text_for(stranger, run(edit town, stranger, line)).contains("isn't a command")
   }

@@ -2,7 +2,7 @@
 // Nothing here is given the Week, so the only secrets that a text can tell are those in a View.
 import ./places { Place, Places }
 import ./speech { KnownWord, Word }
-import ./week { Ending, Night, Report, Street, View, full_shelf, last_night }
+import ./week { Ending, Night, Report, Seat, Shopfront, Street, View, full_shelf, last_night }
 
 const days = ["Monday", "Tuesday", "Wednesday", "Thursday", "Friday", "Saturday", "Sunday"]
 
@@ -24,8 +24,8 @@ pub const opening = """
   """
 
 // Tonight as one shopkeeper knows it. This is the only text that says where a jar is hidden.
-pub fn briefing(street: Street, view: View?, names: [Text]) -> Text {
-  known = view else return street_scene(street, names)
+pub fn briefing(street: Street, seat: Seat, view: View?, names: [Text]) -> Text {
+  known = view else return "{street_scene(street, names)}\n{how_to_resume(street.shopfronts[seat])}"
   place = street.places[known.colleagues_jar]
   """
     {street_scene(street, names)}
@@ -37,7 +37,7 @@ pub fn briefing(street: Street, view: View?, names: [Text]) -> Text {
 
 fn street_scene(street: Street, names: [Text]) -> Text {
   Street { night, places, shopfronts } = street
-  shelves = List.filled_by(names.size, each => "{names[each]} {shopfronts[each].jars}")
+  shelves = List.filled_by(names.size, each => shelf(names[each], shopfronts[each]))
   """
 
     === {day_of(night)} night ({night} of {last_night}) ===
@@ -48,8 +48,29 @@ fn street_scene(street: Street, names: [Text]) -> Text {
     """
 }
 
+fn shelf(name: Str, shop: Shopfront) -> Text {
+  if shop.standing is :playing { "{name} {shop.jars}" } else { "{name} {shop.jars} (excused)" }
+}
+
+fn how_to_resume(shop: Shopfront) -> Text {
+  if shop.standing is :resuming {
+    return "You have typed resume, and will play from nightfall."
+  }
+
+  "You are excused. To play again from nightfall, type resume."
+}
+
+pub fn no_whisper_needed(colleague: Str) -> Text {
+  "With {colleague} excused, no whisper is needed tonight."
+}
+
+pub fn no_search_needed(guide: Str) -> Text { "With {guide} excused, no search is needed tonight." }
+
+pub const night_starts_again = "The night starts again, with every jar hidden afresh."
+
 pub fn what_was_said(view: View, names: [Text]) -> Text {
   colleague = names[view.colleague]
+  if view.is_let_off_whispering { return no_whisper_needed(colleague) }
   words =
     view.whispered else return "To guide {colleague} there, type whisper and one to four words."
   "You whisper to {colleague}: {quote(words)}"
@@ -57,6 +78,7 @@ pub fn what_was_said(view: View, names: [Text]) -> Text {
 
 pub fn what_was_heard(view: View, places: Places, names: [Text]) -> Text {
   guide = names[view.guide]
+  if view.is_let_off_searching { return no_search_needed(guide) }
   words = view.heard else return "{guide} knows where yours is, and has yet to whisper."
   next = match view.searched {
     some(spot) => "You are searching the {places[spot].title()}."

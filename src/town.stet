@@ -9,8 +9,8 @@ import ./places { Places, Spot }
 import ./speech { Mumble, Whisper }
 import ./story
 import ./week {
-  Deal, Misstep, Seat, ShopCount, Week, max_shops, min_shops, dawn_keeps_secrets, shows_same_jar,
-  street_is_public,
+  Deal, Hiding, Misstep, Seat, ShopCount, Week, max_shops, min_shops, dawn_keeps_secrets,
+  shows_same_jar, street_is_public,
 }
 
 // How long a week waits, once all of its shopkeepers are away, before a newcomer may end it.
@@ -35,6 +35,8 @@ pub type Action =
   | read_diary
   | whisper(typed: Text)
   | search(typed: Text)
+  | excuse(name: Text, hiding: Hiding)  // `hiding` is used if the night has to start again
+  | resume
   | abandon
 
 // Everyone sees a name, so it mustn't be able to pass for a message.
@@ -51,6 +53,7 @@ pub table Refusal  | reason: Str {
   too_late         | "A week is under way. If you were cut off, type back and your key."
   no_week          | "The week hasn't begun. Any shopkeeper can type start once there are three."
   no_such_place    | "Type search and one of the hiding places, or one word of its name."
+  no_such_name     | "Type excuse and a shopkeeper's name."
   nothing_to_check | "Type check and the words that you have in mind."
 }
 
@@ -64,7 +67,7 @@ pub type Town { keepers: List<Keeper>, week: Week?, rng: Rng }
   claim @keepers.size <= max_shops
   claim if @week is some(week) { week.shop_count() == @keepers.size }
 
-  // Dawn comes as soon as everyone has acted, and a week that has ended is put away.
+  // A night ends as soon as nobody has a move left, and a week that has ended is put away.
   claim if @week is some(week) { week.ending is none and not week.is_night_over() }
 
   // No connection has two shops, and between weeks no shop is kept for someone who's away.
@@ -178,6 +181,8 @@ fn Town.attempt(edit self, client: Client, action: Action) -> List<Letter> {
     :read_diary => reply(client, @diary(client))
     :whisper(typed) => @whisper(client, typed)
     :search(typed) => @search(client, typed)
+    :excuse(name, hiding) => @excuse(client, name, hiding)
+    :resume => @resume(client)
     :abandon => @abandon(client)
   }
 }
@@ -293,7 +298,7 @@ fn Town.look(self, client: Client) -> List<Letter> fails Refusal {
   week = @week else return reply(client, @roll_call())
   seat = @seat_of(client)
   street = week.street()
-  briefing = story.briefing(street, week.view(seat), @names())
+  briefing = story.briefing(street, seat, week.view(seat), @names())
   @tell(seat, "{briefing}\n{story.waiting_for(street, @names())}")
 }
 
@@ -371,7 +376,7 @@ fn read_spot(among: Places, typed: Str) -> Spot {
 }
 
 fn Town.follow_search(edit self, take week: Week, seat: Seat, spot: Spot) -> List<Letter> {
-  proved require week.shop_count() == @keepers.size and week.ending is none
+  proved require week.shop_count() == @keepers.size and week.ending is none and week.has_whisper()
 
   letters = @tell(seat, story.setting_out(week.places()[spot]))
   if week.is_night_over() { return letters + @dawn(week) }
@@ -384,9 +389,72 @@ fn Town.announce_search(self, week: Week, seat: Seat) -> List<Letter> {
   @tell_everyone("{names[seat]} has gone searching. {story.waiting_for(week.street(), names)}")
 }
 
+fn Town.excuse(edit self, client: Client, name: Str, hiding: Hiding) -> List<Letter> {
+  claim succeeds
+    == ((old self).find_seat(client) is some(asker)
+      and old @week is some(week)
+      and (old self).seat_for_name(name) is some(seat)
+      and week.objection(asker, seat) is none)
+  claim if succeeds { (old self).may_be_sent(result, client) }
+  claim @keepers == old @keepers or @week is none and @keepers == connected(old @keepers)
+  claim learns_only_at_dawn(old @week, @week)
+
+  asker = @seat_of(client)
+  var week = @week else fail Refusal.no_week
+  seat = @seat_for_name(name) else fail Refusal.no_such_name
+  week.excuse(asker, seat)
+  letters = @announce_excuse(week, asker, seat)
+  letters + @follow_excuse(week, hiding)
+}
+
+fn Town.announce_excuse(self, week: Week, asker: Seat, seat: Seat) -> List<Letter> {
+  name = @keepers[seat].name
+  if not week.is_excused(seat) {
+    return @tell_everyone(
+      "{@keepers[asker].name} asks to go on without {name}. To agree, type excuse {name}."
+    )
+  }
+
+  var letters = @tell_everyone("{name} is excused.")
+  if week.guide_of(seat) is some(guide) and week.is_let_off_whispering(guide) {
+    letters += @tell(guide, story.no_whisper_needed(name))
+  }
+
+  if week.colleague_of(seat) is some(colleague) and week.is_let_off_searching(colleague) {
+    letters += @tell(colleague, story.no_search_needed(name))
+  }
+
+  letters
+}
+
+// An excusal may leave nobody with a move.
+fn Town.follow_excuse(edit self, take week: Week, hiding: Hiding) -> List<Letter> {
+  proved require week.shop_count() == @keepers.size and week.ending is none
+
+  if not week.is_night_over() {
+    @week = week
+    return []
+  }
+
+  if week.has_whisper() { return @dawn(week) }
+  week.start_night_again(hiding)
+  letters = @tell_everyone(story.night_starts_again)
+  letters + @end_or_go_on(week)
+}
+
+fn Town.resume(edit self, client: Client) -> List<Letter> {
+  claim if succeeds { (old self).may_be_sent(result, client) }
+  claim identical(self, Town { ..old self, week: @week })
+
+  seat = @seat_of(client)
+  edit week = @week else fail Refusal.no_week
+  week.resume(seat)
+  @tell_everyone("{@keepers[seat].name} will play again from nightfall.")
+}
+
 fn Town.dawn(edit self, take week: Week) -> List<Letter> {
   proved require week.shop_count() == @keepers.size
-  proved require week.ending is none and week.is_night_over()
+  proved require week.ending is none and week.is_night_over() and week.has_whisper()
 
   week.dawn()
   letters = @tell_of_morning(week)
@@ -450,6 +518,10 @@ fn Town.seat_for_key(self, key: Str) -> Seat? {
   try @keepers.find_where(keeper => sha256.constant_time_eq(keeper.key, key))
 }
 
+fn Town.seat_for_name(self, name: Str) -> Seat? {
+  try @keepers.find_where(keeper => keeper.name.equals_no_case_ascii(name))
+}
+
 fn Town.seat_of(self, client: Client) -> Seat fails Refusal {
   @find_seat(client) else fail Refusal.not_joined
 }
@@ -499,7 +571,7 @@ fn Town.brief_everyone(self, week: Week) -> List<Letter> {
     if keeper.presence is :here(client) {
       mail(result, client) is [letter]
         and not letter.is_last
-        and letter.text == story.briefing(week.street(), week.view(seat), @names())
+        and letter.text == story.briefing(week.street(), seat, week.view(seat), @names())
     }
   }
 
@@ -512,12 +584,12 @@ fn Town.brief_everyone(self, week: Week) -> List<Letter> {
         } else {
           mail(letters, client) is [letter]
             and not letter.is_last
-            and letter.text == story.briefing(week.street(), week.view(other), @names())
+            and letter.text == story.briefing(week.street(), other, week.view(other), @names())
         }
       }
     }
 
-    letters += @tell(seat, story.briefing(week.street(), week.view(seat), @names()))
+    letters += @tell(seat, story.briefing(week.street(), seat, week.view(seat), @names()))
   }
 
   letters

@@ -171,3 +171,48 @@ test "between weeks, the town knows only mustard" {
   expect town.check_words("mustard") == town.vocabulary()
   expect town.vocabulary().starts_with(`The town knows "mustard". When the week begins`)
 }
+
+test "a player who is excused while away isn't shown the whisper that they missed" {
+  var town = started()
+  _ = town.disconnect(bo, Clock.monotonic())
+  _ = town.whisper(ann, "mice")
+  _ = town.excuse(ann, "BO", sample_deal.hiding)
+  letters = town.excuse(cy, "bo", sample_deal.hiding)
+  expect text_for(ann, letters) == "Bo is excused."
+  expect text_for(cy, letters) == "Bo is excused.\nWith Bo excused, no search is needed tonight."
+  expect text_for(bo, town.come_back(bo, "key-Bo")) == """
+    Bo is back.
+
+    === Monday night (1 of 7) ===
+    Jars: Ann 3, Bo 3 (excused), Cy 3
+    Hiding places:
+      bell loft, cheese cellar, drained baths,
+      dry fountain, ice house, stopped clock
+    You are excused. To play again from nightfall, type resume.
+    Waiting for Cy to whisper.
+    """
+  expect text_for(cy, town.resume(bo)) == "Bo will play again from nightfall."
+  expect text_for(bo, town.look(bo))
+    .contains("\nYou have typed resume, and will play from nightfall.")
+}
+
+test "an excusal that leaves nobody a move brings the dawn, which may end the week" {
+  var town = started()
+  _ = play_night(edit town, ["a", "mustard", "b"], ["loft", "ice", "baths"])
+  _ = town.whisper(bo, "mustard")
+  _ = town.whisper(cy, "c")
+  _ = town.search(bo, "cellar")
+  _ = town.excuse(bo, "Ann", sample_deal.hiding)
+  heard = text_for(ann, town.excuse(cy, "Ann", sample_deal.hiding))
+  expect heard.starts_with("Ann is excused.\n\n--- What happened on Tuesday night ---")
+  expect heard.contains("=== You lose ===\nBo's shelves are bare")
+}
+
+test "excuse and resume need a shop and a week" {
+  var town = joined()
+  expect town.excuse(ann, "Ann", sample_deal.hiding) fails :no_week
+  expect town.resume(ann) fails :no_week
+  town = started()
+  expect town.excuse(Client(9), "Ann", sample_deal.hiding) fails :not_joined
+  expect town.resume(Client(9)) fails :not_joined
+}

@@ -130,6 +130,8 @@ pub data View {
   guide: Seat,
   heard: Whisper?,
   searched: Spot?,
+  is_let_off_whispering: Bool,
+  is_let_off_searching: Bool,
 }
 
 // What every shopkeeper knows of tonight. `shopfronts` is in order of seats.
@@ -256,6 +258,8 @@ pub fn Week.view(self, seat: Seat) -> View? {
     guide,
     heard: @shops[guide].whispered,
     searched: @shops[seat].searched,
+    is_let_off_whispering: @is_let_off_whispering(seat),
+    is_let_off_searching: @is_let_off_searching(seat),
   }
 }
 
@@ -263,6 +267,7 @@ pub fn Week.view(self, seat: Seat) -> View? {
 // can't tell the difference.
 pub proof fn secrets_reach_only_their_owners(a: Week, b: Week, seat: Seat) {
   require a.night == b.night and a.shops.size == b.shops.size and seat < a.shops.size
+  require every other, shop in a.shops { shop.standing == b.shops[other].standing }
   require a.shops[seat] == b.shops[seat] and a.heard_by(seat) == b.heard_by(seat)
   require if a.colleague_of(seat) is some(colleague) { a.jar_of(colleague) == b.jar_of(colleague) }
 
