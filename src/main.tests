@@ -137,7 +137,8 @@ test "a player who is cut off loses nothing, and only their key gets their secre
     key = start_with_key()
     secret = between(send("Ann", "look\n"), "Only you know", "\n")
     close("Ann")
-    expect receive("Cy") == "Ann is away. Wait for them, or type abandon to end the week.\n"
+    expect receive("Cy")
+      == "Ann is away. Wait for them, or type excuse Ann to go on without them.\n"
     _ = send("Cy", "whisper pigeons\n")
 
     for guess in ["", "Ann", key[..31]] {

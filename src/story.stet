@@ -60,6 +60,14 @@ fn how_to_resume(shop: Shopfront) -> Text {
   "You are excused. To play again from nightfall, type resume."
 }
 
+pub fn absence(name: Str, can_excuse: Bool) -> Text {
+  if can_excuse {
+    return "{name} is away. Wait for them, or type excuse {name} to go on without them."
+  }
+
+  "{name} is away. Wait for them, or type abandon to end the week."
+}
+
 pub fn no_whisper_needed(colleague: Str) -> Text {
   "With {colleague} excused, no whisper is needed tonight."
 }

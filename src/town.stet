@@ -267,13 +267,24 @@ fn Town.disconnect(edit self, client: Client, now: MonotonicTime) -> List<Letter
   claim (old self).may_be_sent(result, client)
 
   seat = @find_seat(client) else return []
-  if @week is none {
+  week = @week else {
     keeper = @keepers.remove(seat)
     return @tell_everyone("{keeper.name} leaves town. {@roll_call()}")
   }
 
   @keepers[seat].presence = :away(now)
-  @tell_everyone("{@keepers[seat].name} is away. Wait for them, or type abandon to end the week.")
+  @announce_absence(week, seat)
+}
+
+// Nobody is pointed to an `excuse` that they would be refused.
+fn Town.announce_absence(self, week: Week, seat: Seat) -> List<Letter> {
+  name = @keepers[seat].name
+  @tell_each(
+    List.filled_by(
+      @keepers.size,
+      reader => story.absence(name, week.objection(reader, seat) is none),
+    )
+  )
 }
 
 fn Town.start(edit self, client: Client, deal: Deal) -> List<Letter> fails Refusal {
@@ -575,21 +586,35 @@ fn Town.brief_everyone(self, week: Week) -> List<Letter> {
     }
   }
 
+  @tell_each(
+    List.filled_by(
+      @keepers.size,
+      seat => story.briefing(week.street(), seat, week.view(seat), @names()),
+    )
+  )
+}
+
+// `texts` has one text for each seat.
+fn Town.tell_each(self, texts: [Text]) -> List<Letter> {
+  proved require texts.size == @keepers.size
+  claim every letter in result { @has_shop(letter.to) }
+  claim every client: Client { @has_shop(client) or mail(result, client).size == 0 }
+  claim every seat, keeper in @keepers {
+    if keeper.presence is :here(client) {
+      mail(result, client) == [Letter { to: client, text: texts[seat] }]
+    }
+  }
+
   var letters = List<Letter>()
-  for seat in 0..@keepers.size {
+  for seat, text in texts {
     invariant every other, keeper in @keepers {
       if keeper.presence is :here(client) {
-        if other >= seat {
-          mail(letters, client).size == 0
-        } else {
-          mail(letters, client) is [letter]
-            and not letter.is_last
-            and letter.text == story.briefing(week.street(), other, week.view(other), @names())
-        }
+        mail(letters, client)
+          == if other < seat { [Letter { to: client, text: texts[other] }] } else { [] }
       }
     }
 
-    letters += @tell(seat, story.briefing(week.street(), seat, week.view(seat), @names()))
+    letters += @tell(seat, text)
   }
 
   letters

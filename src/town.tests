@@ -216,3 +216,19 @@ test "excuse and resume need a shop and a week" {
   expect town.excuse(Client(9), "Ann", sample_deal.hiding) fails :not_joined
   expect town.resume(Client(9)) fails :not_joined
 }
+
+test "the notice that someone is away suggests excuse just to those who may type it" {
+  to_excuse = "Bo is away. Wait for them, or type excuse Bo to go on without them."
+  to_abandon = "Bo is away. Wait for them, or type abandon to end the week."
+  var town = started()
+  _ = town.excuse(ann, "Bo", sample_deal.hiding)
+  letters = town.disconnect(bo, Clock.monotonic())
+  expect letters == [Letter { to: ann, text: to_abandon }, Letter { to: cy, text: to_excuse }]
+
+  // Bo is excused already, or is one of the last two.
+  town = started()
+  (leaver, name) = each((bo, "Bo"), (cy, "Cy"))
+  _ = town.excuse(leaver, name, sample_deal.hiding)
+  expect town.disconnect(bo, Clock.monotonic()).map(letter => letter.text)
+    == [to_abandon, to_abandon]
+}
