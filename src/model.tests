@@ -43,6 +43,11 @@ type Lookalike =
   | pigeonhole
   | clockhouse
 
+// What a shopkeeper does before the given step of a night, besides whispering and searching.
+data Interruption { step: Step, seat: Seat, kind: Aside }
+type Step = Int where 0 <= it < 8
+type Aside = excuses(Seat) | excuses_self | resumes | drops_out
+
 // One shopkeeper's night.
 data Turn { words: List<Text>, spot: Int, has_whispered: Bool = false, has_searched: Bool = false }
 
@@ -50,16 +55,32 @@ data Model {
   hiding: Hiding,
   jars: List<Int>,
   known: List<Text>,
+  interruptions: [List<Interruption>; 7],  // those of each night that are still to come
   day: Int = 0,
   turns: List<Turn> = [],
   reports: List<Text> = [],
   old_hints: List<Text> = [],
+  players: List<Int> = [],  // who was playing at nightfall
+  excused: List<Int> = [],
+  resuming: List<Int> = [],
+  requests: List<(Int, Int)> = [],  // who has asked tonight, and about whom
 }
 
-fn Model.colleague(self, seat: Int) -> Int { (seat + 1 + @day % (@jars.size - 1)) % @jars.size }
+fn Model.nightfall(edit self, departures: [(Night, Seat, Departure)]) {
+  @excused = @excused.filter(seat => not @resuming.has(seat))
+  @resuming = []
+  @requests = []
+  @players = List.filled_by(@jars.size, seat => seat).filter(seat => not @excused.has(seat))
+  @turns = List.filled_by(@jars.size, seat => @plan_turn(seat, departures))
+}
+
+fn Model.colleague(self, seat: Int) -> Int {
+  at = @players.find(seat) else panic("{seat} isn't playing")
+  @players[(at + 1 + @day % (@players.size - 1)) % @players.size]
+}
 
 fn Model.guide(self, seat: Int) -> Int {
-  (seat + @jars.size - 1 - @day % (@jars.size - 1)) % @jars.size
+  @players.first_where(other => @colleague(other) == seat) else panic("{seat} isn't playing")
 }
 
 fn Model.hint(self, seat: Int) -> Text { @turns[seat].words.join(" ") }
@@ -85,12 +106,20 @@ fn Model.plan_turn(self, seat: Int, departures: [(Night, Seat, Departure)]) -> T
 fn Model.said(self, seat: Int) -> Text {
   colleague = names[@colleague(seat)]
   if @turns[seat].has_whispered { return "You whisper to {colleague}: \"{@hint(seat)}\"" }
+  if @excused.has(@colleague(seat)) {
+    return "With {colleague} excused, no whisper is needed tonight."
+  }
+
   "To guide {colleague} there, type whisper and one to four words."
 }
 
 fn Model.heard(self, seat: Int) -> Text {
   guide = @guide(seat)
   if not @turns[guide].has_whispered {
+    if @excused.has(guide) {
+      return "With {names[guide]} excused, no search is needed tonight."
+    }
+
     return "{names[guide]} knows where yours is, and has yet to whisper."
   }
 
@@ -104,29 +133,95 @@ fn Model.heard(self, seat: Int) -> Text {
 }
 
 fn Model.briefing(self, seat: Int) -> Text {
-  colleague = @colleague(seat)
-  """
+  shelves = List.filled_by(
+    @jars.size,
+    shop => "{names[shop]} {@jars[shop]}{if @excused.has(shop) { " (excused)" } else { "" }}",
+  )
+  scene = """
 
     === {days[@day]} night ({@day + 1} of 7) ===
-    Jars: {List.filled_by(@jars.size, shop => "{names[shop]} {@jars[shop]}").join(", ")}
+    Jars: {shelves.join(", ")}
     Hiding places:
       bell loft, cheese cellar, drained baths,
       dry fountain, ice house, stopped clock
+    """
+  if @resuming.has(seat) {
+    return "{scene}\nYou have typed resume, and will play from nightfall."
+  }
+
+  if @excused.has(seat) {
+    return "{scene}\nYou are excused. To play again from nightfall, type resume."
+  }
+
+  colleague = @colleague(seat)
+  """
+    {scene}
     Only you know that {names[colleague]}'s jar is in the {titles[@hiding[@day][colleague]]}.
     {@said(seat)}
     {@heard(seat)}
     """
 }
 
+fn Model.can_whisper(self, seat: Int) -> Bool {
+  not @excused.has(seat) and not @excused.has(@colleague(seat)) and not @turns[seat].has_whispered
+}
+
 fn Model.can_search(self, seat: Int) -> Bool {
-  @turns[@guide(seat)].has_whispered and not @turns[seat].has_searched
+  not @excused.has(seat) and @turns[@guide(seat)].has_whispered and not @turns[seat].has_searched
+}
+
+fn Model.is_night_over(self) -> Bool {
+  @players.all(seat => not @can_whisper(seat) and not @can_search(seat))
+}
+
+fn Model.may_excuse(self, asker: Int, seat: Int) -> Bool {
+  left_to_play = @jars.size - @excused.size + @resuming.size - 1
+  seat < @jars.size
+    and not @excused.has(seat)
+    and not @requests.has((asker, seat))
+    and left_to_play >= 2
+}
+
+// Returns what each shopkeeper reads of a request that's allowed.
+fn Model.excuse(edit self, asker: Int, seat: Int) -> List<Text> {
+  name = names[seat]
+  @requests.push((asker, seat))
+  if asker != seat and @requests.count(((_, about)) => about == seat) < 2 {
+    return List.filled(
+      @jars.size,
+      "{names[asker]} asks to go on without {name}. To agree, type excuse {name}.",
+    )
+  }
+
+  @excused.push(seat)
+  var news = List.filled(@jars.size, "{name} is excused.")
+  (guide, colleague) = (@guide(seat), @colleague(seat))
+  if not @excused.has(guide) and not @turns[guide].has_whispered {
+    news[guide] += "\n{@said(guide)}"
+  }
+
+  if not @excused.has(colleague) and not @turns[seat].has_whispered {
+    news[colleague] += "\n{@heard(colleague)}"
+  }
+
+  news
+}
+
+// Where the jars go if the night starts again.
+fn Model.next_hiding(self) -> Hiding {
+  var moved = copy @hiding
+  for day in 0..7 {
+    for seat in 0..6 { moved[day][seat] = (moved[day][seat] + 1) % 6 }
+  }
+
+  moved
 }
 
 fn Model.waiting(self) -> Text {
   var late = List<Text>()
-  for seat, turn in @turns {
-    if not turn.has_whispered { late.push("{names[seat]} to whisper") }
-    if turn.has_whispered and @can_search(seat) { late.push("{names[seat]} to search") }
+  for seat in 0..@jars.size {
+    if @can_whisper(seat) { late.push("{names[seat]} to whisper") }
+    if not @can_whisper(seat) and @can_search(seat) { late.push("{names[seat]} to search") }
   }
 
   "Waiting for {late.join(", ")}."
@@ -169,13 +264,24 @@ fn verdict(words: [Text], list: [Text]) -> Text {
 fn Model.settle_night(edit self) {
   var report = "\n--- What happened on {days[@day]} night ---"
   for seat, turn in @turns {
+    if not @players.has(seat) {
+      report += "\n{names[seat]} was excused."
+      continue
+    }
+
     colleague = @colleague(seat)
-    report += "\n{names[seat]} whispered \"{@hint(seat)}\" to {names[colleague]}."
+    said = if turn.has_whispered { "\"{@hint(seat)}\"" } else { "nothing" }
+    report += "\n{names[seat]} whispered {said} to {names[colleague]}."
     known_words = known_among(turn.words, @known)
-    if not known_words.is_empty() {
+    if turn.has_whispered and not known_words.is_empty() {
       @jars[seat] = max(@jars[seat] - 1, 0)
       report += "\n  But the town knew {known_words.join(", ")}."
       report += "\n  A silent queue strips a jar from {names[seat]}'s shelves."
+    }
+
+    if not @turns[colleague].has_searched {
+      report += "\n  {names[colleague]} stayed in."
+      continue
     }
 
     spot = @turns[colleague].spot
@@ -191,6 +297,7 @@ fn Model.settle_night(edit self) {
 
   @reports.push(report)
   for seat, turn in @turns {
+    if not turn.has_whispered { continue }
     for word in turn.words { @known.push_unique(word) }
     @old_hints.push(@hint(seat))
   }
@@ -244,30 +351,101 @@ fn expect_same_answers(edit town: Town, model: Model, seat: Int) {
   expect ask(edit town, seat, "check {words.join(" ")}") == verdict(words, model.known)
 }
 
+fn expect_refusal(letters: [Letter], seat: Int) {
+  expect letters is [only] and only.to == Client(seat) and only.text.starts_with("! ")
+}
+
+// Returns what each shopkeeper is sent next, if this ends the night.
+fn interrupt(edit town: Town, edit model: Model, seat: Int, kind: Aside) -> List<Text>? {
+  name = names[seat]
+  match kind {
+    :excuses(other) => return excuse(edit town, edit model, seat, other)
+    :excuses_self => return excuse(edit town, edit model, seat, seat)
+    :resumes if model.excused.has(seat) and not model.resuming.has(seat) => {
+      model.resuming.push(seat)
+      expect type_line(edit town, seat, "resume")
+        == List.filled_by(model.jars.size, shop => Letter {
+          to: Client(shop),
+          text: "{name} will play again from nightfall.",
+        })
+    }
+    :resumes => expect_refusal(type_line(edit town, seat, "resume"), seat)
+    :drops_out => {
+      letters = town.act(Client(seat), :disconnect(Clock.monotonic()))
+      expect letters.size == model.jars.size - 1
+      for letter in letters {
+        advice = if model.may_excuse(Int(letter.to), seat) {
+          "excuse {name} to go on without them"
+        } else {
+          "abandon to end the week"
+        }
+
+        expect letter.text == "{name} is away. Wait for them, or type {advice}."
+      }
+
+      expect ask(edit town, seat, "back key-{name}")
+        == "{name} is back.\n{model.briefing(seat)}\n{model.waiting()}"
+    }
+  }
+
+  none
+}
+
+fn excuse(edit town: Town, edit model: Model, asker: Int, seat: Int) -> List<Text>? {
+  letters = town.act(Client(asker), :excuse(names[seat].upper_ascii(), model.next_hiding()))
+  if not model.may_excuse(asker, seat) {
+    expect_refusal(letters, asker)
+    return none
+  }
+
+  news = model.excuse(asker, seat)
+  sent = List.filled_by(news.size, shop => text_for(Client(shop), letters))
+  if model.is_night_over() {
+    return List.filled_by(
+      news.size,
+      shop => Text(sent[shop].strip_prefix("{news[shop]}\n") else panic("{sent[shop]}")),
+    )
+  }
+
+  expect sent == news
+  none
+}
+
 // Goes round the shops from `first`, each time whispering and then searching if they can. Returns
-// what each shopkeeper is sent at dawn.
+// what each shopkeeper is sent once the night is over.
 fn play_night(edit town: Town, edit model: Model, first: Int) -> List<Text> {
   count = model.jars.size
-  for step in first..first + 2 * count {
-    seat = step % count
-    if not model.turns[seat].has_whispered {
-      letters = type_line(edit town, seat, "whisper {model.hint(seat)}")
+  for step in 0..2 * count {
+    while model.interruptions[model.day].find_where(next => next.step == step) is some(at) {
+      next = model.interruptions[model.day].remove(at)
+      if interrupt(edit town, edit model, next.seat % count, next.kind) is some(sent) {
+        return sent
+      }
+    }
+
+    seat = (first + step) % count
+    letters = type_line(edit town, seat, "whisper {model.hint(seat)}")
+    if model.can_whisper(seat) {
       model.turns[seat].has_whispered = true
       colleague = model.colleague(seat)
       expect letters == [
         Letter { to: Client(seat), text: model.said(seat) },
         Letter { to: Client(colleague), text: model.heard(colleague) },
       ]
+    } else {
+      expect_refusal(letters, seat)
     }
 
+    title = titles[model.turns[seat].spot]
+    replies = type_line(edit town, seat, "search {title}")
     if model.can_search(seat) {
-      title = titles[model.turns[seat].spot]
-      letters = type_line(edit town, seat, "search {title}")
       model.turns[seat].has_searched = true
-      expect letters[0] == Letter { to: Client(seat), text: "You slip out to the {title}." }
-      news = List.filled_by(count, shop => text_for(Client(shop), letters[1..]))
-      if model.turns.all(turn => turn.has_searched) { return news }
+      expect replies[0] == Letter { to: Client(seat), text: "You slip out to the {title}." }
+      news = List.filled_by(count, shop => text_for(Client(shop), replies[1..]))
+      if model.is_night_over() { return news }
       expect news.all(text => text == "{names[seat]} has gone searching. {model.waiting()}")
+    } else {
+      expect_refusal(replies, seat)
     }
 
     expect_same_answers(edit town, model, seat)
@@ -276,10 +454,13 @@ fn play_night(edit town: Town, edit model: Model, first: Int) -> List<Text> {
   panic("two rounds are enough for everyone")
 }
 
-// Each customer asks for something that their shopkeeper has just whispered. From the sixth morning
-// they say all of it, and otherwise only old hints.
+// Each shopkeeper who has just whispered gets a customer, who asks for some of it. From the sixth
+// morning they say all of it, and otherwise only old hints.
 fn expect_old_hints(model: Model, visits: Str) {
   for seat, turn in model.turns {
+    expect visits.contains("is at {names[seat]}'s counter") == turn.has_whispered
+    if not turn.has_whispered { continue }
+
     speech = between(visits, "is at {names[seat]}'s counter,\n", "\n")
     quoted = between(speech, "\"", "\"").lower_ascii()
     if model.day < 6 {
@@ -297,19 +478,27 @@ fn play_week(
   shop_count: ShopCount,
   first: Seat,
   departures: [(Night, Seat, Departure)],
+  interruptions: [List<Interruption>; 7] = [[], [], [], [], [], [], []],
 ) {
   var town = joined(shop_count)
   known = "mustard {titles.join(" ")}".words().map(word => Text(word))
-  var model = Model { hiding, jars: List.filled(shop_count, 3), known }
+  var model = Model { hiding, jars: List.filled(shop_count, 3), known, interruptions }
   opening = town.act(Client(0), :start(Deal { places: sample_places, hiding }))
   var sent = List.filled_by(shop_count, seat => text_for(Client(seat), opening))
   expect sent.all(text => text.starts_with("\nThe town is running out of mustard."))
 
   while model.closing() is none {
-    model.turns = List.filled_by(shop_count, seat => model.plan_turn(seat, departures))
+    model.nightfall(departures)
     for seat, text in sent { expect text.ends_with("\n{model.briefing(seat)}") }
 
     sent = play_night(edit town, edit model, first)
+    if model.turns.all(turn => not turn.has_whispered) {
+      again = "The night starts again, with every jar hidden afresh.\n\n=== {days[model.day]} night"
+      expect sent.all(text => text.starts_with(again))
+      model.hiding = model.next_hiding()
+      continue
+    }
+
     model.settle_night()
     morning = "{model.reports[model.day - 1]}\n\n--- {days[model.day % 7]} morning ---\n"
     for text in sent {
@@ -328,6 +517,30 @@ test "every player reads what a plain model says, all week" (
   departures: List<(Night, Seat, Departure)>,
 ) {
   play_week(hiding, shop_count, first, departures)
+}
+
+test "every player reads what the model says, whoever is excused and resumes" (
+  hiding: Hiding,
+  shop_count: ShopCount,
+  first: Seat,
+  departures: List<(Night, Seat, Departure)>,
+  interruptions: [List<Interruption>; 7],
+) {
+  set_time_limit(120s)
+  play_week(hiding, shop_count, first, departures, interruptions)
+}
+
+test "the model agrees on a night that starts again twice, even the last" {
+  var interruptions: [List<Interruption>; 7] = [[], [], [], [], [], [], []]
+  interruptions[each(0..7)] = [
+    Interruption { step: 0, seat: 0, kind: :excuses_self },
+    Interruption { step: 0, seat: 0, kind: :resumes },
+    Interruption { step: 0, seat: 1, kind: :excuses_self },
+    Interruption { step: 0, seat: 1, kind: :resumes },
+    Interruption { step: 0, seat: 0, kind: :excuses(2) },
+    Interruption { step: 0, seat: 1, kind: :excuses(2) },
+  ]
+  play_week([[5, 0, 3, 3, 1, 2]; 7], 3, 0, [], interruptions)
 }
 
 test "the model agrees on a narrow win, and on a loss on the last night" {
