@@ -2,8 +2,18 @@ import ./samples { between, fresh_word, joined, sample_places, started, text_for
 import ./week { Night, Seat, ShopCount }
 
 const stranger = Client(99)
+const names = ["Ann", "Bo", "Cy", "Di", "Ed", "Flo"]
 
-type Move = look | words | check_hints | diary | whisper | search(places.Spot) | reconnect
+type Move =
+  | look
+  | words
+  | check_hints
+  | diary
+  | whisper
+  | search(places.Spot)
+  | excuse(Seat)
+  | resume
+  | reconnect
 
 // Has each shopkeeper whisper a new word and find their jar, until `night` begins.
 fn town_at(night: Night, hiding: Hiding, shop_count: ShopCount) -> Town {
@@ -27,9 +37,11 @@ fn act(edit town: Town, seat: Seat, move: Move, hint: Str) -> List<Letter> {
     :diary => "diary"
     :whisper => "whisper {hint}"
     :search(spot) => "search {sample_places[spot].title()}"
+    :excuse(other) => "excuse {names[other]}"
+    :resume => "resume"
     :reconnect => {
       _ = town.act(client, :disconnect(Clock.monotonic()))
-      "back key-{["Ann", "Bo", "Cy", "Di", "Ed", "Flo"][seat]}"
+      "back key-{names[seat]}"
     }
   }
 
@@ -38,6 +50,10 @@ fn act(edit town: Town, seat: Seat, move: Move, hint: Str) -> List<Letter> {
 
 fn answer(edit town: Town, seat: Seat, line: Str) -> Text {
   text_for(Client(seat), run(edit town, Client(seat), line))
+}
+
+fn has_night_ended(sent: Str) -> Bool {
+  sent.contains("--- What happened") or sent.contains("The night starts again")
 }
 
 // Two towns differ in every secret that isn't the watcher's, and the same kinds of move are made
@@ -74,13 +90,50 @@ test "until dawn, nothing that a player is sent depends on another's secret" (
     }
 
     sent = text_for(Client(watcher), act(edit one, seat, move, "red"))
-    if move is :search(_) and sent.contains("--- What happened") { return }
+    if move is :search(_) | :excuse(_) and has_night_ended(sent) { return }
     expect sent == text_for(Client(watcher), act(edit other, seat, other_move, other_hint))
     for client in [Client(watcher), stranger] {
       for line in ["look", "words", "check red", "diary"] {
         expect run(edit one, client, line) == run(edit other, client, line)
       }
     }
+  }
+}
+
+// Two towns differ in every jar, whisper and search, even the watcher's own and their guide's.
+test "an excused player is told no secret until they play again" (
+  hiding: Hiding,
+  night: Night,
+  shop_count: ShopCount,
+  any_seat: Seat,
+  before: List<Seat>,
+  steps: List<(Seat, Move)>,
+) {
+  watcher = any_seat % shop_count
+  var moved = copy hiding
+  for seat in 0..6 { moved[night - 1][seat] = (moved[night - 1][seat] + 1) % 6 }
+
+  var one = town_at(night, hiding, shop_count), other = town_at(night, moved, shop_count)
+  for whisperer in before {
+    _ = act(edit one, whisperer % shop_count, :whisper, "red")
+    _ = act(edit other, whisperer % shop_count, :whisper, "blue")
+  }
+
+  excusal: List<(Seat, Move)> = [(watcher, :excuse(watcher))]
+  var has_resumed = false
+  for (any_actor, move) in excusal + steps {
+    seat = any_actor % shop_count
+    if seat == watcher and move is :resume { has_resumed = true }
+    other_move: Move = if move is :search(spot) { :search((spot + 1) % 6) } else { move }
+    sent = text_for(Client(watcher), act(edit one, seat, move, "red"))
+    if has_night_ended(sent) {
+      expect has_resumed or not sent.contains("Only you know")
+      return
+    }
+
+    other_hint = if seat == watcher { "red" } else { "blue" }
+    expect sent == text_for(Client(watcher), act(edit other, seat, other_move, other_hint))
+    expect answer(edit one, watcher, "look") == answer(edit other, watcher, "look")
   }
 }
 
@@ -254,7 +307,6 @@ test "check, dawn and the diary say which listed word gave a word away" {
 // Starts a week as a player would, and plays it flawlessly. Returns where the jars were, night by
 // night, as positions in the list of places that everyone sees.
 fn jars_of_a_week(edit town: Town) -> List<Int> {
-  names = ["Ann", "Bo", "Cy", "Di", "Ed", "Flo"]
   _ = run(edit town, Client(0), "start")
   var spots = List<Int>()
   for day in 0..7 {
@@ -295,8 +347,7 @@ test "a night that starts again has its jars hidden by new draws" {
   for round in 0..240 {
     (leaver, resumer) = if round % 2 == 0 { (1, 2) } else { (2, 1) }
     _ = answer(edit town, resumer, "resume")
-    heard =
-      text_for(Client(0), run(edit town, Client(leaver), "excuse {["Ann", "Bo", "Cy"][leaver]}"))
+    heard = text_for(Client(0), run(edit town, Client(leaver), "excuse {names[leaver]}"))
     expect heard.contains("hidden afresh.\n\n=== Monday night (1 of 7) ===")
     seen.add(between(heard, "Only you know that ", "."))
   }

@@ -99,6 +99,23 @@ def play():
         diary = player.read_through("Jars:")
         assert diary.count('s")') == 2 * 6 * 4 and diary.count("What happened") == 6, diary
 
+    # On Sunday each guides the next but one, so four excusals leave the first two with no move.
+    players[0].send("excuse " + "A" * 505)
+    players[0].read_through("! Type excuse and a shopkeeper's name.")
+    for name in NAMES[2:]:
+        for player in players[:2]:
+            player.send(f"excuse {name.lower()}")
+        for player in players:
+            player.read_through(f"{name} is excused.")
+    players[5].read_through("The night starts again")
+    assert "Only you know" not in players[5].read_through("type resume")
+    players[5].send("resume " + "z" * 505)
+    players[5].read_through("will play again")
+    play_night(players[:2], read_briefings(players[:2]), [longest_whisper(6, 0)] * 2)
+    for player in players:
+        ending = player.read_through("Type start to begin")
+        assert ending.count("was excused.") == 4 and "6 of 18 jars" in ending, ending
+
 
 command = [os.environ["PROGRAM"], "--listen", f"127.0.0.1:{PORT}"]
 server = subprocess.Popen(command, stdout=subprocess.PIPE)
