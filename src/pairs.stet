@@ -56,6 +56,8 @@ pub spec fn is_in_order(players: [Seat], shop_count: Int) -> Bool {
 
 // With k playing, each guides the one who is 1 + (night - 1) mod (k - 1) places further round.
 pub spec fn guides(night: Night, players: [Seat], seat: Int, other: Int) -> Bool {
+  opaque
+
   k = players.size
   k >= 2
     and players.find_where(player => player == seat) is some(at)

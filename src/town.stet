@@ -9,8 +9,9 @@ import ./places { Places, Spot }
 import ./speech { Mumble, Whisper }
 import ./story
 import ./week {
-  Deal, Hiding, Misstep, Seat, ShopCount, Week, max_shops, min_shops, dawn_keeps_secrets,
-  shows_same_jar, street_is_public,
+  Deal, Hiding, Misstep, Seat, ShopCount, Week, max_shops, min_shops, all_seats, new_weeks_agree,
+  search_keeps_secrets, dawn_keeps_secrets, shows_same_jar, objections_are_public,
+  starting_again_keeps_secrets, street_is_public,
 }
 
 // How long a week waits, once all of its shopkeepers are away, before a newcomer may end it.
@@ -414,8 +415,22 @@ fn Town.excuse(edit self, client: Client, name: Str, hiding: Hiding) -> List<Let
   var week = @week else fail Refusal.no_week
   seat = @seat_for_name(name) else fail Refusal.no_such_name
   week.excuse(asker, seat)
+  @follow_excuse(week, asker, seat, hiding)
+}
+
+fn Town.follow_excuse(
+  edit self,
+  take week: Week,
+  asker: Seat,
+  seat: Seat,
+  hiding: Hiding,
+) -> List<Letter> {
+  proved require week.shop_count() == @keepers.size and week.ending is none
+
   letters = @announce_excuse(week, asker, seat)
-  letters + @follow_excuse(week, hiding)
+  if week.is_night_over() { return letters + @end_night(week, hiding) }
+  @week = week
+  letters
 }
 
 fn Town.announce_excuse(self, week: Week, asker: Seat, seat: Seat) -> List<Letter> {
@@ -438,19 +453,22 @@ fn Town.announce_excuse(self, week: Week, asker: Seat, seat: Seat) -> List<Lette
   letters
 }
 
-// An excusal may leave nobody with a move.
-fn Town.follow_excuse(edit self, take week: Week, hiding: Hiding) -> List<Letter> {
-  proved require week.shop_count() == @keepers.size and week.ending is none
-
-  if not week.is_night_over() {
-    @week = week
-    return []
-  }
+// A night with no whisper doesn't count, and only an excusal can end one.
+fn Town.end_night(edit self, take week: Week, hiding: Hiding) -> List<Letter> {
+  proved require week.shop_count() == @keepers.size
+  proved require week.ending is none and week.is_night_over()
 
   if week.has_whisper() { return @dawn(week) }
   week.start_night_again(hiding)
-  letters = @tell_everyone(story.night_starts_again)
-  letters + @end_or_go_on(week)
+  @announce_new_start(week)
+}
+
+fn Town.announce_new_start(edit self, take week: Week) -> List<Letter> {
+  proved require week.shop_count() == @keepers.size and not week.is_night_over()
+  proved require week.ending is none
+
+  @week = week
+  @tell_everyone(story.night_starts_again) + @brief_everyone(week)
 }
 
 fn Town.resume(edit self, client: Client) -> List<Letter> {
@@ -468,6 +486,12 @@ fn Town.dawn(edit self, take week: Week) -> List<Letter> {
   proved require week.ending is none and week.is_night_over() and week.has_whisper()
 
   week.dawn()
+  @follow_dawn(week)
+}
+
+fn Town.follow_dawn(edit self, take week: Week) -> List<Letter> {
+  proved require week.shop_count() == @keepers.size and not week.is_night_over()
+
   letters = @tell_of_morning(week)
   letters + @end_or_go_on(week)
 }

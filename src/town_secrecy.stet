@@ -79,6 +79,8 @@ spec fn actions_agree(
       whispers_agree(a, watcher, actor, typed, other_typed)
     (:search(typed), :search(other_typed)) =>
       searches_agree(a, b, watcher, actor, typed, other_typed)
+    (:excuse(name, hiding), :excuse(other_name, other_hiding)) =>
+      name == other_name and excusals_agree(a, b, watcher, actor, name, hiding, other_hiding)
     else => action == other
   }
 }
@@ -105,13 +107,7 @@ spec fn keys_agree(
 spec fn deals_agree(town: Town, watcher: Client, deal: Deal, other: Deal) -> Bool {
   deal.places == other.places
     and if town.find_seat(watcher) is some(seat) and town.keepers.size >= 3 {
-      shows_same_jar(
-        deal.hiding,
-        other.hiding,
-        1,
-        List.filled_by(town.keepers.size, each => each),
-        seat,
-      )
+      shows_same_jar(deal.hiding, other.hiding, 1, all_seats(town.keepers.size), seat)
     }
 }
 
@@ -156,6 +152,33 @@ spec fn searches_agree(
     week.ends_night_alike(other_week, seat, spot, other_spot)
       and week.shows_same_jar_tomorrow(other_week, a.find_seat(watcher))
   }
+}
+
+// Nobody may learn a secret from an excusal, unless it ends the night.
+spec fn excusals_agree(
+  a: Town,
+  b: Town,
+  watcher: Client,
+  actor: Client,
+  name: Text,
+  hiding: Hiding,
+  other_hiding: Hiding,
+) -> Bool {
+  require a.agrees_for(b, watcher)
+
+  if a.week is some(week)
+      and b.week is some(other_week)
+      and a.find_seat(actor) is some(asker)
+      and a.seat_for_name(name) is some(seat)
+      and after_excuse(week, asker, seat) is some(next)
+      and after_excuse(other_week, asker, seat) is some(other_next) {
+    next.goes_on_alike(other_next, hiding, other_hiding, a.find_seat(watcher))
+  }
+}
+
+fn after_excuse(take week: Week, asker: Seat, seat: Seat) -> Week? {
+  week.excuse(asker, seat) catch _ { return none }
+  week
 }
 
 fn whisper_in(typed: Str) -> Whisper? {

@@ -67,29 +67,8 @@ pub type Week {
   // There are always two to play the next night.
   claim players_among(@shops).size >= 2
 
-  // Whoever is playing is paired.
-  claim every shop in @shops { shop.standing != :playing or shop.partners is not none }
-
-  // Whoever is paired guides one other, and is guided by one other.
-  claim every seat, shop in @shops {
-    if shop.partners is some(Partners { colleague, guide }) {
-      colleague < @shops.size and guide < @shops.size and colleague != seat
-    }
-  }
-  claim every seat, shop in @shops {
-    every other, other_shop in @shops {
-      (shop.partners?.colleague == other) == (other_shop.partners?.guide == seat)
-    }
-  }
-
-  // Nobody has whispered without a colleague, or searched before their guide has whispered.
-  claim every shop in @shops {
-    if shop.partners is some(partners) {
-      shop.searched is none or @shops[partners.guide].whispered is not none
-    } else {
-      shop.whispered is none and shop.searched is none
-    }
-  }
+  claim are_paired(@shops)
+  claim moves_follow_pairs(@shops)
 
   // The week is lost just when a shop is empty, and won just when seven nights pass without that.
   claim (@ending == :lost) == any shop in @shops { shop.jars == 0 }
@@ -99,6 +78,39 @@ pub type Week {
   claim if is_flawless(@diary) {
     every shop in @shops { shop.jars == 3 }
   }
+
+// Whoever is playing is paired, and so guides one other and is guided by one other.
+spec fn are_paired(shops: [Shop]) -> Bool {
+  opaque
+
+  every seat, shop in shops {
+    match shop.partners {
+      some(Partners { colleague, guide }) =>
+        colleague < shops.size and guide < shops.size and colleague != seat
+      none => shop.standing != :playing
+    }
+      and every other, other_shop in shops {
+        (shop.partners?.colleague == other) == (other_shop.partners?.guide == seat)
+      }
+  }
+}
+
+// Nobody has whispered without a colleague, or searched before their guide has whispered.
+spec fn moves_follow_pairs(shops: [Shop]) -> Bool {
+  opaque
+
+  every shop in shops {
+    if shop.partners is none {
+      shop.whispered is none and shop.searched is none
+    } else {
+      every seat, other in shops {
+        if shop.partners?.guide == seat and shop.searched is not none {
+          other.whispered is not none
+        }
+      }
+    }
+  }
+}
 
 spec fn is_flawless(diary: [List<Report>]) -> Bool {
   every reports in diary {
@@ -142,7 +154,7 @@ pub fn Week.new(deal: Deal, shop_count: ShopCount) -> Week {
   claim result.night == 1 and result.shops.size == shop_count and result.deal == deal
   claim result.ending is none
   claim every shop in result.shops { shop.jars == 3 }
-  claim is_nightfall(1, List.filled(shop_count, Shop { jars: 3 }), result.shops)
+  claim is_nightfall(1, all_seats(shop_count), result.shops) and not result.is_night_over()
   claim every word: Word {
     result.vocabulary.has(word) == (word == "mustard" or is_in_a_name(deal.places, word))
   }
@@ -151,8 +163,16 @@ pub fn Week.new(deal: Deal, shop_count: ShopCount) -> Week {
   vocabulary.add("mustard")
   vocabulary.extend(deal.places.map(place => place.first))
   vocabulary.extend(deal.places.map(place => place.second))
-  shops = at_nightfall(1, List.filled(shop_count, Shop { jars: full_shelf }))
-  Week { deal, night: 1, shops, vocabulary, diary: [], ending: none }
+  shops = at_nightfall(1, all_seats(shop_count), List.filled(shop_count, full_shelf))
+  week = Week { deal, night: 1, shops, vocabulary, diary: [], ending: none }
+  prove week.can_whisper(0)
+  week
+}
+
+pub fn all_seats(shop_count: Size) -> List<Seat> {
+  require shop_count <= max_shops
+
+  List.filled_by(shop_count, seat => seat)
 }
 
 spec fn is_in_a_name(places: Places, word: Word) -> Bool {
@@ -189,29 +209,36 @@ spec fn Week.knows(self, word: Word) -> Bool {
   any listed in @vocabulary { gives_away(listed, word) }
 }
 
-// Pairs up those who are playing, and keeps nothing of the night before but the jars and the
-// excusals.
-fn at_nightfall(night: Night, shops: [Shop]) -> List<Shop> {
-  proved require min_shops <= shops.size <= max_shops and players_among(shops).size >= min_players
-  claim is_nightfall(night, shops, result)
-  claim every seat, shop in result { shop.jars == shops[seat].jars }
+// The shops as a night begins, with `players` paired up and everyone else excused.
+fn at_nightfall(night: Night, players: [Seat], jars: [Jars]) -> List<Shop> {
+  proved require min_shops <= jars.size <= max_shops
+  proved require players.size >= min_players and is_in_order(players, jars.size)
+  claim result.size == jars.size and is_nightfall(night, players, result)
+  claim every seat, shop in result { shop.jars == jars[seat] }
+  claim players_among(result).size >= 2
 
-  partners = pair_up(night, players_among(shops), shops.size)
-  List.filled_by(shops.size, seat => Shop {
-    jars: shops[seat].jars,
-    standing: if shops[seat].standing is :excused { :excused } else { :playing },
+  partners = pair_up(night, players, jars.size)
+  shops = List.filled_by(jars.size, seat => Shop {
+    jars: jars[seat],
+    standing: if players.has(seat) { :playing } else { :excused },
     partners: partners[seat],
   })
+
+  prove players_among(shops).has(players[0]) and players_among(shops).has(players[1])
+  shops
 }
 
-spec fn is_nightfall(night: Night, before: [Shop], after: [Shop]) -> Bool {
-  after.size == before.size and every seat, shop in after {
-    if before[seat].standing is :excused {
-      shop == Shop { jars: shop.jars, standing: :excused }
-    } else {
+spec fn is_nightfall(night: Night, players: [Seat], shops: [Shop]) -> Bool {
+  opaque
+
+  every seat, shop in shops {
+    if seat < max_shops and players.has(seat) {
       shop.partners is some(partners)
         and shop == Shop { jars: shop.jars, partners }
-        and guides(night, players_among(before), seat, partners.colleague)
+        and players.has(partners.colleague)
+        and guides(night, players, seat, partners.colleague)
+    } else {
+      shop == Shop { jars: shop.jars, standing: :excused }
     }
   }
 }
@@ -222,7 +249,7 @@ fn players_among(shops: [Shop]) -> List<Seat> {
   claim is_in_order(result, shops.size)
   claim every seat, shop in shops { result.has(seat) == (shop.standing != :excused) }
 
-  List<Seat>.filled_by(shops.size, seat => seat).filter(seat => shops[seat].standing != :excused)
+  all_seats(shops.size).filter(seat => shops[seat].standing != :excused)
 }
 
 // Whom this shopkeeper guides tonight.
@@ -425,15 +452,18 @@ pub fn Week.start_night_again(edit self, hiding: Hiding) {
     shops: @shops,
   })
 
-  claim is_nightfall(@night, old @shops, @shops)
+  claim is_nightfall(@night, players_among(old @shops), @shops) and not @is_night_over()
+  claim @shops.size == old @shops.size
 
   // No jar is lost by it, and none is saved.
   claim every seat, shop in @shops {
     shop.jars == old @shops[seat].jars and (old self).slips(seat) == 0
   }
 
+  players = players_among(@shops)
   @deal.hiding = hiding
-  @shops = at_nightfall(@night, @shops)
+  @shops = at_nightfall(@night, players, @shops.map(shop => shop.jars))
+  prove @can_whisper(players[0])
 }
 
 // Settles the night. Then the town learns what it overheard, and the next night begins.
@@ -445,7 +475,7 @@ pub fn Week.dawn(edit self) {
     @shops[seat].jars == max(old @shops[seat].jars - (old self).slips(seat), 0)
   }
 
-  claim is_nightfall(@night, old @shops, @shops)
+  claim is_nightfall(@night, players_among(old @shops), @shops) and not @is_night_over()
 
   claim every word: Word {
     @vocabulary.has(word) == ((old @vocabulary).has(word) or (old self).was_whispered(word))
@@ -453,9 +483,10 @@ pub fn Week.dawn(edit self) {
 
   reports = @reports()
   @vocabulary.extend(@overheard())
-  for seat, report in reports { @shops[seat].jars = report.jars }
+  players = players_among(@shops)
+  jars = reports.map(report => report.jars)
   @diary.push(reports)
-  if @shops.any(shop => shop.jars == 0) {
+  if jars.has(0) {
     @ending = :lost
   } else if @night == last_night {
     @ending = :won
@@ -463,7 +494,8 @@ pub fn Week.dawn(edit self) {
     @night += 1
   }
 
-  @shops = at_nightfall(@night, @shops)
+  @shops = at_nightfall(@night, players, jars)
+  prove @can_whisper(players[0])
 }
 
 fn Week.overheard(self) -> List<Word> {

@@ -82,3 +82,22 @@ pub spec fn Week.shows_same_jar_tomorrow(self, other: Week, watched: Seat?) -> B
     shows_same_jar(@deal.hiding, other.deal.hiding, @night + 1, players_among(@shops), seat)
   }
 }
+
+// If an excusal has ended the night, everyone may learn what dawn tells, or nothing if the night
+// starts again with `hiding`. Either way, one who then plays may learn their colleague's jar.
+pub spec fn Week.goes_on_alike(
+  self,
+  other: Week,
+  hiding: Hiding,
+  other_hiding: Hiding,
+  watched: Seat?,
+) -> Bool {
+  if not @is_night_over() { return true }
+  if @has_whisper() {
+    return @agrees_at_dawn(other) and @shows_same_jar_tomorrow(other, watched)
+  }
+
+  if watched is some(seat) {
+    shows_same_jar(hiding, other_hiding, @night, players_among(@shops), seat)
+  }
+}

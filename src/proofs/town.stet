@@ -24,6 +24,9 @@ inline fn prove_for_action(
       whisper_in_both(a, b, watcher, actor, typed, other_typed)
     (:search(typed), :search(other_typed)) =>
       search_in_both(a, b, watcher, actor, typed, other_typed)
+    (:excuse(name, hiding), :excuse(_, other_hiding)) =>
+      excuse_in_both(a, b, watcher, actor, name, hiding, other_hiding)
+    (:resume, _) => resume_in_both(a, b, watcher, actor)
     (:abandon, _) => abandon_in_both(a, b, watcher, actor)
     else => ask_in_both(a, b, watcher, actor, action)
   }
@@ -130,8 +133,10 @@ fn disconnect_in_both(
 
   proof seats_are_public(a, b, actor)
   proof seats_are_public(a, b, watcher)
+  spec absent = if a.week is none { none } else { a.find_seat(actor) }
   letters = a.disconnect(actor, now)
   other_letters = b.disconnect(actor, now)
+  proof if absent is some(seat) { absences_are_announced_alike(a, b, watcher, seat) }
   proof_only(is_same_mail(letters, other_letters, watcher) and a.agrees_for(b, watcher))
 }
 
@@ -160,11 +165,20 @@ fn start_in_both(
   proved require deals_agree(a, watcher, deal, other)
   claim result
 
+  proof seats_are_public(a, b, actor)
+  proof seats_are_public(a, b, watcher)
+  proof if a.keepers.size >= 3 {
+    new_weeks_agree(deal, other, a.keepers.size, a.find_seat(watcher))
+  }
+
+  spec watched = a.find_seat(watcher)
   letters = a.start(actor, deal) catch failure {
     return fails_too(failure, actor == watcher, () => b.start(actor, other))
   }
 
   other_letters = b.start(actor, other) catch _ { return proof_only(false) }
+  prove a.find_seat(watcher) == watched
+  prove a.agrees_for(b, watcher)
   proof briefings_agree(a, b, watcher)
   proof_only(is_same_mail(letters, other_letters, watcher) and a.agrees_for(b, watcher))
 }
@@ -208,6 +222,12 @@ fn search_in_both(
   claim result
 
   proof seats_are_public(a, b, actor)
+  prove if a.week is some(week)
+      and b.week is some(other_week)
+      and a.find_seat(actor) is some(seat) {
+    week.can_search(seat) == other_week.can_search(seat)
+  }
+
   var a_again = copy a, b_again = copy b
   prove if a.week is some(week) and b.week is some(other_week) {
     week.places() == other_week.places()
@@ -225,6 +245,7 @@ fn search_in_both(
   var other_week = copy b_again.week else return proof_only(false)
   spot = read_spot(week.places(), typed) catch _ { return proof_only(false) }
   other_spot = read_spot(other_week.places(), other) catch _ { return proof_only(false) }
+  _ = search_keeps_secrets(week, other_week, seat, spot, other_spot, a_again.find_seat(watcher))
   week.search(seat, spot) catch _ { return proof_only(false) }
   other_week.search(seat, other_spot) catch _ { return proof_only(false) }
   sent = follow_search_in_both(
@@ -256,6 +277,7 @@ fn follow_search_in_both(
   proved require identical(a.rng, b.rng) and differ_only_in_keys(a.keepers, b.keepers)
   proved require week.shop_count() == a.keepers.size
     and week.ending is none
+    and week.has_whisper()
     and seat < a.keepers.size
   proved require weeks_agree(week, other_week, a.find_seat(watcher))
   proved require spot == other_spot or a.find_seat(watcher) != seat
@@ -292,6 +314,193 @@ fn follow_search_in_both(
   (letters, other_letters)
 }
 
+fn resume_in_both(take a: Town, take b: Town, watcher: Client, actor: Client) -> ProofOnly<Bool> {
+  proved require a.agrees_for(b, watcher)
+  claim result
+
+  proof seats_are_public(a, b, actor)
+  proof seats_are_public(a, b, watcher)
+  letters = a.resume(actor) catch failure {
+    return fails_too(failure, actor == watcher, () => b.resume(actor))
+  }
+
+  other_letters = b.resume(actor) catch _ { return proof_only(false) }
+  proof_only(is_same_mail(letters, other_letters, watcher) and a.agrees_for(b, watcher))
+}
+
+fn excuse_in_both(
+  take a: Town,
+  take b: Town,
+  watcher: Client,
+  actor: Client,
+  name: Text,
+  hiding: Hiding,
+  other_hiding: Hiding,
+) -> ProofOnly<Bool> {
+  proved require a.agrees_for(b, watcher)
+  proved require excusals_agree(a, b, watcher, actor, name, hiding, other_hiding)
+  claim result
+
+  proof seats_are_public(a, b, actor)
+  prove a.seat_for_name(name) == b.seat_for_name(name)
+  proof if a.week is some(week)
+      and b.week is some(other_week)
+      and a.seat_for_name(name) is some(seat) {
+    objections_are_public(week, other_week, seat)
+  }
+
+  var a_again = copy a, b_again = copy b
+  letters = a.excuse(actor, name, hiding) catch failure {
+    return fails_too(failure, actor == watcher, () => b.excuse(actor, name, other_hiding))
+  }
+
+  other_letters = b.excuse(actor, name, other_hiding) catch _ { return proof_only(false) }
+
+  // Both were accepted, so none of this can fail.
+  asker = a_again.find_seat(actor) else return proof_only(false)
+  seat = a_again.seat_for_name(name) else return proof_only(false)
+  var week = copy a_again.week else return proof_only(false)
+  var other_week = copy b_again.week else return proof_only(false)
+  week.excuse(asker, seat) catch _ { return proof_only(false) }
+  other_week.excuse(asker, seat) catch _ { return proof_only(false) }
+  prove week.agrees_in_public(other_week)
+  prove weeks_agree(week, other_week, a_again.find_seat(watcher))
+  sent = follow_excuse_in_both(
+    edit a_again,
+    edit b_again,
+    watcher,
+    week,
+    other_week,
+    asker,
+    seat,
+    hiding,
+    other_hiding,
+  )
+  prove identical(letters, sent.0) and identical(other_letters, sent.1)
+  prove identical(a, a_again)
+  prove identical(b, b_again)
+  proof_only(is_same_mail(letters, other_letters, watcher) and a.agrees_for(b, watcher))
+}
+
+fn follow_excuse_in_both(
+  edit a: Town,
+  edit b: Town,
+  watcher: Client,
+  week: Week,
+  other_week: Week,
+  asker: Seat,
+  seat: Seat,
+  hiding: Hiding,
+  other_hiding: Hiding,
+) -> (List<Letter>, List<Letter>) {
+  proved require identical(a.rng, b.rng) and differ_only_in_keys(a.keepers, b.keepers)
+  proved require week.shop_count() == a.keepers.size and week.ending is none
+  proved require asker < a.keepers.size and seat < a.keepers.size
+  proved require weeks_agree(week, other_week, a.find_seat(watcher))
+  proved require week.goes_on_alike(other_week, hiding, other_hiding, a.find_seat(watcher))
+  claim is_same_mail(result.0, result.1, watcher) and a.agrees_for(b, watcher)
+
+  var a_again = copy a, b_again = copy b
+  proof street_is_public(week, other_week)
+  proof excusals_are_announced_alike(a, b, watcher, week, other_week, asker, seat)
+  news = a.announce_excuse(week, asker, seat)
+  other_news = b.announce_excuse(other_week, asker, seat)
+  prove is_same_mail(news, other_news, watcher)
+  letters = a.follow_excuse(week, asker, seat, hiding)
+  other_letters = b.follow_excuse(other_week, asker, seat, other_hiding)
+  if week.is_night_over() {
+    sent =
+      end_night_in_both(edit a_again, edit b_again, watcher, week, other_week, hiding, other_hiding)
+    prove identical(letters, news + sent.0)
+    prove identical(a, a_again)
+
+    prove identical(other_letters, other_news + sent.1)
+    prove identical(b, b_again)
+
+    prove is_same_mail(letters, other_letters, watcher)
+  } else {
+    prove a.agrees_for(b, watcher)
+    prove is_same_mail(letters, other_letters, watcher)
+  }
+
+  (letters, other_letters)
+}
+
+fn end_night_in_both(
+  edit a: Town,
+  edit b: Town,
+  watcher: Client,
+  week: Week,
+  other_week: Week,
+  hiding: Hiding,
+  other_hiding: Hiding,
+) -> (List<Letter>, List<Letter>) {
+  proved require identical(a.rng, b.rng) and differ_only_in_keys(a.keepers, b.keepers)
+  proved require week.shop_count() == a.keepers.size and week.ending is none
+  proved require week.is_night_over() and week.agrees_in_public(other_week)
+  proved require week.goes_on_alike(other_week, hiding, other_hiding, a.find_seat(watcher))
+  claim is_same_mail(result.0, result.1, watcher) and a.agrees_for(b, watcher)
+
+  var a_again = copy a, b_again = copy b
+  proof street_is_public(week, other_week)
+  sent = if week.has_whisper() {
+    dawn_in_both(edit a_again, edit b_again, watcher, week, other_week)
+  } else {
+    _ = starting_again_keeps_secrets(week, other_week, hiding, other_hiding, a.find_seat(watcher))
+    var next = copy week, other_next = copy other_week
+    next.start_night_again(hiding)
+    other_next.start_night_again(other_hiding)
+    prove weeks_agree(next, other_next, a.find_seat(watcher))
+    new_start_in_both(edit a_again, edit b_again, watcher, next, other_next)
+  }
+
+  letters = a.end_night(week, hiding)
+  other_letters = b.end_night(other_week, other_hiding)
+  prove identical(letters, sent.0) and identical(other_letters, sent.1)
+  prove identical(a, a_again)
+  prove identical(b, b_again)
+  (letters, other_letters)
+}
+
+fn new_start_in_both(
+  edit a: Town,
+  edit b: Town,
+  watcher: Client,
+  week: Week,
+  other_week: Week,
+) -> (List<Letter>, List<Letter>) {
+  proved require identical(a.rng, b.rng) and differ_only_in_keys(a.keepers, b.keepers)
+  proved require week.shop_count() == a.keepers.size and not week.is_night_over()
+  proved require week.ending is none and weeks_agree(week, other_week, a.find_seat(watcher))
+  claim is_same_mail(result.0, result.1, watcher) and a.agrees_for(b, watcher)
+
+  proof street_is_public(week, other_week)
+  letters = a.announce_new_start(week)
+  other_letters = b.announce_new_start(other_week)
+  proof seats_are_public(a, b, watcher)
+  proof briefings_agree(a, b, watcher)
+  (letters, other_letters)
+}
+
+fn morning_in_both(
+  edit a: Town,
+  edit b: Town,
+  watcher: Client,
+  week: Week,
+  other_week: Week,
+) -> (List<Letter>, List<Letter>) {
+  proved require identical(a.rng, b.rng) and differ_only_in_keys(a.keepers, b.keepers)
+  proved require identical(week.diary, other_week.diary) and week.places() == other_week.places()
+  claim is_same_mail(result.0, result.1, watcher) and identical(a.rng, b.rng)
+  claim identical(a.keepers, old a.keepers) and identical(b.keepers, old b.keepers)
+
+  prove identical(a.names(), b.names())
+  letters = a.tell_of_morning(week)
+  other_letters = b.tell_of_morning(other_week)
+  proof seats_are_public(a, b, watcher)
+  (letters, other_letters)
+}
+
 fn dawn_in_both(
   edit a: Town,
   edit b: Town,
@@ -302,27 +511,58 @@ fn dawn_in_both(
   proved require identical(a.rng, b.rng) and differ_only_in_keys(a.keepers, b.keepers)
   proved require week.shop_count() == a.keepers.size
   proved require week.ending is none and week.is_night_over() and week.agrees_at_dawn(other_week)
-  proved require week.shows_same_jar_tomorrow(other_week, a.find_seat(watcher))
+  proved require week.has_whisper()
+    and week.shows_same_jar_tomorrow(other_week, a.find_seat(watcher))
   claim is_same_mail(result.0, result.1, watcher) and a.agrees_for(b, watcher)
 
-  _ = dawn_keeps_secrets(week, other_week, a.find_seat(watcher))
+  proof street_is_public(week, other_week)
+  var a_again = copy a, b_again = copy b
   var next = copy week, other_next = copy other_week
   next.dawn()
   other_next.dawn()
-  prove next.agrees_in_public(other_next)
-  prove if next.ending is none { weeks_agree(next, other_next, a.find_seat(watcher)) }
 
-  var a_again = copy a, b_again = copy b
-  prove identical(next.diary, other_next.diary) and identical(a_again.names(), b_again.names())
-  news = a_again.tell_of_morning(next)
-  other_news = b_again.tell_of_morning(other_next)
-  prove identical(a_again.rng, b_again.rng)
-  proof seats_are_public(a_again, b_again, watcher)
-  prove is_same_mail(news, other_news, watcher)
-  sent = end_or_go_on_in_both(edit a_again, edit b_again, watcher, next, other_next)
-
+  // The two runs are compared first, while the prover has few other facts to try.
+  var a_later = copy a, b_later = copy b
   letters = a.dawn(week)
+  told = a_later.follow_dawn(next)
+  prove identical(letters, told) and identical(a, a_later)
   other_letters = b.dawn(other_week)
+  other_told = b_later.follow_dawn(other_next)
+  prove identical(other_letters, other_told) and identical(b, b_later)
+
+  _ = dawn_keeps_secrets(week, other_week, a_again.find_seat(watcher))
+  prove next.agrees_in_public(other_next)
+  prove if next.ending is none { weeks_agree(next, other_next, a_again.find_seat(watcher)) }
+  sent = follow_dawn_in_both(edit a_again, edit b_again, watcher, next, other_next)
+  prove identical(told, sent.0) and identical(other_told, sent.1)
+  prove identical(a_later, a_again)
+  prove identical(b_later, b_again)
+  (letters, other_letters)
+}
+
+fn follow_dawn_in_both(
+  edit a: Town,
+  edit b: Town,
+  watcher: Client,
+  week: Week,
+  other_week: Week,
+) -> (List<Letter>, List<Letter>) {
+  proved require identical(a.rng, b.rng) and differ_only_in_keys(a.keepers, b.keepers)
+  proved require week.shop_count() == a.keepers.size and not week.is_night_over()
+  proved require weeks_agree(
+    week,
+    other_week,
+    if week.ending is none { a.find_seat(watcher) } else { none },
+  )
+  claim is_same_mail(result.0, result.1, watcher) and a.agrees_for(b, watcher)
+
+  proof street_is_public(week, other_week)
+  var a_again = copy a, b_again = copy b
+  (news, other_news) = morning_in_both(edit a_again, edit b_again, watcher, week, other_week)
+  sent = end_or_go_on_in_both(edit a_again, edit b_again, watcher, week, other_week)
+
+  letters = a.follow_dawn(week)
+  other_letters = b.follow_dawn(other_week)
   prove identical(letters, news + sent.0)
   prove identical(a, a_again)
 
@@ -448,4 +688,40 @@ proof fn whispers_pass_on_alike(a: Town, b: Town, watcher: Client, seat: Seat) {
   seats_are_public(a, b, watcher)
   names_are_public(a, b)
   weeks_read_alike(a, b, watcher)
+}
+
+proof fn absences_are_announced_alike(a: Town, b: Town, watcher: Client, seat: Seat) {
+  require a.agrees_for(b, watcher) and seat < a.keepers.size
+
+  claim if a.week is some(week)
+      and b.week is some(other_week)
+      and a.announce_absence(week, seat) returns letters
+      and b.announce_absence(other_week, seat) returns other_letters {
+    is_same_mail(letters, other_letters, watcher)
+  }
+
+  seats_are_public(a, b, watcher)
+  if a.week is some(week) and b.week is some(other_week) {
+    objections_are_public(week, other_week, seat)
+  }
+}
+
+proof fn excusals_are_announced_alike(
+  a: Town,
+  b: Town,
+  watcher: Client,
+  week: Week,
+  other_week: Week,
+  asker: Seat,
+  seat: Seat,
+) {
+  require differ_only_in_keys(a.keepers, b.keepers) and week.agrees_in_public(other_week)
+  require week.shop_count() == a.keepers.size and asker < a.keepers.size and seat < a.keepers.size
+
+  claim if a.announce_excuse(week, asker, seat) returns letters
+      and b.announce_excuse(other_week, asker, seat) returns other_letters {
+    is_same_mail(letters, other_letters, watcher)
+  }
+
+  seats_are_public(a, b, watcher)
 }

@@ -5,7 +5,27 @@ pub proof fn street_is_public(a: Week, b: Week) {
   require a.agrees_in_public(b)
 
   claim a.street() == b.street()
-  claim a.is_night_over() == b.is_night_over()
+  claim a.is_night_over() == b.is_night_over() and a.has_whisper() == b.has_whisper()
+}
+
+pub proof fn players_are_public(a: Week, b: Week) {
+  require a.agrees_in_public(b)
+
+  claim players_among(a.shops) == players_among(b.shops)
+
+  filter_same(
+    all_seats(a.shops.size),
+    seat => a.shops[seat].standing != :excused,
+    seat => b.shops[seat].standing != :excused,
+  )
+}
+
+pub proof fn objections_are_public(a: Week, b: Week, seat: Seat) {
+  require a.agrees_in_public(b) and seat < a.shops.size
+
+  claim every asker in 0..a.shops.size { a.objection(asker, seat) == b.objection(asker, seat) }
+
+  players_are_public(a, b)
 }
 
 proof fn reports_are_public(a: Week, b: Week) {
@@ -20,11 +40,13 @@ proof fn reports_are_public(a: Week, b: Week) {
 
 pub fn dawn_keeps_secrets(take a: Week, take b: Week, watched: Seat?) -> ProofOnly<Bool> {
   proved require a.ending is none and a.is_night_over() and a.agrees_at_dawn(b)
-  proved require a.shows_same_jar_tomorrow(b, watched)
+  proved require a.has_whisper() and a.shows_same_jar_tomorrow(b, watched)
   proved require if watched is some(seat) { seat < a.shops.size }
 
   claim result
 
+  proof street_is_public(a, b)
+  proof players_are_public(a, b)
   proof reports_are_public(a, b)
   a.dawn()
   b.dawn()
@@ -32,5 +54,89 @@ pub fn dawn_keeps_secrets(take a: Week, take b: Week, watched: Seat?) -> ProofOn
   proof_only(
     a.agrees_in_public(b)
       and if a.ending is none and watched is some(seat) { a.agrees_for(b, seat) }
+  )
+}
+
+pub fn starting_again_keeps_secrets(
+  take a: Week,
+  take b: Week,
+  hiding: Hiding,
+  other_hiding: Hiding,
+  watched: Seat?,
+) -> ProofOnly<Bool> {
+  proved require a.ending is none and a.is_night_over() and not a.has_whisper()
+  proved require a.agrees_in_public(b) and a.goes_on_alike(b, hiding, other_hiding, watched)
+  proved require if watched is some(seat) { seat < a.shops.size }
+
+  claim result
+
+  proof street_is_public(a, b)
+  proof players_are_public(a, b)
+  a.start_night_again(hiding)
+  b.start_night_again(other_hiding)
+  prove a.agrees_in_public(b)
+  proof_only(a.agrees_in_public(b) and if watched is some(seat) { a.agrees_for(b, seat) })
+}
+
+pub proof fn new_weeks_agree(deal: Deal, other: Deal, shop_count: ShopCount, watched: Seat?) {
+  require deal.places == other.places
+  require if watched is some(seat) {
+    seat < shop_count and shows_same_jar(deal.hiding, other.hiding, 1, all_seats(shop_count), seat)
+  }
+
+  claim if Week(deal, shop_count) returns a and Week(other, shop_count) returns b {
+    a.agrees_in_public(b) and if watched is some(seat) { a.agrees_for(b, seat) }
+  }
+}
+
+pub fn search_keeps_secrets(
+  take a: Week,
+  take b: Week,
+  seat: Seat,
+  spot: Spot,
+  other_spot: Spot,
+  watched: Seat?,
+) -> ProofOnly<Bool> {
+  proved require a.agrees_in_public(b) and seat < a.shops.size and a.can_search(seat)
+  proved require if watched is some(own) {
+    a.agrees_for(b, own) and (spot == other_spot or own != seat)
+  }
+
+  proved require if a.can_end_night(seat) {
+    a.ends_night_alike(b, seat, spot, other_spot) and a.shows_same_jar_tomorrow(b, watched)
+  }
+
+  claim result
+
+  before = copy a
+  a.search(seat, spot) catch _ { return proof_only(false) }
+  b.search(seat, other_spot) catch _ { return proof_only(false) }
+  prove a.agrees_in_public(b)
+  prove every other in 0..a.shops.size {
+    a.can_whisper(other) == before.can_whisper(other)
+      and (other == seat or a.can_search(other) == before.can_search(other))
+  }
+
+  prove if a.is_night_over() { before.can_end_night(seat) }
+  proof filter_same(
+    all_seats(a.shops.size),
+    each => a.shops[each].standing != :excused,
+    each => before.shops[each].standing != :excused,
+  )
+  prove players_among(a.shops) == players_among(before.shops)
+  prove before.guide_of(seat) is some(guide)
+    and guide < a.shops.size
+    and a.shops[guide].whispered is not none
+  prove a.has_whisper()
+  prove if watched is some(own) { a.agrees_for(b, own) }
+  prove if a.is_night_over() { a.agrees_at_dawn(b) }
+  prove if a.is_night_over() { a.shows_same_jar_tomorrow(b, watched) }
+  proof_only(
+    a.agrees_in_public(b)
+      and a.has_whisper()
+      and (if watched is some(own) { a.agrees_for(b, own) })
+      and if a.is_night_over() {
+        a.agrees_at_dawn(b) and a.shows_same_jar_tomorrow(b, watched)
+      }
   )
 }
