@@ -381,6 +381,11 @@ pub fn Week.excuse(edit self, asker: Seat, seat: Seat) fails Misstep {
 
   claim @differs_only_at(seat, old self)
 
+  // No shop stands to lose a jar more, or a jar less, than it did before.
+  claim every other, shop in @shops {
+    shop.jars == old @shops[other].jars and @slips(other) == (old self).slips(other)
+  }
+
   if @objection(asker, seat) is some(misstep) { fail misstep }
   if asker == seat or @shops[seat].asker is not none {
     @shops[seat].standing = :excused
@@ -428,6 +433,23 @@ pub proof fn someone_can_always_act(week: Week) {
   require not week.is_night_over()
 
   claim any seat in 0..week.shops.size { week.can_whisper(seat) or week.can_search(seat) }
+}
+
+// The moves that the night waits for, which are just those that would be accepted. None is an
+// excused player's, a whisper to one, or a search with no whisper to go by.
+pub proof fn only_possible_moves_are_owed(week: Week, seat: Seat) {
+  require seat < week.shops.size
+
+  claim week.can_whisper(seat)
+    == (week.shops[seat].standing is :playing
+      and week.shops[seat].whispered is none
+      and week.shops[seat].partners is some(partners)
+      and week.shops[partners.colleague].standing is :playing)
+  claim week.can_search(seat)
+    == (week.shops[seat].standing is :playing
+      and week.shops[seat].searched is none
+      and week.shops[seat].partners is some(partners)
+      and week.shops[partners.guide].whispered is not none)
 }
 
 pub fn Week.is_night_over(self) -> Bool {
