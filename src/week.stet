@@ -485,7 +485,6 @@ pub fn Week.start_night_again(edit self, hiding: Hiding) {
   players = players_among(@shops)
   @deal.hiding = hiding
   @shops = at_nightfall(@night, players, @shops.map(shop => shop.jars))
-  prove @can_whisper(players[0])
 }
 
 // Settles the night. Then the town learns what it overheard, and the next night begins.

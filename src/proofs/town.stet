@@ -405,7 +405,6 @@ fn follow_excuse_in_both(
   proof excusals_are_announced_alike(a, b, watcher, week, other_week, asker, seat)
   news = a.announce_excuse(week, asker, seat)
   other_news = b.announce_excuse(other_week, asker, seat)
-  prove is_same_mail(news, other_news, watcher)
   letters = a.follow_excuse(week, asker, seat, hiding)
   other_letters = b.follow_excuse(other_week, asker, seat, other_hiding)
   if week.is_night_over() {
@@ -416,11 +415,6 @@ fn follow_excuse_in_both(
 
     prove identical(other_letters, other_news + sent.1)
     prove identical(b, b_again)
-
-    prove is_same_mail(letters, other_letters, watcher)
-  } else {
-    prove a.agrees_for(b, watcher)
-    prove is_same_mail(letters, other_letters, watcher)
   }
 
   (letters, other_letters)
@@ -474,7 +468,6 @@ fn new_start_in_both(
   proved require week.ending is none and weeks_agree(week, other_week, a.find_seat(watcher))
   claim is_same_mail(result.0, result.1, watcher) and a.agrees_for(b, watcher)
 
-  proof street_is_public(week, other_week)
   letters = a.announce_new_start(week)
   other_letters = b.announce_new_start(other_week)
   proof seats_are_public(a, b, watcher)
@@ -556,7 +549,6 @@ fn follow_dawn_in_both(
   )
   claim is_same_mail(result.0, result.1, watcher) and a.agrees_for(b, watcher)
 
-  proof street_is_public(week, other_week)
   var a_again = copy a, b_again = copy b
   (news, other_news) = morning_in_both(edit a_again, edit b_again, watcher, week, other_week)
   sent = end_or_go_on_in_both(edit a_again, edit b_again, watcher, week, other_week)

@@ -70,7 +70,6 @@ pub fn starting_again_keeps_secrets(
 
   claim result
 
-  proof street_is_public(a, b)
   proof players_are_public(a, b)
   a.start_night_again(hiding)
   b.start_night_again(other_hiding)
@@ -117,20 +116,12 @@ pub fn search_keeps_secrets(
       and (other == seat or a.can_search(other) == before.can_search(other))
   }
 
-  prove if a.is_night_over() { before.can_end_night(seat) }
   proof filter_same(
     all_seats(a.shops.size),
     each => a.shops[each].standing != :excused,
     each => before.shops[each].standing != :excused,
   )
-  prove players_among(a.shops) == players_among(before.shops)
-  prove before.guide_of(seat) is some(guide)
-    and guide < a.shops.size
-    and a.shops[guide].whispered is not none
-  prove a.has_whisper()
   prove if watched is some(own) { a.agrees_for(b, own) }
-  prove if a.is_night_over() { a.agrees_at_dawn(b) }
-  prove if a.is_night_over() { a.shows_same_jar_tomorrow(b, watched) }
   proof_only(
     a.agrees_in_public(b)
       and a.has_whisper()
