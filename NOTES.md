@@ -1,8 +1,7 @@
 # Notes
 
 ## Open questions about the spec
-- Should the last two players be able to excuse one of them on Sunday, when there's no next night to play? For now it's refused as on any night, since Sunday itself may have to start again.
-- Should the notice that an excused player is away still say "Wait for them, or type abandon"? Nobody is waiting for them. For now it does, as the ticket keeps the old notice wherever `excuse` would be refused.
+- Should a player who was excused while away catch up on the secrets that were meant for them before that? The ticket on catching up asks for every line, but rule 13 says that an excused player is told no new secret. For now rule 13 wins, and just two kinds of line are left out for them: where a colleague's jar is or was, and their guide's whisper if dawn hasn't yet made it public.
 
 ## What must always hold
 1. Only my guide is told where my jar is. Until dawn, only I hear what my guide whispers.
@@ -18,6 +17,8 @@
 11. Excusing someone never costs any shop a jar, and never saves one that a whisper or search already made would lose.
 12. The night never waits for an excused player, or for a move that can't be made, and no night counts without a whisper.
 13. From the moment I'm excused until I play again, I'm told no new secret.
+14. I catch up only on lines that I would have been sent myself, in their order, and never on the same news twice.
+15. Catching up changes nothing in the week, and nothing that anyone else reads.
 
 ## Other rules that a player would notice
 - A word is made of the letters A to Z. Capitals are ignored, apostrophes are dropped, and other punctuation separates words. The listener gets just the words.
@@ -31,18 +32,18 @@
 - The week's places are three look-alike pairs, out of twelve, and stay the same all week. Several jars may be in one place.
 - At nightfall on night n, with k playing in the order of joining, each guides the one who is 1 + (n − 1) mod (k − 1) places further round. So two players guide each other.
 - A request to excuse someone can't be withdrawn. It lapses at nightfall, even if that's the same night starting again, and not when anyone leaves or comes back. The one who's named hears of it too.
-- Too few players is a reason to refuse the first request as well as the second. If the second is refused, the first still stands.
+- Too few players is a reason to refuse the first request as well as the second. If the second is refused, the first still stands. The last two players can't excuse one of them on Sunday either.
 - An excused player's briefing has no secrets from the moment that they're excused, not even those that they've been told.
 - Someone who has typed `resume` is still excused, and marked so, until nightfall. Their partners stay let off, and their briefing says that they'll play again. Anything after the word `resume` is ignored.
 - Partners are told that they're let off even if the night then ends at once. Everyone is told when a night starts again.
 - In the dawn report and the diary, a whisper that wasn't made reads `Cy whispered nothing to Di.`, and a search that wasn't made reads `Di stayed in.` Someone excused for the whole night gets only `Di was excused.` Nobody learns where an unsearched jar was.
-- The notice that someone is away suggests `excuse` to each reader who could type it without being refused. Anyone else, such as one who has asked already, is told of `abandon`.
+- The notice that someone is away suggests `excuse` to each reader who could type it without being refused. Anyone else, such as one who has asked already, is told of `abandon`. If the one who's away is excused, whether or not they've typed `resume`, it's just `Di is away.`
 - A night has no time limit, and there's no chat.
 - A name is 1 to 16 letters, and two shopkeepers' names must differ by more than case.
 - Any shopkeeper can start or abandon a week. Nobody can join during one.
 - `abandon` and `quit` work at once, but only by themselves. If anything but blank space follows, the line is refused, with or without a shop or a week. With no space between, as in `quit!`, it's refused as no command at all.
 - Hanging up between weeks frees the shop. During a week, the shop is kept, and the night waits for any move that its keeper owes. Once all the shopkeepers have been away for ten minutes, the next `join` ends the week.
-- A player who comes back gets tonight's briefing, and can read the diary. They aren't told the customers that they missed, or how a week ended without them.
+- A secret line that's left out of an excused player's catching up still counts as one of the last 100. Nothing marks its place, and it isn't shown later.
 - When a week ends, those who are connected keep their shops, and the town forgets what it learned.
 - Using a key closes the connection that had the shop, and any lines that it still has waiting are ignored. A wrong key closes the connection that tried it.
 - A connection is also closed after half an hour of silence, even if it's waiting for a colleague, for a line of over 512 bytes, or when it has left more than 64 KB waiting to be sent.
