@@ -182,6 +182,18 @@ fn Model.may_excuse(self, asker: Int, seat: Int) -> Bool {
     and left_to_play >= 2
 }
 
+fn Model.absence(self, reader: Int, seat: Int) -> Text {
+  name = names[seat]
+  if @excused.has(seat) { return "{name} is away." }
+  advice = if @may_excuse(reader, seat) {
+    "excuse {name} to go on without them"
+  } else {
+    "abandon to end the week"
+  }
+
+  "{name} is away. Wait for them, or type {advice}."
+}
+
 // Returns what each shopkeeper reads of a request that's allowed.
 fn Model.excuse(edit self, asker: Int, seat: Int) -> List<Text> {
   name = names[seat]
@@ -373,16 +385,7 @@ fn interrupt(edit town: Town, edit model: Model, seat: Int, kind: Aside) -> List
     :drops_out => {
       letters = town.act(Client(seat), :disconnect(Clock.monotonic()))
       expect letters.size == model.jars.size - 1
-      for letter in letters {
-        advice = if model.may_excuse(Int(letter.to), seat) {
-          "excuse {name} to go on without them"
-        } else {
-          "abandon to end the week"
-        }
-
-        expect letter.text == "{name} is away. Wait for them, or type {advice}."
-      }
-
+      for letter in letters { expect letter.text == model.absence(Int(letter.to), seat) }
       expect ask(edit town, seat, "back key-{name}")
         == "{name} is back.\n{model.briefing(seat)}\n{model.waiting()}"
     }

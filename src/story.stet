@@ -60,7 +60,8 @@ fn how_to_resume(shop: Shopfront) -> Text {
   "You are excused. To play again from nightfall, type resume."
 }
 
-pub fn absence(name: Str, can_excuse: Bool) -> Text {
+pub fn absence(name: Str, is_excused: Bool, can_excuse: Bool) -> Text {
+  if is_excused { return "{name} is away." }
   if can_excuse {
     return "{name} is away. Wait for them, or type excuse {name} to go on without them."
   }

@@ -283,7 +283,7 @@ fn Town.announce_absence(self, week: Week, seat: Seat) -> List<Letter> {
   @tell_each(
     List.filled_by(
       @keepers.size,
-      reader => story.absence(name, week.objection(reader, seat) is none),
+      reader => story.absence(name, week.is_excused(seat), week.objection(reader, seat) is none),
     )
   )
 }

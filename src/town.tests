@@ -225,10 +225,17 @@ test "the notice that someone is away suggests excuse just to those who may type
   letters = town.disconnect(bo, Clock.monotonic())
   expect letters == [Letter { to: ann, text: to_abandon }, Letter { to: cy, text: to_excuse }]
 
-  // Bo is excused already, or is one of the last two.
+  // Bo is one of the last two.
   town = started()
-  (leaver, name) = each((bo, "Bo"), (cy, "Cy"))
-  _ = town.excuse(leaver, name, sample_deal.hiding)
+  _ = town.excuse(cy, "Cy", sample_deal.hiding)
   expect town.disconnect(bo, Clock.monotonic()).map(letter => letter.text)
     == [to_abandon, to_abandon]
+}
+
+test "nobody is told to wait for someone who is excused, even once they've typed resume" {
+  var town = started()
+  _ = town.excuse(bo, "Bo", sample_deal.hiding)
+  if each(false, true) { _ = town.resume(bo) }
+  expect town.act(bo, :disconnect(Clock.monotonic()))
+    == [Letter { to: ann, text: "Bo is away." }, Letter { to: cy, text: "Bo is away." }]
 }
