@@ -1,5 +1,6 @@
 // What the players read about a week. `names` has the shopkeepers' names, in order of seats.
 // Nothing here is given the Week, so the only secrets that a text can tell are those in a View.
+import ./news { Line, open_lines }
 import ./places { Place, Places }
 import ./speech { KnownWord, Word }
 import ./week { Ending, Night, Report, Seat, Shopfront, Street, View, full_shelf, last_night }
@@ -24,15 +25,18 @@ pub const opening = """
   """
 
 // Tonight as one shopkeeper knows it. This is the only text that says where a jar is hidden.
-pub fn briefing(street: Street, seat: Seat, view: View?, names: [Text]) -> Text {
-  known = view else return "{street_scene(street, names)}\n{how_to_resume(street.shopfronts[seat])}"
+pub fn briefing(street: Street, seat: Seat, view: View?, names: [Text]) -> List<Line> {
+  scene = open_lines(street_scene(street, names))
+  known = view else return scene + [Line { text: how_to_resume(street.shopfronts[seat]) }]
   place = street.places[known.colleagues_jar]
-  """
-    {street_scene(street, names)}
-    Only you know that {names[known.colleague]}'s jar is in the {place.title()}.
-    {what_was_said(known, names)}
-    {what_was_heard(known, street.places, names)}
-    """
+  jar = Line {
+    text: "Only you know that {names[known.colleague]}'s jar is in the {place.title()}.",
+    secrecy: :for_good,
+  }
+
+  scene
+    + [jar, what_was_said(known, street.night, names)]
+    + what_was_heard(known, street.night, street.places, names)
 }
 
 fn street_scene(street: Street, names: [Text]) -> Text {
@@ -77,24 +81,28 @@ pub fn no_search_needed(guide: Str) -> Text { "With {guide} excused, no search i
 
 pub const night_starts_again = "The night starts again, with every jar hidden afresh."
 
-pub fn what_was_said(view: View, names: [Text]) -> Text {
+pub fn what_was_said(view: View, night: Night, names: [Text]) -> Line {
   colleague = names[view.colleague]
-  if view.is_let_off_whispering { return no_whisper_needed(colleague) }
-  words =
-    view.whispered else return "To guide {colleague} there, type whisper and one to four words."
-  "You whisper to {colleague}: {quote(words)}"
+  if view.is_let_off_whispering { return Line { text: no_whisper_needed(colleague) } }
+  words = view.whispered
+    else return Line { text: "To guide {colleague} there, type whisper and one to four words." }
+  Line { text: "You whisper to {colleague}: {quote(words)}", secrecy: :until_dawn(night) }
 }
 
-pub fn what_was_heard(view: View, places: Places, names: [Text]) -> Text {
+pub fn what_was_heard(view: View, night: Night, places: Places, names: [Text]) -> List<Line> {
   guide = names[view.guide]
-  if view.is_let_off_searching { return no_search_needed(guide) }
-  words = view.heard else return "{guide} knows where yours is, and has yet to whisper."
+  if view.is_let_off_searching { return [Line { text: no_search_needed(guide) }] }
+  words =
+    view.heard else return [Line { text: "{guide} knows where yours is, and has yet to whisper." }]
   next = match view.searched {
-    some(spot) => "You are searching the {places[spot].title()}."
-    none => "To go after your jar, type search and a place."
+    some(spot) => Line {
+      text: "You are searching the {places[spot].title()}.",
+      secrecy: :until_dawn(night),
+    }
+    none => Line { text: "To go after your jar, type search and a place." }
   }
 
-  "{guide} whispers to you: {quote(words)}\n{next}"
+  [Line { text: "{guide} whispers to you: {quote(words)}", secrecy: :until_dawn(night) }, next]
 }
 
 pub fn setting_out(place: Place) -> Text { "You slip out to the {place.title()}." }

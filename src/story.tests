@@ -25,3 +25,25 @@ test "a report says which moves weren't made, and who was excused" {
       Ann stayed in.
     """
 }
+
+test "a briefing marks each line that tells a secret, with how long it's kept" {
+  shop = Shopfront { jars: 3, standing: :playing, can_whisper: false, can_search: false }
+  street = Street { night: 4, places: sample_places, shopfronts: List.filled(3, shop) }
+  view = View {
+    colleague: 1,
+    colleagues_jar: 0,
+    whispered: ["owl"],
+    guide: 2,
+    heard: ["cold"],
+    searched: 4,
+    is_let_off_whispering: false,
+    is_let_off_searching: false,
+  }
+
+  expect briefing(street, 0, view, ["Ann", "Bo", "Cy"]).filter(line => line.secrecy != :open) == [
+    Line { text: "Only you know that Bo's jar is in the bell loft.", secrecy: :for_good },
+    Line { text: `You whisper to Bo: "owl"`, secrecy: :until_dawn(4) },
+    Line { text: `Cy whispers to you: "cold"`, secrecy: :until_dawn(4) },
+    Line { text: "You are searching the ice house.", secrecy: :until_dawn(4) },
+  ]
+}

@@ -5,6 +5,7 @@ part town_secrecy, proofs/town
 import random { Rng }
 import sha256
 import ./customers
+import ./news { text_of }
 import ./places { Places, Spot }
 import ./speech { Mumble, Whisper }
 import ./story
@@ -310,7 +311,7 @@ fn Town.look(self, client: Client) -> List<Letter> fails Refusal {
   week = @week else return reply(client, @roll_call())
   seat = @seat_of(client)
   street = week.street()
-  briefing = story.briefing(street, seat, week.view(seat), @names())
+  briefing = text_of(story.briefing(street, seat, week.view(seat), @names()))
   @tell(seat, "{briefing}\n{story.waiting_for(street, @names())}")
 }
 
@@ -360,9 +361,9 @@ fn Town.pass_on_whisper(self, week: Week, seat: Seat) -> List<Letter> {
   names = @names()
   view = week.view(seat) else panic("only a player can whisper")
   colleagues_view = week.view(view.colleague) else panic("only a player can be whispered to")
-  said = story.what_was_said(view, names)
-  heard = story.what_was_heard(colleagues_view, week.places(), names)
-  @tell(seat, said) + @tell(view.colleague, heard)
+  said = story.what_was_said(view, week.night, names)
+  heard = story.what_was_heard(colleagues_view, week.night, week.places(), names)
+  @tell(seat, said.text) + @tell(view.colleague, text_of(heard))
 }
 
 // The last search of a night brings the dawn.
@@ -606,14 +607,14 @@ fn Town.brief_everyone(self, week: Week) -> List<Letter> {
     if keeper.presence is :here(client) {
       mail(result, client) is [letter]
         and not letter.is_last
-        and letter.text == story.briefing(week.street(), seat, week.view(seat), @names())
+        and letter.text == text_of(story.briefing(week.street(), seat, week.view(seat), @names()))
     }
   }
 
   @tell_each(
     List.filled_by(
       @keepers.size,
-      seat => story.briefing(week.street(), seat, week.view(seat), @names()),
+      seat => text_of(story.briefing(week.street(), seat, week.view(seat), @names())),
     )
   )
 }
