@@ -5,7 +5,7 @@ part town_secrecy, proofs/town
 import random { Rng }
 import sha256
 import ./customers
-import ./news { text_of }
+import ./news { Line, open_lines, text_of }
 import ./places { Places, Spot }
 import ./speech { Mumble, Whisper }
 import ./story
@@ -23,6 +23,9 @@ pub type Client = distinct Int
 
 // Some lines for one client. If `is_last` is set, its connection is closed after them.
 pub data Letter { to: Client, text: Text, is_last: Bool = false }
+
+// Something that the town has to tell: a letter, or the lines for a shopkeeper who is away.
+type Note = send(Letter) | keep(seat: Seat, lines: List<Line>)
 
 // What a client can do. An action carries the time and whatever is drawn at random, so that two
 // towns can be given the very same one and compared.
@@ -135,15 +138,21 @@ pub fn Town.act(edit self, client: Client, action: Action) -> List<Letter> {
   claim if action is :disconnect(_) { not @has_shop(client) }
 
   // Someone with no shop gets only the answers to what they ask.
-  claim (old self).may_be_sent(result, client)
+  claim every letter in result { letter.to == client or (old self).has_shop(letter.to) }
 
-  @attempt(client, action) catch failure {
-    refuse(client, match failure {
+  notes = @attempt(client, action) catch failure {
+    return refuse(client, match failure {
       Refusal(refusal) => refusal.reason
       Mumble(mumble) => mumble.reason
       Misstep(misstep) => misstep.reason
     })
   }
+
+  letters_among(notes)
+}
+
+fn letters_among(notes: [Note]) -> List<Letter> {
+  notes.filter_map(note => if note is :send(letter) { letter } else { none })
 }
 
 // The letters that one client is sent, in order.
@@ -151,8 +160,16 @@ pub spec fn mail(letters: [Letter], client: Client) -> [Letter] {
   letters.filter(letter => letter.to == client)
 }
 
-spec fn Town.may_be_sent(self, letters: [Letter], actor: Client) -> Bool {
-  every letter in letters { letter.to == actor or @has_shop(letter.to) }
+spec fn Town.may_be_sent(self, notes: [Note], actor: Client) -> Bool {
+  every note in notes {
+    if note is :send(letter) { letter.to == actor or @has_shop(letter.to) }
+  }
+}
+
+spec fn Town.are_for_shopkeepers(self, notes: [Note]) -> Bool {
+  every note in notes {
+    if note is :send(letter) { @has_shop(letter.to) }
+  }
 }
 
 spec fn learns_only_at_dawn(before: Week?, after: Week?) -> Bool {
@@ -169,7 +186,7 @@ spec fn Town.has_shop(self, client: Client) -> Bool {
   any keeper in @keepers { keeper.presence == :here(client) }
 }
 
-fn Town.attempt(edit self, client: Client, action: Action) -> List<Letter> {
+fn Town.attempt(edit self, client: Client, action: Action) -> List<Note> {
   claim if fails { identical(self, old self) }
 
   match action {
@@ -178,9 +195,9 @@ fn Town.attempt(edit self, client: Client, action: Action) -> List<Letter> {
     :disconnect(now) => @disconnect(client, now)
     :start(deal) => @start(client, deal)
     :look => @look(client)
-    :list_words => reply(client, @vocabulary())
-    :check_words(typed) => reply(client, @check_words(typed))
-    :read_diary => reply(client, @diary(client))
+    :list_words => answer(client, @vocabulary())
+    :check_words(typed) => answer(client, @check_words(typed))
+    :read_diary => answer(client, @diary(client))
     :whisper(typed) => @whisper(client, typed)
     :search(typed) => @search(client, typed)
     :excuse(name, hiding) => @excuse(client, name, hiding)
@@ -193,13 +210,14 @@ pub fn reply(client: Client, text: Str) -> List<Letter> { [Letter { to: client, 
 
 pub fn refuse(client: Client, reason: Str) -> List<Letter> { reply(client, "! {reason}") }
 
-fn Town.join(
-  edit self,
-  client: Client,
-  typed_name: Str,
-  key: Str,
-  now: MonotonicTime,
-) -> List<Letter> fails Refusal {
+fn answer(client: Client, take text: Text) -> List<Note> { [:send(Letter { to: client, text })] }
+
+fn hang_up(client: Client, text: Str) -> List<Note> {
+  [:send(Letter { to: client, text, is_last: true })]
+}
+
+fn Town.join(edit self, client: Client, typed_name: Str, key: Str, now: MonotonicTime) -> List<Note>
+    fails Refusal {
   claim if succeeds { (old self).may_be_sent(result, client) }
 
   // Between weeks, a newcomer with a good name that's free gets a shop if there's one left.
@@ -227,12 +245,11 @@ fn Town.join(
 
   @keepers.push(Keeper { name, key, presence: :here(client) })
   advice = "Keep this to yourself. If you're cut off mid-week, connect again and type:"
-  [Letter { to: client, text: "{advice}\n  back {key}" }]
-    + @tell_everyone("{name} takes a shop. {@roll_call()}")
+  answer(client, "{advice}\n  back {key}") + @tell_everyone("{name} takes a shop. {@roll_call()}")
 }
 
 // The old connection may have died without our hearing of it, so the new one replaces it.
-fn Town.come_back(edit self, client: Client, key: Str) -> List<Letter> fails Refusal {
+fn Town.come_back(edit self, client: Client, key: Str) -> List<Note> fails Refusal {
   claim if succeeds { (old self).may_be_sent(result, client) }
   claim fails == (old self).has_shop(client)
   claim identical(self, Town { ..old self, keepers: @keepers })
@@ -249,23 +266,22 @@ fn Town.come_back(edit self, client: Client, key: Str) -> List<Letter> fails Ref
   }
 
   if @find_seat(client) is not none { fail Refusal.already_joined }
-  seat = @seat_for_key(key)
-    else return [Letter { to: client, text: "! That key opens no shop.", is_last: true }]
+  seat = @seat_for_key(key) else return hang_up(client, "! That key opens no shop.")
 
   previous = replace(edit @keepers[seat].presence, :here(client))
   dismiss(previous) + @welcome_back(client, seat)
 }
 
-fn dismiss(presence: Presence) -> List<Letter> {
+fn dismiss(presence: Presence) -> List<Note> {
   :here(client) = presence else return []
-  [Letter { to: client, text: "! Your key was used on another connection.", is_last: true }]
+  hang_up(client, "! Your key was used on another connection.")
 }
 
-fn Town.welcome_back(self, client: Client, seat: Seat) -> List<Letter> fails Refusal {
+fn Town.welcome_back(self, client: Client, seat: Seat) -> List<Note> fails Refusal {
   @tell_everyone("{@keepers[seat].name} is back.") + @look(client)
 }
 
-fn Town.disconnect(edit self, client: Client, now: MonotonicTime) -> List<Letter> {
+fn Town.disconnect(edit self, client: Client, now: MonotonicTime) -> List<Note> {
   claim (old self).may_be_sent(result, client)
 
   seat = @find_seat(client) else return []
@@ -279,17 +295,18 @@ fn Town.disconnect(edit self, client: Client, now: MonotonicTime) -> List<Letter
 }
 
 // Nobody is pointed to an `excuse` that they would be refused.
-fn Town.announce_absence(self, week: Week, seat: Seat) -> List<Letter> {
+fn Town.announce_absence(self, week: Week, seat: Seat) -> List<Note> {
   name = @keepers[seat].name
-  @tell_each(
-    List.filled_by(
-      @keepers.size,
-      reader => story.absence(name, week.is_excused(seat), week.objection(reader, seat) is none),
-    )
-  )
+  var notes = List.filled_by(@keepers.size, reader => {
+    can_excuse = week.objection(reader, seat) is none
+    @tell(reader, story.absence(name, week.is_excused(seat), can_excuse))
+  })
+
+  _ = notes.remove(seat)  // It's no news to the one who has gone.
+  notes
 }
 
-fn Town.start(edit self, client: Client, deal: Deal) -> List<Letter> fails Refusal {
+fn Town.start(edit self, client: Client, deal: Deal) -> List<Note> fails Refusal {
   claim if succeeds { (old self).may_be_sent(result, client) }
   claim identical(self, Town { ..old self, week: @week })
   claim succeeds == ((old self).has_shop(client) and old @week is none and old @keepers.size >= 3)
@@ -304,15 +321,15 @@ fn Town.start(edit self, client: Client, deal: Deal) -> List<Letter> fails Refus
   @tell_everyone(story.opening) + @brief_everyone(week)
 }
 
-fn Town.look(self, client: Client) -> List<Letter> fails Refusal {
+fn Town.look(self, client: Client) -> List<Note> fails Refusal {
   claim fails == (@week is not none and not @has_shop(client))
-  claim if succeeds { result is [letter] and letter.to == client }
+  claim if succeeds { result is [:send(letter)] and letter.to == client }
 
-  week = @week else return reply(client, @roll_call())
+  week = @week else return answer(client, @roll_call())
   seat = @seat_of(client)
   street = week.street()
   briefing = text_of(story.briefing(street, seat, week.view(seat), @names()))
-  @tell(seat, "{briefing}\n{story.waiting_for(street, @names())}")
+  answer(client, "{briefing}\n{story.waiting_for(street, @names())}")
 }
 
 // The vocabulary is open to anyone, with or without a shop.
@@ -334,7 +351,7 @@ fn Town.diary(self, client: Client) -> Text fails Refusal {
   story.diary(week.diary, week.places(), @names())
 }
 
-fn Town.whisper(edit self, client: Client, typed: Str) -> List<Letter> {
+fn Town.whisper(edit self, client: Client, typed: Str) -> List<Note> {
   claim if succeeds { (old self).may_be_sent(result, client) }
   claim identical(self, Town { ..old self, week: @week })
 
@@ -357,17 +374,17 @@ fn Town.whisper(edit self, client: Client, typed: Str) -> List<Letter> {
   @pass_on_whisper(week, seat)
 }
 
-fn Town.pass_on_whisper(self, week: Week, seat: Seat) -> List<Letter> {
+fn Town.pass_on_whisper(self, week: Week, seat: Seat) -> List<Note> {
   names = @names()
   view = week.view(seat) else panic("only a player can whisper")
   colleagues_view = week.view(view.colleague) else panic("only a player can be whispered to")
   said = story.what_was_said(view, week.night, names)
   heard = story.what_was_heard(colleagues_view, week.night, week.places(), names)
-  @tell(seat, said.text) + @tell(view.colleague, text_of(heard))
+  [@confide(seat, [said]), @confide(view.colleague, heard)]
 }
 
 // The last search of a night brings the dawn.
-fn Town.search(edit self, client: Client, typed: Str) -> List<Letter> {
+fn Town.search(edit self, client: Client, typed: Str) -> List<Note> {
   claim succeeds
     == ((old self).find_seat(client) is some(seat)
       and old @week is some(week)
@@ -381,28 +398,34 @@ fn Town.search(edit self, client: Client, typed: Str) -> List<Letter> {
   var week = @week else fail Refusal.no_week
   spot = read_spot(week.places(), typed)
   week.search(seat, spot)
-  @follow_search(week, seat, spot)
+  @follow_search(week, client, seat, spot)
 }
 
 fn read_spot(among: Places, typed: Str) -> Spot {
   places.find(among, speech.read_words(typed)) else fail Refusal.no_such_place
 }
 
-fn Town.follow_search(edit self, take week: Week, seat: Seat, spot: Spot) -> List<Letter> {
+fn Town.follow_search(
+  edit self,
+  take week: Week,
+  client: Client,
+  seat: Seat,
+  spot: Spot,
+) -> List<Note> {
   proved require week.shop_count() == @keepers.size and week.ending is none and week.has_whisper()
 
-  letters = @tell(seat, story.setting_out(week.places()[spot]))
-  if week.is_night_over() { return letters + @dawn(week) }
+  notes = answer(client, story.setting_out(week.places()[spot]))
+  if week.is_night_over() { return notes + @dawn(week) }
   @week = week
-  letters + @announce_search(week, seat)
+  notes + @announce_search(week, seat)
 }
 
-fn Town.announce_search(self, week: Week, seat: Seat) -> List<Letter> {
+fn Town.announce_search(self, week: Week, seat: Seat) -> List<Note> {
   names = @names()
   @tell_everyone("{names[seat]} has gone searching. {story.waiting_for(week.street(), names)}")
 }
 
-fn Town.excuse(edit self, client: Client, name: Str, hiding: Hiding) -> List<Letter> {
+fn Town.excuse(edit self, client: Client, name: Str, hiding: Hiding) -> List<Note> {
   claim succeeds
     == ((old self).find_seat(client) is some(asker)
       and old @week is some(week)
@@ -425,16 +448,16 @@ fn Town.follow_excuse(
   asker: Seat,
   seat: Seat,
   hiding: Hiding,
-) -> List<Letter> {
+) -> List<Note> {
   proved require week.shop_count() == @keepers.size and week.ending is none
 
-  letters = @announce_excuse(week, asker, seat)
-  if week.is_night_over() { return letters + @end_night(week, hiding) }
+  notes = @announce_excuse(week, asker, seat)
+  if week.is_night_over() { return notes + @end_night(week, hiding) }
   @week = week
-  letters
+  notes
 }
 
-fn Town.announce_excuse(self, week: Week, asker: Seat, seat: Seat) -> List<Letter> {
+fn Town.announce_excuse(self, week: Week, asker: Seat, seat: Seat) -> List<Note> {
   name = @keepers[seat].name
   if not week.is_excused(seat) {
     return @tell_everyone(
@@ -442,20 +465,20 @@ fn Town.announce_excuse(self, week: Week, asker: Seat, seat: Seat) -> List<Lette
     )
   }
 
-  var letters = @tell_everyone("{name} is excused.")
+  var notes = @tell_everyone("{name} is excused.")
   if week.guide_of(seat) is some(guide) and week.is_let_off_whispering(guide) {
-    letters += @tell(guide, story.no_whisper_needed(name))
+    notes.push(@tell(guide, story.no_whisper_needed(name)))
   }
 
   if week.colleague_of(seat) is some(colleague) and week.is_let_off_searching(colleague) {
-    letters += @tell(colleague, story.no_search_needed(name))
+    notes.push(@tell(colleague, story.no_search_needed(name)))
   }
 
-  letters
+  notes
 }
 
 // A night with no whisper doesn't count, and only an excusal can end one.
-fn Town.end_night(edit self, take week: Week, hiding: Hiding) -> List<Letter> {
+fn Town.end_night(edit self, take week: Week, hiding: Hiding) -> List<Note> {
   proved require week.shop_count() == @keepers.size
   proved require week.ending is none and week.is_night_over()
 
@@ -464,7 +487,7 @@ fn Town.end_night(edit self, take week: Week, hiding: Hiding) -> List<Letter> {
   @announce_new_start(week)
 }
 
-fn Town.announce_new_start(edit self, take week: Week) -> List<Letter> {
+fn Town.announce_new_start(edit self, take week: Week) -> List<Note> {
   proved require week.shop_count() == @keepers.size and not week.is_night_over()
   proved require week.ending is none
 
@@ -472,7 +495,7 @@ fn Town.announce_new_start(edit self, take week: Week) -> List<Letter> {
   @tell_everyone(story.night_starts_again) + @brief_everyone(week)
 }
 
-fn Town.resume(edit self, client: Client) -> List<Letter> {
+fn Town.resume(edit self, client: Client) -> List<Note> {
   claim if succeeds { (old self).may_be_sent(result, client) }
   claim identical(self, Town { ..old self, week: @week })
 
@@ -482,7 +505,7 @@ fn Town.resume(edit self, client: Client) -> List<Letter> {
   @tell_everyone("{@keepers[seat].name} will play again from nightfall.")
 }
 
-fn Town.dawn(edit self, take week: Week) -> List<Letter> {
+fn Town.dawn(edit self, take week: Week) -> List<Note> {
   proved require week.shop_count() == @keepers.size
   proved require week.ending is none and week.is_night_over() and week.has_whisper()
 
@@ -490,19 +513,19 @@ fn Town.dawn(edit self, take week: Week) -> List<Letter> {
   @follow_dawn(week)
 }
 
-fn Town.follow_dawn(edit self, take week: Week) -> List<Letter> {
+fn Town.follow_dawn(edit self, take week: Week) -> List<Note> {
   proved require week.shop_count() == @keepers.size and not week.is_night_over()
 
-  letters = @tell_of_morning(week)
-  letters + @end_or_go_on(week)
+  notes = @tell_of_morning(week)
+  notes + @end_or_go_on(week)
 }
 
-fn Town.tell_of_morning(edit self, week: Week) -> List<Letter> {
+fn Town.tell_of_morning(edit self, week: Week) -> List<Note> {
   visits = customers.morning(week.diary, @names(), edit @rng)
   @tell_everyone(story.morning(week.diary, week.places(), visits, @names()))
 }
 
-fn Town.end_or_go_on(edit self, take week: Week) -> List<Letter> {
+fn Town.end_or_go_on(edit self, take week: Week) -> List<Note> {
   proved require week.shop_count() == @keepers.size and not week.is_night_over()
 
   if week.ending is some(ending) {
@@ -514,7 +537,7 @@ fn Town.end_or_go_on(edit self, take week: Week) -> List<Letter> {
 }
 
 // Any one shopkeeper may do this, since they could as well sink the week by saying "mustard".
-fn Town.abandon(edit self, client: Client) -> List<Letter> fails Refusal {
+fn Town.abandon(edit self, client: Client) -> List<Note> fails Refusal {
   claim if succeeds { (old self).may_be_sent(result, client) }
 
   seat = @seat_of(client)
@@ -534,8 +557,8 @@ fn Town.end_week(edit self) {
   @keepers.retain(keeper => keeper.presence is :here(_))
 }
 
-fn Town.end_week_with(edit self, closing: Str) -> List<Letter> {
-  claim every letter in result { (old self).has_shop(letter.to) }
+fn Town.end_week_with(edit self, closing: Str) -> List<Note> {
+  claim (old self).are_for_shopkeepers(result)
 
   @end_week()
   @tell_everyone("{closing}\n\n{@roll_call()}")
@@ -570,77 +593,44 @@ fn Town.roll_call(self) -> Text {
   "Shopkeepers: {@names().join(", ")}. {advice}"
 }
 
-// A shopkeeper who is away is told nothing.
-fn Town.tell(self, seat: Seat, text: Str) -> List<Letter> {
-  :here(client) = @keepers[seat].presence else return []
-  [Letter { to: client, text }]
+// `text` mustn't tell a secret, which is what `confide` is for.
+fn Town.tell(self, seat: Seat, text: Str) -> Note {
+  :here(client) = @keepers[seat].presence else return :keep(seat, open_lines(text))
+  :send(Letter { to: client, text })
 }
 
-fn Town.tell_everyone(self, text: Str) -> List<Letter> {
-  claim every letter in result { @has_shop(letter.to) }
-  claim every client: Client {
-    mail(result, client) == if @has_shop(client) { [Letter { to: client, text }] } else { [] }
-  }
+fn Town.confide(self, seat: Seat, take lines: List<Line>) -> Note {
+  :here(client) = @keepers[seat].presence else return :keep(seat, lines)
+  :send(Letter { to: client, text: text_of(lines) })
+}
 
-  var letters = List<Letter>()
-  for seat in 0..@keepers.size {
-    invariant every client: Client {
-      mail(letters, client)
-        == if any done in 0..seat { @keepers[done].presence == :here(client) } {
-          [Letter { to: client, text }]
-        } else {
-          []
-        }
+fn Town.tell_everyone(self, text: Str) -> List<Note> {
+  claim @are_for_shopkeepers(result)
+  claim result.size == @keepers.size and every seat, keeper in @keepers {
+    if keeper.presence is :here(client) {
+      result[seat] == :send(Letter { to: client, text })
+    } else {
+      result[seat] == :keep(seat, open_lines(text))
     }
-
-    letters += @tell(seat, text)
   }
 
-  letters
+  List.filled_by(@keepers.size, seat => @tell(seat, text))
 }
 
-fn Town.brief_everyone(self, week: Week) -> List<Letter> {
+fn Town.brief_everyone(self, week: Week) -> List<Note> {
   proved require week.shop_count() == @keepers.size
-  claim every letter in result { @has_shop(letter.to) }
-  claim every client: Client { @has_shop(client) or mail(result, client).size == 0 }
-  claim every seat, keeper in @keepers {
+  claim @are_for_shopkeepers(result)
+  claim result.size == @keepers.size and every seat, keeper in @keepers {
+    briefing = story.briefing(week.street(), seat, week.view(seat), @names())
     if keeper.presence is :here(client) {
-      mail(result, client) is [letter]
-        and not letter.is_last
-        and letter.text == text_of(story.briefing(week.street(), seat, week.view(seat), @names()))
+      result[seat] == :send(Letter { to: client, text: text_of(briefing) })
+    } else {
+      result[seat] == :keep(seat, briefing)
     }
   }
 
-  @tell_each(
-    List.filled_by(
-      @keepers.size,
-      seat => text_of(story.briefing(week.street(), seat, week.view(seat), @names())),
-    )
+  List.filled_by(
+    @keepers.size,
+    seat => @confide(seat, story.briefing(week.street(), seat, week.view(seat), @names())),
   )
-}
-
-// `texts` has one text for each seat.
-fn Town.tell_each(self, texts: [Text]) -> List<Letter> {
-  proved require texts.size == @keepers.size
-  claim every letter in result { @has_shop(letter.to) }
-  claim every client: Client { @has_shop(client) or mail(result, client).size == 0 }
-  claim every seat, keeper in @keepers {
-    if keeper.presence is :here(client) {
-      mail(result, client) == [Letter { to: client, text: texts[seat] }]
-    }
-  }
-
-  var letters = List<Letter>()
-  for seat, text in texts {
-    invariant every other, keeper in @keepers {
-      if keeper.presence is :here(client) {
-        mail(letters, client)
-          == if other < seat { [Letter { to: client, text: texts[other] }] } else { [] }
-      }
-    }
-
-    letters += @tell(seat, text)
-  }
-
-  letters
 }

@@ -1,15 +1,19 @@
-import ./samples { joined, sample_deal, started, text_for }
+import ./samples { joined, sample_deal, started }
 
 const ann = Client(0)
 const bo = Client(1)
 const cy = Client(2)
 
-// Has each shopkeeper whisper and search as listed, and returns the letters of the last search.
-fn play_night(edit town: Town, whispers: [Str], searches: [Str]) -> List<Letter> {
-  var letters = List<Letter>()
+fn text_for(client: Client, notes: [Note]) -> Text {
+  samples.text_for(client, letters_among(notes))
+}
+
+// Has each shopkeeper whisper and search as listed, and returns the notes of the last search.
+fn play_night(edit town: Town, whispers: [Str], searches: [Str]) -> List<Note> {
+  var notes = List<Note>()
   for seat, words in whispers { _ = town.whisper(Client(seat), words) }
-  for seat, place in searches { letters = town.search(Client(seat), place) }
-  letters
+  for seat, place in searches { notes = town.search(Client(seat), place) }
+  notes
 }
 
 test "a briefing has the places that everyone sees, and one secret" {
@@ -32,10 +36,10 @@ test "a briefing has the places that everyone sees, and one secret" {
 
 test "a whisper reaches one colleague, as plain words" {
   var town = started()
-  letters = town.whisper(ann, "Smelly, BLUE!")
-  expect text_for(ann, letters) == `You whisper to Bo: "smelly blue"`
-  expect text_for(bo, letters).starts_with("Ann whispers to you: \"smelly blue\"\n")
-  expect text_for(cy, letters) == ""
+  notes = town.whisper(ann, "Smelly, BLUE!")
+  expect text_for(ann, notes) == `You whisper to Bo: "smelly blue"`
+  expect text_for(bo, notes).starts_with("Ann whispers to you: \"smelly blue\"\n")
+  expect text_for(cy, notes) == ""
   expect text_for(cy, town.look(cy)).ends_with("Waiting for Bo to whisper, Cy to whisper.")
 }
 
@@ -51,8 +55,8 @@ test "a refused whisper or search isn't used up" {
 
 test "at dawn everyone hears how the night went" {
   var town = started()
-  letters = play_night(edit town, ["mice", "wet baths", "pigeons"], ["loft", "cellar", "ice"])
-  expect text_for(ann, letters).starts_with("""
+  notes = play_night(edit town, ["mice", "wet baths", "pigeons"], ["loft", "cellar", "ice"])
+  expect text_for(ann, notes).starts_with("""
 
     --- What happened on Monday night ---
     Ann whispered "mice" to Bo.
@@ -65,14 +69,14 @@ test "at dawn everyone hears how the night went" {
     Cy whispered "pigeons" to Ann.
       Ann searched the bell loft, and found the jar.
     """)
-  expect text_for(bo, letters).contains("Tuesday night (2 of 7) ===\nJars: Ann 3, Bo 2, Cy 2\n")
+  expect text_for(bo, notes).contains("Tuesday night (2 of 7) ===\nJars: Ann 3, Bo 2, Cy 2\n")
 }
 
 test "an empty shop ends the week, and the next one begins afresh" {
   var town = started()
   _ = play_night(edit town, ["a", "mustard", "b"], ["loft", "ice", "baths"])
-  letters = play_night(edit town, ["c", "a", "d"], ["loft", "cellar", "baths"])
-  expect text_for(cy, letters).contains("=== You lose ===\nBo's shelves are bare")
+  notes = play_night(edit town, ["c", "a", "d"], ["loft", "cellar", "baths"])
+  expect text_for(cy, notes).contains("=== You lose ===\nBo's shelves are bare")
   expect town.whisper(ann, "wait") fails :no_week
 
   _ = town.start(cy, sample_deal)
@@ -102,8 +106,8 @@ test "a letter stuck on a known word doesn't get it past the town" {
   var town = started()
   disguise = each("mustard's", "itisinthebellloft", "bath")
   expect town.check_words(disguise).starts_with("Careful!")
-  letters = play_night(edit town, [disguise, "a", "b"], ["loft", "cellar", "baths"])
-  expect text_for(ann, letters).contains("Jars: Ann 2, Bo 3, Cy 3")
+  notes = play_night(edit town, [disguise, "a", "b"], ["loft", "cellar", "baths"])
+  expect text_for(ann, notes).contains("Jars: Ann 2, Bo 3, Cy 3")
 }
 
 test "the diary has the nights that are over, and nothing of tonight" {
@@ -121,8 +125,8 @@ test "the diary has the nights that are over, and nothing of tonight" {
 
 test "whisper pigeons tonight, and tomorrow a customer asks you for them" {
   var town = started()
-  letters = play_night(edit town, ["the pigeons", "mice", "soap"], ["loft", "cellar", "baths"])
-  morning = text_for(ann, letters).split_text("--- Tuesday morning ---\n")[1].lines()
+  notes = play_night(edit town, ["the pigeons", "mice", "soap"], ["loft", "cellar", "baths"])
+  morning = text_for(ann, notes).split_text("--- Tuesday morning ---\n")[1].lines()
   expect morning[0].ends_with(" is at Ann's counter,")
   expect morning[1].contains(`"pigeons"`)
 }
@@ -131,28 +135,29 @@ test "whisper pigeons tonight, and tomorrow a customer asks you for them" {
 test "a shopkeeper who leaves between weeks frees their shop and their key" {
   var town = joined(4)
   roll_call = "Shopkeepers: Bo, Cy, Di. Type start to begin."
-  letters = town.disconnect(ann, Clock.monotonic())
-  expect letters.map(letter => letter.to) == [bo, cy, Client(3)]
-  expect text_for(bo, letters) == "Ann leaves town. {roll_call}"
+  notes = town.disconnect(ann, Clock.monotonic())
+  expect letters_among(notes).map(letter => letter.to) == [bo, cy, Client(3)]
+  expect text_for(bo, notes) == "Ann leaves town. {roll_call}"
   expect text_for(ann, town.look(ann)) == roll_call
-  expect town.come_back(ann, "key-Ann") is [only] and only.is_last
+  expect town.come_back(ann, "key-Ann") is [:send(only)] and only.is_last
   expect town.abandon(bo) fails :no_week
 }
 
 test "a key moves a shop's secrets to the new connection, and closes the old one" {
   var town = started()
   newcomer = Client(9)
-  expect town.come_back(newcomer, each("key-B", "key-Bob", "KEY-BO")) is [only] and only.is_last
+  expect town.come_back(newcomer, each("key-B", "key-Bob", "KEY-BO")) is [:send(only)]
+    and only.is_last
 
-  letters = town.come_back(newcomer, "key-Bo")
-  expect letters.filter(letter => letter.to == bo)
+  notes = town.come_back(newcomer, "key-Bo")
+  expect letters_among(notes).filter(letter => letter.to == bo)
     == [Letter { to: bo, text: "! Your key was used on another connection.", is_last: true }]
-  expect text_for(newcomer, letters).contains("Cy's jar is in the drained baths.")
+  expect text_for(newcomer, notes).contains("Cy's jar is in the drained baths.")
   expect town.look(bo) fails :not_joined
 
   // The old connection ends after the new one has the shop.
   expect town.disconnect(bo, Clock.monotonic()).is_empty()
-  expect town.whisper(ann, "mice").map(letter => letter.to) == [ann, newcomer]
+  expect town.act(ann, :whisper("mice")).map(letter => letter.to) == [ann, newcomer]
 }
 
 test "a deserted week is kept for exactly ten minutes after the last shopkeeper goes" {
@@ -177,9 +182,9 @@ test "a player who is excused while away isn't shown the whisper that they misse
   _ = town.disconnect(bo, Clock.monotonic())
   _ = town.whisper(ann, "mice")
   _ = town.excuse(ann, "BO", sample_deal.hiding)
-  letters = town.excuse(cy, "bo", sample_deal.hiding)
-  expect text_for(ann, letters) == "Bo is excused."
-  expect text_for(cy, letters) == "Bo is excused.\nWith Bo excused, no search is needed tonight."
+  notes = town.excuse(cy, "bo", sample_deal.hiding)
+  expect text_for(ann, notes) == "Bo is excused."
+  expect text_for(cy, notes) == "Bo is excused.\nWith Bo excused, no search is needed tonight."
   expect text_for(bo, town.come_back(bo, "key-Bo")) == """
     Bo is back.
 
@@ -222,13 +227,13 @@ test "the notice that someone is away suggests excuse just to those who may type
   to_abandon = "Bo is away. Wait for them, or type abandon to end the week."
   var town = started()
   _ = town.excuse(ann, "Bo", sample_deal.hiding)
-  letters = town.disconnect(bo, Clock.monotonic())
-  expect letters == [Letter { to: ann, text: to_abandon }, Letter { to: cy, text: to_excuse }]
+  expect town.act(bo, :disconnect(Clock.monotonic()))
+    == [Letter { to: ann, text: to_abandon }, Letter { to: cy, text: to_excuse }]
 
   // Bo is one of the last two.
   town = started()
   _ = town.excuse(cy, "Cy", sample_deal.hiding)
-  expect town.disconnect(bo, Clock.monotonic()).map(letter => letter.text)
+  expect town.act(bo, :disconnect(Clock.monotonic())).map(letter => letter.text)
     == [to_abandon, to_abandon]
 }
 
@@ -238,4 +243,14 @@ test "nobody is told to wait for someone who is excused, even once they've typed
   if each(false, true) { _ = town.resume(bo) }
   expect town.act(bo, :disconnect(Clock.monotonic()))
     == [Letter { to: ann, text: "Bo is away." }, Letter { to: cy, text: "Bo is away." }]
+}
+
+test "what someone who is away would be told is noted for their seat, but not their own going" {
+  var town = started()
+  expect town.disconnect(bo, Clock.monotonic()).all(note => note is :send(_))
+  [:send(_), :keep(1, lines)] = town.whisper(ann, "mice") else panic("Ann guides Bo")
+  expect lines == [
+    Line { text: `Ann whispers to you: "mice"`, secrecy: :until_dawn(1) },
+    Line { text: "To go after your jar, type search and a place." },
+  ]
 }

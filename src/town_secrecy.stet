@@ -30,11 +30,18 @@ fn act_in_both(
 ) -> ProofOnly<Bool> {
   letters = a.act(actor, action)
   other_letters = b.act(actor, other_action)
-  proof_only(is_same_mail(letters, other_letters, watcher) and a.agrees_for(b, watcher))
+  proof_only(mail(letters, watcher) == mail(other_letters, watcher) and a.agrees_for(b, watcher))
 }
 
-spec fn is_same_mail(letters: [Letter], other_letters: [Letter], watcher: Client) -> Bool {
-  mail(letters, watcher) == mail(other_letters, watcher)
+spec fn is_same_mail(notes: [Note], other_notes: [Note], watcher: Client) -> Bool {
+  notes.size == other_notes.size and every at, note in notes {
+    match (note, other_notes[at]) {
+      (:send(letter), :send(other)) =>
+        letter.to == other.to and (letter == other or letter.to != watcher)
+      (:keep(seat, _), :keep(other_seat, _)) => seat == other_seat
+      else => false
+    }
+  }
 }
 
 // The watcher may know who keeps each shop and who is away, but no key. week_secrecy.stet says what

@@ -33,7 +33,7 @@ inline fn prove_for_action(
 }
 
 // Whether `other` is refused as well, and for the same reason if the watcher will see it.
-fn fails_too<E>(failure: E, is_seen: Bool, other: fn() -> List<Letter> fails E) -> ProofOnly<Bool> {
+fn fails_too<E>(failure: E, is_seen: Bool, other: fn() -> List<Note> fails E) -> ProofOnly<Bool> {
   _ = other() catch other_failure {
     return proof_only(not is_seen or identical(failure, other_failure))
   }
@@ -90,12 +90,12 @@ fn join_in_both(
   proof seats_are_public(a, b, actor)
   proof seats_are_public(a, b, watcher)
   proof same_keepers_stay(a.keepers, b.keepers)
-  letters = a.join(actor, name, key, now) catch failure {
+  notes = a.join(actor, name, key, now) catch failure {
     return fails_too(failure, actor == watcher, () => b.join(actor, name, other_key, now))
   }
 
-  other_letters = b.join(actor, name, other_key, now) catch _ { return proof_only(false) }
-  proof_only(is_same_mail(letters, other_letters, watcher) and a.agrees_for(b, watcher))
+  other_notes = b.join(actor, name, other_key, now) catch _ { return proof_only(false) }
+  proof_only(is_same_mail(notes, other_notes, watcher) and a.agrees_for(b, watcher))
 }
 
 fn come_back_in_both(
@@ -112,13 +112,13 @@ fn come_back_in_both(
 
   proof seats_are_public(a, b, actor)
   spec opened = a.seat_for_key(key)
-  letters = a.come_back(actor, key) catch failure {
+  notes = a.come_back(actor, key) catch failure {
     return fails_too(failure, actor == watcher, () => b.come_back(actor, other_key))
   }
 
-  other_letters = b.come_back(actor, other_key) catch _ { return proof_only(false) }
+  other_notes = b.come_back(actor, other_key) catch _ { return proof_only(false) }
   proof if opened is some(seat) { welcomes_agree(a, b, watcher, actor, seat) }
-  proof_only(is_same_mail(letters, other_letters, watcher) and a.agrees_for(b, watcher))
+  proof_only(is_same_mail(notes, other_notes, watcher) and a.agrees_for(b, watcher))
 }
 
 fn disconnect_in_both(
@@ -134,10 +134,10 @@ fn disconnect_in_both(
   proof seats_are_public(a, b, actor)
   proof seats_are_public(a, b, watcher)
   spec absent = if a.week is none { none } else { a.find_seat(actor) }
-  letters = a.disconnect(actor, now)
-  other_letters = b.disconnect(actor, now)
+  notes = a.disconnect(actor, now)
+  other_notes = b.disconnect(actor, now)
   proof if absent is some(seat) { absences_are_announced_alike(a, b, watcher, seat) }
-  proof_only(is_same_mail(letters, other_letters, watcher) and a.agrees_for(b, watcher))
+  proof_only(is_same_mail(notes, other_notes, watcher) and a.agrees_for(b, watcher))
 }
 
 fn abandon_in_both(take a: Town, take b: Town, watcher: Client, actor: Client) -> ProofOnly<Bool> {
@@ -145,12 +145,12 @@ fn abandon_in_both(take a: Town, take b: Town, watcher: Client, actor: Client) -
   claim result
 
   proof same_keepers_stay(a.keepers, b.keepers)
-  letters = a.abandon(actor) catch failure {
+  notes = a.abandon(actor) catch failure {
     return fails_too(failure, actor == watcher, () => b.abandon(actor))
   }
 
-  other_letters = b.abandon(actor) catch _ { return proof_only(false) }
-  proof_only(is_same_mail(letters, other_letters, watcher) and a.agrees_for(b, watcher))
+  other_notes = b.abandon(actor) catch _ { return proof_only(false) }
+  proof_only(is_same_mail(notes, other_notes, watcher) and a.agrees_for(b, watcher))
 }
 
 fn start_in_both(
@@ -172,15 +172,15 @@ fn start_in_both(
   }
 
   spec watched = a.find_seat(watcher)
-  letters = a.start(actor, deal) catch failure {
+  notes = a.start(actor, deal) catch failure {
     return fails_too(failure, actor == watcher, () => b.start(actor, other))
   }
 
-  other_letters = b.start(actor, other) catch _ { return proof_only(false) }
+  other_notes = b.start(actor, other) catch _ { return proof_only(false) }
   prove a.find_seat(watcher) == watched
   prove a.agrees_for(b, watcher)
   proof briefings_agree(a, b, watcher)
-  proof_only(is_same_mail(letters, other_letters, watcher) and a.agrees_for(b, watcher))
+  proof_only(is_same_mail(notes, other_notes, watcher) and a.agrees_for(b, watcher))
 }
 
 fn whisper_in_both(
@@ -197,16 +197,16 @@ fn whisper_in_both(
 
   proof seats_are_public(a, b, actor)
   proof seats_are_public(a, b, watcher)
-  letters = a.whisper(actor, typed) catch failure {
+  notes = a.whisper(actor, typed) catch failure {
     return fails_too(failure, actor == watcher, () => b.whisper(actor, other))
   }
 
-  other_letters = b.whisper(actor, other) catch _ { return proof_only(false) }
+  other_notes = b.whisper(actor, other) catch _ { return proof_only(false) }
   prove if a.week is some(week) and b.week is some(other_week) { week.agrees_in_public(other_week) }
   prove a.agrees_for(b, watcher)
   proof if a.find_seat(actor) is some(seat) { whispers_pass_on_alike(a, b, watcher, seat) }
-  prove is_same_mail(letters, other_letters, watcher)
-  proof_only(is_same_mail(letters, other_letters, watcher) and a.agrees_for(b, watcher))
+  prove is_same_mail(notes, other_notes, watcher)
+  proof_only(is_same_mail(notes, other_notes, watcher) and a.agrees_for(b, watcher))
 }
 
 fn search_in_both(
@@ -233,11 +233,11 @@ fn search_in_both(
     week.places() == other_week.places()
   }
 
-  letters = a.search(actor, typed) catch failure {
+  notes = a.search(actor, typed) catch failure {
     return fails_too(failure, actor == watcher, () => b.search(actor, other))
   }
 
-  other_letters = b.search(actor, other) catch _ { return proof_only(false) }
+  other_notes = b.search(actor, other) catch _ { return proof_only(false) }
 
   // Both were accepted, so none of this can fail.
   seat = a_again.find_seat(actor) else return proof_only(false)
@@ -254,14 +254,15 @@ fn search_in_both(
     watcher,
     week,
     other_week,
+    actor,
     seat,
     spot,
     other_spot,
   )
-  prove identical(letters, sent.0) and identical(other_letters, sent.1)
+  prove identical(notes, sent.0) and identical(other_notes, sent.1)
   prove identical(a, a_again)
   prove identical(b, b_again)
-  proof_only(is_same_mail(letters, other_letters, watcher) and a.agrees_for(b, watcher))
+  proof_only(is_same_mail(notes, other_notes, watcher) and a.agrees_for(b, watcher))
 }
 
 fn follow_search_in_both(
@@ -270,17 +271,18 @@ fn follow_search_in_both(
   watcher: Client,
   week: Week,
   other_week: Week,
+  actor: Client,
   seat: Seat,
   spot: Spot,
   other_spot: Spot,
-) -> (List<Letter>, List<Letter>) {
+) -> (List<Note>, List<Note>) {
   proved require identical(a.rng, b.rng) and differ_only_in_keys(a.keepers, b.keepers)
   proved require week.shop_count() == a.keepers.size
     and week.ending is none
     and week.has_whisper()
     and seat < a.keepers.size
   proved require weeks_agree(week, other_week, a.find_seat(watcher))
-  proved require spot == other_spot or a.find_seat(watcher) != seat
+  proved require spot == other_spot or actor != watcher
   proved require if week.is_night_over() {
     week.agrees_at_dawn(other_week)
       and week.shows_same_jar_tomorrow(other_week, a.find_seat(watcher))
@@ -290,28 +292,28 @@ fn follow_search_in_both(
 
   var a_again = copy a, b_again = copy b
   proof street_is_public(week, other_week)
-  spec told = a.tell(seat, story.setting_out(week.places()[spot]))
-  spec other_told = b.tell(seat, story.setting_out(other_week.places()[other_spot]))
-  letters = a.follow_search(week, seat, spot)
-  other_letters = b.follow_search(other_week, seat, other_spot)
+  spec told = answer(actor, story.setting_out(week.places()[spot]))
+  spec other_told = answer(actor, story.setting_out(other_week.places()[other_spot]))
+  notes = a.follow_search(week, actor, seat, spot)
+  other_notes = b.follow_search(other_week, actor, seat, other_spot)
   if week.is_night_over() {
     sent = dawn_in_both(edit a_again, edit b_again, watcher, week, other_week)
-    prove identical(letters, told + sent.0)
+    prove identical(notes, told + sent.0)
     prove identical(a, a_again)
 
-    prove identical(other_letters, other_told + sent.1)
+    prove identical(other_notes, other_told + sent.1)
     prove identical(b, b_again)
 
     prove is_same_mail(told, other_told, watcher)
-    prove is_same_mail(letters, other_letters, watcher)
+    prove is_same_mail(notes, other_notes, watcher)
   } else {
     prove a.agrees_for(b, watcher)
     proof names_are_public(a, b)
     proof seats_are_public(a, b, watcher)
-    prove is_same_mail(letters, other_letters, watcher)
+    prove is_same_mail(notes, other_notes, watcher)
   }
 
-  (letters, other_letters)
+  (notes, other_notes)
 }
 
 fn resume_in_both(take a: Town, take b: Town, watcher: Client, actor: Client) -> ProofOnly<Bool> {
@@ -320,12 +322,12 @@ fn resume_in_both(take a: Town, take b: Town, watcher: Client, actor: Client) ->
 
   proof seats_are_public(a, b, actor)
   proof seats_are_public(a, b, watcher)
-  letters = a.resume(actor) catch failure {
+  notes = a.resume(actor) catch failure {
     return fails_too(failure, actor == watcher, () => b.resume(actor))
   }
 
-  other_letters = b.resume(actor) catch _ { return proof_only(false) }
-  proof_only(is_same_mail(letters, other_letters, watcher) and a.agrees_for(b, watcher))
+  other_notes = b.resume(actor) catch _ { return proof_only(false) }
+  proof_only(is_same_mail(notes, other_notes, watcher) and a.agrees_for(b, watcher))
 }
 
 fn excuse_in_both(
@@ -350,11 +352,11 @@ fn excuse_in_both(
   }
 
   var a_again = copy a, b_again = copy b
-  letters = a.excuse(actor, name, hiding) catch failure {
+  notes = a.excuse(actor, name, hiding) catch failure {
     return fails_too(failure, actor == watcher, () => b.excuse(actor, name, other_hiding))
   }
 
-  other_letters = b.excuse(actor, name, other_hiding) catch _ { return proof_only(false) }
+  other_notes = b.excuse(actor, name, other_hiding) catch _ { return proof_only(false) }
 
   // Both were accepted, so none of this can fail.
   asker = a_again.find_seat(actor) else return proof_only(false)
@@ -376,10 +378,10 @@ fn excuse_in_both(
     hiding,
     other_hiding,
   )
-  prove identical(letters, sent.0) and identical(other_letters, sent.1)
+  prove identical(notes, sent.0) and identical(other_notes, sent.1)
   prove identical(a, a_again)
   prove identical(b, b_again)
-  proof_only(is_same_mail(letters, other_letters, watcher) and a.agrees_for(b, watcher))
+  proof_only(is_same_mail(notes, other_notes, watcher) and a.agrees_for(b, watcher))
 }
 
 fn follow_excuse_in_both(
@@ -392,7 +394,7 @@ fn follow_excuse_in_both(
   seat: Seat,
   hiding: Hiding,
   other_hiding: Hiding,
-) -> (List<Letter>, List<Letter>) {
+) -> (List<Note>, List<Note>) {
   proved require identical(a.rng, b.rng) and differ_only_in_keys(a.keepers, b.keepers)
   proved require week.shop_count() == a.keepers.size and week.ending is none
   proved require asker < a.keepers.size and seat < a.keepers.size
@@ -403,21 +405,21 @@ fn follow_excuse_in_both(
   var a_again = copy a, b_again = copy b
   proof street_is_public(week, other_week)
   proof excusals_are_announced_alike(a, b, watcher, week, other_week, asker, seat)
-  news = a.announce_excuse(week, asker, seat)
-  other_news = b.announce_excuse(other_week, asker, seat)
-  letters = a.follow_excuse(week, asker, seat, hiding)
-  other_letters = b.follow_excuse(other_week, asker, seat, other_hiding)
+  tidings = a.announce_excuse(week, asker, seat)
+  other_tidings = b.announce_excuse(other_week, asker, seat)
+  notes = a.follow_excuse(week, asker, seat, hiding)
+  other_notes = b.follow_excuse(other_week, asker, seat, other_hiding)
   if week.is_night_over() {
     sent =
       end_night_in_both(edit a_again, edit b_again, watcher, week, other_week, hiding, other_hiding)
-    prove identical(letters, news + sent.0)
+    prove identical(notes, tidings + sent.0)
     prove identical(a, a_again)
 
-    prove identical(other_letters, other_news + sent.1)
+    prove identical(other_notes, other_tidings + sent.1)
     prove identical(b, b_again)
   }
 
-  (letters, other_letters)
+  (notes, other_notes)
 }
 
 fn end_night_in_both(
@@ -428,7 +430,7 @@ fn end_night_in_both(
   other_week: Week,
   hiding: Hiding,
   other_hiding: Hiding,
-) -> (List<Letter>, List<Letter>) {
+) -> (List<Note>, List<Note>) {
   proved require identical(a.rng, b.rng) and differ_only_in_keys(a.keepers, b.keepers)
   proved require week.shop_count() == a.keepers.size and week.ending is none
   proved require week.is_night_over() and week.agrees_in_public(other_week)
@@ -448,12 +450,12 @@ fn end_night_in_both(
     new_start_in_both(edit a_again, edit b_again, watcher, next, other_next)
   }
 
-  letters = a.end_night(week, hiding)
-  other_letters = b.end_night(other_week, other_hiding)
-  prove identical(letters, sent.0) and identical(other_letters, sent.1)
+  notes = a.end_night(week, hiding)
+  other_notes = b.end_night(other_week, other_hiding)
+  prove identical(notes, sent.0) and identical(other_notes, sent.1)
   prove identical(a, a_again)
   prove identical(b, b_again)
-  (letters, other_letters)
+  (notes, other_notes)
 }
 
 fn new_start_in_both(
@@ -462,17 +464,17 @@ fn new_start_in_both(
   watcher: Client,
   week: Week,
   other_week: Week,
-) -> (List<Letter>, List<Letter>) {
+) -> (List<Note>, List<Note>) {
   proved require identical(a.rng, b.rng) and differ_only_in_keys(a.keepers, b.keepers)
   proved require week.shop_count() == a.keepers.size and not week.is_night_over()
   proved require week.ending is none and weeks_agree(week, other_week, a.find_seat(watcher))
   claim is_same_mail(result.0, result.1, watcher) and a.agrees_for(b, watcher)
 
-  letters = a.announce_new_start(week)
-  other_letters = b.announce_new_start(other_week)
+  notes = a.announce_new_start(week)
+  other_notes = b.announce_new_start(other_week)
   proof seats_are_public(a, b, watcher)
   proof briefings_agree(a, b, watcher)
-  (letters, other_letters)
+  (notes, other_notes)
 }
 
 fn morning_in_both(
@@ -481,17 +483,17 @@ fn morning_in_both(
   watcher: Client,
   week: Week,
   other_week: Week,
-) -> (List<Letter>, List<Letter>) {
+) -> (List<Note>, List<Note>) {
   proved require identical(a.rng, b.rng) and differ_only_in_keys(a.keepers, b.keepers)
   proved require identical(week.diary, other_week.diary) and week.places() == other_week.places()
   claim is_same_mail(result.0, result.1, watcher) and identical(a.rng, b.rng)
   claim identical(a.keepers, old a.keepers) and identical(b.keepers, old b.keepers)
 
   prove identical(a.names(), b.names())
-  letters = a.tell_of_morning(week)
-  other_letters = b.tell_of_morning(other_week)
+  notes = a.tell_of_morning(week)
+  other_notes = b.tell_of_morning(other_week)
   proof seats_are_public(a, b, watcher)
-  (letters, other_letters)
+  (notes, other_notes)
 }
 
 fn dawn_in_both(
@@ -500,7 +502,7 @@ fn dawn_in_both(
   watcher: Client,
   week: Week,
   other_week: Week,
-) -> (List<Letter>, List<Letter>) {
+) -> (List<Note>, List<Note>) {
   proved require identical(a.rng, b.rng) and differ_only_in_keys(a.keepers, b.keepers)
   proved require week.shop_count() == a.keepers.size
   proved require week.ending is none and week.is_night_over() and week.agrees_at_dawn(other_week)
@@ -516,12 +518,12 @@ fn dawn_in_both(
 
   // The two runs are compared first, while the prover has few other facts to try.
   var a_later = copy a, b_later = copy b
-  letters = a.dawn(week)
+  notes = a.dawn(week)
   told = a_later.follow_dawn(next)
-  prove identical(letters, told) and identical(a, a_later)
-  other_letters = b.dawn(other_week)
+  prove identical(notes, told) and identical(a, a_later)
+  other_notes = b.dawn(other_week)
   other_told = b_later.follow_dawn(other_next)
-  prove identical(other_letters, other_told) and identical(b, b_later)
+  prove identical(other_notes, other_told) and identical(b, b_later)
 
   _ = dawn_keeps_secrets(week, other_week, a_again.find_seat(watcher))
   prove next.agrees_in_public(other_next)
@@ -530,7 +532,7 @@ fn dawn_in_both(
   prove identical(told, sent.0) and identical(other_told, sent.1)
   prove identical(a_later, a_again)
   prove identical(b_later, b_again)
-  (letters, other_letters)
+  (notes, other_notes)
 }
 
 fn follow_dawn_in_both(
@@ -539,7 +541,7 @@ fn follow_dawn_in_both(
   watcher: Client,
   week: Week,
   other_week: Week,
-) -> (List<Letter>, List<Letter>) {
+) -> (List<Note>, List<Note>) {
   proved require identical(a.rng, b.rng) and differ_only_in_keys(a.keepers, b.keepers)
   proved require week.shop_count() == a.keepers.size and not week.is_night_over()
   proved require weeks_agree(
@@ -550,18 +552,18 @@ fn follow_dawn_in_both(
   claim is_same_mail(result.0, result.1, watcher) and a.agrees_for(b, watcher)
 
   var a_again = copy a, b_again = copy b
-  (news, other_news) = morning_in_both(edit a_again, edit b_again, watcher, week, other_week)
+  (tidings, other_tidings) = morning_in_both(edit a_again, edit b_again, watcher, week, other_week)
   sent = end_or_go_on_in_both(edit a_again, edit b_again, watcher, week, other_week)
 
-  letters = a.follow_dawn(week)
-  other_letters = b.follow_dawn(other_week)
-  prove identical(letters, news + sent.0)
+  notes = a.follow_dawn(week)
+  other_notes = b.follow_dawn(other_week)
+  prove identical(notes, tidings + sent.0)
   prove identical(a, a_again)
 
-  prove identical(other_letters, other_news + sent.1)
+  prove identical(other_notes, other_tidings + sent.1)
   prove identical(b, b_again)
 
-  (letters, other_letters)
+  (notes, other_notes)
 }
 
 fn end_or_go_on_in_both(
@@ -570,7 +572,7 @@ fn end_or_go_on_in_both(
   watcher: Client,
   week: Week,
   other_week: Week,
-) -> (List<Letter>, List<Letter>) {
+) -> (List<Note>, List<Note>) {
   proved require identical(a.rng, b.rng) and differ_only_in_keys(a.keepers, b.keepers)
   proved require week.shop_count() == a.keepers.size and not week.is_night_over()
   proved require weeks_agree(
@@ -583,11 +585,11 @@ fn end_or_go_on_in_both(
   proof street_is_public(week, other_week)
   proof names_are_public(a, b)
   proof same_keepers_stay(a.keepers, b.keepers)
-  letters = a.end_or_go_on(week)
-  other_letters = b.end_or_go_on(other_week)
+  notes = a.end_or_go_on(week)
+  other_notes = b.end_or_go_on(other_week)
   proof seats_are_public(a, b, watcher)
   proof briefings_agree(a, b, watcher)
-  (letters, other_letters)
+  (notes, other_notes)
 }
 
 proof fn seats_are_public(a: Town, b: Town, client: Client) {
@@ -632,8 +634,8 @@ proof fn looks_agree(a: Town, b: Town, watcher: Client, actor: Client) {
   require a.agrees_for(b, watcher)
 
   claim (a.look(actor) succeeds) == (b.look(actor) succeeds)
-  claim if a.look(actor) returns letters and b.look(actor) returns other_letters {
-    is_same_mail(letters, other_letters, watcher)
+  claim if a.look(actor) returns notes and b.look(actor) returns other_notes {
+    is_same_mail(notes, other_notes, watcher)
   }
 
   seats_are_public(a, b, actor)
@@ -644,9 +646,9 @@ proof fn looks_agree(a: Town, b: Town, watcher: Client, actor: Client) {
 proof fn welcomes_agree(a: Town, b: Town, watcher: Client, actor: Client, seat: Seat) {
   require a.agrees_for(b, watcher) and seat < a.keepers.size
 
-  claim if a.welcome_back(actor, seat) returns letters
-      and b.welcome_back(actor, seat) returns other_letters {
-    is_same_mail(letters, other_letters, watcher)
+  claim if a.welcome_back(actor, seat) returns notes
+      and b.welcome_back(actor, seat) returns other_notes {
+    is_same_mail(notes, other_notes, watcher)
   }
 
   seats_are_public(a, b, watcher)
@@ -658,9 +660,9 @@ proof fn briefings_agree(a: Town, b: Town, watcher: Client) {
 
   claim if a.week is some(week)
       and b.week is some(other_week)
-      and a.brief_everyone(week) returns letters
-      and b.brief_everyone(other_week) returns other_letters {
-    is_same_mail(letters, other_letters, watcher)
+      and a.brief_everyone(week) returns notes
+      and b.brief_everyone(other_week) returns other_notes {
+    is_same_mail(notes, other_notes, watcher)
   }
 
   names_are_public(a, b)
@@ -672,9 +674,9 @@ proof fn whispers_pass_on_alike(a: Town, b: Town, watcher: Client, seat: Seat) {
 
   claim if a.week is some(week)
       and b.week is some(other_week)
-      and a.pass_on_whisper(week, seat) returns letters
-      and b.pass_on_whisper(other_week, seat) returns other_letters {
-    is_same_mail(letters, other_letters, watcher)
+      and a.pass_on_whisper(week, seat) returns notes
+      and b.pass_on_whisper(other_week, seat) returns other_notes {
+    is_same_mail(notes, other_notes, watcher)
   }
 
   seats_are_public(a, b, watcher)
@@ -687,9 +689,9 @@ proof fn absences_are_announced_alike(a: Town, b: Town, watcher: Client, seat: S
 
   claim if a.week is some(week)
       and b.week is some(other_week)
-      and a.announce_absence(week, seat) returns letters
-      and b.announce_absence(other_week, seat) returns other_letters {
-    is_same_mail(letters, other_letters, watcher)
+      and a.announce_absence(week, seat) returns notes
+      and b.announce_absence(other_week, seat) returns other_notes {
+    is_same_mail(notes, other_notes, watcher)
   }
 
   seats_are_public(a, b, watcher)
@@ -710,9 +712,9 @@ proof fn excusals_are_announced_alike(
   require differ_only_in_keys(a.keepers, b.keepers) and week.agrees_in_public(other_week)
   require week.shop_count() == a.keepers.size and asker < a.keepers.size and seat < a.keepers.size
 
-  claim if a.announce_excuse(week, asker, seat) returns letters
-      and b.announce_excuse(other_week, asker, seat) returns other_letters {
-    is_same_mail(letters, other_letters, watcher)
+  claim if a.announce_excuse(week, asker, seat) returns notes
+      and b.announce_excuse(other_week, asker, seat) returns other_notes {
+    is_same_mail(notes, other_notes, watcher)
   }
 
   seats_are_public(a, b, watcher)
