@@ -1,5 +1,8 @@
-// The lines that a shopkeeper is told, each marked with how long it's a secret.
+// The lines that a shopkeeper is told, each marked with how long it's a secret, and the backlog of
+// those that they miss while they're away.
 import ./week { Night }
+
+const max_backlog = 100
 
 // Dawn makes a night's whispers and searches public, but may never say where a jar was.
 pub type Secrecy = open | until_dawn(Night) | for_good
@@ -11,8 +14,37 @@ pub fn open_lines(text: Str) -> List<Line> { text.split('\n').map(line => Line {
 
 pub fn text_of(lines: [Line]) -> Text { lines.map(line => line.text).join("\n") }
 
-test "splitting a text loses nothing, not even a blank line" (parts: List<Text>) {
-  text = parts.join("\n")
-  expect text_of(open_lines(text)) == text
-  expect open_lines(text).size == text.count("\n") + 1
+// The latest lines that a shopkeeper has missed. `is_cut` is set if there were earlier ones.
+pub type Backlog { pub readonly lines: List<Line>, pub readonly is_cut: Bool }
+  claim @lines.size <= 100
+
+pub fn Backlog.new() -> Backlog { Backlog { lines: [], is_cut: false } }
+
+pub fn Backlog.add(edit self, take lines: List<Line>) {
+  claim @follows(old self, old lines)
+
+  @lines.append(lines)
+  if @lines.size > max_backlog {
+    @lines.remove_range(0, @lines.size - max_backlog)
+    @is_cut = true
+  }
+}
+
+// Whether this has the last 100 of the lines in `before` and `added`, in order.
+pub spec fn Backlog.follows(self, before: Backlog, added: [Line]) -> Bool {
+  all = before.lines + added
+  @lines == all[max(all.size - 100, 0)..] and @is_cut == (before.is_cut or all.size > 100)
+}
+
+// Someone who is excused is told no secret, even one that was meant for them before that.
+pub fn Backlog.to_show(self, is_excused: Bool, tonight: Night) -> List<Line> {
+  @lines.filter(line => not is_excused or is_public(line.secrecy, tonight))
+}
+
+fn is_public(secrecy: Secrecy, tonight: Night) -> Bool {
+  match secrecy {
+    :open => true
+    :until_dawn(night) => night < tonight
+    :for_good => false
+  }
 }

@@ -1,6 +1,6 @@
 // What the players read about a week. `names` has the shopkeepers' names, in order of seats.
 // Nothing here is given the Week, so the only secrets that a text can tell are those in a View.
-import ./news { Line, open_lines }
+import ./news { Line, open_lines, text_of }
 import ./places { Place, Places }
 import ./speech { KnownWord, Word }
 import ./week { Ending, Night, Report, Seat, Shopfront, Street, View, full_shelf, last_night }
@@ -71,6 +71,11 @@ pub fn absence(name: Str, is_excused: Bool, can_excuse: Bool) -> Text {
   }
 
   "{name} is away. Wait for them, or type abandon to end the week."
+}
+
+pub fn catching_up(missed: [Line], is_cut: Bool) -> Text {
+  gap = if is_cut { "(Earlier news is left out. Type diary for the nights.)\n" } else { "" }
+  "--- While you were away ---\n{gap}{text_of(missed)}\n--- Now ---"
 }
 
 pub fn no_whisper_needed(colleague: Str) -> Text {

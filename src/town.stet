@@ -5,7 +5,7 @@ part town_secrecy, proofs/town
 import random { Rng }
 import sha256
 import ./customers
-import ./news { Line, open_lines, text_of }
+import ./news { Backlog, Line, open_lines, text_of }
 import ./places { Places, Spot }
 import ./speech { Mumble, Whisper }
 import ./story
@@ -64,7 +64,7 @@ pub table Refusal  | reason: Str {
 
 // A shopkeeper whose connection ends during the week is away until they come back with `key`.
 type Keeper { name: Name, key: Text, presence: Presence }
-type Presence = here(Client) | away(since: MonotonicTime)
+type Presence = here(Client) | away(since: MonotonicTime, missed: Backlog)
 
 // A keeper's position in `keepers` is their seat in the week. `rng` picks the customers, and
 // nothing that's secret.
@@ -78,7 +78,7 @@ pub type Town { keepers: List<Keeper>, week: Week?, rng: Rng }
   // No connection has two shops, and between weeks no shop is kept for someone who's away.
   claim every seat, keeper in @keepers {
     every other in 0..seat {
-      keeper.presence is :away(_) or keeper.presence != @keepers[other].presence
+      keeper.presence is :away(_, _) or keeper.presence != @keepers[other].presence
     }
   }
   claim if @week is none {
@@ -91,7 +91,7 @@ pub fn Town.new(seed: Int) -> Town { Town { keepers: [], week: none, rng: random
 pub fn Town.act(edit self, client: Client, action: Action) -> List<Letter> {
   // A connection gets a shop only by joining between weeks, or by giving that shop's key.
   claim every keeper in @keepers {
-    keeper.presence is :away(_)
+    keeper.presence is :away(_, _)
       or (old @keepers).has(keeper)
       or keeper.presence == :here(client) and match action {
         :join(name, key, _) => @week is none and keeper.name == name and keeper.key == key
@@ -104,9 +104,9 @@ pub fn Town.act(edit self, client: Client, action: Action) -> List<Letter> {
   // connection ends, or its key is given.
   claim if @week is not none {
     @keepers.size == old @keepers.size and every seat, before in old @keepers {
-      @keepers[seat] == before or match action {
+      is_same_but_for_news(@keepers[seat], before) or match action {
         :disconnect(now) => before.presence == :here(client)
-          and @keepers[seat] == Keeper { ..before, presence: :away(now) }
+          and @keepers[seat] == Keeper { ..before, presence: :away(now, Backlog()) }
         :come_back(key) => before.key == key
           and @keepers[seat] == Keeper { ..before, presence: :here(client) }
         else => false
@@ -132,7 +132,7 @@ pub fn Town.act(edit self, client: Client, action: Action) -> List<Letter> {
   claim (old self).has_shop(client)
     or identical(@week, old @week)
     or action is :join(_, _, now)
-      and every keeper in old @keepers { keeper.presence is :away(since) and now - since >= 10m }
+      and every keeper in old @keepers { keeper.presence is :away(since, _) and now - since >= 10m }
 
   // A connection that has ended keeps no shop.
   claim if action is :disconnect(_) { not @has_shop(client) }
@@ -148,7 +148,20 @@ pub fn Town.act(edit self, client: Client, action: Action) -> List<Letter> {
     })
   }
 
+  @deliver(notes)
+}
+
+// Keeps what's for those who are away, and returns the letters for everyone else.
+fn Town.deliver(edit self, notes: [Note]) -> List<Letter> {
+  for seat, edit keeper in @keepers {
+    if edit keeper.presence is :away(_, missed) { missed.add(lines_for(seat, notes)) }
+  }
+
   letters_among(notes)
+}
+
+fn lines_for(seat: Int, notes: [Note]) -> List<Line> {
+  notes.flat_map(note => if note is :keep(owner, lines) and owner == seat { lines } else { [] })
 }
 
 fn letters_among(notes: [Note]) -> List<Letter> {
@@ -176,6 +189,14 @@ spec fn learns_only_at_dawn(before: Week?, after: Week?) -> Bool {
   if before is some(earlier) and after is some(later) and later.night == earlier.night {
     identical(later.vocabulary, earlier.vocabulary)
   }
+}
+
+spec fn is_same_but_for_news(a: Keeper, b: Keeper) -> Bool {
+  a.name == b.name and a.key == b.key and is_same_whereabouts(a.presence, b.presence)
+}
+
+spec fn is_same_whereabouts(a: Presence, b: Presence) -> Bool {
+  if a is :away(since, _) and b is :away(other_since, _) { since == other_since } else { a == b }
 }
 
 spec fn connected(keepers: [Keeper]) -> [Keeper] {
@@ -231,7 +252,7 @@ fn Town.join(edit self, client: Client, typed_name: Str, key: Str, now: Monotoni
 
   // A newcomer ends a week only if all of its shopkeepers have been away for ten minutes.
   claim if succeeds and old @week is not none {
-    every keeper in old @keepers { keeper.presence is :away(since) and now - since >= 10m }
+    every keeper in old @keepers { keeper.presence is :away(since, _) and now - since >= 10m }
   }
 
   claim if succeeds { @has_shop(client) }
@@ -269,7 +290,7 @@ fn Town.come_back(edit self, client: Client, key: Str) -> List<Note> fails Refus
   seat = @seat_for_key(key) else return hang_up(client, "! That key opens no shop.")
 
   previous = replace(edit @keepers[seat].presence, :here(client))
-  dismiss(previous) + @welcome_back(client, seat)
+  dismiss(previous) + @welcome_back(client, seat, previous)
 }
 
 fn dismiss(presence: Presence) -> List<Note> {
@@ -277,8 +298,19 @@ fn dismiss(presence: Presence) -> List<Note> {
   hang_up(client, "! Your key was used on another connection.")
 }
 
-fn Town.welcome_back(self, client: Client, seat: Seat) -> List<Note> fails Refusal {
-  @tell_everyone("{@keepers[seat].name} is back.") + @look(client)
+fn Town.welcome_back(self, client: Client, seat: Seat, previous: Presence) -> List<Note>
+    fails Refusal {
+  @tell_everyone("{@keepers[seat].name} is back.")
+    + @catch_up(client, seat, previous)
+    + @look(client)
+}
+
+fn Town.catch_up(self, client: Client, seat: Seat, previous: Presence) -> List<Note> {
+  :away(_, missed) = previous else return []
+  week = @week else panic("nobody is away between weeks")
+  lines = missed.to_show(week.is_excused(seat), week.night)
+  if lines.is_empty() { return [] }
+  answer(client, story.catching_up(lines, missed.is_cut))
 }
 
 fn Town.disconnect(edit self, client: Client, now: MonotonicTime) -> List<Note> {
@@ -290,7 +322,7 @@ fn Town.disconnect(edit self, client: Client, now: MonotonicTime) -> List<Note> 
     return @tell_everyone("{keeper.name} leaves town. {@roll_call()}")
   }
 
-  @keepers[seat].presence = :away(now)
+  @keepers[seat].presence = :away(now, Backlog())
   @announce_absence(week, seat)
 }
 
@@ -546,7 +578,7 @@ fn Town.abandon(edit self, client: Client) -> List<Note> fails Refusal {
 }
 
 fn Town.is_deserted(self, now: MonotonicTime) -> Bool {
-  @keepers.all(keeper => keeper.presence is :away(since) and now - since >= grace_period)
+  @keepers.all(keeper => keeper.presence is :away(since, _) and now - since >= grace_period)
 }
 
 // Those who are still connected keep their shops for another week.

@@ -1,4 +1,4 @@
-import ./samples { joined, sample_deal, started }
+import ./samples { between, joined, sample_deal, started }
 
 const ann = Client(0)
 const bo = Client(1)
@@ -180,13 +180,19 @@ test "between weeks, the town knows only mustard" {
 test "a player who is excused while away isn't shown the whisper that they missed" {
   var town = started()
   _ = town.disconnect(bo, Clock.monotonic())
-  _ = town.whisper(ann, "mice")
-  _ = town.excuse(ann, "BO", sample_deal.hiding)
+  _ = town.act(ann, :whisper("mice"))
+  _ = town.act(ann, :excuse("BO", sample_deal.hiding))
   notes = town.excuse(cy, "bo", sample_deal.hiding)
+  _ = town.deliver(notes)
   expect text_for(ann, notes) == "Bo is excused."
   expect text_for(cy, notes) == "Bo is excused.\nWith Bo excused, no search is needed tonight."
   expect text_for(bo, town.come_back(bo, "key-Bo")) == """
     Bo is back.
+    --- While you were away ---
+    To go after your jar, type search and a place.
+    Ann asks to go on without Bo. To agree, type excuse Bo.
+    Bo is excused.
+    --- Now ---
 
     === Monday night (1 of 7) ===
     Jars: Ann 3, Bo 3 (excused), Cy 3
@@ -253,4 +259,54 @@ test "what someone who is away would be told is noted for their seat, but not th
     Line { text: `Ann whispers to you: "mice"`, secrecy: :until_dawn(1) },
     Line { text: "To go after your jar, type search and a place." },
   ]
+}
+
+fn act_all(edit town: Town, actions: [(Client, Action)]) {
+  for (client, action) in actions { _ = town.act(client, action) }
+}
+
+fn excuse(name: Str) -> Action { :excuse(name, sample_deal.hiding) }
+
+test "an excused player catches up on a whisper once dawn has made it public" {
+  var town = started()
+  act_all(edit town, [
+    (bo, :disconnect(Clock.monotonic())),
+    (ann, :whisper("mice")),
+    (ann, excuse("Bo")),
+    (cy, excuse("Bo")),
+    (cy, :whisper("owl")),
+    (ann, :search("loft")),
+  ])
+  expect text_for(bo, town.come_back(bo, "key-Bo"))
+    .starts_with("Bo is back.\n--- While you were away ---\nAnn whispers to you: \"mice\"\n")
+}
+
+test "the jar of a nightfall that was missed is shown to a player, and never to one excused" {
+  var town = started()
+  _ = play_night(edit town, ["a", "b", "c"], ["loft", "cellar"])
+  steps: List<(Client, Action)> = [
+    (bo, :disconnect(Clock.monotonic())),
+    (cy, :search("baths")),
+    (ann, excuse("Bo")),
+    (cy, excuse("Bo")),
+    (ann, :whisper("owl")),
+    (cy, :search("baths")),
+  ]
+  act_all(edit town, steps[..each(2..=6)])
+  missed = between(text_for(bo, town.come_back(bo, "key-Bo")), "were away ---", "--- Now ---")
+  jar = "Only you know that Ann's jar is in the bell loft.\n"
+  expect between(missed, "stopped clock\n", "To guide Ann there")
+    == if missed.contains("Bo is excused.") { "" } else { jar }
+}
+
+test "a wrong key, or one from someone who has a shop, uses up no news" {
+  var town = started()
+  act_all(edit town, [
+    (bo, :disconnect(Clock.monotonic())),
+    (ann, :whisper("mice")),
+    (cy, :come_back("key-Bo")),
+    (Client(9), :come_back("key-B")),
+  ])
+  expect text_for(bo, town.come_back(bo, "key-Bo"))
+    .contains("--- While you were away ---\nAnn whispers to you: \"mice\"\n")
 }

@@ -646,8 +646,8 @@ proof fn looks_agree(a: Town, b: Town, watcher: Client, actor: Client) {
 proof fn welcomes_agree(a: Town, b: Town, watcher: Client, actor: Client, seat: Seat) {
   require a.agrees_for(b, watcher) and seat < a.keepers.size
 
-  claim if a.welcome_back(actor, seat) returns notes
-      and b.welcome_back(actor, seat) returns other_notes {
+  claim if a.welcome_back(actor, seat, :here(actor)) returns notes
+      and b.welcome_back(actor, seat, :here(actor)) returns other_notes {
     is_same_mail(notes, other_notes, watcher)
   }
 
