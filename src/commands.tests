@@ -14,6 +14,7 @@ type Move =
   | excuse(Seat)
   | resume
   | reconnect
+  | drop_out
 
 // Has each shopkeeper whisper a new word and find their jar, until `night` begins.
 fn town_at(night: Night, hiding: Hiding, shop_count: ShopCount) -> Town {
@@ -39,6 +40,7 @@ fn act(edit town: Town, seat: Seat, move: Move, hint: Str) -> List<Letter> {
     :search(spot) => "search {sample_places[spot].title()}"
     :excuse(other) => "excuse {names[other]}"
     :resume => "resume"
+    :drop_out => return town.act(client, :disconnect(Clock.monotonic()))
     :reconnect => {
       _ = town.act(client, :disconnect(Clock.monotonic()))
       "back key-{names[seat]}"
@@ -52,8 +54,11 @@ fn answer(edit town: Town, seat: Seat, line: Str) -> Text {
   text_for(Client(seat), run(edit town, Client(seat), line))
 }
 
-fn has_night_ended(sent: Str) -> Bool {
-  sent.contains("--- What happened") or sent.contains("The night starts again")
+fn has_night_ended(letters: [Letter]) -> Bool {
+  letters.any(
+    letter => letter.text.contains("--- What happened")
+      or letter.text.contains("The night starts again")
+  )
 }
 
 // Two towns differ in every secret that isn't the watcher's, and the same kinds of move are made
@@ -82,15 +87,16 @@ test "until dawn, nothing that a player is sent depends on another's secret" (
   for (any_actor, move) in steps {
     seat = any_actor % shop_count
     is_heard = seat == guide and move is :whisper and not has_heard
-    has_heard = has_heard or is_heard
     other_hint = if seat == watcher { "red" } else if is_heard { "R'ed!" } else { "blue" }
     other_move: Move = match move {
       :search(spot) if seat != watcher => :search((spot + 1) % 6)
       else => move
     }
 
-    sent = text_for(Client(watcher), act(edit one, seat, move, "red"))
-    if move is :search(_) | :excuse(_) and has_night_ended(sent) { return }
+    letters = act(edit one, seat, move, "red")
+    if move is :search(_) | :excuse(_) and has_night_ended(letters) { return }
+    if is_heard { has_heard = letters[0].text.starts_with("You whisper") }
+    sent = text_for(Client(watcher), letters)
     expect sent == text_for(Client(watcher), act(edit other, seat, other_move, other_hint))
     for client in [Client(watcher), stranger] {
       for line in ["look", "words", "check red", "diary"] {
@@ -106,6 +112,7 @@ test "an excused player is told no secret until they play again" (
   night: Night,
   shop_count: ShopCount,
   any_seat: Seat,
+  is_away: Bool,
   before: List<Seat>,
   steps: List<(Seat, Move)>,
 ) {
@@ -114,19 +121,31 @@ test "an excused player is told no secret until they play again" (
   for seat in 0..6 { moved[night - 1][seat] = (moved[night - 1][seat] + 1) % 6 }
 
   var one = town_at(night, hiding, shop_count), other = town_at(night, moved, shop_count)
+  if is_away {
+    _ = act(edit one, watcher, :drop_out, "")
+    _ = act(edit other, watcher, :drop_out, "")
+  }
+
   for whisperer in before {
     _ = act(edit one, whisperer % shop_count, :whisper, "red")
     _ = act(edit other, whisperer % shop_count, :whisper, "blue")
   }
 
-  excusal: List<(Seat, Move)> = [(watcher, :excuse(watcher))]
+  askers: List<Seat> = if is_away {
+    [(watcher + 1) % shop_count, (watcher + 2) % shop_count]
+  } else {
+    [watcher]
+  }
+
+  excusal = askers.map(asker => (asker, Move.excuse(watcher)))
   var has_resumed = false
   for (any_actor, move) in excusal + steps {
     seat = any_actor % shop_count
     if seat == watcher and move is :resume { has_resumed = true }
     other_move: Move = if move is :search(spot) { :search((spot + 1) % 6) } else { move }
-    sent = text_for(Client(watcher), act(edit one, seat, move, "red"))
-    if has_night_ended(sent) {
+    letters = act(edit one, seat, move, "red")
+    sent = text_for(Client(watcher), letters)
+    if has_night_ended(letters) {
       expect has_resumed or not sent.contains("Only you know")
       return
     }

@@ -2,7 +2,7 @@
 // is written from NOTES.md and README.md, and calls none of the game's rules or wording.
 import ./commands
 import ./samples { between, fresh_word, joined, sample_places, started, text_for }
-import ./town { Client, Letter, Town }
+import ./town { Action, Client, Letter, Town }
 import ./week { Deal, Hiding, Night, Seat, ShopCount }
 
 const names = ["Ann", "Bo", "Cy", "Di", "Ed", "Flo"]
@@ -593,5 +593,86 @@ test "a queue comes just when a check at any time that night would have warned o
 
     expect dawn.contains("Jars: Ann {jars[0]}, Bo {jars[1]}, Cy {jars[2]}\n")
     for words in whispers { list += words }
+  }
+}
+
+// What the others do while Ann is away. In a round, each of them whispers and then searches.
+type Event = aside(Aside) | comes_back | looks | whispers | searches | round | ann_is_excused
+
+fn actions_for(event: Event, seat: Seat, shop_count: ShopCount, hint: Str) -> List<(Int, Action)> {
+  hiding: Hiding = [[0; 6]; 7]
+  others = List.filled_by(shop_count - 1, other => other + 1)
+  match event {
+    :aside(:excuses(other)) => [(seat, :excuse(names[other], hiding))]
+    :aside(:excuses_self) => [(seat, :excuse(names[seat], hiding))]
+    :aside(:resumes) => [(seat, :resume)]
+    :aside(:drops_out) => [(seat, :disconnect(Clock.monotonic()))]
+    :comes_back => [(seat, :come_back("key-{names[seat]}"))]
+    :looks => [(seat, :look)]
+    :whispers => [(seat, :whisper(hint))]
+    :searches => [(seat, :search("loft"))]
+    :round => others.map(other => (other, Action.whisper(hint)))
+      + others.map(other => (other, Action.search("loft")))
+    :ann_is_excused => others.map(other => (other, Action.excuse("Ann", hiding)))
+  }
+}
+
+// What comes between "Ann is back." and her briefing, if these are the lines that she missed.
+fn catching_up(lines: [Text], is_excused: Bool) -> Text {
+  if lines.is_empty() { return "" }
+  var text = "--- While you were away ---\n"
+  if lines.size > 100 {
+    text += "(Earlier news is left out. Type diary for the nights.)\n"
+  }
+
+  for at in max(lines.size - 100, 0)..lines.size {
+    has_dawned = lines[at..].any(line => line.starts_with("--- What happened"))
+    is_secret = lines[at].starts_with("Only you know")
+      or lines[at].contains("whispers to you") and not has_dawned
+    if not (is_excused and is_secret) { text += "{lines[at]}\n" }
+  }
+
+  text + "--- Now ---\n"
+}
+
+// Leaves out the others' own catching up, which tells of Ann's going in just one of the towns.
+fn live_news(letters: [Letter]) -> List<Letter> {
+  letters.filter(letter => not letter.text.starts_with("--- While you were away"))
+}
+
+// In one town Ann stays connected, and in the other she's away for each list of events.
+test "a player catches up on just what she'd have read had she stayed" (
+  shop_count: ShopCount,
+  absences: [List<(Seat, Event)>; 3],
+) {
+  ann = Client(0)
+  var stayed = started(Deal { places: sample_places, hiding: [[0; 6]; 7] }, shop_count)
+  var left = copy stayed
+  for absence, events in absences {
+    _ = left.act(ann, :disconnect(Clock.monotonic()))
+    var lines = List<Text>()
+    for step, (any_seat, event) in events {
+      hint = fresh_word(absence, step % 26)
+      for (seat, action) in actions_for(event, 1 + any_seat % (shop_count - 1), shop_count, hint) {
+        letters = stayed.act(Client(seat), action)
+        others_letters = left.act(Client(seat), action)
+        if ask(edit stayed, 0, "look").starts_with("Shopkeepers:") {
+          expect ask(edit left, 0, "back key-Ann") == "! That key opens no shop."
+          return
+        }
+
+        expect live_news(others_letters) == live_news(letters).filter(letter => letter.to != ann)
+        for line in text_for(ann, letters).lines() { lines.push(line) }
+      }
+    }
+
+    briefing = ask(edit stayed, 0, "look")
+    missed = catching_up(lines, is_excused: not briefing.contains("Only you know"))
+    expect ask(edit left, 0, "back key-Ann") == "Ann is back.\n{missed}{briefing}"
+    for line in ["resume", "whisper {fresh_word(9, absence)}", "search loft"] {
+      expect type_line(edit left, 0, line) == type_line(edit stayed, 0, line)
+    }
+
+    if ask(edit stayed, 0, "look").starts_with("Shopkeepers:") { return }
   }
 }

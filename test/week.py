@@ -56,12 +56,38 @@ def play_night(players, jars, whispers):
         player.send(f"search {jars[name]}")
 
 
+def miss_the_longest_news(players):
+    """The last player is away until Sunday, and the others are caught on Friday and Saturday."""
+    *others, absent = players
+    absent.send("start")
+    absent.send(f"excuse {NAMES[5]}")
+    absent.send("quit")
+    jars = read_briefings(others)
+    for player in others:
+        player.read_through(f"{NAMES[5]} is away.")
+    for seat in range(4):
+        others[seat].send(f"whisper {longest_whisper(0, seat)}")
+        others[seat + 1].read_through("whispers to you")
+        others[seat + 1].send(f"search {jars[NAMES[seat + 1]]}")
+    for night, ending in [(1, "z"), (2, "z"), (3, "z"), (1, "zs"), (2, "zs")]:
+        whispers = [re.sub(r"zz\b", ending, longest_whisper(night, seat)) for seat in range(5)]
+        play_night(others, read_briefings(others), whispers)
+    read_briefings(others)
+
+    returned = Client()
+    returned.send(f"back {absent.key}")
+    returned.read_through("(Earlier news is left out.")
+    missed = returned.read_through("--- Now ---")
+    assert missed.count("\n") == 101 and missed.count("saying only") == 5, missed
+    assert "Sunday night" in returned.read_through("Waiting for")
+
+
 def play():
     crowd = [Client() for _ in range(200)]
     players = [Client() for _ in NAMES]
     for player, name in zip(players, NAMES):
         player.send(f"join {name}")
-        player.read_through(f"{name} takes a shop")
+        [player.key] = re.findall(r"  back (\w+)", player.read_through(f"{name} takes a shop"))
 
     players[0].send("start")
     for night in range(7):
@@ -115,6 +141,8 @@ def play():
     for player in players:
         ending = player.read_through("Type start to begin")
         assert ending.count("was excused.") == 4 and "6 of 18 jars" in ending, ending
+
+    miss_the_longest_news(players)
 
 
 command = [os.environ["PROGRAM"], "--listen", f"127.0.0.1:{PORT}"]
