@@ -1,5 +1,7 @@
 // The lines that a shopkeeper is told, each marked with how long it's a secret, and the backlog of
 // those that they miss while they're away.
+part proofs/news
+
 import ./week { Night }
 
 const max_backlog = 100
@@ -10,7 +12,12 @@ pub type Secrecy = open | until_dawn(Night) | for_good
 pub data Line { text: Text, secrecy: Secrecy = :open }
 
 // Splits a text that tells no secret.
-pub fn open_lines(text: Str) -> List<Line> { text.split('\n').map(line => Line { text: line }) }
+pub fn open_lines(text: Str) -> List<Line> {
+  claim result.size == text.parts('\n').size
+  claim every at, line in result { line.secrecy is :open and line.text == text.parts('\n')[at] }
+
+  text.split('\n').map(line => Line { text: line })
+}
 
 pub fn text_of(lines: [Line]) -> Text { lines.map(line => line.text).join("\n") }
 
@@ -38,6 +45,8 @@ pub spec fn Backlog.follows(self, before: Backlog, added: [Line]) -> Bool {
 
 // Someone who is excused is told no secret, even one that was meant for them before that.
 pub fn Backlog.to_show(self, is_excused: Bool, tonight: Night) -> List<Line> {
+  claim is_excused or result == @lines
+
   @lines.filter(line => not is_excused or is_public(line.secrecy, tonight))
 }
 
@@ -46,5 +55,24 @@ fn is_public(secrecy: Secrecy, tonight: Night) -> Bool {
     :open => true
     :until_dawn(night) => night < tonight
     :for_good => false
+  }
+}
+
+// What two backlogs must have in common for the proof in town_secrecy.stet.
+pub spec fn Backlog.agrees_in_public(self, other: Backlog) -> Bool {
+  @is_cut == other.is_cut and differ_only_in_secrets(@lines, other.lines)
+}
+
+pub spec fn differ_only_in_secrets(a: [Line], b: [Line]) -> Bool {
+  a.size == b.size and every at, line in a {
+    line.secrecy == b[at].secrecy and if line.secrecy is :open { line == b[at] }
+  }
+}
+
+// A player may learn all of their backlog, and one who is excused only what a dawn has since told.
+pub spec fn Backlog.agrees_for(self, other: Backlog, is_excused: Bool, tonight: Night) -> Bool {
+  if not is_excused { return self == other }
+  @lines.size == other.lines.size and every at, line in @lines {
+    if line.secrecy is :until_dawn(night) and night < tonight { line == other.lines[at] }
   }
 }

@@ -26,17 +26,50 @@ pub const opening = """
 
 // Tonight as one shopkeeper knows it. This is the only text that says where a jar is hidden.
 pub fn briefing(street: Street, seat: Seat, view: View?, names: [Text]) -> List<Line> {
-  scene = open_lines(street_scene(street, names))
-  known = view else return scene + [Line { text: how_to_resume(street.shopfronts[seat]) }]
+  claim every line in result {
+    if line.secrecy is :until_dawn(night) { night == street.night }
+  }
+
+  // This is for the secrecy proof, which can't see into so much wording.
+  claim scene_lines(street, names) returns _ and own_lines(street, seat, view, names) returns _
+  claim result == scene_lines(street, names) + own_lines(street, seat, view, names)
+
+  scene_lines(street, names) + own_lines(street, seat, view, names)
+}
+
+fn scene_lines(street: Street, names: [Text]) -> List<Line> {
+  claim every line in result { line.secrecy is :open }
+
+  open_lines(street_scene(street, names))
+}
+
+fn own_lines(street: Street, seat: Seat, view: View?, names: [Text]) -> List<Line> {
+  known = view else return [Line { text: how_to_resume(street.shopfronts[seat]) }]
   place = street.places[known.colleagues_jar]
   jar = Line {
     text: "Only you know that {names[known.colleague]}'s jar is in the {place.title()}.",
     secrecy: :for_good,
   }
 
-  scene
-    + [jar, what_was_said(known, street.night, names)]
+  [jar, what_was_said(known, street.night, names)]
     + what_was_heard(known, street.night, street.places, names)
+}
+
+// So the lines that dawn lets an excused player catch up on say nothing of any jar.
+pub proof fn a_jar_is_secret_for_good(
+  street: Street,
+  seat: Seat,
+  view: View,
+  other: View,
+  names: [Text],
+) {
+  require other == View { ..view, colleagues_jar: other.colleagues_jar }
+
+  claim if briefing(street, seat, view, names) returns lines
+      and briefing(street, seat, other, names) returns other_lines {
+    lines.size == other_lines.size
+      and every at, line in lines { line.secrecy is :for_good or line == other_lines[at] }
+  }
 }
 
 fn street_scene(street: Street, names: [Text]) -> Text {

@@ -5,14 +5,17 @@ part town_secrecy, proofs/town
 import random { Rng }
 import sha256
 import ./customers
-import ./news { Backlog, Line, open_lines, text_of }
+import ./news {
+  Backlog, Line, open_lines, text_of, differ_only_in_secrets, backlogs_grow_alike,
+  backlogs_show_alike,
+}
 import ./places { Places, Spot }
 import ./speech { Mumble, Whisper }
 import ./story
 import ./week {
   Deal, Hiding, Misstep, Seat, ShopCount, Week, max_shops, min_shops, all_seats, new_weeks_agree,
   search_keeps_secrets, dawn_keeps_secrets, shows_same_jar, objections_are_public,
-  starting_again_keeps_secrets, street_is_public,
+  starting_again_keeps_secrets, street_is_public, moves_are_public,
 }
 
 // How long a week waits, once all of its shopkeepers are away, before a newcomer may end it.
@@ -90,27 +93,14 @@ pub fn Town.new(seed: Int) -> Town { Town { keepers: [], week: none, rng: random
 // Returns what to tell the client and everyone else. A refusal changes nothing.
 pub fn Town.act(edit self, client: Client, action: Action) -> List<Letter> {
   // A connection gets a shop only by joining between weeks, or by giving that shop's key.
-  claim every keeper in @keepers {
-    keeper.presence is :away(_, _)
-      or (old @keepers).has(keeper)
-      or keeper.presence == :here(client) and match action {
-        :join(name, key, _) => @week is none and keeper.name == name and keeper.key == key
-        :come_back(key) => keeper.key == key
-        else => false
-      }
-  }
+  claim gives_shops_rightly(old @keepers, @keepers, @week is none, client, action)
 
   // While a week lasts, each seat keeps its name and its key. It changes hands only when its own
   // connection ends, or its key is given.
   claim if @week is not none {
     @keepers.size == old @keepers.size and every seat, before in old @keepers {
-      is_same_but_for_news(@keepers[seat], before) or match action {
-        :disconnect(now) => before.presence == :here(client)
-          and @keepers[seat] == Keeper { ..before, presence: :away(now, Backlog()) }
-        :come_back(key) => before.key == key
-          and @keepers[seat] == Keeper { ..before, presence: :here(client) }
-        else => false
-      }
+      is_same_but_for_news(@keepers[seat], before)
+        or changes_hands(before, @keepers[seat], client, action)
     }
   }
 
@@ -140,19 +130,60 @@ pub fn Town.act(edit self, client: Client, action: Action) -> List<Letter> {
   // Someone with no shop gets only the answers to what they ask.
   claim every letter in result { letter.to == client or (old self).has_shop(letter.to) }
 
-  notes = @attempt(client, action) catch failure {
-    return refuse(client, match failure {
+  // Each note is delivered once, and no other is.
+  claim before Town.deliver(_, notes) { last Town.respond returned notes }
+  claim Town.deliver.calls.size == 1
+
+  notes = @respond(client, action)
+  @deliver(notes)
+}
+
+fn Town.respond(edit self, client: Client, action: Action) -> List<Note> {
+  // A backlog starts empty each time its keeper goes away, and only `deliver` adds to it.
+  claim every seat, keeper in @keepers {
+    if keeper.presence is :away(_, missed) { missed == (old self).backlog_at(seat) }
+  }
+
+  // It leaves out the notice of their going.
+  claim if action is :disconnect(_) and (old self).find_seat(client) is some(seat) {
+    kept_for(seat, result).size == 0
+  }
+
+  claim gives_shops_rightly(old @keepers, @keepers, @week is none, client, action)
+  claim if @week is not none {
+    @keepers.size == old @keepers.size and every seat, before in old @keepers {
+      @keepers[seat] == before or changes_hands(before, @keepers[seat], client, action)
+    }
+  }
+
+  @attempt(client, action) catch failure {
+    reason = match failure {
       Refusal(refusal) => refusal.reason
       Mumble(mumble) => mumble.reason
       Misstep(misstep) => misstep.reason
-    })
-  }
+    }
 
-  @deliver(notes)
+    answer(client, "! {reason}")
+  }
 }
 
 // Keeps what's for those who are away, and returns the letters for everyone else.
 fn Town.deliver(edit self, notes: [Note]) -> List<Letter> {
+  claim result == sent_among(notes)
+  claim identical(self, Town { ..old self, keepers: @keepers })
+    and @keepers.size == old @keepers.size
+  claim every seat, keeper in @keepers { is_same_but_for_news(keeper, old @keepers[seat]) }
+
+  // A backlog gains the lines for its own seat, in order, and nothing else.
+  claim every seat, keeper in @keepers {
+    if keeper.presence is :away(_, missed) {
+      missed.follows((old self).backlog_at(seat), kept_for(seat, notes))
+    }
+  }
+
+  // So a refusal, which is just a letter, changes nothing here either.
+  claim if notes is [:send(_)] { @keepers == old @keepers }
+
   for seat, edit keeper in @keepers {
     if edit keeper.presence is :away(_, missed) { missed.add(lines_for(seat, notes)) }
   }
@@ -161,16 +192,46 @@ fn Town.deliver(edit self, notes: [Note]) -> List<Letter> {
 }
 
 fn lines_for(seat: Int, notes: [Note]) -> List<Line> {
+  claim result == kept_for(seat, notes)
+
   notes.flat_map(note => if note is :keep(owner, lines) and owner == seat { lines } else { [] })
 }
 
 fn letters_among(notes: [Note]) -> List<Letter> {
+  claim result == sent_among(notes)
+
   notes.filter_map(note => if note is :send(letter) { letter } else { none })
 }
 
 // The letters that one client is sent, in order.
 pub spec fn mail(letters: [Letter], client: Client) -> [Letter] {
   letters.filter(letter => letter.to == client)
+}
+
+spec fn sent_among(notes: [Note]) -> [Letter] {
+  claim every letter in result { notes.has(:send(letter)) }
+
+  note = notes.last() else return []
+  earlier = sent_among(notes[..notes.size - 1])
+  if note is :send(letter) { earlier + [letter] } else { earlier }
+}
+
+// The lines that are noted for one seat, in order.
+spec fn kept_for(seat: Int, notes: [Note]) -> [Line] {
+  claim result.size == 0 or any note in notes { note is :keep(owner, _) and owner == seat }
+
+  note = notes.last() else return []
+  earlier = kept_for(seat, notes[..notes.size - 1])
+  if note is :keep(owner, lines) and owner == seat { earlier + lines } else { earlier }
+}
+
+// This is empty unless the seat's keeper is away.
+spec fn Town.backlog_at(self, seat: Int) -> Backlog {
+  if @keepers.get(seat) is some(keeper) and keeper.presence is :away(_, missed) {
+    missed
+  } else {
+    Backlog()
+  }
 }
 
 spec fn Town.may_be_sent(self, notes: [Note], actor: Client) -> Bool {
@@ -188,6 +249,33 @@ spec fn Town.are_for_shopkeepers(self, notes: [Note]) -> Bool {
 spec fn learns_only_at_dawn(before: Week?, after: Week?) -> Bool {
   if before is some(earlier) and after is some(later) and later.night == earlier.night {
     identical(later.vocabulary, earlier.vocabulary)
+  }
+}
+
+spec fn gives_shops_rightly(
+  before: [Keeper],
+  after: [Keeper],
+  is_between_weeks: Bool,
+  client: Client,
+  action: Action,
+) -> Bool {
+  every keeper in after {
+    keeper.presence is :away(_, _)
+      or before.has(keeper)
+      or keeper.presence == :here(client) and match action {
+        :join(name, key, _) => is_between_weeks and keeper.name == name and keeper.key == key
+        :come_back(key) => keeper.key == key
+        else => false
+      }
+  }
+}
+
+spec fn changes_hands(before: Keeper, after: Keeper, client: Client, action: Action) -> Bool {
+  match action {
+    :disconnect(now) => before.presence == :here(client)
+      and after == Keeper { ..before, presence: :away(now, Backlog()) }
+    :come_back(key) => before.key == key and after == Keeper { ..before, presence: :here(client) }
+    else => false
   }
 }
 
@@ -255,7 +343,7 @@ fn Town.join(edit self, client: Client, typed_name: Str, key: Str, now: Monotoni
     every keeper in old @keepers { keeper.presence is :away(since, _) and now - since >= 10m }
   }
 
-  claim if succeeds { @has_shop(client) }
+  claim if succeeds { @has_shop(client) and @week is none }
 
   if @find_seat(client) is not none { fail Refusal.already_joined }
   name = Name.of(typed_name) else fail Refusal.bad_name
@@ -286,6 +374,15 @@ fn Town.come_back(edit self, client: Client, key: Str) -> List<Note> fails Refus
     succeeds and @has_shop(client)
   }
 
+  // Whatever was missed, the others hear only of the return, and the old connection of its end.
+  claim if succeeds and (old self).seat_for_key(key) is some(seat) {
+    every note in result {
+      note is :send(letter) and letter.to == client
+        or @announce_return(seat).has(note)
+        or dismiss(old @keepers[seat].presence).has(note)
+    }
+  }
+
   if @find_seat(client) is not none { fail Refusal.already_joined }
   seat = @seat_for_key(key) else return hang_up(client, "! That key opens no shop.")
 
@@ -300,9 +397,11 @@ fn dismiss(presence: Presence) -> List<Note> {
 
 fn Town.welcome_back(self, client: Client, seat: Seat, previous: Presence) -> List<Note>
     fails Refusal {
+  @announce_return(seat) + @catch_up(client, seat, previous) + @look(client)
+}
+
+fn Town.announce_return(self, seat: Seat) -> List<Note> {
   @tell_everyone("{@keepers[seat].name} is back.")
-    + @catch_up(client, seat, previous)
-    + @look(client)
 }
 
 fn Town.catch_up(self, client: Client, seat: Seat, previous: Presence) -> List<Note> {
@@ -315,6 +414,7 @@ fn Town.catch_up(self, client: Client, seat: Seat, previous: Presence) -> List<N
 
 fn Town.disconnect(edit self, client: Client, now: MonotonicTime) -> List<Note> {
   claim (old self).may_be_sent(result, client)
+  claim if (old self).find_seat(client) is some(seat) { kept_for(seat, result).size == 0 }
 
   seat = @find_seat(client) else return []
   week = @week else {
@@ -328,6 +428,10 @@ fn Town.disconnect(edit self, client: Client, now: MonotonicTime) -> List<Note> 
 
 // Nobody is pointed to an `excuse` that they would be refused.
 fn Town.announce_absence(self, week: Week, seat: Seat) -> List<Note> {
+  claim every note in result {
+    if note is :keep(reader, _) { reader != seat }
+  }
+
   name = @keepers[seat].name
   var notes = List.filled_by(@keepers.size, reader => {
     can_excuse = week.objection(reader, seat) is none
@@ -407,6 +511,14 @@ fn Town.whisper(edit self, client: Client, typed: Str) -> List<Note> {
 }
 
 fn Town.pass_on_whisper(self, week: Week, seat: Seat) -> List<Note> {
+  claim every note in result {
+    if note is :keep(_, lines) {
+      every line in lines {
+        line.secrecy is :open or line.secrecy == :until_dawn(week.night)
+      }
+    }
+  }
+
   names = @names()
   view = week.view(seat) else panic("only a player can whisper")
   colleagues_view = week.view(view.colleague) else panic("only a player can be whispered to")
@@ -482,6 +594,9 @@ fn Town.follow_excuse(
   hiding: Hiding,
 ) -> List<Note> {
   proved require week.shop_count() == @keepers.size and week.ending is none
+  claim (old self).are_for_shopkeepers(result)
+  claim @keepers == old @keepers or @week is none and @keepers == connected(old @keepers)
+  claim learns_only_at_dawn(old week, @week)
 
   notes = @announce_excuse(week, asker, seat)
   if week.is_night_over() { return notes + @end_night(week, hiding) }
@@ -490,6 +605,8 @@ fn Town.follow_excuse(
 }
 
 fn Town.announce_excuse(self, week: Week, asker: Seat, seat: Seat) -> List<Note> {
+  claim @are_for_shopkeepers(result)
+
   name = @keepers[seat].name
   if not week.is_excused(seat) {
     return @tell_everyone(
@@ -513,6 +630,9 @@ fn Town.announce_excuse(self, week: Week, asker: Seat, seat: Seat) -> List<Note>
 fn Town.end_night(edit self, take week: Week, hiding: Hiding) -> List<Note> {
   proved require week.shop_count() == @keepers.size
   proved require week.ending is none and week.is_night_over()
+  claim (old self).are_for_shopkeepers(result)
+  claim @keepers == old @keepers or @week is none and @keepers == connected(old @keepers)
+  claim learns_only_at_dawn(old week, @week)
 
   if week.has_whisper() { return @dawn(week) }
   week.start_night_again(hiding)
@@ -547,6 +667,8 @@ fn Town.dawn(edit self, take week: Week) -> List<Note> {
 
 fn Town.follow_dawn(edit self, take week: Week) -> List<Note> {
   proved require week.shop_count() == @keepers.size and not week.is_night_over()
+  claim (old self).are_for_shopkeepers(result)
+  claim @keepers == old @keepers or @week is none and @keepers == connected(old @keepers)
 
   notes = @tell_of_morning(week)
   notes + @end_or_go_on(week)

@@ -1,63 +1,75 @@
 // The proof that secrets reach only their owners. It compares two towns that agree on what one
-// connection, the watcher, may know, and differ in any other way. The program calls none of this.
+// watcher may know, and differ in any other way. The program calls none of this.
 part of town
 
-// Whatever anyone does, the watcher is sent the same letters in both towns, and the towns go on
-// agreeing. So it holds for any run of joins, departures, reconnections, nights and weeks.
+// A backlog is read by whoever gives its shop's key, so it may know no more than that shop does.
+pub type Watcher = connection(Client) | backlog(Seat)
+
+// Whatever anyone does, the watcher gets the same text in both towns, and the towns go on agreeing.
+// So it holds for any run of joins, departures, reconnections, nights and weeks.
 pub fn no_connection_learns_anothers_secret(
-  a: Town,
-  b: Town,
-  watcher: Client,
+  take a: Town,
+  take b: Town,
+  watcher: Watcher,
   actor: Client,
   action: Action,
   other_action: Action,
 ) -> ProofOnly<Bool> fails nothing {
-  proved require a.agrees_for(b, watcher)
+  proved require a.agrees_for(b, watcher) and backlogs_agree(a, b, watcher)
   proved require actions_agree(a, b, watcher, actor, action, other_action)
   claim result
 
-  prove_for_action(a, b, watcher, actor, action, other_action)
-  act_in_both(a, b, watcher, actor, action, other_action)
-}
-
-fn act_in_both(
-  take a: Town,
-  take b: Town,
-  watcher: Client,
-  actor: Client,
-  action: Action,
-  other_action: Action,
-) -> ProofOnly<Bool> {
+  var a_again = copy a, b_again = copy b
+  sent = act_step_by_step(edit a_again, edit b_again, watcher, actor, action, other_action)
   letters = a.act(actor, action)
   other_letters = b.act(actor, other_action)
-  proof_only(mail(letters, watcher) == mail(other_letters, watcher) and a.agrees_for(b, watcher))
+  prove identical(letters, sent.0) and identical(a, a_again)
+  prove identical(other_letters, sent.1) and identical(b, b_again)
+  proof_only(
+    is_same_mail(letters, other_letters, watcher)
+      and a.agrees_for(b, watcher)
+      and backlogs_agree(a, b, watcher)
+  )
 }
 
-spec fn is_same_mail(notes: [Note], other_notes: [Note], watcher: Client) -> Bool {
-  notes.size == other_notes.size and every at, note in notes {
-    match (note, other_notes[at]) {
-      (:send(letter), :send(other)) =>
-        letter.to == other.to and (letter == other or letter.to != watcher)
-      (:keep(seat, _), :keep(other_seat, _)) => seat == other_seat
-      else => false
-    }
+spec fn is_same_mail(letters: [Letter], other_letters: [Letter], watcher: Watcher) -> Bool {
+  if watcher is :connection(client) { mail(letters, client) == mail(other_letters, client) }
+}
+
+// The shop whose secrets the watcher may know now.
+fn Town.seat_for(self, watcher: Watcher) -> Seat? {
+  claim if result is some(seat) { seat < @keepers.size }
+
+  match watcher {
+    :connection(client) => @find_seat(client)
+    :backlog(seat) => if seat < @keepers.size { seat } else { none }
   }
 }
 
 // The watcher may know who keeps each shop and who is away, but no key. week_secrecy.stet says what
-// they may know of the week, which goes by the shop that their connection has now.
-spec fn Town.agrees_for(self, other: Town, watcher: Client) -> Bool {
+// they may know of the week.
+spec fn Town.agrees_for(self, other: Town, watcher: Watcher) -> Bool {
   identical(@rng, other.rng)
-    and differ_only_in_keys(@keepers, other.keepers)
+    and keepers_agree(@keepers, other.keepers)
     and (@week is none) == (other.week is none)
     and if @week is some(week) and other.week is some(other_week) {
-      weeks_agree(week, other_week, @find_seat(watcher))
+      weeks_agree(week, other_week, @seat_for(watcher))
     }
 }
 
-spec fn differ_only_in_keys(a: [Keeper], b: [Keeper]) -> Bool {
+spec fn keepers_agree(a: [Keeper], b: [Keeper]) -> Bool {
   a.size == b.size and every seat, keeper in a {
-    keeper.name == b[seat].name and keeper.presence == b[seat].presence
+    keeper.name == b[seat].name and is_same_whereabouts(keeper.presence, b[seat].presence)
+  }
+}
+
+// Any backlog but the watcher may differ, though only in the lines that are marked as secret.
+spec fn backlogs_agree(a: Town, b: Town, watcher: Watcher) -> Bool {
+  opaque
+
+  every seat in 0..max_shops {
+    a.backlog_at(seat).agrees_in_public(b.backlog_at(seat))
+      and if watcher == :backlog(seat) { a.backlog_at(seat) == b.backlog_at(seat) }
   }
 }
 
@@ -69,7 +81,7 @@ spec fn weeks_agree(a: Week, b: Week, watched: Seat?) -> Bool {
 spec fn actions_agree(
   a: Town,
   b: Town,
-  watcher: Client,
+  watcher: Watcher,
   actor: Client,
   action: Action,
   other: Action,
@@ -77,11 +89,13 @@ spec fn actions_agree(
   require a.agrees_for(b, watcher)
 
   match (action, other) {
-    (:join(name, key, now), :join(other_name, other_key, other_now)) =>
-      name == other_name and now == other_now and (key == other_key or actor != watcher)
+    (:join(name, key, now), :join(other_name, other_key, other_now)) => name == other_name
+      and now == other_now
+      and (key == other_key or watcher != :connection(actor))
     (:come_back(key), :come_back(other_key)) => keys_agree(a, b, watcher, actor, key, other_key)
     (:start(deal), :start(other_deal)) => deals_agree(a, watcher, deal, other_deal)
-    (:check_words(typed), :check_words(other_typed)) => typed == other_typed or actor != watcher
+    (:check_words(typed), :check_words(other_typed)) =>
+      typed == other_typed or watcher != :connection(actor)
     (:whisper(typed), :whisper(other_typed)) =>
       whispers_agree(a, watcher, actor, typed, other_typed)
     (:search(typed), :search(other_typed)) =>
@@ -92,47 +106,55 @@ spec fn actions_agree(
   }
 }
 
-// Everyone may learn which shop a key opened. Whoever it let in may learn that shop's secrets.
+// Everyone may learn which shop a key opened. Whoever it let in may learn that shop's secrets, and
+// those in its backlog unless they're excused.
 spec fn keys_agree(
   a: Town,
   b: Town,
-  watcher: Client,
+  watcher: Watcher,
   actor: Client,
   key: Text,
   other_key: Text,
 ) -> Bool {
   a.seat_for_key(key) == b.seat_for_key(other_key)
-    and if actor == watcher
+    and if watcher == :connection(actor)
         and not a.has_shop(actor)
         and a.week is some(week)
         and b.week is some(other_week) {
           weeks_agree(week, other_week, a.seat_for_key(key))
+            and if a.seat_for_key(key) is some(seat) {
+              a.backlog_at(seat).agrees_for(b.backlog_at(seat), week.is_excused(seat), week.night)
+            }
         }
 }
 
 // Of a new week, a shopkeeper may learn the places, and their first colleague's jar.
-spec fn deals_agree(town: Town, watcher: Client, deal: Deal, other: Deal) -> Bool {
+spec fn deals_agree(town: Town, watcher: Watcher, deal: Deal, other: Deal) -> Bool {
   deal.places == other.places
-    and if town.find_seat(watcher) is some(seat) and town.keepers.size >= 3 {
+    and if town.seat_for(watcher) is some(seat) and town.keepers.size >= 3 {
       shows_same_jar(deal.hiding, other.hiding, 1, all_seats(town.keepers.size), seat)
     }
+}
+
+spec fn is_actors_own(town: Town, watcher: Watcher, actor: Client) -> Bool {
+  watcher == :connection(actor) or watcher is :backlog(seat) and town.find_seat(actor) == seat
 }
 
 // Only the whisperer may learn what was typed. Their colleague may learn the words of their first
 // whisper tonight, as the town will hear them.
 spec fn whispers_agree(
   town: Town,
-  watcher: Client,
+  watcher: Watcher,
   actor: Client,
   typed: Text,
   other: Text,
 ) -> Bool {
   is_for_watcher = town.week is some(week)
-    and town.find_seat(watcher) is some(seat)
+    and town.seat_for(watcher) is some(seat)
     and week.view(seat) is some(view)
     and town.find_seat(actor) == view.guide
     and view.heard is none
-  if actor == watcher { return typed == other }
+  if is_actors_own(town, watcher, actor) { return typed == other }
   if is_for_watcher { return whisper_in(typed) == whisper_in(other) }
   (whisper_in(typed) is none) == (whisper_in(other) is none)
 }
@@ -142,14 +164,14 @@ spec fn whispers_agree(
 spec fn searches_agree(
   a: Town,
   b: Town,
-  watcher: Client,
+  watcher: Watcher,
   actor: Client,
   typed: Text,
   other: Text,
 ) -> Bool {
   require a.agrees_for(b, watcher)
 
-  if actor == watcher and typed != other { return false }
+  if is_actors_own(a, watcher, actor) and typed != other { return false }
   week = a.week else return true
   other_week = b.week else return false
   seat = a.find_seat(actor) else return true
@@ -157,7 +179,7 @@ spec fn searches_agree(
   other_spot = spot_in(week.places(), other) else return false
   if week.can_end_night(seat) {
     week.ends_night_alike(other_week, seat, spot, other_spot)
-      and week.shows_same_jar_tomorrow(other_week, a.find_seat(watcher))
+      and week.shows_same_jar_tomorrow(other_week, a.seat_for(watcher))
   }
 }
 
@@ -165,7 +187,7 @@ spec fn searches_agree(
 spec fn excusals_agree(
   a: Town,
   b: Town,
-  watcher: Client,
+  watcher: Watcher,
   actor: Client,
   name: Text,
   hiding: Hiding,
@@ -179,7 +201,7 @@ spec fn excusals_agree(
       and a.seat_for_name(name) is some(seat)
       and after_excuse(week, asker, seat) is some(next)
       and after_excuse(other_week, asker, seat) is some(other_next) {
-    next.goes_on_alike(other_next, hiding, other_hiding, a.find_seat(watcher))
+    next.goes_on_alike(other_next, hiding, other_hiding, a.seat_for(watcher))
   }
 }
 

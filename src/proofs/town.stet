@@ -3,14 +3,109 @@
 // one on copies tells the prover what the same calls will do to the originals.
 part of town
 
-inline fn prove_for_action(
-  a: Town,
-  b: Town,
-  watcher: Client,
+fn act_step_by_step(
+  edit a: Town,
+  edit b: Town,
+  watcher: Watcher,
   actor: Client,
   action: Action,
   other: Action,
-) {
+) -> (List<Letter>, List<Letter>) {
+  proved require a.agrees_for(b, watcher) and backlogs_agree(a, b, watcher)
+  proved require actions_agree(a, b, watcher, actor, action, other)
+  claim is_same_mail(result.0, result.1, watcher)
+  claim a.agrees_for(b, watcher) and backlogs_agree(a, b, watcher)
+
+  _ = prove_for_action(a, b, watcher, actor, action, other)
+  notes = a.respond(actor, action)
+  other_notes = b.respond(actor, other)
+  prove notes_agree(notes, other_notes, watcher) and a.agrees_for(b, watcher)
+  proof backlogs_still_agree(old a, old b, a, b, watcher)
+  deliver_in_both(edit a, edit b, watcher, notes, other_notes)
+}
+
+fn deliver_in_both(
+  edit a: Town,
+  edit b: Town,
+  watcher: Watcher,
+  notes: [Note],
+  other_notes: [Note],
+) -> (List<Letter>, List<Letter>) {
+  proved require a.agrees_for(b, watcher) and backlogs_agree(a, b, watcher)
+  proved require notes_agree(notes, other_notes, watcher)
+  claim is_same_mail(result.0, result.1, watcher)
+  claim a.agrees_for(b, watcher) and backlogs_agree(a, b, watcher)
+
+  spec before = a
+  spec other_before = b
+  letters = a.deliver(notes)
+  other_letters = b.deliver(other_notes)
+  proof same_letters_are_sent(notes, other_notes, watcher)
+  prove keepers_agree(before.keepers, a.keepers) and keepers_agree(a.keepers, b.keepers)
+  proof watches_same_seat(before, a, watcher)
+  prove every seat in 0..max_shops {
+    a.backlog_at(seat).agrees_in_public(b.backlog_at(seat))
+      and if watcher == :backlog(seat) { a.backlog_at(seat) == b.backlog_at(seat) }
+  } by {
+    same_lines_are_kept(notes, other_notes, watcher, seat)
+    if seat < a.keepers.size and a.keepers[seat].presence is :away(_, _) {
+      backlogs_grow_alike(
+        before.backlog_at(seat),
+        other_before.backlog_at(seat),
+        kept_for(seat, notes),
+        kept_for(seat, other_notes),
+        a.backlog_at(seat),
+        b.backlog_at(seat),
+      )
+    }
+  }
+
+  (letters, other_letters)
+}
+
+// The notes go to the same readers, and the watcher's are the same. So is each open line that's
+// kept.
+spec fn notes_agree(notes: [Note], other_notes: [Note], watcher: Watcher) -> Bool {
+  notes.size == other_notes.size
+    and every at, note in notes { note_agrees(note, other_notes[at], watcher) }
+}
+
+spec fn note_agrees(note: Note, other: Note, watcher: Watcher) -> Bool {
+  note == other or match (note, other) {
+    (:send(letter), :send(other_letter)) =>
+      letter.to == other_letter.to and watcher != :connection(letter.to)
+    (:keep(seat, lines), :keep(other_seat, other_lines)) => seat == other_seat
+      and watcher != :backlog(seat)
+      and differ_only_in_secrets(lines, other_lines)
+    else => false
+  }
+}
+
+fn respond_in_both(
+  take a: Town,
+  take b: Town,
+  watcher: Watcher,
+  actor: Client,
+  action: Action,
+  other: Action,
+) -> ProofOnly<Bool> {
+  notes = a.respond(actor, action)
+  other_notes = b.respond(actor, other)
+  proof_only(notes_agree(notes, other_notes, watcher) and a.agrees_for(b, watcher))
+}
+
+fn prove_for_action(
+  a: Town,
+  b: Town,
+  watcher: Watcher,
+  actor: Client,
+  action: Action,
+  other: Action,
+) -> ProofOnly<Bool> {
+  proved require a.agrees_for(b, watcher) and backlogs_agree(a, b, watcher)
+  proved require actions_agree(a, b, watcher, actor, action, other)
+  claim result
+
   _ = match (action, other) {
     (:join(name, key, now), :join(_, other_key, _)) =>
       join_in_both(a, b, watcher, actor, name, key, other_key, now)
@@ -23,13 +118,15 @@ inline fn prove_for_action(
     (:whisper(typed), :whisper(other_typed)) =>
       whisper_in_both(a, b, watcher, actor, typed, other_typed)
     (:search(typed), :search(other_typed)) =>
-      search_in_both(a, b, watcher, actor, typed, other_typed)
+      respond_to_search_in_both(a, b, watcher, actor, typed, other_typed)
     (:excuse(name, hiding), :excuse(_, other_hiding)) =>
-      excuse_in_both(a, b, watcher, actor, name, hiding, other_hiding)
-    (:resume, _) => resume_in_both(a, b, watcher, actor)
+      respond_to_excuse_in_both(a, b, watcher, actor, name, hiding, other_hiding)
+    (:resume, _) => respond_to_resume_in_both(a, b, watcher, actor)
     (:abandon, _) => abandon_in_both(a, b, watcher, actor)
     else => ask_in_both(a, b, watcher, actor, action)
   }
+
+  respond_in_both(a, b, watcher, actor, action, other)
 }
 
 // Whether `other` is refused as well, and for the same reason if the watcher will see it.
@@ -44,7 +141,7 @@ fn fails_too<E>(failure: E, is_seen: Bool, other: fn() -> List<Note> fails E) ->
 fn ask_in_both(
   a: Town,
   b: Town,
-  watcher: Client,
+  watcher: Watcher,
   actor: Client,
   action: Action,
 ) -> ProofOnly<Bool> {
@@ -55,28 +152,28 @@ fn ask_in_both(
   proof seats_are_public(a, b, actor)
   proof names_are_public(a, b)
   proof looks_agree(a, b, watcher, actor)
-  act_in_both(a, b, watcher, actor, action, action)
+  respond_in_both(a, b, watcher, actor, action, action)
 }
 
 fn check_in_both(
   a: Town,
   b: Town,
-  watcher: Client,
+  watcher: Watcher,
   actor: Client,
   typed: Text,
   other: Text,
 ) -> ProofOnly<Bool> {
   proved require a.agrees_for(b, watcher)
-  proved require typed == other or actor != watcher
+  proved require typed == other or watcher != :connection(actor)
   claim result
 
-  act_in_both(a, b, watcher, actor, :check_words(typed), :check_words(other))
+  respond_in_both(a, b, watcher, actor, :check_words(typed), :check_words(other))
 }
 
 fn join_in_both(
   take a: Town,
   take b: Town,
-  watcher: Client,
+  watcher: Watcher,
   actor: Client,
   name: Text,
   key: Text,
@@ -84,47 +181,67 @@ fn join_in_both(
   now: MonotonicTime,
 ) -> ProofOnly<Bool> {
   proved require a.agrees_for(b, watcher)
-  proved require key == other_key or actor != watcher
+  proved require key == other_key or watcher != :connection(actor)
   claim result
 
   proof seats_are_public(a, b, actor)
-  proof seats_are_public(a, b, watcher)
+  proof watches_same_seat(a, b, watcher)
   proof same_keepers_stay(a.keepers, b.keepers)
   notes = a.join(actor, name, key, now) catch failure {
-    return fails_too(failure, actor == watcher, () => b.join(actor, name, other_key, now))
+    return fails_too(
+      failure,
+      watcher == :connection(actor),
+      () => b.join(actor, name, other_key, now),
+    )
   }
 
   other_notes = b.join(actor, name, other_key, now) catch _ { return proof_only(false) }
-  proof_only(is_same_mail(notes, other_notes, watcher) and a.agrees_for(b, watcher))
+  proof_only(notes_agree(notes, other_notes, watcher) and a.agrees_for(b, watcher))
 }
 
 fn come_back_in_both(
   take a: Town,
   take b: Town,
-  watcher: Client,
+  watcher: Watcher,
   actor: Client,
   key: Text,
   other_key: Text,
 ) -> ProofOnly<Bool> {
   proved require a.agrees_for(b, watcher)
-  proved require keys_agree(a, b, watcher, actor, key, other_key)
+  proved require backlogs_agree(a, b, watcher) and keys_agree(a, b, watcher, actor, key, other_key)
   claim result
 
   proof seats_are_public(a, b, actor)
   spec opened = a.seat_for_key(key)
+  spec before = a
+  spec other_before = b
   notes = a.come_back(actor, key) catch failure {
-    return fails_too(failure, actor == watcher, () => b.come_back(actor, other_key))
+    return fails_too(failure, watcher == :connection(actor), () => b.come_back(actor, other_key))
   }
 
   other_notes = b.come_back(actor, other_key) catch _ { return proof_only(false) }
-  proof if opened is some(seat) { welcomes_agree(a, b, watcher, actor, seat) }
-  proof_only(is_same_mail(notes, other_notes, watcher) and a.agrees_for(b, watcher))
+  prove keepers_agree(a.keepers, b.keepers)
+  prove a.agrees_for(b, watcher)
+  proof if opened is some(seat) {
+    prove before.backlog_at(seat).agrees_in_public(other_before.backlog_at(seat))
+    welcomes_agree(
+      a,
+      b,
+      watcher,
+      actor,
+      seat,
+      before.keepers[seat].presence,
+      other_before.keepers[seat].presence,
+    )
+  }
+
+  proof_only(notes_agree(notes, other_notes, watcher) and a.agrees_for(b, watcher))
 }
 
 fn disconnect_in_both(
   take a: Town,
   take b: Town,
-  watcher: Client,
+  watcher: Watcher,
   actor: Client,
   now: MonotonicTime,
 ) -> ProofOnly<Bool> {
@@ -132,31 +249,31 @@ fn disconnect_in_both(
   claim result
 
   proof seats_are_public(a, b, actor)
-  proof seats_are_public(a, b, watcher)
+  proof watches_same_seat(a, b, watcher)
   spec absent = if a.week is none { none } else { a.find_seat(actor) }
   notes = a.disconnect(actor, now)
   other_notes = b.disconnect(actor, now)
   proof if absent is some(seat) { absences_are_announced_alike(a, b, watcher, seat) }
-  proof_only(is_same_mail(notes, other_notes, watcher) and a.agrees_for(b, watcher))
+  proof_only(notes_agree(notes, other_notes, watcher) and a.agrees_for(b, watcher))
 }
 
-fn abandon_in_both(take a: Town, take b: Town, watcher: Client, actor: Client) -> ProofOnly<Bool> {
+fn abandon_in_both(take a: Town, take b: Town, watcher: Watcher, actor: Client) -> ProofOnly<Bool> {
   proved require a.agrees_for(b, watcher)
   claim result
 
   proof same_keepers_stay(a.keepers, b.keepers)
   notes = a.abandon(actor) catch failure {
-    return fails_too(failure, actor == watcher, () => b.abandon(actor))
+    return fails_too(failure, watcher == :connection(actor), () => b.abandon(actor))
   }
 
   other_notes = b.abandon(actor) catch _ { return proof_only(false) }
-  proof_only(is_same_mail(notes, other_notes, watcher) and a.agrees_for(b, watcher))
+  proof_only(notes_agree(notes, other_notes, watcher) and a.agrees_for(b, watcher))
 }
 
 fn start_in_both(
   take a: Town,
   take b: Town,
-  watcher: Client,
+  watcher: Watcher,
   actor: Client,
   deal: Deal,
   other: Deal,
@@ -166,27 +283,27 @@ fn start_in_both(
   claim result
 
   proof seats_are_public(a, b, actor)
-  proof seats_are_public(a, b, watcher)
+  proof watches_same_seat(a, b, watcher)
   proof if a.keepers.size >= 3 {
-    new_weeks_agree(deal, other, a.keepers.size, a.find_seat(watcher))
+    new_weeks_agree(deal, other, a.keepers.size, a.seat_for(watcher))
   }
 
-  spec watched = a.find_seat(watcher)
+  spec watched = a.seat_for(watcher)
   notes = a.start(actor, deal) catch failure {
-    return fails_too(failure, actor == watcher, () => b.start(actor, other))
+    return fails_too(failure, watcher == :connection(actor), () => b.start(actor, other))
   }
 
   other_notes = b.start(actor, other) catch _ { return proof_only(false) }
-  prove a.find_seat(watcher) == watched
+  prove a.seat_for(watcher) == watched
   prove a.agrees_for(b, watcher)
   proof briefings_agree(a, b, watcher)
-  proof_only(is_same_mail(notes, other_notes, watcher) and a.agrees_for(b, watcher))
+  proof_only(notes_agree(notes, other_notes, watcher) and a.agrees_for(b, watcher))
 }
 
 fn whisper_in_both(
   take a: Town,
   take b: Town,
-  watcher: Client,
+  watcher: Watcher,
   actor: Client,
   typed: Text,
   other: Text,
@@ -196,23 +313,39 @@ fn whisper_in_both(
   claim result
 
   proof seats_are_public(a, b, actor)
-  proof seats_are_public(a, b, watcher)
+  proof watches_same_seat(a, b, watcher)
   notes = a.whisper(actor, typed) catch failure {
-    return fails_too(failure, actor == watcher, () => b.whisper(actor, other))
+    return fails_too(failure, watcher == :connection(actor), () => b.whisper(actor, other))
   }
 
   other_notes = b.whisper(actor, other) catch _ { return proof_only(false) }
   prove if a.week is some(week) and b.week is some(other_week) { week.agrees_in_public(other_week) }
   prove a.agrees_for(b, watcher)
   proof if a.find_seat(actor) is some(seat) { whispers_pass_on_alike(a, b, watcher, seat) }
-  prove is_same_mail(notes, other_notes, watcher)
-  proof_only(is_same_mail(notes, other_notes, watcher) and a.agrees_for(b, watcher))
+  prove notes_agree(notes, other_notes, watcher)
+  proof_only(notes_agree(notes, other_notes, watcher) and a.agrees_for(b, watcher))
+}
+
+fn respond_to_search_in_both(
+  a: Town,
+  b: Town,
+  watcher: Watcher,
+  actor: Client,
+  typed: Text,
+  other: Text,
+) -> ProofOnly<Bool> {
+  proved require a.agrees_for(b, watcher)
+  proved require searches_agree(a, b, watcher, actor, typed, other)
+  claim result
+
+  _ = search_in_both(a, b, watcher, actor, typed, other)
+  respond_in_both(a, b, watcher, actor, :search(typed), :search(other))
 }
 
 fn search_in_both(
   take a: Town,
   take b: Town,
-  watcher: Client,
+  watcher: Watcher,
   actor: Client,
   typed: Text,
   other: Text,
@@ -234,7 +367,7 @@ fn search_in_both(
   }
 
   notes = a.search(actor, typed) catch failure {
-    return fails_too(failure, actor == watcher, () => b.search(actor, other))
+    return fails_too(failure, watcher == :connection(actor), () => b.search(actor, other))
   }
 
   other_notes = b.search(actor, other) catch _ { return proof_only(false) }
@@ -245,7 +378,7 @@ fn search_in_both(
   var other_week = copy b_again.week else return proof_only(false)
   spot = read_spot(week.places(), typed) catch _ { return proof_only(false) }
   other_spot = read_spot(other_week.places(), other) catch _ { return proof_only(false) }
-  _ = search_keeps_secrets(week, other_week, seat, spot, other_spot, a_again.find_seat(watcher))
+  _ = search_keeps_secrets(week, other_week, seat, spot, other_spot, a_again.seat_for(watcher))
   week.search(seat, spot) catch _ { return proof_only(false) }
   other_week.search(seat, other_spot) catch _ { return proof_only(false) }
   sent = follow_search_in_both(
@@ -262,13 +395,13 @@ fn search_in_both(
   prove identical(notes, sent.0) and identical(other_notes, sent.1)
   prove identical(a, a_again)
   prove identical(b, b_again)
-  proof_only(is_same_mail(notes, other_notes, watcher) and a.agrees_for(b, watcher))
+  proof_only(notes_agree(notes, other_notes, watcher) and a.agrees_for(b, watcher))
 }
 
 fn follow_search_in_both(
   edit a: Town,
   edit b: Town,
-  watcher: Client,
+  watcher: Watcher,
   week: Week,
   other_week: Week,
   actor: Client,
@@ -276,19 +409,19 @@ fn follow_search_in_both(
   spot: Spot,
   other_spot: Spot,
 ) -> (List<Note>, List<Note>) {
-  proved require identical(a.rng, b.rng) and differ_only_in_keys(a.keepers, b.keepers)
+  proved require identical(a.rng, b.rng) and keepers_agree(a.keepers, b.keepers)
   proved require week.shop_count() == a.keepers.size
     and week.ending is none
     and week.has_whisper()
     and seat < a.keepers.size
-  proved require weeks_agree(week, other_week, a.find_seat(watcher))
-  proved require spot == other_spot or actor != watcher
+  proved require weeks_agree(week, other_week, a.seat_for(watcher))
+  proved require spot == other_spot or watcher != :connection(actor)
   proved require if week.is_night_over() {
     week.agrees_at_dawn(other_week)
-      and week.shows_same_jar_tomorrow(other_week, a.find_seat(watcher))
+      and week.shows_same_jar_tomorrow(other_week, a.seat_for(watcher))
   }
 
-  claim is_same_mail(result.0, result.1, watcher) and a.agrees_for(b, watcher)
+  claim notes_agree(result.0, result.1, watcher) and a.agrees_for(b, watcher)
 
   var a_again = copy a, b_again = copy b
   proof street_is_public(week, other_week)
@@ -304,36 +437,61 @@ fn follow_search_in_both(
     prove identical(other_notes, other_told + sent.1)
     prove identical(b, b_again)
 
-    prove is_same_mail(told, other_told, watcher)
-    prove is_same_mail(notes, other_notes, watcher)
+    prove notes_agree(told, other_told, watcher)
+    prove notes_agree(notes, other_notes, watcher)
   } else {
     prove a.agrees_for(b, watcher)
     proof names_are_public(a, b)
-    proof seats_are_public(a, b, watcher)
-    prove is_same_mail(notes, other_notes, watcher)
+    proof watches_same_seat(a, b, watcher)
+    prove notes_agree(notes, other_notes, watcher)
   }
 
   (notes, other_notes)
 }
 
-fn resume_in_both(take a: Town, take b: Town, watcher: Client, actor: Client) -> ProofOnly<Bool> {
+fn respond_to_resume_in_both(a: Town, b: Town, watcher: Watcher, actor: Client) -> ProofOnly<Bool> {
+  proved require a.agrees_for(b, watcher)
+  claim result
+
+  _ = resume_in_both(a, b, watcher, actor)
+  respond_in_both(a, b, watcher, actor, :resume, :resume)
+}
+
+fn resume_in_both(take a: Town, take b: Town, watcher: Watcher, actor: Client) -> ProofOnly<Bool> {
   proved require a.agrees_for(b, watcher)
   claim result
 
   proof seats_are_public(a, b, actor)
-  proof seats_are_public(a, b, watcher)
+  proof watches_same_seat(a, b, watcher)
   notes = a.resume(actor) catch failure {
-    return fails_too(failure, actor == watcher, () => b.resume(actor))
+    return fails_too(failure, watcher == :connection(actor), () => b.resume(actor))
   }
 
   other_notes = b.resume(actor) catch _ { return proof_only(false) }
-  proof_only(is_same_mail(notes, other_notes, watcher) and a.agrees_for(b, watcher))
+  proof_only(notes_agree(notes, other_notes, watcher) and a.agrees_for(b, watcher))
+}
+
+fn respond_to_excuse_in_both(
+  a: Town,
+  b: Town,
+  watcher: Watcher,
+  actor: Client,
+  name: Text,
+  hiding: Hiding,
+  other_hiding: Hiding,
+) -> ProofOnly<Bool> {
+  proved require a.agrees_for(b, watcher)
+  proved require excusals_agree(a, b, watcher, actor, name, hiding, other_hiding)
+  claim result
+
+  _ = excuse_in_both(a, b, watcher, actor, name, hiding, other_hiding)
+  respond_in_both(a, b, watcher, actor, :excuse(name, hiding), :excuse(name, other_hiding))
 }
 
 fn excuse_in_both(
   take a: Town,
   take b: Town,
-  watcher: Client,
+  watcher: Watcher,
   actor: Client,
   name: Text,
   hiding: Hiding,
@@ -353,7 +511,11 @@ fn excuse_in_both(
 
   var a_again = copy a, b_again = copy b
   notes = a.excuse(actor, name, hiding) catch failure {
-    return fails_too(failure, actor == watcher, () => b.excuse(actor, name, other_hiding))
+    return fails_too(
+      failure,
+      watcher == :connection(actor),
+      () => b.excuse(actor, name, other_hiding),
+    )
   }
 
   other_notes = b.excuse(actor, name, other_hiding) catch _ { return proof_only(false) }
@@ -366,7 +528,7 @@ fn excuse_in_both(
   week.excuse(asker, seat) catch _ { return proof_only(false) }
   other_week.excuse(asker, seat) catch _ { return proof_only(false) }
   prove week.agrees_in_public(other_week)
-  prove weeks_agree(week, other_week, a_again.find_seat(watcher))
+  prove weeks_agree(week, other_week, a_again.seat_for(watcher))
   sent = follow_excuse_in_both(
     edit a_again,
     edit b_again,
@@ -381,13 +543,13 @@ fn excuse_in_both(
   prove identical(notes, sent.0) and identical(other_notes, sent.1)
   prove identical(a, a_again)
   prove identical(b, b_again)
-  proof_only(is_same_mail(notes, other_notes, watcher) and a.agrees_for(b, watcher))
+  proof_only(notes_agree(notes, other_notes, watcher) and a.agrees_for(b, watcher))
 }
 
 fn follow_excuse_in_both(
   edit a: Town,
   edit b: Town,
-  watcher: Client,
+  watcher: Watcher,
   week: Week,
   other_week: Week,
   asker: Seat,
@@ -395,12 +557,12 @@ fn follow_excuse_in_both(
   hiding: Hiding,
   other_hiding: Hiding,
 ) -> (List<Note>, List<Note>) {
-  proved require identical(a.rng, b.rng) and differ_only_in_keys(a.keepers, b.keepers)
+  proved require identical(a.rng, b.rng) and keepers_agree(a.keepers, b.keepers)
   proved require week.shop_count() == a.keepers.size and week.ending is none
   proved require asker < a.keepers.size and seat < a.keepers.size
-  proved require weeks_agree(week, other_week, a.find_seat(watcher))
-  proved require week.goes_on_alike(other_week, hiding, other_hiding, a.find_seat(watcher))
-  claim is_same_mail(result.0, result.1, watcher) and a.agrees_for(b, watcher)
+  proved require weeks_agree(week, other_week, a.seat_for(watcher))
+  proved require week.goes_on_alike(other_week, hiding, other_hiding, a.seat_for(watcher))
+  claim notes_agree(result.0, result.1, watcher) and a.agrees_for(b, watcher)
 
   var a_again = copy a, b_again = copy b
   proof street_is_public(week, other_week)
@@ -425,28 +587,28 @@ fn follow_excuse_in_both(
 fn end_night_in_both(
   edit a: Town,
   edit b: Town,
-  watcher: Client,
+  watcher: Watcher,
   week: Week,
   other_week: Week,
   hiding: Hiding,
   other_hiding: Hiding,
 ) -> (List<Note>, List<Note>) {
-  proved require identical(a.rng, b.rng) and differ_only_in_keys(a.keepers, b.keepers)
+  proved require identical(a.rng, b.rng) and keepers_agree(a.keepers, b.keepers)
   proved require week.shop_count() == a.keepers.size and week.ending is none
   proved require week.is_night_over() and week.agrees_in_public(other_week)
-  proved require week.goes_on_alike(other_week, hiding, other_hiding, a.find_seat(watcher))
-  claim is_same_mail(result.0, result.1, watcher) and a.agrees_for(b, watcher)
+  proved require week.goes_on_alike(other_week, hiding, other_hiding, a.seat_for(watcher))
+  claim notes_agree(result.0, result.1, watcher) and a.agrees_for(b, watcher)
 
   var a_again = copy a, b_again = copy b
   proof street_is_public(week, other_week)
   sent = if week.has_whisper() {
     dawn_in_both(edit a_again, edit b_again, watcher, week, other_week)
   } else {
-    _ = starting_again_keeps_secrets(week, other_week, hiding, other_hiding, a.find_seat(watcher))
+    _ = starting_again_keeps_secrets(week, other_week, hiding, other_hiding, a.seat_for(watcher))
     var next = copy week, other_next = copy other_week
     next.start_night_again(hiding)
     other_next.start_night_again(other_hiding)
-    prove weeks_agree(next, other_next, a.find_seat(watcher))
+    prove weeks_agree(next, other_next, a.seat_for(watcher))
     new_start_in_both(edit a_again, edit b_again, watcher, next, other_next)
   }
 
@@ -461,18 +623,18 @@ fn end_night_in_both(
 fn new_start_in_both(
   edit a: Town,
   edit b: Town,
-  watcher: Client,
+  watcher: Watcher,
   week: Week,
   other_week: Week,
 ) -> (List<Note>, List<Note>) {
-  proved require identical(a.rng, b.rng) and differ_only_in_keys(a.keepers, b.keepers)
+  proved require identical(a.rng, b.rng) and keepers_agree(a.keepers, b.keepers)
   proved require week.shop_count() == a.keepers.size and not week.is_night_over()
-  proved require week.ending is none and weeks_agree(week, other_week, a.find_seat(watcher))
-  claim is_same_mail(result.0, result.1, watcher) and a.agrees_for(b, watcher)
+  proved require week.ending is none and weeks_agree(week, other_week, a.seat_for(watcher))
+  claim notes_agree(result.0, result.1, watcher) and a.agrees_for(b, watcher)
 
   notes = a.announce_new_start(week)
   other_notes = b.announce_new_start(other_week)
-  proof seats_are_public(a, b, watcher)
+  proof watches_same_seat(a, b, watcher)
   proof briefings_agree(a, b, watcher)
   (notes, other_notes)
 }
@@ -480,35 +642,35 @@ fn new_start_in_both(
 fn morning_in_both(
   edit a: Town,
   edit b: Town,
-  watcher: Client,
+  watcher: Watcher,
   week: Week,
   other_week: Week,
 ) -> (List<Note>, List<Note>) {
-  proved require identical(a.rng, b.rng) and differ_only_in_keys(a.keepers, b.keepers)
+  proved require identical(a.rng, b.rng) and keepers_agree(a.keepers, b.keepers)
   proved require identical(week.diary, other_week.diary) and week.places() == other_week.places()
-  claim is_same_mail(result.0, result.1, watcher) and identical(a.rng, b.rng)
+  claim notes_agree(result.0, result.1, watcher) and identical(a.rng, b.rng)
   claim identical(a.keepers, old a.keepers) and identical(b.keepers, old b.keepers)
 
   prove identical(a.names(), b.names())
   notes = a.tell_of_morning(week)
   other_notes = b.tell_of_morning(other_week)
-  proof seats_are_public(a, b, watcher)
+  proof watches_same_seat(a, b, watcher)
   (notes, other_notes)
 }
 
 fn dawn_in_both(
   edit a: Town,
   edit b: Town,
-  watcher: Client,
+  watcher: Watcher,
   week: Week,
   other_week: Week,
 ) -> (List<Note>, List<Note>) {
-  proved require identical(a.rng, b.rng) and differ_only_in_keys(a.keepers, b.keepers)
+  proved require identical(a.rng, b.rng) and keepers_agree(a.keepers, b.keepers)
   proved require week.shop_count() == a.keepers.size
   proved require week.ending is none and week.is_night_over() and week.agrees_at_dawn(other_week)
   proved require week.has_whisper()
-    and week.shows_same_jar_tomorrow(other_week, a.find_seat(watcher))
-  claim is_same_mail(result.0, result.1, watcher) and a.agrees_for(b, watcher)
+    and week.shows_same_jar_tomorrow(other_week, a.seat_for(watcher))
+  claim notes_agree(result.0, result.1, watcher) and a.agrees_for(b, watcher)
 
   proof street_is_public(week, other_week)
   var a_again = copy a, b_again = copy b
@@ -525,9 +687,9 @@ fn dawn_in_both(
   other_told = b_later.follow_dawn(other_next)
   prove identical(other_notes, other_told) and identical(b, b_later)
 
-  _ = dawn_keeps_secrets(week, other_week, a_again.find_seat(watcher))
+  _ = dawn_keeps_secrets(week, other_week, a_again.seat_for(watcher))
   prove next.agrees_in_public(other_next)
-  prove if next.ending is none { weeks_agree(next, other_next, a_again.find_seat(watcher)) }
+  prove if next.ending is none { weeks_agree(next, other_next, a_again.seat_for(watcher)) }
   sent = follow_dawn_in_both(edit a_again, edit b_again, watcher, next, other_next)
   prove identical(told, sent.0) and identical(other_told, sent.1)
   prove identical(a_later, a_again)
@@ -538,18 +700,18 @@ fn dawn_in_both(
 fn follow_dawn_in_both(
   edit a: Town,
   edit b: Town,
-  watcher: Client,
+  watcher: Watcher,
   week: Week,
   other_week: Week,
 ) -> (List<Note>, List<Note>) {
-  proved require identical(a.rng, b.rng) and differ_only_in_keys(a.keepers, b.keepers)
+  proved require identical(a.rng, b.rng) and keepers_agree(a.keepers, b.keepers)
   proved require week.shop_count() == a.keepers.size and not week.is_night_over()
   proved require weeks_agree(
     week,
     other_week,
-    if week.ending is none { a.find_seat(watcher) } else { none },
+    if week.ending is none { a.seat_for(watcher) } else { none },
   )
-  claim is_same_mail(result.0, result.1, watcher) and a.agrees_for(b, watcher)
+  claim notes_agree(result.0, result.1, watcher) and a.agrees_for(b, watcher)
 
   var a_again = copy a, b_again = copy b
   (tidings, other_tidings) = morning_in_both(edit a_again, edit b_again, watcher, week, other_week)
@@ -569,52 +731,100 @@ fn follow_dawn_in_both(
 fn end_or_go_on_in_both(
   edit a: Town,
   edit b: Town,
-  watcher: Client,
+  watcher: Watcher,
   week: Week,
   other_week: Week,
 ) -> (List<Note>, List<Note>) {
-  proved require identical(a.rng, b.rng) and differ_only_in_keys(a.keepers, b.keepers)
+  proved require identical(a.rng, b.rng) and keepers_agree(a.keepers, b.keepers)
   proved require week.shop_count() == a.keepers.size and not week.is_night_over()
   proved require weeks_agree(
     week,
     other_week,
-    if week.ending is none { a.find_seat(watcher) } else { none },
+    if week.ending is none { a.seat_for(watcher) } else { none },
   )
-  claim is_same_mail(result.0, result.1, watcher) and a.agrees_for(b, watcher)
+  claim notes_agree(result.0, result.1, watcher) and a.agrees_for(b, watcher)
 
   proof street_is_public(week, other_week)
   proof names_are_public(a, b)
   proof same_keepers_stay(a.keepers, b.keepers)
   notes = a.end_or_go_on(week)
   other_notes = b.end_or_go_on(other_week)
-  proof seats_are_public(a, b, watcher)
+  proof watches_same_seat(a, b, watcher)
   proof briefings_agree(a, b, watcher)
   (notes, other_notes)
 }
 
 proof fn seats_are_public(a: Town, b: Town, client: Client) {
-  require differ_only_in_keys(a.keepers, b.keepers)
+  require keepers_agree(a.keepers, b.keepers)
 
   claim a.find_seat(client) == b.find_seat(client)
   claim a.has_shop(client) == b.has_shop(client)
 }
 
+proof fn watches_same_seat(a: Town, b: Town, watcher: Watcher) {
+  require keepers_agree(a.keepers, b.keepers)
+
+  claim a.seat_for(watcher) == b.seat_for(watcher)
+
+  if watcher is :connection(client) { seats_are_public(a, b, client) }
+}
+
+proof fn backlogs_still_agree(
+  before: Town,
+  other_before: Town,
+  a: Town,
+  b: Town,
+  watcher: Watcher,
+) {
+  require backlogs_agree(before, other_before, watcher) and keepers_agree(a.keepers, b.keepers)
+  require every seat, keeper in a.keepers {
+    if keeper.presence is :away(_, missed) { missed == before.backlog_at(seat) }
+  }
+
+  require every seat, keeper in b.keepers {
+    if keeper.presence is :away(_, missed) { missed == other_before.backlog_at(seat) }
+  }
+
+  claim backlogs_agree(a, b, watcher)
+}
+
+proof fn same_letters_are_sent(notes: [Note], other_notes: [Note], watcher: Watcher) {
+  require notes_agree(notes, other_notes, watcher)
+
+  claim is_same_mail(sent_among(notes), sent_among(other_notes), watcher)
+
+  if notes.size > 0 {
+    same_letters_are_sent(notes[..notes.size - 1], other_notes[..notes.size - 1], watcher)
+  }
+}
+
+proof fn same_lines_are_kept(notes: [Note], other_notes: [Note], watcher: Watcher, seat: Seat) {
+  require notes_agree(notes, other_notes, watcher)
+
+  claim differ_only_in_secrets(kept_for(seat, notes), kept_for(seat, other_notes))
+  claim if watcher == :backlog(seat) { kept_for(seat, notes) == kept_for(seat, other_notes) }
+
+  if notes.size > 0 {
+    same_lines_are_kept(notes[..notes.size - 1], other_notes[..notes.size - 1], watcher, seat)
+  }
+}
+
 proof fn names_are_public(a: Town, b: Town) {
-  require differ_only_in_keys(a.keepers, b.keepers)
+  require keepers_agree(a.keepers, b.keepers)
 
   claim a.names() == b.names()
   claim a.roll_call() == b.roll_call()
 }
 
 proof fn same_keepers_stay(a: [Keeper], b: [Keeper]) {
-  require differ_only_in_keys(a, b)
+  require keepers_agree(a, b)
 
-  claim differ_only_in_keys(connected(a), connected(b))
+  claim keepers_agree(connected(a), connected(b))
 
   if a.size > 0 { same_keepers_stay(a[..a.size - 1], b[..b.size - 1]) }
 }
 
-proof fn weeks_read_alike(a: Town, b: Town, watcher: Client) {
+proof fn weeks_read_alike(a: Town, b: Town, watcher: Watcher) {
   require a.agrees_for(b, watcher)
 
   claim if a.week is some(week) and b.week is some(other_week) {
@@ -623,19 +833,19 @@ proof fn weeks_read_alike(a: Town, b: Town, watcher: Client) {
 
   claim if a.week is some(week)
       and b.week is some(other_week)
-      and a.find_seat(watcher) is some(seat) {
+      and a.seat_for(watcher) is some(seat) {
     week.view(seat) == other_week.view(seat)
   }
 
   if a.week is some(week) and b.week is some(other_week) { street_is_public(week, other_week) }
 }
 
-proof fn looks_agree(a: Town, b: Town, watcher: Client, actor: Client) {
+proof fn looks_agree(a: Town, b: Town, watcher: Watcher, actor: Client) {
   require a.agrees_for(b, watcher)
 
   claim (a.look(actor) succeeds) == (b.look(actor) succeeds)
   claim if a.look(actor) returns notes and b.look(actor) returns other_notes {
-    is_same_mail(notes, other_notes, watcher)
+    notes_agree(notes, other_notes, watcher)
   }
 
   seats_are_public(a, b, actor)
@@ -643,58 +853,118 @@ proof fn looks_agree(a: Town, b: Town, watcher: Client, actor: Client) {
   weeks_read_alike(a, b, watcher)
 }
 
-proof fn welcomes_agree(a: Town, b: Town, watcher: Client, actor: Client, seat: Seat) {
+proof fn welcomes_agree(
+  a: Town,
+  b: Town,
+  watcher: Watcher,
+  actor: Client,
+  seat: Seat,
+  previous: Presence,
+  other_previous: Presence,
+) {
   require a.agrees_for(b, watcher) and seat < a.keepers.size
-
-  claim if a.welcome_back(actor, seat, :here(actor)) returns notes
-      and b.welcome_back(actor, seat, :here(actor)) returns other_notes {
-    is_same_mail(notes, other_notes, watcher)
+  require is_same_whereabouts(previous, other_previous)
+  require if previous is :away(_, missed)
+      and other_previous is :away(_, other)
+      and a.week is some(week) {
+    missed.agrees_in_public(other)
+      and if watcher == :connection(actor) {
+        missed.agrees_for(other, week.is_excused(seat), week.night)
+      }
   }
 
-  seats_are_public(a, b, watcher)
+  claim if a.welcome_back(actor, seat, previous) returns notes
+      and b.welcome_back(actor, seat, other_previous) returns other_notes {
+    notes_agree(notes, other_notes, watcher)
+  }
+
   looks_agree(a, b, watcher, actor)
+  if previous is :away(_, missed) and other_previous is :away(_, other) and a.week is some(week) {
+    backlogs_show_alike(missed, other, week.is_excused(seat), week.night)
+  }
+
+  prove if a.catch_up(actor, seat, previous) returns notes
+      and b.catch_up(actor, seat, other_previous) returns other_notes {
+    notes_agree(notes, other_notes, watcher)
+  }
+
+  prove if a.announce_return(seat) returns notes and b.announce_return(seat) returns other_notes {
+    notes_agree(notes, other_notes, watcher)
+  }
 }
 
-proof fn briefings_agree(a: Town, b: Town, watcher: Client) {
+// Whoever it's for, a briefing tells secrets only in the lines that are marked so.
+proof fn open_lines_are_public(week: Week, other_week: Week, seat: Seat, names: [Text]) {
+  require week.agrees_in_public(other_week) and seat < week.shop_count()
+
+  claim if story.briefing(week.street(), seat, week.view(seat), names) returns lines
+      and story.briefing(
+        other_week.street(),
+        seat,
+        other_week.view(seat),
+        names,
+      ) returns other_lines {
+    differ_only_in_secrets(lines, other_lines)
+  }
+
+  street_is_public(week, other_week)
+  moves_are_public(week, other_week, seat)
+}
+
+proof fn briefings_agree(a: Town, b: Town, watcher: Watcher) {
   require a.agrees_for(b, watcher)
 
   claim if a.week is some(week)
       and b.week is some(other_week)
       and a.brief_everyone(week) returns notes
       and b.brief_everyone(other_week) returns other_notes {
-    is_same_mail(notes, other_notes, watcher)
+    notes_agree(notes, other_notes, watcher)
   }
 
   names_are_public(a, b)
   weeks_read_alike(a, b, watcher)
+  if a.week is some(week)
+      and b.week is some(other_week)
+      and a.brief_everyone(week) returns notes
+      and b.brief_everyone(other_week) returns other_notes {
+    prove every seat in 0..a.keepers.size {
+      note_agrees(notes[seat], other_notes[seat], watcher)
+    } by {
+      open_lines_are_public(week, other_week, seat, a.names())
+    }
+  }
 }
 
-proof fn whispers_pass_on_alike(a: Town, b: Town, watcher: Client, seat: Seat) {
+proof fn whispers_pass_on_alike(a: Town, b: Town, watcher: Watcher, seat: Seat) {
   require a.agrees_for(b, watcher) and seat < a.keepers.size
 
   claim if a.week is some(week)
       and b.week is some(other_week)
       and a.pass_on_whisper(week, seat) returns notes
       and b.pass_on_whisper(other_week, seat) returns other_notes {
-    is_same_mail(notes, other_notes, watcher)
+    notes_agree(notes, other_notes, watcher)
   }
 
-  seats_are_public(a, b, watcher)
+  watches_same_seat(a, b, watcher)
   names_are_public(a, b)
   weeks_read_alike(a, b, watcher)
+  if a.week is some(week) and b.week is some(other_week) {
+    moves_are_public(week, other_week, seat)
+    if week.view(seat) is some(view) { moves_are_public(week, other_week, view.colleague) }
+  }
 }
 
-proof fn absences_are_announced_alike(a: Town, b: Town, watcher: Client, seat: Seat) {
+proof fn absences_are_announced_alike(a: Town, b: Town, watcher: Watcher, seat: Seat) {
   require a.agrees_for(b, watcher) and seat < a.keepers.size
 
   claim if a.week is some(week)
       and b.week is some(other_week)
       and a.announce_absence(week, seat) returns notes
       and b.announce_absence(other_week, seat) returns other_notes {
-    is_same_mail(notes, other_notes, watcher)
+    notes_agree(notes, other_notes, watcher)
   }
 
-  seats_are_public(a, b, watcher)
+  watches_same_seat(a, b, watcher)
   if a.week is some(week) and b.week is some(other_week) {
     objections_are_public(week, other_week, seat)
   }
@@ -703,19 +973,19 @@ proof fn absences_are_announced_alike(a: Town, b: Town, watcher: Client, seat: S
 proof fn excusals_are_announced_alike(
   a: Town,
   b: Town,
-  watcher: Client,
+  watcher: Watcher,
   week: Week,
   other_week: Week,
   asker: Seat,
   seat: Seat,
 ) {
-  require differ_only_in_keys(a.keepers, b.keepers) and week.agrees_in_public(other_week)
+  require keepers_agree(a.keepers, b.keepers) and week.agrees_in_public(other_week)
   require week.shop_count() == a.keepers.size and asker < a.keepers.size and seat < a.keepers.size
 
   claim if a.announce_excuse(week, asker, seat) returns notes
       and b.announce_excuse(other_week, asker, seat) returns other_notes {
-    is_same_mail(notes, other_notes, watcher)
+    notes_agree(notes, other_notes, watcher)
   }
 
-  seats_are_public(a, b, watcher)
+  watches_same_seat(a, b, watcher)
 }

@@ -8,6 +8,21 @@ pub proof fn street_is_public(a: Week, b: Week) {
   claim a.is_night_over() == b.is_night_over() and a.has_whisper() == b.has_whisper()
 }
 
+pub proof fn moves_are_public(a: Week, b: Week, seat: Seat) {
+  require a.agrees_in_public(b) and seat < a.shops.size
+
+  claim (a.view(seat) is none) == (b.view(seat) is none)
+  claim if a.view(seat) is some(view) and b.view(seat) is some(other) {
+    view.colleague == other.colleague
+      and view.guide == other.guide
+      and (view.whispered is none) == (other.whispered is none)
+      and (view.heard is none) == (other.heard is none)
+      and (view.searched is none) == (other.searched is none)
+      and view.is_let_off_whispering == other.is_let_off_whispering
+      and view.is_let_off_searching == other.is_let_off_searching
+  }
+}
+
 pub proof fn players_are_public(a: Week, b: Week) {
   require a.agrees_in_public(b)
 
