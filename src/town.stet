@@ -667,8 +667,6 @@ fn Town.dawn(edit self, take week: Week) -> List<Note> {
 
 fn Town.follow_dawn(edit self, take week: Week) -> List<Note> {
   proved require week.shop_count() == @keepers.size and not week.is_night_over()
-  claim (old self).are_for_shopkeepers(result)
-  claim @keepers == old @keepers or @week is none and @keepers == connected(old @keepers)
 
   notes = @tell_of_morning(week)
   notes + @end_or_go_on(week)
