@@ -5,10 +5,7 @@ part town_secrecy, proofs/town
 import random { Rng }
 import sha256
 import ./customers
-import ./news {
-  Backlog, Line, open_lines, text_of, differ_only_in_secrets, backlogs_grow_alike,
-  backlogs_show_alike,
-}
+import ./news { Backlog, Line, open_lines, text_of, differ_only_in_secrets, backlogs_show_alike }
 import ./places { Places, Spot }
 import ./speech { Mumble, Whisper }
 import ./story

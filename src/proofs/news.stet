@@ -1,23 +1,6 @@
 // Lemmas about two backlogs that agree, for the proof in town_secrecy.stet.
 part of news
 
-pub proof fn backlogs_grow_alike(
-  a: Backlog,
-  b: Backlog,
-  added: [Line],
-  other_added: [Line],
-  next: Backlog,
-  other_next: Backlog,
-) {
-  require next.follows(a, added) and other_next.follows(b, other_added)
-  require a.agrees_in_public(b) and differ_only_in_secrets(added, other_added)
-
-  claim next.agrees_in_public(other_next)
-  claim if a == b and added == other_added { next == other_next }
-
-  prove differ_only_in_secrets(a.lines + added, b.lines + other_added)
-}
-
 pub proof fn backlogs_show_alike(a: Backlog, b: Backlog, is_excused: Bool, tonight: Night) {
   require a.agrees_in_public(b)
 

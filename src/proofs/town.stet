@@ -37,7 +37,6 @@ fn deliver_in_both(
   claim a.agrees_for(b, watcher) and backlogs_agree(a, b, watcher)
 
   spec before = a
-  spec other_before = b
   letters = a.deliver(notes)
   other_letters = b.deliver(other_notes)
   proof same_letters_are_sent(notes, other_notes, watcher)
@@ -48,16 +47,6 @@ fn deliver_in_both(
       and if watcher == :backlog(seat) { a.backlog_at(seat) == b.backlog_at(seat) }
   } by {
     same_lines_are_kept(notes, other_notes, watcher, seat)
-    if seat < a.keepers.size and a.keepers[seat].presence is :away(_, _) {
-      backlogs_grow_alike(
-        before.backlog_at(seat),
-        other_before.backlog_at(seat),
-        kept_for(seat, notes),
-        kept_for(seat, other_notes),
-        a.backlog_at(seat),
-        b.backlog_at(seat),
-      )
-    }
   }
 
   (letters, other_letters)
@@ -184,8 +173,6 @@ fn join_in_both(
   proved require key == other_key or watcher != :connection(actor)
   claim result
 
-  proof seats_are_public(a, b, actor)
-  proof watches_same_seat(a, b, watcher)
   proof same_keepers_stay(a.keepers, b.keepers)
   notes = a.join(actor, name, key, now) catch failure {
     return fails_too(
@@ -211,7 +198,6 @@ fn come_back_in_both(
   proved require backlogs_agree(a, b, watcher) and keys_agree(a, b, watcher, actor, key, other_key)
   claim result
 
-  proof seats_are_public(a, b, actor)
   spec opened = a.seat_for_key(key)
   spec before = a
   spec other_before = b
@@ -221,9 +207,7 @@ fn come_back_in_both(
 
   other_notes = b.come_back(actor, other_key) catch _ { return proof_only(false) }
   prove keepers_agree(a.keepers, b.keepers)
-  prove a.agrees_for(b, watcher)
   proof if opened is some(seat) {
-    prove before.backlog_at(seat).agrees_in_public(other_before.backlog_at(seat))
     welcomes_agree(
       a,
       b,
@@ -249,7 +233,6 @@ fn disconnect_in_both(
   claim result
 
   proof seats_are_public(a, b, actor)
-  proof watches_same_seat(a, b, watcher)
   spec absent = if a.week is none { none } else { a.find_seat(actor) }
   notes = a.disconnect(actor, now)
   other_notes = b.disconnect(actor, now)
@@ -288,14 +271,11 @@ fn start_in_both(
     new_weeks_agree(deal, other, a.keepers.size, a.seat_for(watcher))
   }
 
-  spec watched = a.seat_for(watcher)
   notes = a.start(actor, deal) catch failure {
     return fails_too(failure, watcher == :connection(actor), () => b.start(actor, other))
   }
 
   other_notes = b.start(actor, other) catch _ { return proof_only(false) }
-  prove a.seat_for(watcher) == watched
-  prove a.agrees_for(b, watcher)
   proof briefings_agree(a, b, watcher)
   proof_only(notes_agree(notes, other_notes, watcher) and a.agrees_for(b, watcher))
 }
@@ -313,16 +293,13 @@ fn whisper_in_both(
   claim result
 
   proof seats_are_public(a, b, actor)
-  proof watches_same_seat(a, b, watcher)
   notes = a.whisper(actor, typed) catch failure {
     return fails_too(failure, watcher == :connection(actor), () => b.whisper(actor, other))
   }
 
   other_notes = b.whisper(actor, other) catch _ { return proof_only(false) }
   prove if a.week is some(week) and b.week is some(other_week) { week.agrees_in_public(other_week) }
-  prove a.agrees_for(b, watcher)
   proof if a.find_seat(actor) is some(seat) { whispers_pass_on_alike(a, b, watcher, seat) }
-  prove notes_agree(notes, other_notes, watcher)
   proof_only(notes_agree(notes, other_notes, watcher) and a.agrees_for(b, watcher))
 }
 
@@ -462,7 +439,6 @@ fn resume_in_both(take a: Town, take b: Town, watcher: Watcher, actor: Client) -
   claim result
 
   proof seats_are_public(a, b, actor)
-  proof watches_same_seat(a, b, watcher)
   notes = a.resume(actor) catch failure {
     return fails_too(failure, watcher == :connection(actor), () => b.resume(actor))
   }
@@ -634,7 +610,6 @@ fn new_start_in_both(
 
   notes = a.announce_new_start(week)
   other_notes = b.announce_new_start(other_week)
-  proof watches_same_seat(a, b, watcher)
   proof briefings_agree(a, b, watcher)
   (notes, other_notes)
 }
@@ -654,7 +629,6 @@ fn morning_in_both(
   prove identical(a.names(), b.names())
   notes = a.tell_of_morning(week)
   other_notes = b.tell_of_morning(other_week)
-  proof watches_same_seat(a, b, watcher)
   (notes, other_notes)
 }
 
@@ -749,7 +723,6 @@ fn end_or_go_on_in_both(
   proof same_keepers_stay(a.keepers, b.keepers)
   notes = a.end_or_go_on(week)
   other_notes = b.end_or_go_on(other_week)
-  proof watches_same_seat(a, b, watcher)
   proof briefings_agree(a, b, watcher)
   (notes, other_notes)
 }
@@ -765,8 +738,6 @@ proof fn watches_same_seat(a: Town, b: Town, watcher: Watcher) {
   require keepers_agree(a.keepers, b.keepers)
 
   claim a.seat_for(watcher) == b.seat_for(watcher)
-
-  if watcher is :connection(client) { seats_are_public(a, b, client) }
 }
 
 proof fn backlogs_still_agree(
@@ -883,11 +854,6 @@ proof fn welcomes_agree(
     backlogs_show_alike(missed, other, week.is_excused(seat), week.night)
   }
 
-  prove if a.catch_up(actor, seat, previous) returns notes
-      and b.catch_up(actor, seat, other_previous) returns other_notes {
-    notes_agree(notes, other_notes, watcher)
-  }
-
   prove if a.announce_return(seat) returns notes and b.announce_return(seat) returns other_notes {
     notes_agree(notes, other_notes, watcher)
   }
@@ -908,7 +874,6 @@ proof fn open_lines_are_public(week: Week, other_week: Week, seat: Seat, names: 
   }
 
   street_is_public(week, other_week)
-  moves_are_public(week, other_week, seat)
 }
 
 proof fn briefings_agree(a: Town, b: Town, watcher: Watcher) {
@@ -945,7 +910,6 @@ proof fn whispers_pass_on_alike(a: Town, b: Town, watcher: Watcher, seat: Seat) 
     notes_agree(notes, other_notes, watcher)
   }
 
-  watches_same_seat(a, b, watcher)
   names_are_public(a, b)
   weeks_read_alike(a, b, watcher)
   if a.week is some(week) and b.week is some(other_week) {
@@ -986,6 +950,4 @@ proof fn excusals_are_announced_alike(
       and b.announce_excuse(other_week, asker, seat) returns other_notes {
     notes_agree(notes, other_notes, watcher)
   }
-
-  watches_same_seat(a, b, watcher)
 }
