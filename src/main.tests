@@ -5,6 +5,9 @@ import ./samples { between, fresh_word }
 
 const too_late = "! A week is under way. If you were cut off, type back and your key.\n"
 
+const still_kept = "! That shop is still kept. "
+  + "Type back and your key, or join under another name to end the week.\n"
+
 fn with_server(scenario: fn()) {
   scenarios.run(main, settings: ["--listen", "127.0.0.1:8090"], scenario)
 }
@@ -230,6 +233,18 @@ test "a newcomer can end a week only once everyone has been away for ten minutes
     expect send("other", "join Di\n") == too_late
     wait(2m)
     expect send("other", "join Di\n").ends_with("Shopkeepers: Di. It takes three.\n")
+  })
+}
+
+test "a shopkeeper who joins again after a long outage is told to use her key" with scenarios {
+  with_server(() => {
+    key = start_with_key()
+    for name in ["Ann", "Bo", "Cy"] { close(name) }
+    wait(11m)
+    greeting = receive("Ann")
+    expect send("Ann", "join Ann\n") == still_kept
+    expect greeting.ends_with("\nIf you were cut off, type back and your key.\n")
+    expect send("Ann", "back {key}\n").contains("=== Monday night")
   })
 }
 
