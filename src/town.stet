@@ -121,6 +121,11 @@ pub fn Town.act(edit self, client: Client, action: Action) -> List<Letter> {
     or action is :join(_, _, now)
       and every keeper in old @keepers { keeper.presence is :away(since, _) and now - since >= 10m }
 
+  // Typing join and my own name never ends my week.
+  claim if action is :join(name, _, _) and (old self).has_keeper_named(name) {
+    identical(@week, old @week)
+  }
+
   // A connection that has ended keeps no shop.
   claim if action is :disconnect(_) { not @has_shop(client) }
 
@@ -292,6 +297,10 @@ spec fn Town.has_shop(self, client: Client) -> Bool {
   any keeper in @keepers { keeper.presence == :here(client) }
 }
 
+spec fn Town.has_keeper_named(self, name: Str) -> Bool {
+  any keeper in @keepers { keeper.name.equals_no_case_ascii(name) }
+}
+
 fn Town.attempt(edit self, client: Client, action: Action) -> List<Note> {
   claim if fails { identical(self, old self) }
 
@@ -332,12 +341,18 @@ fn Town.join(edit self, client: Client, typed_name: Str, key: Str, now: Monotoni
       == (not (old self).has_shop(client)
         and Name.of(typed_name) is not none
         and old @keepers.size < 6
-        and every keeper in old @keepers { not keeper.name.equals_no_case_ascii(typed_name) })
+        and not (old self).has_keeper_named(typed_name))
   }
 
-  // A newcomer ends a week only if all of its shopkeepers have been away for ten minutes.
-  claim if succeeds and old @week is not none {
-    every keeper in old @keepers { keeper.presence is :away(since, _) and now - since >= 10m }
+  // A week is ended just by a good name that isn't in it, once all of its shopkeepers have been
+  // away for ten minutes.
+  claim if old @week is not none {
+    succeeds
+      == (Name.of(typed_name) is not none
+        and not (old self).has_keeper_named(typed_name)
+        and every keeper in old @keepers {
+          keeper.presence is :away(since, _) and now - since >= 10m
+        })
   }
 
   claim if succeeds { @has_shop(client) and @week is none }
