@@ -19,6 +19,7 @@
 13. From the moment I'm excused until I play again, I'm told no new secret.
 14. I catch up only on lines that I would have been sent myself, in their order, and never on the same news twice.
 15. Catching up changes nothing in the week, and nothing that anyone else reads.
+16. Typing `join` and my own name never ends my week.
 
 ## Other rules that a player would notice
 - A word is made of the letters A to Z. Capitals are ignored, apostrophes are dropped, and other punctuation separates words. The listener gets just the words.
@@ -42,7 +43,7 @@
 - A name is 1 to 16 letters, and two shopkeepers' names must differ by more than case.
 - Any shopkeeper can start or abandon a week. Nobody can join during one.
 - `abandon` and `quit` work at once, but only by themselves. If anything but blank space follows, the line is refused, with or without a shop or a week. With no space between, as in `quit!`, it's refused as no command at all.
-- Hanging up between weeks frees the shop. During a week, the shop is kept, and the night waits for any move that its keeper owes. Once all the shopkeepers have been away for ten minutes, the next `join` ends the week.
+- Hanging up between weeks frees the shop. During a week, the shop is kept, and the night waits for any move that its keeper owes.
 - A secret line that's left out of an excused player's catching up still counts as one of the last 100. Nothing marks its place, and it isn't shown later.
 - When a week ends, those who are connected keep their shops, and the town forgets what it learned.
 - Using a key closes the connection that had the shop, and any lines that it still has waiting are ignored. A wrong key closes the connection that tried it.

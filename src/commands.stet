@@ -10,6 +10,7 @@ pub const greeting = """
   NOBODY SAY MUSTARD
   A game of whispers for three to six shopkeepers.
   Type join and your name to take a shop, or help for the rules.
+  If you were cut off, type back and your key.
   """
 
 const help = """

@@ -56,6 +56,7 @@ pub table Refusal  | reason: Str {
   too_few          | "It takes at least three shopkeepers."
   week_under_way   | "A week is under way."
   too_late         | "A week is under way. If you were cut off, type back and your key."
+  still_kept       | "That shop is still kept. Type back and your key, or join under another name to end the week."
   no_week          | "The week hasn't begun. Any shopkeeper can type start once there are three."
   no_such_place    | "Type search and one of the hiding places, or one word of its name."
   no_such_name     | "Type excuse and a shopkeeper's name."
@@ -359,14 +360,22 @@ fn Town.join(edit self, client: Client, typed_name: Str, key: Str, now: Monotoni
 
   if @find_seat(client) is not none { fail Refusal.already_joined }
   name = Name.of(typed_name) else fail Refusal.bad_name
-  if @is_deserted(now) { @end_week() }
-  if @week is not none { fail Refusal.too_late }
-  if @keepers.any(keeper => keeper.name.equals_no_case_ascii(name)) { fail Refusal.name_taken }
+  var notes = List<Note>()
+  if @week is not none {
+    if not @is_deserted(now) { fail Refusal.too_late }
+    if @seat_for_name(name) is not none { fail Refusal.still_kept }
+    @end_week()
+    notes = answer(client, "The deserted week is over.")
+  }
+
+  if @seat_for_name(name) is not none { fail Refusal.name_taken }
   if @keepers.size >= max_shops { fail Refusal.town_full }
 
   @keepers.push(Keeper { name, key, presence: :here(client) })
   advice = "Keep this to yourself. If you're cut off mid-week, connect again and type:"
-  answer(client, "{advice}\n  back {key}") + @tell_everyone("{name} takes a shop. {@roll_call()}")
+  notes
+    + answer(client, "{advice}\n  back {key}")
+    + @tell_everyone("{name} takes a shop. {@roll_call()}")
 }
 
 // The old connection may have died without our hearing of it, so the new one replaces it.

@@ -166,9 +166,18 @@ test "a deserted week is kept for exactly ten minutes after the last shopkeeper 
   for seat in 0..3 { _ = town.disconnect(Client(seat), now + 1m * seat) }
   expect town.join(Client(9), "Di", "key", now + 12m - 1ms) fails :too_late
   expect town.join(Client(9), "D1", "key", now + 12m) fails :bad_name
+  expect town.join(Client(9), "Ann", "key", now + 12m - 1ms) fails :too_late
+  expect town.join(Client(9), each("Ann", "bO", "CY"), "key", now + 12m) fails :still_kept
   expect town.week is not none
-  expect text_for(Client(9), town.join(Client(9), "Ann", "key", now + 12m))
-    .ends_with("Shopkeepers: Ann. It takes three.")
+  welcome = text_for(Client(9), town.join(Client(9), "Anna", "key", now + 12m))
+  expect welcome.starts_with("The deserted week is over.\nKeep this to yourself.")
+  expect welcome.ends_with("Shopkeepers: Anna. It takes three.")
+}
+
+test "the first to join an empty town isn't told that a week is over" {
+  var town = Town(seed: 1)
+  expect text_for(ann, town.join(ann, "Ann", "key", Clock.monotonic()))
+    .starts_with("Keep this to yourself.")
 }
 
 test "between weeks, the town knows only mustard" {

@@ -16,7 +16,7 @@ class Client:
     def __init__(self):
         self.socket = socket.create_connection(("127.0.0.1", PORT), timeout=20)
         self.lines = self.socket.makefile(encoding="ascii")
-        self.read_through("help for the rules")
+        self.read_through("type back and your key")
 
     def send(self, line):
         self.socket.sendall(line.encode() + b"\r\n")
