@@ -515,6 +515,25 @@ test "an excusal that races the last search brings one dawn, and costs no jar" w
   })
 }
 
+const search_first = "! Your guide has whispered. Search first, or let two others excuse you.\n"
+
+fn bo_cannot_dodge_a_whisper() {
+  bos_jar = secret_of("Ann").1
+  _ = read_by(four, "Ann", "whisper pigeons")
+  expect read_by(four, "Bo", "excuse Bo") == ["", search_first, "", ""]
+  _ = read_by(four, "Cy", "excuse Bo")
+  expect read_by(four, "Bo", "excuse Bo") == ["", search_first, "", ""]
+  _ = read_by(four, "Bo", "search {bos_jar}")
+  expect read_by(four, "Bo", "excuse Bo").all(text => text.starts_with("Bo is excused.\n"))
+}
+
+test "a player who has heard his guide has to search before he excuses himself" with scenarios {
+  with_server(() => {
+    _ = start_four()
+    bo_cannot_dodge_a_whisper()
+  })
+}
+
 const while_away = "--- While you were away ---\n"
 
 fn drop_di() {
