@@ -180,6 +180,7 @@ fn Model.may_excuse(self, asker: Int, seat: Int) -> Bool {
     and not @excused.has(seat)
     and not @requests.has((asker, seat))
     and left_to_play >= 2
+    and not (asker == seat and @can_search(seat))
 }
 
 fn Model.absence(self, reader: Int, seat: Int) -> Text {

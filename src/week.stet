@@ -67,6 +67,9 @@ pub type Week {
   // There are always two to play the next night.
   claim players_among(@shops).size >= 2
 
+  // A request that's waiting for a second is always another shopkeeper's.
+  claim every seat, shop in @shops { shop.asker != seat }
+
   claim are_paired(@shops)
   claim moves_follow_pairs(@shops)
 
@@ -384,6 +387,16 @@ pub fn Week.excuse(edit self, asker: Seat, seat: Seat) fails Misstep {
   // No shop stands to lose a jar more, or a jar less, than it did before.
   claim every other, shop in @shops {
     shop.jars == old @shops[other].jars and @slips(other) == (old self).slips(other)
+  }
+
+  // Once I've heard my guide, it takes two other shopkeepers to excuse me from searching.
+  claim every searcher in 0..@shops.size {
+    if (old self).can_search(searcher) and not @can_search(searcher) {
+      old @shops[searcher].asker is some(first)
+        and first != asker
+        and first != searcher
+        and asker != searcher
+    }
   }
 
   if @objection(asker, seat) is some(misstep) { fail misstep }
