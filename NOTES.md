@@ -20,6 +20,7 @@
 14. I catch up only on lines that I would have been sent myself, in their order, and never on the same news twice.
 15. Catching up changes nothing in the week, and nothing that anyone else reads.
 16. Typing `join` and my own name never ends my week.
+17. Once I've heard my guide, it takes two other shopkeepers to excuse me from searching.
 
 ## Other rules that a player would notice
 - A word is made of the letters A to Z. Capitals are ignored, apostrophes are dropped, and other punctuation separates words. The listener gets just the words.
@@ -33,7 +34,7 @@
 - The week's places are three look-alike pairs, out of twelve, and stay the same all week. Several jars may be in one place.
 - At nightfall on night n, with k playing in the order of joining, each guides the one who is 1 + (n − 1) mod (k − 1) places further round. So two players guide each other.
 - A request to excuse someone can't be withdrawn. It lapses at nightfall, even if that's the same night starting again, and not when anyone leaves or comes back. The one who's named hears of it too.
-- Too few players is a reason to refuse the first request as well as the second. If the second is refused, the first still stands. The last two players can't excuse one of them on Sunday either.
+- Too few players is a reason to refuse the first request as well as the second. If the second is refused, the first still stands. The last two players can't excuse one of them on Sunday either. That reason comes before `Search first`.
 - An excused player's briefing has no secrets from the moment that they're excused, not even those that they've been told.
 - Someone who has typed `resume` is still excused, and marked so, until nightfall. Their partners stay let off, and their briefing says that they'll play again. Anything after the word `resume` is ignored.
 - Partners are told that they're let off even if the night then ends at once. Everyone is told when a night starts again.

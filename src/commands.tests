@@ -131,13 +131,15 @@ test "an excused player is told no secret until they play again" (
     _ = act(edit other, whisperer % shop_count, :whisper, "blue")
   }
 
-  askers: List<Seat> = if is_away {
-    [(watcher + 1) % shop_count, (watcher + 2) % shop_count]
-  } else {
-    [watcher]
+  // Someone who is away or owes a search is excused by two others, and plays until the second asks.
+  var asker = watcher
+  if is_away or answer(edit one, watcher, "look").contains("whispers to you") {
+    _ = act(edit one, (watcher + 1) % shop_count, :excuse(watcher), "")
+    _ = act(edit other, (watcher + 1) % shop_count, :excuse(watcher), "")
+    asker = (watcher + 2) % shop_count
   }
 
-  excusal = askers.map(asker => (asker, Move.excuse(watcher)))
+  excusal: List<(Seat, Move)> = [(asker, :excuse(watcher))]
   var has_resumed = false
   for (any_actor, move) in excusal + steps {
     seat = any_actor % shop_count

@@ -133,6 +133,7 @@ pub table Misstep   | reason: Str {
   already_excused   | "That shopkeeper is excused already."
   already_asked     | "You have asked that already tonight. It takes another shopkeeper to agree."
   too_few_left      | "That would leave fewer than two to play."
+  search_first      | "Your guide has whispered. Search first, or let two others excuse you."
   not_excused       | "Only someone who is excused can resume."
   already_resuming  | "You are already due to resume."
 }
@@ -362,16 +363,19 @@ pub fn Week.objection(self, asker: Seat, seat: Seat) -> Misstep? {
   if @is_excused(seat) { return :already_excused }
   if @shops[seat].asker == asker { return :already_asked }
   if players_among(@shops).size <= min_players { return :too_few_left }
+  if asker == seat and @can_search(seat) { return :search_first }
   none
 }
 
-// Naming yourself works at once. Excusing another takes two shopkeepers on the same night.
+// Naming yourself works at once, unless you owe a search. Excusing another takes two shopkeepers on
+// the same night.
 pub fn Week.excuse(edit self, asker: Seat, seat: Seat) fails Misstep {
   require asker < @shops.size and seat < @shops.size
   claim succeeds
     == (old @shops[seat].standing is :playing
       and old @shops[seat].asker != asker
-      and (old @shops).count(shop => shop.standing != :excused) >= 3)
+      and (old @shops).count(shop => shop.standing != :excused) >= 3
+      and not (asker == seat and (old self).can_search(seat)))
   claim if fails { identical(self, old self) }
   claim if succeeds {
     @shops[seat]

@@ -143,11 +143,23 @@ test "an excused player's whisper and search stand, even if that loses the week"
   expect shelves(week) == [0, 3, 3] and week.ending == :lost and week.vocabulary.has("owl")
 }
 
-test "a player who is excused after hearing their guide can't search" {
+test "a player who has heard their guide is excused only by two others, and then can't search" {
   var week = Week(sample_deal, 3)
   week.whisper(0, ["owl"])
-  week.excuse(1, 1)
+  for asker in [0, 2] {
+    expect week.excuse(1, 1) fails :search_first
+    week.excuse(asker, 1)
+  }
+
   expect week.search(1, 1) fails :sitting_out
+  expect week.excuse(1, 1) fails :already_excused
+}
+
+test "one of the last two who owes a search is told first that too few would be left" {
+  var week = Week(sample_deal, 3)
+  week.whisper(0, ["owl"])
+  week.excuse(2, 2)
+  expect week.excuse(1, 1) fails :too_few_left
 }
 
 test "someone who resumes stays excused until nightfall, but counts as one of the next night's two" {
@@ -161,7 +173,7 @@ test "someone who resumes stays excused until nightfall, but counts as one of th
   expect week.whisper(1, ["owl"]) fails :no_whisper_needed
 
   week.whisper(0, ["owl"])
-  week.excuse(1, 1)
+  for asker in [0, 2] { week.excuse(asker, 1) }
   expect week.is_night_over() and week.has_whisper()
   week.dawn()
   expect List.filled_by(3, seat => week.colleague_of(seat)) == [2, none, 0]
