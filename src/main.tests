@@ -527,10 +527,21 @@ fn bo_cannot_dodge_a_whisper() {
   expect read_by(four, "Bo", "excuse Bo").all(text => text.starts_with("Bo is excused.\n"))
 }
 
-test "a player who has heard his guide has to search before he excuses himself" with scenarios {
+fn bo_takes_back_his_resume() {
+  already = "! That shopkeeper is excused already.\n"
+  _ = read_by(four, "Bo", "resume")
+  expect read_by(four, "Ann", "excuse Bo") == [already, "", "", ""]
+  expect read_by(four, "Bo", "excuse Bo").all(text => text == "Bo will stay excused.\n")
+  expect send("Bo", "look\n")
+    .contains("\nYou are excused. To play again from nightfall, type resume.\n")
+  expect read_by(four, "Bo", "excuse Bo") == ["", already, "", ""]
+}
+
+test "a week survives the ways that its players leave" with scenarios {
   with_server(() => {
     _ = start_four()
     bo_cannot_dodge_a_whisper()
+    bo_takes_back_his_resume()
   })
 }
 
