@@ -46,7 +46,7 @@ type Lookalike =
 // What a shopkeeper does before the given step of a night, besides whispering and searching.
 data Interruption { step: Step, seat: Seat, kind: Aside }
 type Step = Int where 0 <= it < 8
-type Aside = excuses(Seat) | excuses_self | resumes | drops_out
+type Aside = excuses(Seat) | excuses_self | resumes | resumes_and_excuses_self | drops_out
 
 // One shopkeeper's night.
 data Turn { words: List<Text>, spot: Int, has_whispered: Bool = false, has_searched: Bool = false }
@@ -177,7 +177,7 @@ fn Model.is_night_over(self) -> Bool {
 fn Model.may_excuse(self, asker: Int, seat: Int) -> Bool {
   left_to_play = @jars.size - @excused.size + @resuming.size - 1
   seat < @jars.size
-    and not @excused.has(seat)
+    and (not @excused.has(seat) or asker == seat and @resuming.has(seat))
     and not @requests.has((asker, seat))
     and left_to_play >= 2
     and not (asker == seat and @can_search(seat))
@@ -198,7 +198,12 @@ fn Model.absence(self, reader: Int, seat: Int) -> Text {
 // Returns what each shopkeeper reads of a request that's allowed.
 fn Model.excuse(edit self, asker: Int, seat: Int) -> List<Text> {
   name = names[seat]
-  @requests.push((asker, seat))
+  if @resuming.has(seat) {
+    @resuming.retain(other => other != seat)
+    return List.filled(@jars.size, "{name} will stay excused.")
+  }
+
+  if asker != seat { @requests.push((asker, seat)) }
   if asker != seat and @requests.count(((_, about)) => about == seat) < 2 {
     return List.filled(
       @jars.size,
@@ -383,6 +388,10 @@ fn interrupt(edit town: Town, edit model: Model, seat: Int, kind: Aside) -> List
         })
     }
     :resumes => expect_refusal(type_line(edit town, seat, "resume"), seat)
+    :resumes_and_excuses_self => {
+      _ = interrupt(edit town, edit model, seat, :resumes)
+      return excuse(edit town, edit model, seat, seat)
+    }
     :drops_out => {
       letters = town.act(Client(seat), :disconnect(Clock.monotonic()))
       expect letters.size == model.jars.size - 1
@@ -607,6 +616,7 @@ fn actions_for(event: Event, seat: Seat, shop_count: ShopCount, hint: Str) -> Li
     :aside(:excuses(other)) => [(seat, :excuse(names[other], hiding))]
     :aside(:excuses_self) => [(seat, :excuse(names[seat], hiding))]
     :aside(:resumes) => [(seat, :resume)]
+    :aside(:resumes_and_excuses_self) => [(seat, :resume), (seat, :excuse(names[seat], hiding))]
     :aside(:drops_out) => [(seat, :disconnect(Clock.monotonic()))]
     :comes_back => [(seat, :come_back("key-{names[seat]}"))]
     :looks => [(seat, :look)]

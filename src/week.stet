@@ -403,6 +403,11 @@ pub fn Week.excuse(edit self, asker: Seat, seat: Seat) fails Misstep {
     }
   }
 
+  // Unless I owe a search, naming myself keeps me out of the next night if two others will play it.
+  claim if asker == seat and not (old self).can_search(seat) {
+    @shops[seat].standing is :excused or players_among(@shops).size == 2
+  }
+
   if @objection(asker, seat) is some(misstep) { fail misstep }
   if asker == seat or @shops[seat].asker is not none {
     @shops[seat].standing = :excused
