@@ -603,8 +603,19 @@ fn Town.excuse(edit self, client: Client, name: Str, hiding: Hiding) -> List<Not
   asker = @seat_of(client)
   var week = @week else fail Refusal.no_week
   seat = @seat_for_name(name) else fail Refusal.no_such_name
+  was_excused = week.is_excused(seat)
   week.excuse(asker, seat)
+  if was_excused { return @stay_excused(week, seat) }
   @follow_excuse(week, asker, seat, hiding)
+}
+
+// Taking back a `resume` changes nothing about tonight.
+fn Town.stay_excused(edit self, take week: Week, seat: Seat) -> List<Note> {
+  proved require week.shop_count() == @keepers.size and not week.is_night_over()
+  proved require week.ending is none
+
+  @week = week
+  @tell_everyone("{@keepers[seat].name} will stay excused.")
 }
 
 fn Town.follow_excuse(

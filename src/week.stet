@@ -360,19 +360,21 @@ pub fn Week.search(edit self, seat: Seat, spot: Spot) fails Misstep {
 
 // Why `asker` may not ask to excuse the shopkeeper in `seat`, or none if they may.
 pub fn Week.objection(self, asker: Seat, seat: Seat) -> Misstep? {
-  if @is_excused(seat) { return :already_excused }
+  takes_back_resume = asker == seat and @shops[seat].standing is :resuming
+  if @is_excused(seat) and not takes_back_resume { return :already_excused }
   if @shops[seat].asker == asker { return :already_asked }
   if players_among(@shops).size <= min_players { return :too_few_left }
   if asker == seat and @can_search(seat) { return :search_first }
   none
 }
 
-// Naming yourself works at once, unless you owe a search. Excusing another takes two shopkeepers on
-// the same night.
+// Naming yourself works at once, unless you owe a search, and takes back a `resume`. Excusing
+// another takes two shopkeepers on the same night.
 pub fn Week.excuse(edit self, asker: Seat, seat: Seat) fails Misstep {
   require asker < @shops.size and seat < @shops.size
   claim succeeds
-    == (old @shops[seat].standing is :playing
+    == ((old @shops[seat].standing is :playing
+        or old @shops[seat].standing is :resuming and asker == seat)
       and old @shops[seat].asker != asker
       and (old @shops).count(shop => shop.standing != :excused) >= 3
       and not (asker == seat and (old self).can_search(seat)))

@@ -168,7 +168,7 @@ test "someone who resumes stays excused until nightfall, but counts as one of th
   week.excuse(2, 2)
   week.resume(2)
   expect week.resume(2) fails :already_resuming
-  expect week.excuse(2, 2) fails :already_excused
+  expect week.excuse(each(0, 1), 2) fails :already_excused
   expect week.whisper(2, ["owl"]) fails :sitting_out
   expect week.whisper(1, ["owl"]) fails :no_whisper_needed
 
@@ -177,6 +177,19 @@ test "someone who resumes stays excused until nightfall, but counts as one of th
   expect week.is_night_over() and week.has_whisper()
   week.dawn()
   expect List.filled_by(3, seat => week.colleague_of(seat)) == [2, none, 0]
+}
+
+test "a resume can be taken back and typed again, unless it's needed to make two" {
+  var week = Week(sample_deal, 3)
+  week.excuse(2, 2)
+  week.resume(2)
+  week.excuse(2, 2)
+  expect week.excuse(2, 2) fails :already_excused
+  expect week.excuse(1, 1) fails :too_few_left
+
+  week.resume(2)
+  week.excuse(1, 1)
+  expect week.excuse(2, 2) fails :too_few_left
 }
 
 test "a night with no whisper starts again, with new jars and pairs, and requests lapse" {
