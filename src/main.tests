@@ -537,11 +537,28 @@ fn bo_takes_back_his_resume() {
   expect read_by(four, "Bo", "excuse Bo") == ["", already, "", ""]
 }
 
+fn tuesday_says_that_bo_is_away() {
+  others = ["Ann", "Cy", "Di"]
+  _ = read_by(four, "Bo", "resume")
+  expect read_by(others, "Bo", "quit").all(text => text == "Bo is away.\n")
+  close("Bo")
+  _ = lead_to_jar(others, "Cy", "damp")
+  for text in lead_to_jar(others, "Di", "owl") {
+    expect text.contains("=== Tuesday night")
+    expect text.ends_with(
+      "has yet to whisper.\nBo is away. Wait for them, or type excuse Bo to go on without them.\n"
+    )
+  }
+
+  expect not send("Ann", "look\n").contains("away")
+}
+
 test "a week survives the ways that its players leave" with scenarios {
   with_server(() => {
     _ = start_four()
     bo_cannot_dodge_a_whisper()
     bo_takes_back_his_resume()
+    tuesday_says_that_bo_is_away()
   })
 }
 
