@@ -687,3 +687,65 @@ test "a player catches up on just what she'd have read had she stayed" (
     if ask(edit stayed, 0, "look").starts_with("Shopkeepers:") { return }
   }
 }
+
+// The notices that follow this briefing at nightfall, when nobody has yet asked to excuse anyone.
+fn absences_after(briefing: Str, away: [Int]) -> Text {
+  shelves = between(briefing, "Jars: ", "\n").split_text(", ")
+  players = List
+    .filled_by(shelves.size, seat => seat)
+    .filter(seat => not shelves[seat].ends_with("(excused)"))
+  var notices = ""
+  for seat in players.filter(seat => away.has(seat)) {
+    name = names[seat]
+    advice = if players.size > 2 {
+      "excuse {name} to go on without them"
+    } else {
+      "abandon to end the week"
+    }
+
+    notices += "\n{name} is away. Wait for them, or type {advice}."
+  }
+
+  notices
+}
+
+// Anyone may come and go here. In a round, those who are connected also excuse those who aren't,
+// and these come back just long enough to resume.
+test "every nightfall tells everyone which of its players are away" (
+  shop_count: ShopCount,
+  events: List<(Seat, Event)>,
+) {
+  var town = started(Deal { places: sample_places, hiding: [[0; 6]; 7] }, shop_count)
+  var away = List<Int>()
+  seats = List.filled_by(shop_count, seat => seat)
+  for step, (any_seat, event) in events {
+    hint = fresh_word(step / 26 % 26, step % 26)
+    var actions = actions_for(event, any_seat % shop_count, shop_count, hint)
+    if event is :round {
+      for absent in away {
+        actions += seats.map(seat => (seat, Action.excuse(names[absent], [[0; 6]; 7])))
+        actions += [(absent, :come_back("key-{names[absent]}")), (absent, :resume)]
+        actions.push((absent, :disconnect(Clock.monotonic())))
+      }
+
+      actions += seats.map(seat => (seat, Action.whisper(hint)))
+      actions += seats.map(seat => (seat, Action.search("loft")))
+    }
+
+    for (seat, action) in actions {
+      letters = town.act(Client(seat), action)
+      if action is :disconnect(_) { away.push_unique(seat) }
+      if action is :come_back(_) { away.retain(other => other != seat) }
+      if action is not :search(_) | :excuse(_, _) { continue }
+
+      for reader in seats {
+        sent = text_for(Client(reader), letters)
+        if sent.contains("Shopkeepers:") { return }
+        if not sent.contains(" of 7) ===") { continue }
+
+        briefing = ask(edit town, reader, "look").cut_last('\n').0
+        expect sent.ends_with(briefing + absences_after(briefing, away))
+      }
+    }
+  }
+}
