@@ -646,9 +646,13 @@ fn catching_up(lines: [Text], is_excused: Bool) -> Text {
   text + "--- Now ---\n"
 }
 
-// Leaves out the others' own catching up, which tells of Ann's going in just one of the towns.
+// Leaves out what tells of Ann's going, which is in just one of the towns: the others' own catching
+// up, and the notices at nightfall.
 fn live_news(letters: [Letter]) -> List<Letter> {
-  letters.filter(letter => not letter.text.starts_with("--- While you were away"))
+  letters.filter(
+    letter => not letter.text.starts_with("--- While you were away")
+      and not letter.text.starts_with("Ann is away. Wait")
+  )
 }
 
 // In one town Ann stays connected, and in the other she's away for each list of events.

@@ -676,7 +676,7 @@ fn Town.announce_new_start(edit self, take week: Week) -> List<Note> {
   proved require week.ending is none
 
   @week = week
-  @tell_everyone(story.night_starts_again) + @brief_everyone(week)
+  @tell_everyone(story.night_starts_again) + @announce_nightfall(week)
 }
 
 fn Town.resume(edit self, client: Client) -> List<Note> {
@@ -717,7 +717,19 @@ fn Town.end_or_go_on(edit self, take week: Week) -> List<Note> {
   }
 
   @week = week
-  @brief_everyone(week)
+  @announce_nightfall(week)
+}
+
+fn Town.announce_nightfall(self, week: Week) -> List<Note> {
+  proved require week.shop_count() == @keepers.size
+
+  @brief_everyone(week) + all_seats(@keepers.size).flat_map(seat => @recall_absence(week, seat))
+}
+
+// The night will wait for a player who is away, so the others are told of it again.
+fn Town.recall_absence(self, week: Week, seat: Seat) -> List<Note> {
+  if @keepers[seat].presence is :here(_) or week.is_excused(seat) { return [] }
+  @announce_absence(week, seat)
 }
 
 // Any one shopkeeper may do this, since they could as well sink the week by saying "mustard".
