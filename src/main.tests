@@ -553,12 +553,28 @@ fn tuesday_says_that_bo_is_away() {
   expect not send("Ann", "look\n").contains("away")
 }
 
+fn bo_is_excused_and_catches_up(key: Str) {
+  others = ["Ann", "Cy", "Di"]
+  _ = read_by(others, "Di", "whisper newt")
+  for asker in ["Ann", "Cy"] { _ = read_by(others, asker, "excuse Bo") }
+  scene = between(send("Ann", "look\n"), "Hiding places:", "Only you know")
+  news = read_by(four, "Bo", "back {key}")[1]
+  expect news.contains("--- What happened on Monday") and not news.contains("Bo is away")
+  expect between(news, scene, "\n\n") == """
+    Di knows where yours is, and has yet to whisper.
+    Ann asks to go on without Bo. To agree, type excuse Bo.
+    Bo is excused.
+    --- Now ---
+    """
+}
+
 test "a week survives the ways that its players leave" with scenarios {
   with_server(() => {
-    _ = start_four()
+    keys = start_four()
     bo_cannot_dodge_a_whisper()
     bo_takes_back_his_resume()
     tuesday_says_that_bo_is_away()
+    bo_is_excused_and_catches_up(keys[1])
   })
 }
 
