@@ -637,9 +637,11 @@ fn catching_up(lines: [Text], is_excused: Bool) -> Text {
   }
 
   for at in max(lines.size - 100, 0)..lines.size {
+    // A line that says what to type next is shown just when the line before it may be.
+    subject = if lines[at].starts_with("To ") { lines[at - 1] } else { lines[at] }
     has_dawned = lines[at..].any(line => line.starts_with("--- What happened"))
-    is_secret = lines[at].starts_with("Only you know")
-      or lines[at].contains("whispers to you") and not has_dawned
+    is_secret =
+      subject.starts_with("Only you know") or subject.contains("whispers to you") and not has_dawned
     if not (is_excused and is_secret) { text += "{lines[at]}\n" }
   }
 
