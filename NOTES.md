@@ -1,7 +1,7 @@
 # Notes
 
 ## Open questions about the spec
-- Should a player who was excused while away catch up on the secrets that were meant for them before that? The ticket on catching up asks for every line, but rule 13 says that an excused player is told no new secret. For now rule 13 wins, and just two kinds of line are left out for them: where a colleague's jar is or was, and their guide's whisper if dawn hasn't yet made it public.
+None.
 
 ## What must always hold
 1. Only my guide is told where my jar is. Until dawn, only I hear what my guide whispers.
@@ -16,7 +16,7 @@
 10. A line that's refused changes nothing, and nobody else hears of it. A wrong key or a line of over 512 bytes still closes the connection, as below, and the others hear if that leaves a shop without its keeper.
 11. Excusing someone never costs any shop a jar, and never saves one that a whisper or search already made would lose.
 12. The night never waits for an excused player, or for a move that can't be made, and no night counts without a whisper.
-13. From the moment I'm excused until I play again, I'm told no new secret.
+13. From the moment I'm excused until I play again, I'm told no new secret, not even by catching up.
 14. I catch up only on lines that I would have been sent myself, in their order, and never on the same news twice.
 15. Catching up changes nothing in the week, and nothing that anyone else reads.
 16. Typing `join` and my own name never ends my week.
@@ -45,7 +45,7 @@
 - Any shopkeeper can start or abandon a week. Nobody can join during one.
 - `abandon` and `quit` work at once, but only by themselves. If anything but blank space follows, the line is refused, with or without a shop or a week. With no space between, as in `quit!`, it's refused as no command at all.
 - Hanging up between weeks frees the shop. During a week, the shop is kept, and the night waits for any move that its keeper owes.
-- A secret line that's left out of an excused player's catching up still counts as one of the last 100. Nothing marks its place, and it isn't shown later.
+- A secret line or a prompt that's left out of an excused player's catching up still counts as one of the last 100. Nothing marks its place, and it isn't shown later. The cut at 100 lines can still fall between a line and its prompt.
 - When a week ends, those who are connected keep their shops, and the town forgets what it learned.
 - Using a key closes the connection that had the shop, and any lines that it still has waiting are ignored. A wrong key closes the connection that tried it.
 - A connection is also closed after half an hour of silence, even if it's waiting for a colleague, for a line of over 512 bytes, or when it has left more than 64 KB waiting to be sent.

@@ -6,7 +6,8 @@ import ./week { Night }
 
 const max_backlog = 100
 
-// Dawn makes a night's whispers and searches public, but may never say where a jar was.
+// Dawn makes a night's whispers and searches public, but may never say where a jar was. A prompt is
+// marked like the secret before it, since it makes no sense alone.
 pub type Secrecy = open | until_dawn(Night) | for_good
 
 pub data Line { text: Text, secrecy: Secrecy = :open }

@@ -122,8 +122,11 @@ pub const night_starts_again = "The night starts again, with every jar hidden af
 pub fn what_was_said(view: View, night: Night, names: [Text]) -> Line {
   colleague = names[view.colleague]
   if view.is_let_off_whispering { return Line { text: no_whisper_needed(colleague) } }
-  words = view.whispered
-    else return Line { text: "To guide {colleague} there, type whisper and one to four words." }
+  words = view.whispered else return Line {
+    text: "To guide {colleague} there, type whisper and one to four words.",
+    secrecy: :for_good,
+  }
+
   Line { text: "You whisper to {colleague}: {quote(words)}", secrecy: :until_dawn(night) }
 }
 
@@ -133,14 +136,14 @@ pub fn what_was_heard(view: View, night: Night, places: Places, names: [Text]) -
   words =
     view.heard else return [Line { text: "{guide} knows where yours is, and has yet to whisper." }]
   next = match view.searched {
-    some(spot) => Line {
-      text: "You are searching the {places[spot].title()}.",
-      secrecy: :until_dawn(night),
-    }
-    none => Line { text: "To go after your jar, type search and a place." }
+    some(spot) => "You are searching the {places[spot].title()}."
+    none => "To go after your jar, type search and a place."
   }
 
-  [Line { text: "{guide} whispers to you: {quote(words)}", secrecy: :until_dawn(night) }, next]
+  [
+    Line { text: "{guide} whispers to you: {quote(words)}", secrecy: :until_dawn(night) },
+    Line { text: next, secrecy: :until_dawn(night) },
+  ]
 }
 
 pub fn setting_out(place: Place) -> Text { "You slip out to the {place.title()}." }

@@ -532,6 +532,7 @@ fn Town.whisper(edit self, client: Client, typed: Str) -> List<Note> {
 }
 
 fn Town.pass_on_whisper(self, week: Week, seat: Seat) -> List<Note> {
+  proved require seat < week.shop_count() and week.view(seat)?.whispered is not none
   claim every note in result {
     if note is :keep(_, lines) {
       every line in lines {

@@ -198,7 +198,6 @@ test "a player who is excused while away isn't shown the whisper that they misse
   expect text_for(bo, town.come_back(bo, "key-Bo")) == """
     Bo is back.
     --- While you were away ---
-    To go after your jar, type search and a place.
     Ann asks to go on without Bo. To agree, type excuse Bo.
     Bo is excused.
     --- Now ---
@@ -266,7 +265,7 @@ test "what someone who is away would be told is noted for their seat, but not th
   [:send(_), :keep(1, lines)] = town.whisper(ann, "mice") else panic("Ann guides Bo")
   expect lines == [
     Line { text: `Ann whispers to you: "mice"`, secrecy: :until_dawn(1) },
-    Line { text: "To go after your jar, type search and a place." },
+    Line { text: "To go after your jar, type search and a place.", secrecy: :until_dawn(1) },
   ]
 }
 
@@ -286,8 +285,12 @@ test "an excused player catches up on a whisper once dawn has made it public" {
     (cy, :whisper("owl")),
     (ann, :search("loft")),
   ])
-  expect text_for(bo, town.come_back(bo, "key-Bo"))
-    .starts_with("Bo is back.\n--- While you were away ---\nAnn whispers to you: \"mice\"\n")
+  expect text_for(bo, town.come_back(bo, "key-Bo")).starts_with("""
+    Bo is back.
+    --- While you were away ---
+    Ann whispers to you: "mice"
+    To go after your jar, type search and a place.
+    """)
 }
 
 test "the jar of a nightfall that was missed is shown to a player, and never to one excused" {
@@ -304,7 +307,8 @@ test "the jar of a nightfall that was missed is shown to a player, and never to 
   act_all(edit town, steps[..each(2..=6)])
   missed = between(text_for(bo, town.come_back(bo, "key-Bo")), "were away ---", "--- Now ---")
   jar = "Only you know that Ann's jar is in the bell loft.\n"
-  expect between(missed, "stopped clock\n", "To guide Ann there")
+    + "To guide Ann there, type whisper and one to four words.\n"
+  expect between(missed, "stopped clock\n", "Cy knows where yours is")
     == if missed.contains("Bo is excused.") { "" } else { jar }
 }
 
