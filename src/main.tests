@@ -1,4 +1,5 @@
 // These tests run the real main on a simulated network and clock.
+import net
 import tasks
 import server/scenarios { checkpoint, close, send_sigterm, wait, write_bytes }
 import ./samples { between, fresh_word }
@@ -568,6 +569,63 @@ fn bo_is_excused_and_catches_up(key: Str) {
     """
 }
 
+fn two_are_left_for_wednesday() {
+  too_few = "! That would leave fewer than two to play.\n"
+  cys_jar = secret_of("Ann").1
+  for (name, line) in [("Bo", "resume"), ("Di", "excuse Di"), ("Ann", "whisper velvet")] {
+    _ = read_by(four, name, line)
+  }
+
+  _ = read_by(four, "Ann", "excuse Ann")
+  expect read_by(four, "Bo", "excuse Bo") == ["", too_few, "", ""]
+  expect read_by(four, "Cy", "excuse Cy") == ["", "", too_few, ""]
+  expect read_by(four, "Cy", "search {cys_jar}").all(text => text.contains("=== Wednesday night"))
+  expect secret_of("Bo").0 == "Cy" and secret_of("Cy").0 == "Bo"
+}
+
+const too_long = "! That line was too long. Good night.\n"
+
+// A named connection can't close just its sending side, so this moves a shop to a plain socket.
+fn move_to_socket(key: Str) -> net.Conn {
+  :ok(socket) = Net.connect("127.0.0.1", 8090) else panic("the server isn't listening")
+  _ = Net.write(socket, "back {key}\n")
+  wait(1s)
+  socket
+}
+
+fn read_to_end(socket: net.Conn) -> Text {
+  var bytes = List<u8>()
+  while Net.read(socket, edit bytes, 4096) is :ok(_) {}
+  Net.close(socket)
+  bytes.utf8_lossy()
+}
+
+// While the server is paused, Cy makes the night's last search, and then Bo does `leave`. Returns
+// what Bo reads on that connection and the next.
+fn bo_leaves_as_dawn_comes(key: Str, night: Int, leave: fn(net.Conn)) -> Text {
+  cys_jar = secret_of("Bo").1
+  _ = read_by(four, "Bo", "whisper {fresh_word(night, 1)}")
+  _ = lead_to_jar(four, "Cy", fresh_word(night, 2))
+  socket = move_to_socket(key)
+  close("Bo")
+  _ = receive("Cy")
+
+  scenarios.main_host().pause(2s)
+  _ = send("Cy", "search {cys_jar}\n")
+  leave(socket)
+  before = read_to_end(socket)
+  before + read_by(four, "Bo", "back {key}")[1]
+}
+
+fn bo_reads_each_dawn_once(key: Str) {
+  news = bo_leaves_as_dawn_comes(key, 3, socket => { _ = Net.write(socket, "{"a".repeat(600)}\n") })
+  expect news.count("--- What happened on Wednesday") == 1 and news.count("'s counter") == 2
+  expect news.contains("{too_long}NOBODY SAY MUSTARD")
+
+  later = bo_leaves_as_dawn_comes(key, 4, socket => Net.shutdown(socket))
+  expect later.count("--- What happened on Thursday") == 1 and later.count("'s counter") == 2
+}
+
 test "a week survives the ways that its players leave" with scenarios {
   with_server(() => {
     keys = start_four()
@@ -575,6 +633,8 @@ test "a week survives the ways that its players leave" with scenarios {
     bo_takes_back_his_resume()
     tuesday_says_that_bo_is_away()
     bo_is_excused_and_catches_up(keys[1])
+    two_are_left_for_wednesday()
+    bo_reads_each_dawn_once(keys[1])
   })
 }
 
