@@ -600,9 +600,9 @@ fn read_to_end(socket: net.Conn) -> Text {
   bytes.utf8_lossy()
 }
 
-// While the server is paused, Cy makes the night's last search, and then Bo does `leave`. Returns
+// While the server is paused, Cy makes the night's last search, and then Bo does `go`. Returns
 // what Bo reads on that connection and the next.
-fn bo_leaves_as_dawn_comes(key: Str, night: Int, leave: fn(net.Conn)) -> Text {
+fn bo_leaves_as_dawn_comes(key: Str, night: Int, go: fn(net.Conn)) -> Text {
   cys_jar = secret_of("Bo").1
   _ = read_by(four, "Bo", "whisper {fresh_word(night, 1)}")
   _ = lead_to_jar(four, "Cy", fresh_word(night, 2))
@@ -612,7 +612,7 @@ fn bo_leaves_as_dawn_comes(key: Str, night: Int, leave: fn(net.Conn)) -> Text {
 
   scenarios.main_host().pause(2s)
   _ = send("Cy", "search {cys_jar}\n")
-  leave(socket)
+  go(socket)
   before = read_to_end(socket)
   before + read_by(four, "Bo", "back {key}")[1]
 }
@@ -761,5 +761,67 @@ test "news that races a key, even one that's used twice, is read just once" with
     replies = simulate(only: [], () => tasks.map(lines, ((name, line)) => send(name, line)))
     heard = replies[0] + replies[1] + receive("x") + receive("y")
     expect heard.count("Ann asks to go on") == 1 and heard.count("Bo asks to go on") == 1
+  })
+}
+
+type Exit = quits | sends_too_much | half_closes | idles | is_replaced
+
+// Returns what's read on any other connection that this opens.
+fn leave(exit: Exit, socket: net.Conn, key: Str) -> Text {
+  _ = tasks.sleep(each(0ms, 100ms))
+  match exit {
+    :quits => _ = Net.write(socket, "quit\n")
+    :sends_too_much => _ = Net.write(socket, "{"a".repeat(600)}\n")
+    :half_closes => Net.shutdown(socket)
+    :is_replaced => return send("other", "back {key}\n")
+    :idles => {}
+  }
+
+  ""
+}
+
+// Three requests to excuse someone are the news. Two race Di's going, and one comes before she
+// reads.
+test "however a connection ends, a player who can still read gets each line once" with scenarios {
+  exit = each(Exit.all)
+  with_server(() => {
+    key = start_four()[3]
+    socket = move_to_socket(key)
+    close("Di")
+    if exit is :idles {
+      wait(29m)
+      for name in four[..3] { _ = send(name, "look\n") }
+    }
+
+    (_, _, elsewhere) = simulate(only: [], () => {
+      scenarios.main_host().pause(if exit is :idles { 2m } else { 500ms })
+      tasks.all(
+        () => send("Ann", "excuse Bo\n"),
+        () => send("Bo", "excuse Cy\n"),
+        () => leave(exit, socket, key),
+      )
+    })
+
+    if exit is :idles { wait(2m) }
+    _ = send("Cy", "excuse Ann\n")
+    heard = read_to_end(socket) + elsewhere + receive("other") + send("Di", "back {key}\n")
+    for name in four[..3] { expect heard.count("{name} asks to go on") == 1 }
+  })
+}
+
+// The roll call names those who were still connected, and so were meant to read it.
+test "a shutdown sends the news that's waiting, and doesn't say who is away" with scenarios {
+  with_server(() => {
+    _ = start_four()
+    line = each("abandon\n", "")
+    (reply, _) = simulate(only: [], () => {
+      scenarios.main_host().pause(500ms)
+      tasks.all(() => send("Ann", line), () => send_sigterm())
+    })
+
+    goodbye = "! The server is shutting down.\n"
+    for name in four[1..] {
+      expect receive(name) == if reply.contains(name) { reply } else { goodbye }
+    }
   })
 }

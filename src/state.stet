@@ -52,6 +52,12 @@ pub fn State.hear(edit self, edit tx: Tx, client: Client, line: Str) {
     if outbox.is_last { identical(self, old self) } else { commands.run(_, client, line) called }
   }
 
+  // A closed outbox takes no more letters, so the town mustn't go on addressing any to it.
+  claim if (old @outboxes).get(client)?.is_last == false
+      and @outboxes.get(client)?.is_last == true {
+    not @town.has_shop(client)
+  }
+
   // The line may have been waiting while another connection's command closed this one.
   if @outboxes.at(client).is_last { return }
 

@@ -34,6 +34,13 @@ pub fn handle_connection(edit connection: listener.Connection) {
       or last State.take_outbox returned outbox and bytes == outbox.text
   }
 
+  // Unless writing fails, a connection ends only once its outbox is closed, and the last of it
+  // sent.
+  claim listener.Connection.send failed _
+    or last State.take_outbox returned outbox
+      and outbox.is_last
+      and listener.Connection.send(_, outbox.text.bytes) called
+
   // Every line goes through State.hear, and none follows the last of the outbox.
   claim never uses commands.run except [State.hear]
   claim before State.hear(_, _, _, _) {

@@ -294,7 +294,7 @@ spec fn connected(keepers: [Keeper]) -> [Keeper] {
   keepers.filter(keeper => keeper.presence is :here(_))
 }
 
-spec fn Town.has_shop(self, client: Client) -> Bool {
+pub spec fn Town.has_shop(self, client: Client) -> Bool {
   any keeper in @keepers { keeper.presence == :here(client) }
 }
 
