@@ -21,6 +21,7 @@ None.
 15. Catching up changes nothing in the week, and nothing that anyone else reads.
 16. Typing `join` and my own name never ends my week.
 17. Once I've heard my guide, it takes two other shopkeepers to excuse me from searching.
+18. While I can still read, each line that's meant for me is sent or kept for my catching up, and never both. README.md has the limits.
 
 ## Other rules that a player would notice
 - A word is made of the letters A to Z. Capitals are ignored, apostrophes are dropped, and other punctuation separates words. The listener gets just the words.
@@ -49,4 +50,5 @@ None.
 - When a week ends, those who are connected keep their shops, and the town forgets what it learned.
 - Using a key closes the connection that had the shop, and any lines that it still has waiting are ignored. A wrong key closes the connection that tried it.
 - A connection is also closed after half an hour of silence, even if it's waiting for a colleague, for a line of over 512 bytes, or when it has left more than 64 KB waiting to be sent.
+- News that's waiting when a connection ends is sent before any goodbye. That's so in a shutdown too, where nobody is told that the others are away.
 - `words` and `check` work without a shop. Nothing else about a week is shown to someone who has none.

@@ -788,6 +788,7 @@ test "however a connection ends, a player who can still read gets each line once
     key = start_four()[3]
     socket = move_to_socket(key)
     close("Di")
+    if exit is :half_closes | :idles { _ = Net.write(socket, each("", "whisper half typ")) }
     if exit is :idles {
       wait(29m)
       for name in four[..3] { _ = send(name, "look\n") }
@@ -813,15 +814,18 @@ test "however a connection ends, a player who can still read gets each line once
 test "a shutdown sends the news that's waiting, and doesn't say who is away" with scenarios {
   with_server(() => {
     _ = start_four()
+    _ = send("Bo", each("", "whisper half typ"))
     line = each("abandon\n", "")
     (reply, _) = simulate(only: [], () => {
       scenarios.main_host().pause(500ms)
       tasks.all(() => send("Ann", line), () => send_sigterm())
     })
 
+    wait(5s)  // A half-typed line holds back the goodbyes until the shutdown's time is up.
     goodbye = "! The server is shutting down.\n"
+    news = reply.trim_suffix(goodbye)
     for name in four[1..] {
-      expect receive(name) == if reply.contains(name) { reply } else { goodbye }
+      expect receive(name) == if news.contains(name) { news + goodbye } else { goodbye }
     }
   })
 }

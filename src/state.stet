@@ -44,8 +44,12 @@ pub fn State.connect(edit self) -> Client {
 
 // Runs a line that the client typed, and posts the letters that come of it.
 pub fn State.hear(edit self, edit tx: Tx, client: Client, line: Str) {
-  claim before State.post(_, _, letters) { last commands.run returned letters }
-  claim State.post.calls.size == commands.run.calls.size
+  claim before State.post(_, _, letters) {
+    last commands.run returned letters or last Town.act returned letters
+  }
+
+  claim State.post.calls.size == commands.run.calls.size + State.hang_up.calls.size
+  claim before State.hang_up(_, _, leaver, is_quiet) { leaver == client and not is_quiet }
 
   // A connection that has been told to close changes nothing, and any other has its line run.
   claim if (old @outboxes).get(client) is some(outbox) {
@@ -63,17 +67,32 @@ pub fn State.hear(edit self, edit tx: Tx, client: Client, line: Str) {
 
   letters = commands.run(edit @town, client, line)
   @post(edit tx, letters)
+  if @outboxes.at(client).is_last { @hang_up(edit tx, client) }
 }
 
-pub fn State.disconnect(edit self, edit tx: Tx, client: Client) {
+// Closes the client's outbox and takes them out of the town, so that earlier news is still there to
+// send, and later news is kept for them. If `is_quiet` is set, the others aren't told.
+pub fn State.hang_up(edit self, edit tx: Tx, client: Client, is_quiet: Bool = false) {
   claim before State.post(_, _, letters) { last Town.act returned letters }
   claim before Town.act(_, actor, action) { actor == client and action is :disconnect(_) }
   claim Town.act called
-  claim State.post.calls.size == Town.act.calls.size
+  claim State.post.calls.size == if is_quiet { 0 } else { Town.act.calls.size }
+  claim not @town.has_shop(client)
+  claim if (old @outboxes).get(client) is some(before) {
+    @outboxes.get(client) is some(outbox)
+      and outbox.contents() == Contents { text: before.text.bytes, is_last: true }
+  }
+
+  if edit @outboxes.get_to_edit(client) is some(outbox) { outbox.is_last = true }
+  letters = @town.act(client, :disconnect(Clock.monotonic()))
+  if not is_quiet { @post(edit tx, letters) }
+}
+
+pub fn State.disconnect(edit self, edit tx: Tx, client: Client) {
+  claim State.hang_up(_, _, client, false) called and State.hang_up.calls.size == 1
 
   @outboxes.remove(client)
-  letters = @town.act(client, :disconnect(Clock.monotonic()))
-  @post(edit tx, letters)
+  @hang_up(edit tx, client)
 }
 
 fn State.post(edit self, edit tx: Tx, letters: [Letter]) {

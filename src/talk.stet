@@ -28,6 +28,7 @@ fn disconnect(client: Client) {
 pub fn handle_connection(edit connection: listener.Connection) {
   // A connection acts only under its own number, and is sent only what's in its own outbox.
   claim before commands.run(_, client, _) { State.connect returned client }
+  claim before State.hang_up(_, _, client, _) { State.connect returned client }
   claim before State.take_outbox(_, client) { State.connect returned client }
   claim before listener.Connection.send(_, bytes) {
     bytes == "{commands.greeting}\n"
@@ -55,14 +56,35 @@ pub fn handle_connection(edit connection: listener.Connection) {
     if outbox.is_last { return }
 
     connection.mark_idle()  // A shutdown doesn't wait for a player who is thinking.
-    line = connection.read_line_or(
+    received = connection.read_line_or(
       max_line_size,
       state.doorbell(visit.client),
       () => shared_state.read(Shared, state => state.has_output(visit.client)),
-    ) else continue
+    ) catch reason {
+      send_last_news(edit connection, visit.client, reason)
+      fail reason
+    }
 
+    line = received else continue
     shared_state.change(Shared, (state, tx) => state.hear(edit tx, visit.client, line.utf8_lossy()))
   }
+}
+
+// There's no more to read, but the player may still be listening.
+fn send_last_news(
+  edit connection: listener.Connection,
+  client: Client,
+  reason: listener.EndReason,
+) {
+  outbox = shared_state.change(Shared, (state, tx) => {
+    // In a shutdown everyone is going, so nobody is told to wait for the others.
+    state.hang_up(edit tx, client, is_quiet: reason is :draining)
+    state.take_outbox(client)
+  })
+
+  // A shutdown may have canceled this task.
+  as_cleanup(() => connection.send(outbox.text))
+  connection.mark_idle()
 }
 
 // The listener calls this whenever a connection ends, unless handle_connection returned normally.

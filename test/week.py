@@ -5,6 +5,7 @@ Six players use the longest whispers that fit on a line, while a crowd looks on.
 """
 import os
 import re
+import signal
 import socket
 import subprocess
 
@@ -82,7 +83,35 @@ def miss_the_longest_news(players):
     assert "Sunday night" in returned.read_through("Waiting for")
 
 
-def play():
+def leave_as_dawn_comes(server, players, night, leave):
+    """The first player leaves just after the night's last search, while the server is paused."""
+    jars = read_briefings(players)
+    for seat, player in enumerate(players):
+        player.send(f"whisper {longest_whisper(night, seat)}")
+    for player in players:
+        player.read_through("whispers to you")
+    for player, name in zip(players[:-1], NAMES):
+        player.send(f"search {jars[name]}")
+        players[0].read_through(f"{name} has gone searching")
+
+    server.send_signal(signal.SIGSTOP)
+    os.waitpid(server.pid, os.WUNTRACED)
+    players[-1].send(f"search {jars[NAMES[-1]]}")
+    leave(players[0])
+    server.send_signal(signal.SIGCONT)
+
+    news = players[0].lines.read()
+    key = players[0].key
+    players[0] = Client()
+    players[0].key = key
+    players[0].send(f"back {key}")
+    players[0].send("words")
+    news += players[0].read_through("words:")
+    assert news.count("What happened") == 1 and news.count("'s counter") == 6, news
+    players[0].send("look")
+
+
+def play(server):
     crowd = [Client() for _ in range(200)]
     players = [Client() for _ in NAMES]
     for player, name in zip(players, NAMES):
@@ -142,6 +171,13 @@ def play():
         ending = player.read_through("Type start to begin")
         assert ending.count("was excused.") == 4 and "6 of 18 jars" in ending, ending
 
+    players[0].send("start")
+    leave_as_dawn_comes(server, players, 0, lambda player: player.send("a" * 600))
+    leave_as_dawn_comes(server, players, 1, lambda player: player.socket.shutdown(socket.SHUT_WR))
+    players[0].send("abandon")
+    for player in players:
+        player.read_through("Type start to begin")
+
     miss_the_longest_news(players)
 
 
@@ -149,7 +185,7 @@ command = [os.environ["PROGRAM"], "--listen", f"127.0.0.1:{PORT}"]
 server = subprocess.Popen(command, stdout=subprocess.PIPE)
 try:
     assert server.stdout.readline().startswith(b"listening on")
-    play()
+    play(server)
     server.terminate()
     assert server.wait(10) == 0
 finally:
