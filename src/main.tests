@@ -626,6 +626,31 @@ fn bo_reads_each_dawn_once(key: Str) {
   expect later.count("--- What happened on Thursday") == 1 and later.count("'s counter") == 2
 }
 
+fn everyone_drops_on_friday(anns_key: Str) {
+  for name in four { close(name) }
+  expect receive("Ann").ends_with("\nIf you were cut off, type back and your key.\n")
+  expect send("Ann", "join Ann\n") == too_late
+  wait(10m)
+  for name in ["ann", "Di"] { expect send("Ann", "join {name}\n") == still_kept }
+  expect send("Ann", "back {anns_key}\n").contains("=== Friday night")
+}
+
+fn eve_ends_the_deserted_week(bos_key: Str) {
+  close("Ann")
+  wait(10m)
+  _ = receive("Eve")
+  expect send("Eve", "join 99\n").starts_with("! Type join and a name")
+  welcome = send("Eve", "join Eve\n")
+  expect welcome == """
+    The deserted week is over.
+    Keep this to yourself. If you're cut off mid-week, connect again and type:
+      back {between(welcome, "  back ", "\n")}
+    Eve takes a shop. Shopkeepers: Eve. It takes three.
+
+    """
+  expect send("Bo", "back {bos_key}\n").ends_with("\n! That key opens no shop.\n")
+}
+
 test "a week survives the ways that its players leave" with scenarios {
   with_server(() => {
     keys = start_four()
@@ -635,6 +660,8 @@ test "a week survives the ways that its players leave" with scenarios {
     bo_is_excused_and_catches_up(keys[1])
     two_are_left_for_wednesday()
     bo_reads_each_dawn_once(keys[1])
+    everyone_drops_on_friday(keys[0])
+    eve_ends_the_deserted_week(keys[1])
   })
 }
 
