@@ -81,6 +81,8 @@ pub fn State.hang_up(edit self, edit tx: Tx, client: Client, is_quiet: Bool = fa
   claim if (old @outboxes).get(client) is some(before) {
     @outboxes.get(client) is some(outbox)
       and outbox.contents() == Contents { text: before.text.bytes, is_last: true }
+  } else {
+    @outboxes.get(client) is none
   }
 
   if edit @outboxes.get_to_edit(client) is some(outbox) { outbox.is_last = true }

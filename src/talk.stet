@@ -28,7 +28,7 @@ fn disconnect(client: Client) {
 pub fn handle_connection(edit connection: listener.Connection) {
   // A connection acts only under its own number, and is sent only what's in its own outbox.
   claim before commands.run(_, client, _) { State.connect returned client }
-  claim before State.hang_up(_, _, client, _) { State.connect returned client }
+  claim before send_last_news(_, client, _) { State.connect returned client }
   claim before State.take_outbox(_, client) { State.connect returned client }
   claim before listener.Connection.send(_, bytes) {
     bytes == "{commands.greeting}\n"

@@ -12,7 +12,7 @@ import ./story
 import ./week {
   Deal, Hiding, Misstep, Seat, ShopCount, Week, max_shops, min_shops, all_seats, new_weeks_agree,
   search_keeps_secrets, dawn_keeps_secrets, shows_same_jar, objections_are_public,
-  starting_again_keeps_secrets, street_is_public, moves_are_public,
+  starting_again_keeps_secrets, excusing_keeps_secrets, street_is_public, moves_are_public,
 }
 
 // How long a week waits, once all of its shopkeepers are away, before a newcomer may end it.
@@ -449,6 +449,7 @@ fn Town.disconnect(edit self, client: Client, now: MonotonicTime) -> List<Note> 
 
 // Nobody is pointed to an `excuse` that they would be refused.
 fn Town.announce_absence(self, week: Week, seat: Seat) -> List<Note> {
+  claim @are_for_shopkeepers(result)
   claim every note in result {
     if note is :keep(reader, _) { reader != seat }
   }
@@ -606,17 +607,7 @@ fn Town.excuse(edit self, client: Client, name: Str, hiding: Hiding) -> List<Not
   seat = @seat_for_name(name) else fail Refusal.no_such_name
   was_excused = week.is_excused(seat)
   week.excuse(asker, seat)
-  if was_excused { return @stay_excused(week, seat) }
-  @follow_excuse(week, asker, seat, hiding)
-}
-
-// Taking back a `resume` changes nothing about tonight.
-fn Town.stay_excused(edit self, take week: Week, seat: Seat) -> List<Note> {
-  proved require week.shop_count() == @keepers.size and not week.is_night_over()
-  proved require week.ending is none
-
-  @week = week
-  @tell_everyone("{@keepers[seat].name} will stay excused.")
+  @follow_excuse(week, asker, seat, was_excused, hiding)
 }
 
 fn Town.follow_excuse(
@@ -624,6 +615,7 @@ fn Town.follow_excuse(
   take week: Week,
   asker: Seat,
   seat: Seat,
+  was_excused: Bool,
   hiding: Hiding,
 ) -> List<Note> {
   proved require week.shop_count() == @keepers.size and week.ending is none
@@ -631,16 +623,23 @@ fn Town.follow_excuse(
   claim @keepers == old @keepers or @week is none and @keepers == connected(old @keepers)
   claim learns_only_at_dawn(old week, @week)
 
-  notes = @announce_excuse(week, asker, seat)
+  notes = @announce_excuse(week, asker, seat, was_excused)
   if week.is_night_over() { return notes + @end_night(week, hiding) }
   @week = week
   notes
 }
 
-fn Town.announce_excuse(self, week: Week, asker: Seat, seat: Seat) -> List<Note> {
+fn Town.announce_excuse(
+  self,
+  week: Week,
+  asker: Seat,
+  seat: Seat,
+  was_excused: Bool,
+) -> List<Note> {
   claim @are_for_shopkeepers(result)
 
   name = @keepers[seat].name
+  if was_excused { return @tell_everyone("{name} will stay excused.") }
   if not week.is_excused(seat) {
     return @tell_everyone(
       "{@keepers[asker].name} asks to go on without {name}. To agree, type excuse {name}."
@@ -723,12 +722,21 @@ fn Town.end_or_go_on(edit self, take week: Week) -> List<Note> {
 
 fn Town.announce_nightfall(self, week: Week) -> List<Note> {
   proved require week.shop_count() == @keepers.size
+  claim @are_for_shopkeepers(result)
+
+  // This is for the secrecy proof, which compares the two parts in turn.
+  claim @brief_everyone(week) returns _
+  claim result == @brief_everyone(week) + @absences_among(week, all_seats(@keepers.size))
 
   @brief_everyone(week) + all_seats(@keepers.size).flat_map(seat => @recall_absence(week, seat))
 }
 
 // The night will wait for a player who is away, so the others are told of it again.
 fn Town.recall_absence(self, week: Week, seat: Seat) -> List<Note> {
+  proved require week.shop_count() == @keepers.size and seat < @keepers.size
+  claim never panics
+  claim @are_for_shopkeepers(result)
+
   if @keepers[seat].presence is :here(_) or week.is_excused(seat) { return [] }
   @announce_absence(week, seat)
 }

@@ -501,6 +501,9 @@ fn excuse_in_both(
   seat = a_again.seat_for_name(name) else return proof_only(false)
   var week = copy a_again.week else return proof_only(false)
   var other_week = copy b_again.week else return proof_only(false)
+  was_excused = week.is_excused(seat)
+  prove was_excused == other_week.is_excused(seat)
+  _ = excusing_keeps_secrets(week, other_week, asker, seat, a_again.seat_for(watcher))
   week.excuse(asker, seat) catch _ { return proof_only(false) }
   other_week.excuse(asker, seat) catch _ { return proof_only(false) }
   prove week.agrees_in_public(other_week)
@@ -513,6 +516,7 @@ fn excuse_in_both(
     other_week,
     asker,
     seat,
+    was_excused,
     hiding,
     other_hiding,
   )
@@ -530,6 +534,7 @@ fn follow_excuse_in_both(
   other_week: Week,
   asker: Seat,
   seat: Seat,
+  was_excused: Bool,
   hiding: Hiding,
   other_hiding: Hiding,
 ) -> (List<Note>, List<Note>) {
@@ -542,11 +547,11 @@ fn follow_excuse_in_both(
 
   var a_again = copy a, b_again = copy b
   proof street_is_public(week, other_week)
-  proof excusals_are_announced_alike(a, b, watcher, week, other_week, asker, seat)
-  tidings = a.announce_excuse(week, asker, seat)
-  other_tidings = b.announce_excuse(other_week, asker, seat)
-  notes = a.follow_excuse(week, asker, seat, hiding)
-  other_notes = b.follow_excuse(other_week, asker, seat, other_hiding)
+  proof excusals_are_announced_alike(a, b, watcher, week, other_week, asker, seat, was_excused)
+  tidings = a.announce_excuse(week, asker, seat, was_excused)
+  other_tidings = b.announce_excuse(other_week, asker, seat, was_excused)
+  notes = a.follow_excuse(week, asker, seat, was_excused, hiding)
+  other_notes = b.follow_excuse(other_week, asker, seat, was_excused, other_hiding)
   if week.is_night_over() {
     sent =
       end_night_in_both(edit a_again, edit b_again, watcher, week, other_week, hiding, other_hiding)
@@ -610,7 +615,7 @@ fn new_start_in_both(
 
   notes = a.announce_new_start(week)
   other_notes = b.announce_new_start(other_week)
-  proof briefings_agree(a, b, watcher)
+  proof nightfalls_agree(a, b, watcher)
   (notes, other_notes)
 }
 
@@ -723,7 +728,7 @@ fn end_or_go_on_in_both(
   proof same_keepers_stay(a.keepers, b.keepers)
   notes = a.end_or_go_on(week)
   other_notes = b.end_or_go_on(other_week)
-  proof briefings_agree(a, b, watcher)
+  proof nightfalls_agree(a, b, watcher)
   (notes, other_notes)
 }
 
@@ -900,8 +905,45 @@ proof fn briefings_agree(a: Town, b: Town, watcher: Watcher) {
   }
 }
 
+proof fn nightfalls_agree(a: Town, b: Town, watcher: Watcher) {
+  require a.agrees_for(b, watcher)
+
+  claim if a.week is some(week)
+      and b.week is some(other_week)
+      and a.announce_nightfall(week) returns notes
+      and b.announce_nightfall(other_week) returns other_notes {
+    notes_agree(notes, other_notes, watcher)
+  }
+
+  briefings_agree(a, b, watcher)
+  absences_are_recalled_alike(a, b, watcher, all_seats(a.keepers.size))
+}
+
+// The notices at nightfall, in a form that can be compared a seat at a time.
+spec fn Town.absences_among(self, week: Week, seats: [Seat]) -> [Note] {
+  require week.shop_count() == @keepers.size and every seat in seats { seat < @keepers.size }
+
+  seat = seats.last() else return []
+  @absences_among(week, seats[..seats.size - 1]) + @recall_absence(week, seat)
+}
+
+proof fn absences_are_recalled_alike(a: Town, b: Town, watcher: Watcher, seats: [Seat]) {
+  require a.agrees_for(b, watcher) and every seat in seats { seat < a.keepers.size }
+
+  claim if a.week is some(week) and b.week is some(other_week) {
+    notes_agree(a.absences_among(week, seats), b.absences_among(other_week, seats), watcher)
+  }
+
+  if seats.last() is some(last_seat) {
+    absences_are_recalled_alike(a, b, watcher, seats[..seats.size - 1])
+    absences_are_announced_alike(a, b, watcher, last_seat)
+  }
+}
+
 proof fn whispers_pass_on_alike(a: Town, b: Town, watcher: Watcher, seat: Seat) {
   require a.agrees_for(b, watcher) and seat < a.keepers.size
+  require if a.week is some(week) { week.view(seat)?.whispered is not none }
+  require if b.week is some(week) { week.view(seat)?.whispered is not none }
 
   claim if a.week is some(week)
       and b.week is some(other_week)
@@ -942,12 +984,13 @@ proof fn excusals_are_announced_alike(
   other_week: Week,
   asker: Seat,
   seat: Seat,
+  was_excused: Bool,
 ) {
   require keepers_agree(a.keepers, b.keepers) and week.agrees_in_public(other_week)
   require week.shop_count() == a.keepers.size and asker < a.keepers.size and seat < a.keepers.size
 
-  claim if a.announce_excuse(week, asker, seat) returns notes
-      and b.announce_excuse(other_week, asker, seat) returns other_notes {
+  claim if a.announce_excuse(week, asker, seat, was_excused) returns notes
+      and b.announce_excuse(other_week, asker, seat, was_excused) returns other_notes {
     notes_agree(notes, other_notes, watcher)
   }
 }

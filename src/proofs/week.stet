@@ -92,6 +92,25 @@ pub fn starting_again_keeps_secrets(
   proof_only(a.agrees_in_public(b) and if watched is some(seat) { a.agrees_for(b, seat) })
 }
 
+pub fn excusing_keeps_secrets(
+  take a: Week,
+  take b: Week,
+  asker: Seat,
+  seat: Seat,
+  watched: Seat?,
+) -> ProofOnly<Bool> {
+  proved require a.agrees_in_public(b) and asker < a.shops.size and seat < a.shops.size
+  proved require a.objection(asker, seat) is none and b.objection(asker, seat) is none
+  proved require if watched is some(own) { a.agrees_for(b, own) }
+
+  claim result
+
+  a.excuse(asker, seat) catch _ { return proof_only(false) }
+  b.excuse(asker, seat) catch _ { return proof_only(false) }
+  prove a.agrees_in_public(b)
+  proof_only(a.agrees_in_public(b) and if watched is some(own) { a.agrees_for(b, own) })
+}
+
 pub proof fn new_weeks_agree(deal: Deal, other: Deal, shop_count: ShopCount, watched: Seat?) {
   require deal.places == other.places
   require if watched is some(seat) {
