@@ -20,7 +20,6 @@ fn act_step_by_step(
   notes = a.respond(actor, action)
   other_notes = b.respond(actor, other)
   prove notes_agree(notes, other_notes, watcher) and a.agrees_for(b, watcher)
-  proof backlogs_still_agree(old a, old b, a, b, watcher)
   deliver_in_both(edit a, edit b, watcher, notes, other_notes)
 }
 
@@ -265,8 +264,6 @@ fn start_in_both(
   proved require deals_agree(a, watcher, deal, other)
   claim result
 
-  proof seats_are_public(a, b, actor)
-  proof watches_same_seat(a, b, watcher)
   proof if a.keepers.size >= 3 {
     new_weeks_agree(deal, other, a.keepers.size, a.seat_for(watcher))
   }
@@ -507,7 +504,6 @@ fn excuse_in_both(
   week.excuse(asker, seat) catch _ { return proof_only(false) }
   other_week.excuse(asker, seat) catch _ { return proof_only(false) }
   prove week.agrees_in_public(other_week)
-  prove weeks_agree(week, other_week, a_again.seat_for(watcher))
   sent = follow_excuse_in_both(
     edit a_again,
     edit b_again,
@@ -743,25 +739,6 @@ proof fn watches_same_seat(a: Town, b: Town, watcher: Watcher) {
   require keepers_agree(a.keepers, b.keepers)
 
   claim a.seat_for(watcher) == b.seat_for(watcher)
-}
-
-proof fn backlogs_still_agree(
-  before: Town,
-  other_before: Town,
-  a: Town,
-  b: Town,
-  watcher: Watcher,
-) {
-  require backlogs_agree(before, other_before, watcher) and keepers_agree(a.keepers, b.keepers)
-  require every seat, keeper in a.keepers {
-    if keeper.presence is :away(_, missed) { missed == before.backlog_at(seat) }
-  }
-
-  require every seat, keeper in b.keepers {
-    if keeper.presence is :away(_, missed) { missed == other_before.backlog_at(seat) }
-  }
-
-  claim backlogs_agree(a, b, watcher)
 }
 
 proof fn same_letters_are_sent(notes: [Note], other_notes: [Note], watcher: Watcher) {

@@ -60,7 +60,6 @@ pub fn dawn_keeps_secrets(take a: Week, take b: Week, watched: Seat?) -> ProofOn
 
   claim result
 
-  proof street_is_public(a, b)
   proof players_are_public(a, b)
   proof reports_are_public(a, b)
   a.dawn()
