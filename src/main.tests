@@ -1,7 +1,7 @@
 // These tests run the real main on a simulated network and clock.
 import net
 import tasks
-import server/scenarios { checkpoint, close, send_sigterm, wait, write_bytes }
+import server/scenarios { checkpoint, close, send_sigterm, start, wait, write_bytes }
 import ./samples { between, fresh_word }
 
 const too_late = "! A week is under way. If you were cut off, type back and your key.\n"
@@ -315,6 +315,7 @@ test "a line that's half typed survives the news that interrupts it" with scenar
   })
 }
 
+const three = ["Ann", "Bo", "Cy"]
 const four = ["Ann", "Bo", "Cy", "Di"]
 
 // Has one of `names` type a line, and returns what each of them reads.
@@ -354,7 +355,6 @@ fn start_four() -> List<Text> {
 }
 
 fn monday_without_di() {
-  three = four[..3]
   expect four.map(name => secret_of(name).0) == ["Bo", "Cy", "Di", "Ann"]
   close("Di")
   for name in three {
@@ -706,7 +706,6 @@ fn di_replaces_her_connection(key: Str) {
 }
 
 fn di_misses_a_dawn(key: Str) {
-  three = four[..3]
   (anns_jar, dis_jar) = (secret_of("Di").1, secret_of("Cy").1)
   for line in ["whisper owl", "search {dis_jar}", "quit"] { _ = read_by(four, "Di", line) }
   drop_di()
@@ -724,7 +723,6 @@ fn di_misses_a_dawn(key: Str) {
 }
 
 fn di_misses_two_nights(key: Str) {
-  three = four[..3]
   _ = read_by(four, "Di", "excuse Di")
   expect read_by(three, "Di", "quit").all(text => text == "Di is away.\n")
   drop_di()
@@ -854,5 +852,88 @@ test "a shutdown sends the news that's waiting, and doesn't say who is away" wit
     for name in four[1..] {
       expect receive(name) == if news.contains(name) { news + goodbye } else { goodbye }
     }
+  })
+}
+
+// Returns their keys. Ann joins on the connection named "old".
+fn three_join_an_empty_town() -> List<Text> {
+  _ = receive("old")
+  expect send("old", "look\n") == "Every shop is free.\n"
+  keys = [("old", "Ann"), ("Bo", "Bo"), ("Cy", "Cy")].map(
+    ((connection, name)) => between(send(connection, "join {name}\n"), "  back ", "\n")
+  )
+  for connection in ["old", "Bo"] { _ = receive(connection) }
+  expect send("old", "diary\n")
+    == "! The week hasn't begun. Any shopkeeper can type start once there are three.\n"
+  keys
+}
+
+fn ann_moves_to_a_new_connection(key: Str) {
+  _ = receive("Ann")
+  expect read_by(three, "Ann", "back {key}") == [
+    "Ann is back.\nShopkeepers: Ann, Bo, Cy. Type start to begin.\n",
+    "Ann is back.\n",
+    "Ann is back.\n",
+  ]
+  last = write_bytes("old", "", 1s)
+  expect last.bytes() == "! Your key was used on another connection.\n" and last.is_closed()
+}
+
+fn ann_alone_hears_of_her_slips() {
+  _ = read_by(three, "Ann", "start")
+  for (line, answer) in [
+    ("diary", "The diary is empty until the first dawn."),
+    ("check", "! Type check and the words that you have in mind."),
+    ("check 4", "! Use the letters A to Z, and spell out any number."),
+    ("search moon", "! Type search and one of the hiding places, or one word of its name."),
+    ("resume", "! Only someone who is excused can resume."),
+  ] {
+    expect read_by(three, "Ann", line) == ["{answer}\n", "", ""]
+  }
+}
+
+fn a_request_outlasts_cys_absence(cys_key: Str) {
+  close("Cy")
+  _ = read_by(three[..2], "Ann", "excuse Cy")
+  expect send("Ann", "excuse Cy\n")
+    == "! You have asked that already tonight. It takes another shopkeeper to agree.\n"
+  _ = read_by(three, "Cy", "back {cys_key}")
+  expect read_by(three, "Bo", "excuse Cy").all(text => text.starts_with("Cy is excused.\n"))
+
+  expect send("Cy", "whisper owl\n") == "! You are excused, and have no moves tonight.\n"
+  expect send("Bo", "whisper owl\n")
+    == "! Your colleague is excused, so no whisper is needed tonight.\n"
+  expect send("Ann", "search {secret_of("Ann").1}\n")
+    == "! Your guide is excused, so no search is needed tonight.\n"
+}
+
+fn nothing_is_done_twice() {
+  expect read_by(three, "Cy", "resume now please")
+    .all(text => text == "Cy will play again from nightfall.\n")
+  expect send("Cy", "resume\n") == "! You are already due to resume.\n"
+  _ = read_by(three, "Ann", "whisper owl")
+  expect send("Ann", "whisper owl\n") == "! You have had your one whisper tonight.\n"
+}
+
+fn anns_key_outlasts_a_week_but_not_a_restart(key: Str) {
+  for line in ["abandon", "start"] { _ = read_by(three, "Bo", line) }
+  _ = receive("phone")
+  expect send("phone", "back {key}\n")
+    .starts_with("Ann is back.\n\n=== Monday night (1 of 7) ===\n")
+
+  send_sigterm()
+  start([])
+  _ = receive("tablet")
+  expect send("tablet", "back {key}\n") == "! That key opens no shop.\n"
+}
+
+test "each slip has its own answer, from an empty town to a restart" with scenarios {
+  with_server(() => {
+    keys = three_join_an_empty_town()
+    ann_moves_to_a_new_connection(keys[0])
+    ann_alone_hears_of_her_slips()
+    a_request_outlasts_cys_absence(keys[2])
+    nothing_is_done_twice()
+    anns_key_outlasts_a_week_but_not_a_restart(keys[0])
   })
 }
