@@ -1,9 +1,11 @@
-// What the players read about a week. `names` has the shopkeepers' names, in order of seats.
-// Nothing here is given the Week, so the only secrets that a text can tell are those in a View.
+// What the players read about the town. `names` has the shopkeepers' names, in order of seats.
+// Nothing here is given the Week, so the only secrets of one that a text can tell are in a View.
 import ./news { Line, open_lines, text_of }
 import ./places { Place, Places }
 import ./speech { KnownWord, Word }
-import ./week { Ending, Night, Report, Seat, Shopfront, Street, View, full_shelf, last_night }
+import ./week {
+  Ending, Night, Report, Seat, Shopfront, Street, View, full_shelf, last_night, min_shops,
+}
 
 const days = ["Monday", "Tuesday", "Wednesday", "Thursday", "Friday", "Saturday", "Sunday"]
 
@@ -12,6 +14,24 @@ fn day_of(night: Night) -> Text { days[night - 1] }
 pub fn quote(words: [Word]) -> Text { "\"{words.join(" ")}\"" }
 
 pub const catches_more = "The town also catches plurals, and words hidden in longer ones."
+
+pub fn roll_call(names: [Text]) -> Text {
+  if names.is_empty() { return "Every shop is free." }
+  advice = if names.size < min_shops { "It takes three." } else { "Type start to begin." }
+  "Shopkeepers: {names.join(", ")}. {advice}"
+}
+
+pub fn arrival(name: Str, names: [Text]) -> Text { "{name} takes a shop. {roll_call(names)}" }
+
+pub fn departure(name: Str, names: [Text]) -> Text { "{name} leaves town. {roll_call(names)}" }
+
+pub fn your_key(key: Str) -> Text {
+  "Keep this to yourself. If you're cut off mid-week, connect again and type:\n  back {key}"
+}
+
+pub const no_such_key = "! That key opens no shop."
+pub const key_used_elsewhere = "! Your key was used on another connection."
+pub const deserted_week_is_over = "The deserted week is over."
 
 pub const opening = """
 
@@ -23,6 +43,11 @@ pub const opening = """
   {catches_more}
   Keep a jar in every shop for seven nights.
   """
+
+// The answer to `look` during a week.
+pub fn how_things_stand(street: Street, seat: Seat, view: View?, names: [Text]) -> Text {
+  "{text_of(briefing(street, seat, view, names))}\n{waiting_for(street, names)}"
+}
 
 // Tonight as one shopkeeper knows it. This is the only text that says where a jar is hidden.
 pub fn briefing(street: Street, seat: Seat, view: View?, names: [Text]) -> List<Line> {
@@ -106,10 +131,22 @@ pub fn absence(name: Str, is_excused: Bool, can_excuse: Bool) -> Text {
   "{name} is away. Wait for them, or type abandon to end the week."
 }
 
+pub fn coming_back(name: Str) -> Text { "{name} is back." }
+
 pub fn catching_up(missed: [Line], is_cut: Bool) -> Text {
   gap = if is_cut { "(Earlier news is left out. Type diary for the nights.)\n" } else { "" }
   "--- While you were away ---\n{gap}{text_of(missed)}\n--- Now ---"
 }
+
+pub fn request_to_excuse(asker: Str, name: Str) -> Text {
+  "{asker} asks to go on without {name}. To agree, type excuse {name}."
+}
+
+pub fn excusal(name: Str) -> Text { "{name} is excused." }
+
+pub fn will_resume(name: Str) -> Text { "{name} will play again from nightfall." }
+
+pub fn stays_excused(name: Str) -> Text { "{name} will stay excused." }
 
 pub fn no_whisper_needed(colleague: Str) -> Text {
   "With {colleague} excused, no whisper is needed tonight."
@@ -148,6 +185,10 @@ pub fn what_was_heard(view: View, night: Night, places: Places, names: [Text]) -
 
 pub fn setting_out(place: Place) -> Text { "You slip out to the {place.title()}." }
 
+pub fn gone_searching(street: Street, seat: Seat, names: [Text]) -> Text {
+  "{names[seat]} has gone searching. {waiting_for(street, names)}"
+}
+
 pub const vocabulary_between_weeks = """
   The town knows "mustard". When the week begins, it will know the places' names too.
   {catches_more}
@@ -165,7 +206,7 @@ pub fn verdict(words: [Word], known_words: [KnownWord]) -> Text {
 }
 
 // Names those who could act now, and not those who are only waiting for their guide.
-pub fn waiting_for(street: Street, names: [Text]) -> Text {
+fn waiting_for(street: Street, names: [Text]) -> Text {
   var late = List<Text>()
   for seat, name in names {
     shop = street.shopfronts[seat]
@@ -254,4 +295,11 @@ pub fn closing(ending: Ending, street: Street, vocabulary_size: Size, names: [Te
       lines.join("\n")
     }
   }
+}
+
+pub fn abandonment(name: Str) -> Text { "\n{name} abandons the week." }
+
+// `names` has those who are left, once the week has ended as `last_words` says.
+pub fn after_the_week(last_words: Str, names: [Text]) -> Text {
+  "{last_words}\n\n{roll_call(names)}"
 }

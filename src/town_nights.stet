@@ -95,8 +95,7 @@ fn Town.follow_search(
 }
 
 fn Town.announce_search(self, week: Week, seat: Seat) -> List<Note> {
-  names = @names()
-  @tell_everyone("{names[seat]} has gone searching. {story.waiting_for(week.street(), names)}")
+  @tell_everyone(story.gone_searching(week.street(), seat, @names()))
 }
 
 fn Town.excuse(edit self, client: Client, name: Str, hiding: Hiding) -> List<Note> {
@@ -146,14 +145,12 @@ fn Town.announce_excuse(
   claim @are_for_shopkeepers(result)
 
   name = @keepers[seat].name
-  if was_excused { return @tell_everyone("{name} will stay excused.") }
+  if was_excused { return @tell_everyone(story.stays_excused(name)) }
   if not week.is_excused(seat) {
-    return @tell_everyone(
-      "{@keepers[asker].name} asks to go on without {name}. To agree, type excuse {name}."
-    )
+    return @tell_everyone(story.request_to_excuse(@keepers[asker].name, name))
   }
 
-  var notes = @tell_everyone("{name} is excused.")
+  var notes = @tell_everyone(story.excusal(name))
   if week.guide_of(seat) is some(guide) and week.is_let_off_whispering(guide) {
     notes.push(@tell(guide, story.no_whisper_needed(name)))
   }
@@ -172,7 +169,7 @@ fn Town.resume(edit self, client: Client) -> List<Note> {
   seat = @seat_of(client)
   edit week = @week else fail Refusal.no_week
   week.resume(seat)
-  @tell_everyone("{@keepers[seat].name} will play again from nightfall.")
+  @tell_everyone(story.will_resume(@keepers[seat].name))
 }
 
 // A night with no whisper doesn't count, and only an excusal can end one.
@@ -272,14 +269,14 @@ fn Town.abandon(edit self, client: Client) -> List<Note> fails Refusal {
 
   seat = @seat_of(client)
   if @week is none { fail Refusal.no_week }
-  @end_week_with("\n{@keepers[seat].name} abandons the week.")
+  @end_week_with(story.abandonment(@keepers[seat].name))
 }
 
 fn Town.end_week_with(edit self, closing: Str) -> List<Note> {
   claim (old self).are_for_shopkeepers(result)
 
   @end_week()
-  @tell_everyone("{closing}\n\n{@roll_call()}")
+  @tell_everyone(story.after_the_week(closing, @names()))
 }
 
 // Those who are still connected keep their shops for another week.

@@ -5,11 +5,9 @@ fn Town.look(self, client: Client) -> List<Note> fails Refusal {
   claim fails == (@week is not none and not @has_shop(client))
   claim if succeeds { result is [:send(letter)] and letter.to == client }
 
-  week = @week else return answer(client, @roll_call())
+  week = @week else return answer(client, story.roll_call(@names()))
   seat = @seat_of(client)
-  street = week.street()
-  briefing = text_of(story.briefing(street, seat, week.view(seat), @names()))
-  answer(client, "{briefing}\n{story.waiting_for(street, @names())}")
+  answer(client, story.how_things_stand(week.street(), seat, week.view(seat), @names()))
 }
 
 // The vocabulary is open to anyone, with or without a shop.

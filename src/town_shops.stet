@@ -37,17 +37,14 @@ fn Town.join(edit self, client: Client, typed_name: Str, key: Str, now: Monotoni
     if not @is_deserted(now) { fail Refusal.too_late }
     if @seat_for_name(name) is not none { fail Refusal.still_kept }
     @end_week()
-    notes = answer(client, "The deserted week is over.")
+    notes = answer(client, story.deserted_week_is_over)
   }
 
   if @seat_for_name(name) is not none { fail Refusal.name_taken }
   if @keepers.size >= max_shops { fail Refusal.town_full }
 
   @keepers.push(Keeper { name, key, presence: :here(client) })
-  advice = "Keep this to yourself. If you're cut off mid-week, connect again and type:"
-  notes
-    + answer(client, "{advice}\n  back {key}")
-    + @tell_everyone("{name} takes a shop. {@roll_call()}")
+  notes + answer(client, story.your_key(key)) + @tell_everyone(story.arrival(name, @names()))
 }
 
 fn Town.is_deserted(self, now: MonotonicTime) -> Bool {
@@ -81,7 +78,7 @@ fn Town.come_back(edit self, client: Client, key: Str) -> List<Note> fails Refus
   }
 
   if @find_seat(client) is not none { fail Refusal.already_joined }
-  seat = @seat_for_key(key) else return hang_up(client, "! That key opens no shop.")
+  seat = @seat_for_key(key) else return hang_up(client, story.no_such_key)
 
   previous = replace(edit @keepers[seat].presence, :here(client))
   dismiss(previous) + @welcome_back(client, seat, previous)
@@ -89,7 +86,7 @@ fn Town.come_back(edit self, client: Client, key: Str) -> List<Note> fails Refus
 
 fn dismiss(presence: Presence) -> List<Note> {
   :here(client) = presence else return []
-  hang_up(client, "! Your key was used on another connection.")
+  hang_up(client, story.key_used_elsewhere)
 }
 
 fn Town.welcome_back(self, client: Client, seat: Seat, previous: Presence) -> List<Note>
@@ -98,7 +95,7 @@ fn Town.welcome_back(self, client: Client, seat: Seat, previous: Presence) -> Li
 }
 
 fn Town.announce_return(self, seat: Seat) -> List<Note> {
-  @tell_everyone("{@keepers[seat].name} is back.")
+  @tell_everyone(story.coming_back(@keepers[seat].name))
 }
 
 fn Town.catch_up(self, client: Client, seat: Seat, previous: Presence) -> List<Note> {
@@ -116,7 +113,7 @@ fn Town.disconnect(edit self, client: Client, now: MonotonicTime) -> List<Note> 
   seat = @find_seat(client) else return []
   week = @week else {
     keeper = @keepers.remove(seat)
-    return @tell_everyone("{keeper.name} leaves town. {@roll_call()}")
+    return @tell_everyone(story.departure(keeper.name, @names()))
   }
 
   @keepers[seat].presence = :away(now, Backlog())
@@ -162,9 +159,3 @@ fn Town.seat_for_name(self, name: Str) -> Seat? {
 }
 
 fn Town.names(self) -> List<Text> { @keepers.map(keeper => keeper.name) }
-
-fn Town.roll_call(self) -> Text {
-  if @keepers.is_empty() { return "Every shop is free." }
-  advice = if @keepers.size < min_shops { "It takes three." } else { "Type start to begin." }
-  "Shopkeepers: {@names().join(", ")}. {advice}"
-}

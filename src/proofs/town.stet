@@ -766,7 +766,7 @@ proof fn names_are_public(a: Town, b: Town) {
   require keepers_agree(a.keepers, b.keepers)
 
   claim a.names() == b.names()
-  claim a.roll_call() == b.roll_call()
+  claim story.roll_call(a.names()) == story.roll_call(b.names())
 }
 
 proof fn same_keepers_stay(a: [Keeper], b: [Keeper]) {
