@@ -1,4 +1,8 @@
 // The course of a week: its start, the moves of a night, what follows the last move, and its end.
+//
+// A town's own week is never one whose night is over. So a move that may end the night is made on a
+// copy, which is either stored, or passed on until `nightfall` stores it or the week ends. The
+// `announce_` methods only read.
 part of town
 
 fn Town.start(edit self, client: Client, deal: Deal) -> List<Note> fails Refusal {
@@ -72,26 +76,14 @@ fn Town.search(edit self, client: Client, typed: Str) -> List<Note> {
   var week = @week else fail Refusal.no_week
   spot = read_spot(week.places(), typed)
   week.search(seat, spot)
-  @follow_search(week, client, seat, spot)
-}
-
-fn read_spot(among: Places, typed: Str) -> Spot {
-  places.find(among, speech.read_words(typed)) else fail Refusal.no_such_place
-}
-
-fn Town.follow_search(
-  edit self,
-  take week: Week,
-  client: Client,
-  seat: Seat,
-  spot: Spot,
-) -> List<Note> {
-  proved require week.shop_count() == @keepers.size and week.ending is none and week.has_whisper()
-
   notes = answer(client, story.setting_out(week.places()[spot]))
   if week.is_night_over() { return notes + @dawn(week) }
   @week = week
   notes + @announce_search(week, seat)
+}
+
+fn read_spot(among: Places, typed: Str) -> Spot {
+  places.find(among, speech.read_words(typed)) else fail Refusal.no_such_place
 }
 
 fn Town.announce_search(self, week: Week, seat: Seat) -> List<Note> {
@@ -113,24 +105,8 @@ fn Town.excuse(edit self, client: Client, name: Str, hiding: Hiding) -> List<Not
   seat = @seat_for_name(name) else fail Refusal.no_such_name
   was_excused = week.is_excused(seat)
   week.excuse(asker, seat)
-  @follow_excuse(week, asker, seat, was_excused, hiding)
-}
-
-fn Town.follow_excuse(
-  edit self,
-  take week: Week,
-  asker: Seat,
-  seat: Seat,
-  was_excused: Bool,
-  hiding: Hiding,
-) -> List<Note> {
-  proved require week.shop_count() == @keepers.size and week.ending is none
-  claim (old self).are_for_shopkeepers(result)
-  claim @keepers == old @keepers or @week is none and @keepers == connected(old @keepers)
-  claim learns_only_at_dawn(old week, @week)
-
   notes = @announce_excuse(week, asker, seat, was_excused)
-  if week.is_night_over() { return notes + @end_night(week, hiding) }
+  if week.is_night_over() { return notes + @dawn_or_start_again(week, hiding) }
   @week = week
   notes
 }
@@ -173,7 +149,7 @@ fn Town.resume(edit self, client: Client) -> List<Note> {
 }
 
 // A night with no whisper doesn't count, and only an excusal can end one.
-fn Town.end_night(edit self, take week: Week, hiding: Hiding) -> List<Note> {
+fn Town.dawn_or_start_again(edit self, take week: Week, hiding: Hiding) -> List<Note> {
   proved require week.shop_count() == @keepers.size
   proved require week.ending is none and week.is_night_over()
   claim (old self).are_for_shopkeepers(result)
@@ -182,43 +158,25 @@ fn Town.end_night(edit self, take week: Week, hiding: Hiding) -> List<Note> {
 
   if week.has_whisper() { return @dawn(week) }
   week.start_night_again(hiding)
-  @announce_new_start(week)
+  notes = @tell_everyone(story.night_starts_again)
+  notes + @nightfall(week)
 }
 
-fn Town.announce_new_start(edit self, take week: Week) -> List<Note> {
-  proved require week.shop_count() == @keepers.size and not week.is_night_over()
-  proved require week.ending is none
-
-  @week = week
-  @tell_everyone(story.night_starts_again) + @announce_nightfall(week)
-}
-
+// Settles the night and tells of the morning. Then the next night falls, or the week ends.
 fn Town.dawn(edit self, take week: Week) -> List<Note> {
   proved require week.shop_count() == @keepers.size
   proved require week.ending is none and week.is_night_over() and week.has_whisper()
 
   week.dawn()
-  @follow_dawn(week)
-}
-
-fn Town.follow_dawn(edit self, take week: Week) -> List<Note> {
-  proved require week.shop_count() == @keepers.size and not week.is_night_over()
-
-  notes = @tell_of_morning(week)
-  notes + @end_or_go_on(week)
-}
-
-fn Town.tell_of_morning(edit self, week: Week) -> List<Note> {
   visits = customers.morning(week.diary, @names(), edit @rng)
-  @tell_everyone(story.morning(week.diary, week.places(), visits, @names()))
+  notes = @tell_everyone(story.morning(week.diary, week.places(), visits, @names()))
+  ending = week.ending else return notes + @nightfall(week)
+  notes + @end_week_with(story.closing(ending, week.street(), week.vocabulary.size, @names()))
 }
 
-fn Town.end_or_go_on(edit self, take week: Week) -> List<Note> {
-  proved require week.shop_count() == @keepers.size and not week.is_night_over()
-
-  if week.ending is some(ending) {
-    return @end_week_with(story.closing(ending, week.street(), week.vocabulary.size, @names()))
-  }
+fn Town.nightfall(edit self, take week: Week) -> List<Note> {
+  proved require week.shop_count() == @keepers.size
+  proved require week.ending is none and not week.is_night_over()
 
   @week = week
   @announce_nightfall(week)

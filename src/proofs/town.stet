@@ -355,62 +355,13 @@ fn search_in_both(
   _ = search_keeps_secrets(week, other_week, seat, spot, other_spot, a_again.seat_for(watcher))
   week.search(seat, spot) catch _ { return proof_only(false) }
   other_week.search(seat, other_spot) catch _ { return proof_only(false) }
-  sent = follow_search_in_both(
-    edit a_again,
-    edit b_again,
-    watcher,
-    week,
-    other_week,
-    actor,
-    seat,
-    spot,
-    other_spot,
-  )
-  prove identical(notes, sent.0) and identical(other_notes, sent.1)
-  prove identical(a, a_again)
-  prove identical(b, b_again)
-  proof_only(notes_agree(notes, other_notes, watcher) and a.agrees_for(b, watcher))
-}
-
-fn follow_search_in_both(
-  edit a: Town,
-  edit b: Town,
-  watcher: Watcher,
-  week: Week,
-  other_week: Week,
-  actor: Client,
-  seat: Seat,
-  spot: Spot,
-  other_spot: Spot,
-) -> (List<Note>, List<Note>) {
-  proved require identical(a.rng, b.rng) and keepers_agree(a.keepers, b.keepers)
-  proved require week.shop_count() == a.keepers.size
-    and week.ending is none
-    and week.has_whisper()
-    and seat < a.keepers.size
-  proved require weeks_agree(week, other_week, a.seat_for(watcher))
-  proved require spot == other_spot or watcher != :connection(actor)
-  proved require if week.is_night_over() {
-    week.agrees_at_dawn(other_week)
-      and week.shows_same_jar_tomorrow(other_week, a.seat_for(watcher))
-  }
-
-  claim notes_agree(result.0, result.1, watcher) and a.agrees_for(b, watcher)
-
-  var a_again = copy a, b_again = copy b
   proof street_is_public(week, other_week)
   spec told = answer(actor, story.setting_out(week.places()[spot]))
   spec other_told = answer(actor, story.setting_out(other_week.places()[other_spot]))
-  notes = a.follow_search(week, actor, seat, spot)
-  other_notes = b.follow_search(other_week, actor, seat, other_spot)
   if week.is_night_over() {
     sent = dawn_in_both(edit a_again, edit b_again, watcher, week, other_week)
-    prove identical(notes, told + sent.0)
-    prove identical(a, a_again)
-
-    prove identical(other_notes, other_told + sent.1)
-    prove identical(b, b_again)
-
+    prove identical(notes, told + sent.0) and identical(a, a_again)
+    prove identical(other_notes, other_told + sent.1) and identical(b, b_again)
     prove notes_agree(told, other_told, watcher)
     prove notes_agree(notes, other_notes, watcher)
   } else {
@@ -420,7 +371,7 @@ fn follow_search_in_both(
     prove notes_agree(notes, other_notes, watcher)
   }
 
-  (notes, other_notes)
+  proof_only(notes_agree(notes, other_notes, watcher) and a.agrees_for(b, watcher))
 }
 
 fn respond_to_resume_in_both(a: Town, b: Town, watcher: Watcher, actor: Client) -> ProofOnly<Bool> {
@@ -504,64 +455,30 @@ fn excuse_in_both(
   week.excuse(asker, seat) catch _ { return proof_only(false) }
   other_week.excuse(asker, seat) catch _ { return proof_only(false) }
   prove week.agrees_in_public(other_week)
-  sent = follow_excuse_in_both(
-    edit a_again,
-    edit b_again,
-    watcher,
-    week,
-    other_week,
-    asker,
-    seat,
-    was_excused,
-    hiding,
-    other_hiding,
+  proof street_is_public(week, other_week)
+  proof excusals_are_announced_alike(
+    a_again, b_again, watcher, week, other_week, asker, seat, was_excused,
   )
-  prove identical(notes, sent.0) and identical(other_notes, sent.1)
-  prove identical(a, a_again)
-  prove identical(b, b_again)
+  tidings = a_again.announce_excuse(week, asker, seat, was_excused)
+  other_tidings = b_again.announce_excuse(other_week, asker, seat, was_excused)
+  if week.is_night_over() {
+    sent = dawn_or_start_again_in_both(
+      edit a_again,
+      edit b_again,
+      watcher,
+      week,
+      other_week,
+      hiding,
+      other_hiding,
+    )
+    prove identical(notes, tidings + sent.0) and identical(a, a_again)
+    prove identical(other_notes, other_tidings + sent.1) and identical(b, b_again)
+  }
+
   proof_only(notes_agree(notes, other_notes, watcher) and a.agrees_for(b, watcher))
 }
 
-fn follow_excuse_in_both(
-  edit a: Town,
-  edit b: Town,
-  watcher: Watcher,
-  week: Week,
-  other_week: Week,
-  asker: Seat,
-  seat: Seat,
-  was_excused: Bool,
-  hiding: Hiding,
-  other_hiding: Hiding,
-) -> (List<Note>, List<Note>) {
-  proved require identical(a.rng, b.rng) and keepers_agree(a.keepers, b.keepers)
-  proved require week.shop_count() == a.keepers.size and week.ending is none
-  proved require asker < a.keepers.size and seat < a.keepers.size
-  proved require weeks_agree(week, other_week, a.seat_for(watcher))
-  proved require week.goes_on_alike(other_week, hiding, other_hiding, a.seat_for(watcher))
-  claim notes_agree(result.0, result.1, watcher) and a.agrees_for(b, watcher)
-
-  var a_again = copy a, b_again = copy b
-  proof street_is_public(week, other_week)
-  proof excusals_are_announced_alike(a, b, watcher, week, other_week, asker, seat, was_excused)
-  tidings = a.announce_excuse(week, asker, seat, was_excused)
-  other_tidings = b.announce_excuse(other_week, asker, seat, was_excused)
-  notes = a.follow_excuse(week, asker, seat, was_excused, hiding)
-  other_notes = b.follow_excuse(other_week, asker, seat, was_excused, other_hiding)
-  if week.is_night_over() {
-    sent =
-      end_night_in_both(edit a_again, edit b_again, watcher, week, other_week, hiding, other_hiding)
-    prove identical(notes, tidings + sent.0)
-    prove identical(a, a_again)
-
-    prove identical(other_notes, other_tidings + sent.1)
-    prove identical(b, b_again)
-  }
-
-  (notes, other_notes)
-}
-
-fn end_night_in_both(
+fn dawn_or_start_again_in_both(
   edit a: Town,
   edit b: Town,
   watcher: Watcher,
@@ -578,26 +495,36 @@ fn end_night_in_both(
 
   var a_again = copy a, b_again = copy b
   proof street_is_public(week, other_week)
-  sent = if week.has_whisper() {
-    dawn_in_both(edit a_again, edit b_again, watcher, week, other_week)
+  notes = a.dawn_or_start_again(week, hiding)
+  other_notes = b.dawn_or_start_again(other_week, other_hiding)
+  if week.has_whisper() {
+    sent = dawn_in_both(edit a_again, edit b_again, watcher, week, other_week)
+    prove identical(notes, sent.0) and identical(a, a_again)
+    prove identical(other_notes, sent.1) and identical(b, b_again)
   } else {
-    _ = starting_again_keeps_secrets(week, other_week, hiding, other_hiding, a.seat_for(watcher))
+    _ = starting_again_keeps_secrets(
+      week,
+      other_week,
+      hiding,
+      other_hiding,
+      a_again.seat_for(watcher),
+    )
     var next = copy week, other_next = copy other_week
     next.start_night_again(hiding)
     other_next.start_night_again(other_hiding)
-    prove weeks_agree(next, other_next, a.seat_for(watcher))
-    new_start_in_both(edit a_again, edit b_again, watcher, next, other_next)
+    prove weeks_agree(next, other_next, a_again.seat_for(watcher))
+    told = a_again.tell_everyone(story.night_starts_again)
+    other_told = b_again.tell_everyone(story.night_starts_again)
+    prove notes_agree(told, other_told, watcher)
+    sent = nightfall_in_both(edit a_again, edit b_again, watcher, next, other_next)
+    prove identical(notes, told + sent.0) and identical(a, a_again)
+    prove identical(other_notes, other_told + sent.1) and identical(b, b_again)
   }
 
-  notes = a.end_night(week, hiding)
-  other_notes = b.end_night(other_week, other_hiding)
-  prove identical(notes, sent.0) and identical(other_notes, sent.1)
-  prove identical(a, a_again)
-  prove identical(b, b_again)
   (notes, other_notes)
 }
 
-fn new_start_in_both(
+fn nightfall_in_both(
   edit a: Town,
   edit b: Town,
   watcher: Watcher,
@@ -609,27 +536,9 @@ fn new_start_in_both(
   proved require week.ending is none and weeks_agree(week, other_week, a.seat_for(watcher))
   claim notes_agree(result.0, result.1, watcher) and a.agrees_for(b, watcher)
 
-  notes = a.announce_new_start(week)
-  other_notes = b.announce_new_start(other_week)
+  notes = a.nightfall(week)
+  other_notes = b.nightfall(other_week)
   proof nightfalls_agree(a, b, watcher)
-  (notes, other_notes)
-}
-
-fn morning_in_both(
-  edit a: Town,
-  edit b: Town,
-  watcher: Watcher,
-  week: Week,
-  other_week: Week,
-) -> (List<Note>, List<Note>) {
-  proved require identical(a.rng, b.rng) and keepers_agree(a.keepers, b.keepers)
-  proved require identical(week.diary, other_week.diary) and week.places() == other_week.places()
-  claim notes_agree(result.0, result.1, watcher) and identical(a.rng, b.rng)
-  claim identical(a.keepers, old a.keepers) and identical(b.keepers, old b.keepers)
-
-  prove identical(a.names(), b.names())
-  notes = a.tell_of_morning(week)
-  other_notes = b.tell_of_morning(other_week)
   (notes, other_notes)
 }
 
@@ -652,79 +561,47 @@ fn dawn_in_both(
   var next = copy week, other_next = copy other_week
   next.dawn()
   other_next.dawn()
-
-  // The two runs are compared first, while the prover has few other facts to try.
-  var a_later = copy a, b_later = copy b
   notes = a.dawn(week)
-  told = a_later.follow_dawn(next)
-  prove identical(notes, told) and identical(a, a_later)
   other_notes = b.dawn(other_week)
-  other_told = b_later.follow_dawn(other_next)
-  prove identical(other_notes, other_told) and identical(b, b_later)
 
   _ = dawn_keeps_secrets(week, other_week, a_again.seat_for(watcher))
   prove next.agrees_in_public(other_next)
   prove if next.ending is none { weeks_agree(next, other_next, a_again.seat_for(watcher)) }
-  sent = follow_dawn_in_both(edit a_again, edit b_again, watcher, next, other_next)
-  prove identical(told, sent.0) and identical(other_told, sent.1)
-  prove identical(a_later, a_again)
-  prove identical(b_later, b_again)
+  proof street_is_public(next, other_next)
+  prove identical(a_again.names(), b_again.names())
+  visits = customers.morning(next.diary, a_again.names(), edit a_again.rng)
+  other_visits = customers.morning(other_next.diary, b_again.names(), edit b_again.rng)
+  prove identical(visits, other_visits) and identical(a_again.rng, b_again.rng)
+  told = a_again.tell_everyone(story.morning(next.diary, next.places(), visits, a_again.names()))
+  other_told = b_again.tell_everyone(
+    story.morning(other_next.diary, other_next.places(), other_visits, b_again.names())
+  )
+  prove notes_agree(told, other_told, watcher)
+  sent = if next.ending is some(ending) {
+    closing = story.closing(ending, next.street(), next.vocabulary.size, a_again.names())
+    end_week_in_both(edit a_again, edit b_again, watcher, closing)
+  } else {
+    nightfall_in_both(edit a_again, edit b_again, watcher, next, other_next)
+  }
+
+  prove identical(notes, told + sent.0) and identical(a, a_again)
+  prove identical(other_notes, other_told + sent.1) and identical(b, b_again)
   (notes, other_notes)
 }
 
-fn follow_dawn_in_both(
+fn end_week_in_both(
   edit a: Town,
   edit b: Town,
   watcher: Watcher,
-  week: Week,
-  other_week: Week,
+  closing: Str,
 ) -> (List<Note>, List<Note>) {
   proved require identical(a.rng, b.rng) and keepers_agree(a.keepers, b.keepers)
-  proved require week.shop_count() == a.keepers.size and not week.is_night_over()
-  proved require weeks_agree(
-    week,
-    other_week,
-    if week.ending is none { a.seat_for(watcher) } else { none },
-  )
   claim notes_agree(result.0, result.1, watcher) and a.agrees_for(b, watcher)
 
-  var a_again = copy a, b_again = copy b
-  (tidings, other_tidings) = morning_in_both(edit a_again, edit b_again, watcher, week, other_week)
-  sent = end_or_go_on_in_both(edit a_again, edit b_again, watcher, week, other_week)
-
-  notes = a.follow_dawn(week)
-  other_notes = b.follow_dawn(other_week)
-  prove identical(notes, tidings + sent.0)
-  prove identical(a, a_again)
-
-  prove identical(other_notes, other_tidings + sent.1)
-  prove identical(b, b_again)
-
-  (notes, other_notes)
-}
-
-fn end_or_go_on_in_both(
-  edit a: Town,
-  edit b: Town,
-  watcher: Watcher,
-  week: Week,
-  other_week: Week,
-) -> (List<Note>, List<Note>) {
-  proved require identical(a.rng, b.rng) and keepers_agree(a.keepers, b.keepers)
-  proved require week.shop_count() == a.keepers.size and not week.is_night_over()
-  proved require weeks_agree(
-    week,
-    other_week,
-    if week.ending is none { a.seat_for(watcher) } else { none },
-  )
-  claim notes_agree(result.0, result.1, watcher) and a.agrees_for(b, watcher)
-
-  proof street_is_public(week, other_week)
-  proof names_are_public(a, b)
   proof same_keepers_stay(a.keepers, b.keepers)
-  notes = a.end_or_go_on(week)
-  other_notes = b.end_or_go_on(other_week)
-  proof nightfalls_agree(a, b, watcher)
+  notes = a.end_week_with(closing)
+  other_notes = b.end_week_with(closing)
+  proof names_are_public(a, b)
   (notes, other_notes)
 }
 
