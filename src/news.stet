@@ -45,10 +45,10 @@ pub spec fn Backlog.follows(self, before: Backlog, added: [Line]) -> Bool {
 }
 
 // Someone who is excused is told no secret, even one that was meant for them before that.
-pub fn Backlog.to_show(self, is_excused: Bool, tonight: Night) -> List<Line> {
-  claim is_excused or result == @lines
+pub fn Backlog.to_show(self, is_excused_tonight: Bool, tonight: Night) -> List<Line> {
+  claim is_excused_tonight or result == @lines
 
-  @lines.filter(line => not is_excused or is_public(line.secrecy, tonight))
+  @lines.filter(line => not is_excused_tonight or is_public(line.secrecy, tonight))
 }
 
 fn is_public(secrecy: Secrecy, tonight: Night) -> Bool {
@@ -71,8 +71,13 @@ pub spec fn differ_only_in_secrets(a: [Line], b: [Line]) -> Bool {
 }
 
 // A player may learn all of their backlog, and one who is excused only what a dawn has since told.
-pub spec fn Backlog.agrees_for(self, other: Backlog, is_excused: Bool, tonight: Night) -> Bool {
-  if not is_excused { return self == other }
+pub spec fn Backlog.agrees_for(
+  self,
+  other: Backlog,
+  is_excused_tonight: Bool,
+  tonight: Night,
+) -> Bool {
+  if not is_excused_tonight { return self == other }
   @lines.size == other.lines.size and every at, line in @lines {
     if line.secrecy is :until_dawn(night) and night < tonight { line == other.lines[at] }
   }

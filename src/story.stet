@@ -111,7 +111,7 @@ fn street_scene(street: Street, names: [Text]) -> Text {
 }
 
 fn shelf(name: Str, shop: Shopfront) -> Text {
-  if shop.standing is :playing { "{name} {shop.jars}" } else { "{name} {shop.jars} (excused)" }
+  if shop.standing.plays_tonight { "{name} {shop.jars}" } else { "{name} {shop.jars} (excused)" }
 }
 
 fn how_to_resume(shop: Shopfront) -> Text {
@@ -122,8 +122,8 @@ fn how_to_resume(shop: Shopfront) -> Text {
   "You are excused. To play again from nightfall, type resume."
 }
 
-pub fn absence(name: Str, is_excused: Bool, can_excuse: Bool) -> Text {
-  if is_excused { return "{name} is away." }
+pub fn absence(name: Str, is_excused_tonight: Bool, can_excuse: Bool) -> Text {
+  if is_excused_tonight { return "{name} is away." }
   if can_excuse {
     return "{name} is away. Wait for them, or type excuse {name} to go on without them."
   }

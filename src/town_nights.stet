@@ -103,7 +103,7 @@ fn Town.excuse(edit self, client: Client, name: Str, hiding: Hiding) -> List<Not
   asker = @seat_of(client)
   var week = @week else fail Refusal.no_week
   seat = @seat_for_name(name) else fail Refusal.no_such_name
-  was_excused = week.is_excused(seat)
+  was_excused = week.is_excused_tonight(seat)
   week.excuse(asker, seat)
   notes = @announce_excuse(week, asker, seat, was_excused)
   if week.is_night_over() { return notes + @dawn_or_start_again(week, hiding) }
@@ -122,7 +122,7 @@ fn Town.announce_excuse(
 
   name = @keepers[seat].name
   if was_excused { return @tell_everyone(story.stays_excused(name)) }
-  if not week.is_excused(seat) {
+  if not week.is_excused_tonight(seat) {
     return @tell_everyone(story.request_to_excuse(@keepers[asker].name, name))
   }
 
@@ -217,7 +217,7 @@ fn Town.recall_absence(self, week: Week, seat: Seat) -> List<Note> {
   claim never panics
   claim @are_for_shopkeepers(result)
 
-  if @keepers[seat].presence is :here(_) or week.is_excused(seat) { return [] }
+  if @keepers[seat].presence is :here(_) or week.is_excused_tonight(seat) { return [] }
   @announce_absence(week, seat)
 }
 

@@ -123,7 +123,8 @@ spec fn keys_agree(
         and b.week is some(other_week) {
           weeks_agree(week, other_week, a.seat_for_key(key))
             and if a.seat_for_key(key) is some(seat) {
-              a.backlog_at(seat).agrees_for(b.backlog_at(seat), week.is_excused(seat), week.night)
+              a.backlog_at(seat)
+                .agrees_for(b.backlog_at(seat), week.is_excused_tonight(seat), week.night)
             }
         }
 }

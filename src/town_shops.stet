@@ -101,7 +101,7 @@ fn Town.announce_return(self, seat: Seat) -> List<Note> {
 fn Town.catch_up(self, client: Client, seat: Seat, previous: Presence) -> List<Note> {
   :away(_, missed) = previous else return []
   week = @week else panic("nobody is away between weeks")
-  lines = missed.to_show(week.is_excused(seat), week.night)
+  lines = missed.to_show(week.is_excused_tonight(seat), week.night)
   if lines.is_empty() { return [] }
   answer(client, story.catching_up(lines, missed.is_cut))
 }
@@ -130,7 +130,7 @@ fn Town.announce_absence(self, week: Week, seat: Seat) -> List<Note> {
   name = @keepers[seat].name
   var notes = List.filled_by(@keepers.size, reader => {
     can_excuse = week.objection(reader, seat) is none
-    @tell(reader, story.absence(name, week.is_excused(seat), can_excuse))
+    @tell(reader, story.absence(name, week.is_excused_tonight(seat), can_excuse))
   })
 
   _ = notes.remove(seat)  // It's no news to the one who has gone.

@@ -23,9 +23,13 @@ pub type Hiding = [[Spot; max_shops]; last_night]
 // All that chance decides.
 pub data Deal { places: Places, hiding: Hiding }
 
-// A shopkeeper who is excused makes no more moves, and is left out of the pairs at nightfall. One
-// who is `resuming` is still excused tonight, and plays again from nightfall.
-pub type Standing = playing | excused | resuming
+// Whether a shopkeeper makes moves tonight, and whether they'll be paired at nightfall. Code asks a
+// column, and a claim names the cases, so that it checks this table too.
+pub table Standing | plays_tonight: Bool | plays_next_night: Bool {
+  playing          | true                | true
+  excused          | false               | false
+  resuming         | false               | true
+}
 
 // All but `jars` and `standing` is about its keeper tonight.
 type Shop {
@@ -65,7 +69,7 @@ pub type Week {
   }
 
   // There are always two to play the next night.
-  claim players_among(@shops).size >= 2
+  claim next_players(@shops).size >= 2
 
   // A request that's waiting for a second is always another shopkeeper's.
   claim every seat, shop in @shops { shop.asker != seat }
@@ -90,7 +94,7 @@ spec fn are_paired(shops: [Shop]) -> Bool {
     match shop.partners {
       some(Partners { colleague, guide }) =>
         colleague < shops.size and guide < shops.size and colleague != seat
-      none => shop.standing != :playing
+      none => shop.standing is :excused | :resuming
     }
       and every other, other_shop in shops {
         (shop.partners?.colleague == other) == (other_shop.partners?.guide == seat)
@@ -219,7 +223,7 @@ fn at_nightfall(night: Night, players: [Seat], jars: [Jars]) -> List<Shop> {
   proved require players.size >= min_players and is_in_order(players, jars.size)
   claim result.size == jars.size and is_nightfall(night, players, result)
   claim every seat, shop in result { shop.jars == jars[seat] }
-  claim players_among(result).size >= 2
+  claim next_players(result).size >= 2
 
   partners = pair_up(night, players, jars.size)
   shops = List.filled_by(jars.size, seat => Shop {
@@ -228,7 +232,7 @@ fn at_nightfall(night: Night, players: [Seat], jars: [Jars]) -> List<Shop> {
     partners: partners[seat],
   })
 
-  prove players_among(shops).has(players[0]) and players_among(shops).has(players[1])
+  prove next_players(shops).has(players[0]) and next_players(shops).has(players[1])
   shops
 }
 
@@ -248,12 +252,12 @@ spec fn is_nightfall(night: Night, players: [Seat], shops: [Shop]) -> Bool {
 }
 
 // The seats of those who would play if night fell now.
-fn players_among(shops: [Shop]) -> List<Seat> {
+fn next_players(shops: [Shop]) -> List<Seat> {
   require shops.size <= max_shops
   claim is_in_order(result, shops.size)
-  claim every seat, shop in shops { result.has(seat) == (shop.standing != :excused) }
+  claim every seat, shop in shops { result.has(seat) == (shop.standing is :playing | :resuming) }
 
-  all_seats(shops.size).filter(seat => shops[seat].standing != :excused)
+  all_seats(shops.size).filter(seat => shops[seat].standing.plays_next_night)
 }
 
 // Whom this shopkeeper guides tonight.
@@ -266,12 +270,16 @@ fn Week.jar_of(self, seat: Seat) -> Spot { @deal.hiding[@night - 1][seat] }
 
 fn Week.heard_by(self, seat: Seat) -> Whisper? { @shops[try @guide_of(seat)].whispered }
 
-pub fn Week.is_excused(self, seat: Seat) -> Bool { @shops[seat].standing != :playing }
+pub fn Week.is_excused_tonight(self, seat: Seat) -> Bool {
+  claim result == (@shops[seat].standing is :excused | :resuming)
 
-// Someone who is excused has no view, and so no secrets.
+  not @shops[seat].standing.plays_tonight
+}
+
+// Someone who is excused tonight has no view, and so no secrets.
 pub fn Week.view(self, seat: Seat) -> View? {
   require seat < @shops.size
-  claim (result is none) == @is_excused(seat)
+  claim (result is none) == @is_excused_tonight(seat)
   claim if result is some(view) {
     view.colleague == @colleague_of(seat)
       and view.guide == @guide_of(seat)
@@ -280,7 +288,7 @@ pub fn Week.view(self, seat: Seat) -> View? {
       and view.heard == @shops[view.guide].whispered
   }
 
-  if @is_excused(seat) { return none }
+  if @is_excused_tonight(seat) { return none }
   Partners { colleague, guide } = try @shops[seat].partners
   View {
     colleague,
@@ -310,22 +318,24 @@ pub fn Week.can_whisper(self, seat: Seat) -> Bool {
 }
 
 pub fn Week.can_search(self, seat: Seat) -> Bool {
-  not @is_excused(seat) and @heard_by(seat) is not none and @shops[seat].searched is none
+  not @is_excused_tonight(seat) and @heard_by(seat) is not none and @shops[seat].searched is none
 }
 
 fn Week.has_yet_to_whisper(self, seat: Seat) -> Bool {
-  not @is_excused(seat) and @shops[seat].whispered is none
+  not @is_excused_tonight(seat) and @shops[seat].whispered is none
 }
 
 pub fn Week.is_let_off_whispering(self, seat: Seat) -> Bool {
-  @has_yet_to_whisper(seat) and @colleague_of(seat) is some(colleague) and @is_excused(colleague)
+  @has_yet_to_whisper(seat)
+    and @colleague_of(seat) is some(colleague)
+    and @is_excused_tonight(colleague)
 }
 
 pub fn Week.is_let_off_searching(self, seat: Seat) -> Bool {
-  not @is_excused(seat)
+  not @is_excused_tonight(seat)
     and @heard_by(seat) is none
     and @guide_of(seat) is some(guide)
-    and @is_excused(guide)
+    and @is_excused_tonight(guide)
 }
 
 pub fn Week.whisper(edit self, seat: Seat, words: Whisper) fails Misstep {
@@ -338,7 +348,7 @@ pub fn Week.whisper(edit self, seat: Seat, words: Whisper) fails Misstep {
 
   claim @differs_only_at(seat, old self)
 
-  if @is_excused(seat) { fail Misstep.sitting_out }
+  if @is_excused_tonight(seat) { fail Misstep.sitting_out }
   if @shops[seat].whispered is not none { fail Misstep.already_whispered }
   if @is_let_off_whispering(seat) { fail Misstep.no_whisper_needed }
   @shops[seat].whispered = words
@@ -351,7 +361,7 @@ pub fn Week.search(edit self, seat: Seat, spot: Spot) fails Misstep {
   claim if succeeds { @shops[seat] == Shop { ..old @shops[seat], searched: spot } }
   claim @differs_only_at(seat, old self)
 
-  if @is_excused(seat) { fail Misstep.sitting_out }
+  if @is_excused_tonight(seat) { fail Misstep.sitting_out }
   if @is_let_off_searching(seat) { fail Misstep.no_search_needed }
   if @heard_by(seat) is none { fail Misstep.nothing_heard }
   if @shops[seat].searched is not none { fail Misstep.already_searched }
@@ -361,9 +371,9 @@ pub fn Week.search(edit self, seat: Seat, spot: Spot) fails Misstep {
 // Why `asker` may not ask to excuse the shopkeeper in `seat`, or none if they may.
 pub fn Week.objection(self, asker: Seat, seat: Seat) -> Misstep? {
   takes_back_resume = asker == seat and @shops[seat].standing is :resuming
-  if @is_excused(seat) and not takes_back_resume { return :already_excused }
+  if @is_excused_tonight(seat) and not takes_back_resume { return :already_excused }
   if @shops[seat].asker == asker { return :already_asked }
-  if players_among(@shops).size <= min_players { return :too_few_left }
+  if next_players(@shops).size <= min_players { return :too_few_left }
   if asker == seat and @can_search(seat) { return :search_first }
   none
 }
@@ -376,7 +386,7 @@ pub fn Week.excuse(edit self, asker: Seat, seat: Seat) fails Misstep {
     == ((old @shops[seat].standing is :playing
         or old @shops[seat].standing is :resuming and asker == seat)
       and old @shops[seat].asker != asker
-      and (old @shops).count(shop => shop.standing != :excused) >= 3
+      and (old @shops).count(shop => shop.standing is :playing | :resuming) >= 3
       and not (asker == seat and (old self).can_search(seat)))
   claim if fails { identical(self, old self) }
   claim if succeeds {
@@ -407,7 +417,7 @@ pub fn Week.excuse(edit self, asker: Seat, seat: Seat) fails Misstep {
 
   // Unless I owe a search, naming myself keeps me out of the next night if two others will play it.
   claim if asker == seat and not (old self).can_search(seat) {
-    @shops[seat].standing is :excused or players_among(@shops).size == 2
+    @shops[seat].standing is :excused or next_players(@shops).size == 2
   }
 
   if @objection(asker, seat) is some(misstep) { fail misstep }
@@ -498,7 +508,7 @@ pub fn Week.start_night_again(edit self, hiding: Hiding) {
     shops: @shops,
   })
 
-  claim is_nightfall(@night, players_among(old @shops), @shops) and not @is_night_over()
+  claim is_nightfall(@night, next_players(old @shops), @shops) and not @is_night_over()
   claim @shops.size == old @shops.size
 
   // No jar is lost by it, and none is saved.
@@ -506,7 +516,7 @@ pub fn Week.start_night_again(edit self, hiding: Hiding) {
     shop.jars == old @shops[seat].jars and (old self).slips(seat) == 0
   }
 
-  players = players_among(@shops)
+  players = next_players(@shops)
   @deal.hiding = hiding
   @shops = at_nightfall(@night, players, @shops.map(shop => shop.jars))
 }
@@ -520,7 +530,7 @@ pub fn Week.dawn(edit self) {
     @shops[seat].jars == max(old @shops[seat].jars - (old self).slips(seat), 0)
   }
 
-  claim is_nightfall(@night, players_among(old @shops), @shops) and not @is_night_over()
+  claim is_nightfall(@night, next_players(old @shops), @shops) and not @is_night_over()
 
   claim every word: Word {
     @vocabulary.has(word) == ((old @vocabulary).has(word) or (old self).was_whispered(word))
@@ -528,7 +538,7 @@ pub fn Week.dawn(edit self) {
 
   reports = @reports()
   @vocabulary.extend(@overheard())
-  players = players_among(@shops)
+  players = next_players(@shops)
   jars = reports.map(report => report.jars)
   @diary.push(reports)
   if jars.has(0) {

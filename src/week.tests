@@ -93,10 +93,10 @@ test "excusing another takes two different shopkeepers on the same night" {
   expect week.excuse(0, 3) fails :already_asked
   play_flawless_night(edit week)
   week.excuse(1, 3)
-  expect not week.is_excused(3)
+  expect not week.is_excused_tonight(3)
 
   week.excuse(each(0, 2, 3), 3)
-  expect week.is_excused(3) and week.view(3) is none
+  expect week.is_excused_tonight(3) and week.view(3) is none
   expect week.excuse(each(0..4), 3) fails :already_excused
 }
 
@@ -203,5 +203,5 @@ test "a night with no whisper starts again, with new jars and pairs, and request
   expect week.night == 1 and week.diary.is_empty() and shelves(week) == [3, 3, 3, 3, 3]
   expect List.filled_by(5, seat => week.view(seat)?.colleagues_jar) == [none, 2, none, 1, 4]
   week.excuse(4, 3)
-  expect not week.is_excused(3)
+  expect not week.is_excused_tonight(3)
 }

@@ -79,7 +79,7 @@ pub spec fn Week.ends_night_alike(
 
 pub spec fn Week.shows_same_jar_tomorrow(self, other: Week, watched: Seat?) -> Bool {
   if watched is some(seat) and @night < 7 {
-    shows_same_jar(@deal.hiding, other.deal.hiding, @night + 1, players_among(@shops), seat)
+    shows_same_jar(@deal.hiding, other.deal.hiding, @night + 1, next_players(@shops), seat)
   }
 }
 
@@ -98,6 +98,6 @@ pub spec fn Week.goes_on_alike(
   }
 
   if watched is some(seat) {
-    shows_same_jar(hiding, other_hiding, @night, players_among(@shops), seat)
+    shows_same_jar(hiding, other_hiding, @night, next_players(@shops), seat)
   }
 }

@@ -449,8 +449,8 @@ fn excuse_in_both(
   seat = a_again.seat_for_name(name) else return proof_only(false)
   var week = copy a_again.week else return proof_only(false)
   var other_week = copy b_again.week else return proof_only(false)
-  was_excused = week.is_excused(seat)
-  prove was_excused == other_week.is_excused(seat)
+  was_excused = week.is_excused_tonight(seat)
+  prove was_excused == other_week.is_excused_tonight(seat)
   _ = excusing_keeps_secrets(week, other_week, asker, seat, a_again.seat_for(watcher))
   week.excuse(asker, seat) catch _ { return proof_only(false) }
   other_week.excuse(asker, seat) catch _ { return proof_only(false) }
@@ -699,7 +699,7 @@ proof fn welcomes_agree(
       and a.week is some(week) {
     missed.agrees_in_public(other)
       and if watcher == :connection(actor) {
-        missed.agrees_for(other, week.is_excused(seat), week.night)
+        missed.agrees_for(other, week.is_excused_tonight(seat), week.night)
       }
   }
 
@@ -710,7 +710,7 @@ proof fn welcomes_agree(
 
   looks_agree(a, b, watcher, actor)
   if previous is :away(_, missed) and other_previous is :away(_, other) and a.week is some(week) {
-    backlogs_show_alike(missed, other, week.is_excused(seat), week.night)
+    backlogs_show_alike(missed, other, week.is_excused_tonight(seat), week.night)
   }
 
   prove if a.announce_return(seat) returns notes and b.announce_return(seat) returns other_notes {

@@ -26,12 +26,12 @@ pub proof fn moves_are_public(a: Week, b: Week, seat: Seat) {
 pub proof fn players_are_public(a: Week, b: Week) {
   require a.agrees_in_public(b)
 
-  claim players_among(a.shops) == players_among(b.shops)
+  claim next_players(a.shops) == next_players(b.shops)
 
   filter_same(
     all_seats(a.shops.size),
-    seat => a.shops[seat].standing != :excused,
-    seat => b.shops[seat].standing != :excused,
+    seat => a.shops[seat].standing.plays_next_night,
+    seat => b.shops[seat].standing.plays_next_night,
   )
 }
 
@@ -151,8 +151,8 @@ pub fn search_keeps_secrets(
 
   proof filter_same(
     all_seats(a.shops.size),
-    each => a.shops[each].standing != :excused,
-    each => before.shops[each].standing != :excused,
+    each => a.shops[each].standing.plays_next_night,
+    each => before.shops[each].standing.plays_next_night,
   )
   prove if watched is some(own) { a.agrees_for(b, own) }
   proof_only(
