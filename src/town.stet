@@ -12,7 +12,7 @@ import ./places { Places, Spot }
 import ./speech { Mumble, Whisper }
 import ./story
 import ./week {
-  Deal, Hiding, Misstep, Seat, ShopCount, Week, max_shops, all_seats, new_weeks_agree,
+  Deal, Excusal, Hiding, Misstep, Seat, ShopCount, Week, max_shops, all_seats, new_weeks_agree,
   search_keeps_secrets, dawn_keeps_secrets, shows_same_jar, objections_are_public,
   starting_again_keeps_secrets, excusing_keeps_secrets, street_is_public, moves_are_public,
 }

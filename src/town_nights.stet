@@ -103,30 +103,30 @@ fn Town.excuse(edit self, client: Client, name: Str, hiding: Hiding) -> List<Not
   asker = @seat_of(client)
   var week = @week else fail Refusal.no_week
   seat = @seat_for_name(name) else fail Refusal.no_such_name
-  was_excused = week.is_excused_tonight(seat)
-  week.excuse(asker, seat)
-  notes = @announce_excuse(week, asker, seat, was_excused)
+  outcome = week.excuse(asker, seat)
+  notes = @announce_excuse(week, asker, seat, outcome)
   if week.is_night_over() { return notes + @dawn_or_start_again(week, hiding) }
   @week = week
   notes
 }
 
-fn Town.announce_excuse(
-  self,
-  week: Week,
-  asker: Seat,
-  seat: Seat,
-  was_excused: Bool,
-) -> List<Note> {
+fn Town.announce_excuse(self, week: Week, asker: Seat, seat: Seat, outcome: Excusal) -> List<Note> {
   claim @are_for_shopkeepers(result)
 
   name = @keepers[seat].name
-  if was_excused { return @tell_everyone(story.stays_excused(name)) }
-  if not week.is_excused_tonight(seat) {
-    return @tell_everyone(story.request_to_excuse(@keepers[asker].name, name))
+  match outcome {
+    :requested => @tell_everyone(story.request_to_excuse(@keepers[asker].name, name))
+    :granted => @tell_everyone(story.excusal(name)) + @announce_let_off(week, seat)
+    :resume_taken_back => @tell_everyone(story.stays_excused(name))
   }
+}
 
-  var notes = @tell_everyone(story.excusal(name))
+// Tells the partners of one who has just been excused of any move that they needn't make.
+fn Town.announce_let_off(self, week: Week, seat: Seat) -> List<Note> {
+  claim @are_for_shopkeepers(result)
+
+  name = @keepers[seat].name
+  var notes = List<Note>()
   if week.guide_of(seat) is some(guide) and week.is_let_off_whispering(guide) {
     notes.push(@tell(guide, story.no_whisper_needed(name)))
   }

@@ -207,7 +207,7 @@ spec fn excusals_agree(
 }
 
 fn after_excuse(take week: Week, asker: Seat, seat: Seat) -> Week? {
-  week.excuse(asker, seat) catch _ { return none }
+  _ = week.excuse(asker, seat) catch _ { return none }
   week
 }
 

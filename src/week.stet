@@ -31,6 +31,12 @@ pub table Standing | plays_tonight: Bool | plays_next_night: Bool {
   resuming         | false               | true
 }
 
+// What comes of an `excuse` that's accepted.
+pub type Excusal =
+  | requested  // It takes another shopkeeper to agree.
+  | granted
+  | resume_taken_back
+
 // All but `jars` and `standing` is about its keeper tonight.
 type Shop {
   jars: Jars,
@@ -368,19 +374,27 @@ pub fn Week.search(edit self, seat: Seat, spot: Spot) fails Misstep {
   @shops[seat].searched = spot
 }
 
+// What would come of `asker` naming the shopkeeper in `seat`, if there were no objection. Naming
+// yourself works at once, and excusing another takes two shopkeepers on the same night.
+fn Week.outcome_of_asking(self, asker: Seat, seat: Seat) -> Excusal {
+  shop = @shops[seat]
+  if asker == seat and shop.standing is :resuming { return :resume_taken_back }
+  if asker == seat or shop.asker is not none { :granted } else { :requested }
+}
+
 // Why `asker` may not ask to excuse the shopkeeper in `seat`, or none if they may.
 pub fn Week.objection(self, asker: Seat, seat: Seat) -> Misstep? {
-  takes_back_resume = asker == seat and @shops[seat].standing is :resuming
-  if @is_excused_tonight(seat) and not takes_back_resume { return :already_excused }
+  if @is_excused_tonight(seat) and @outcome_of_asking(asker, seat) is not :resume_taken_back {
+    return :already_excused
+  }
+
   if @shops[seat].asker == asker { return :already_asked }
   if next_players(@shops).size <= min_players { return :too_few_left }
   if asker == seat and @can_search(seat) { return :search_first }
   none
 }
 
-// Naming yourself works at once, unless you owe a search, and takes back a `resume`. Excusing
-// another takes two shopkeepers on the same night.
-pub fn Week.excuse(edit self, asker: Seat, seat: Seat) fails Misstep {
+pub fn Week.excuse(edit self, asker: Seat, seat: Seat) -> Excusal fails Misstep {
   require asker < @shops.size and seat < @shops.size
   claim succeeds
     == ((old @shops[seat].standing is :playing
@@ -399,6 +413,15 @@ pub fn Week.excuse(edit self, asker: Seat, seat: Seat) fails Misstep {
   }
 
   claim @differs_only_at(seat, old self)
+
+  // The result says what became of their standing.
+  claim if succeeds {
+    (old @shops[seat].standing, @shops[seat].standing) == match result {
+      :requested => (Standing.playing, Standing.playing)
+      :granted => (Standing.playing, Standing.excused)
+      :resume_taken_back => (Standing.resuming, Standing.excused)
+    }
+  }
 
   // No shop stands to lose a jar more, or a jar less, than it did before.
   claim every other, shop in @shops {
@@ -421,11 +444,13 @@ pub fn Week.excuse(edit self, asker: Seat, seat: Seat) fails Misstep {
   }
 
   if @objection(asker, seat) is some(misstep) { fail misstep }
-  if asker == seat or @shops[seat].asker is not none {
-    @shops[seat].standing = :excused
-  } else {
-    @shops[seat].asker = asker
+  outcome = @outcome_of_asking(asker, seat)
+  match outcome {
+    :requested => @shops[seat].asker = asker
+    :granted | :resume_taken_back => @shops[seat].standing = :excused
   }
+
+  outcome
 }
 
 pub fn Week.resume(edit self, seat: Seat) fails Misstep {

@@ -89,28 +89,28 @@ test "a shop that empties on the last night loses the week" {
 
 test "excusing another takes two different shopkeepers on the same night" {
   var week = Week(sample_deal, 4)
-  week.excuse(0, 3)
+  expect week.excuse(0, 3) == :requested
   expect week.excuse(0, 3) fails :already_asked
   play_flawless_night(edit week)
-  week.excuse(1, 3)
+  expect week.excuse(1, 3) == :requested
   expect not week.is_excused_tonight(3)
 
-  week.excuse(each(0, 2, 3), 3)
+  expect week.excuse(each(0, 2, 3), 3) == :granted
   expect week.is_excused_tonight(3) and week.view(3) is none
   expect week.excuse(each(0..4), 3) fails :already_excused
 }
 
 test "an excusal has to leave two to play, even if it was asked for while there were more" {
   var week = Week(sample_deal, 3)
-  week.excuse(0, 1)
-  week.excuse(2, 2)
+  expect week.excuse(0, 1) == :requested
+  expect week.excuse(2, 2) == :granted
   expect week.excuse(each(1, 2), 1) fails :too_few_left
   expect week.excuse(1, 0) fails :too_few_left
 }
 
 test "an excused player's partners are let off, and the moves that weren't made cost nothing" {
   var week = Week(sample_deal, 4)
-  week.excuse(3, 3)
+  expect week.excuse(3, 3) == :granted
   expect week.whisper(3, ["owl"]) fails :sitting_out
   expect week.whisper(2, ["owl"]) fails :no_whisper_needed
   expect week.search(0, 0) fails :no_search_needed
@@ -133,7 +133,7 @@ test "an excused player's whisper and search stand, even if that loses the week"
   week.whisper(0, ["mustard", "owl"])
   week.whisper(1, ["c"])
   week.search(0, 5)
-  week.excuse(0, 0)
+  expect week.excuse(0, 0) == :granted
   expect week.can_search(2)
 
   week.whisper(2, ["d"])
@@ -148,7 +148,7 @@ test "a player who has heard their guide is excused only by two others, and then
   week.whisper(0, ["owl"])
   for asker in [0, 2] {
     expect week.excuse(1, 1) fails :search_first
-    week.excuse(asker, 1)
+    _ = week.excuse(asker, 1)
   }
 
   expect week.search(1, 1) fails :sitting_out
@@ -158,14 +158,14 @@ test "a player who has heard their guide is excused only by two others, and then
 test "one of the last two who owes a search is told first that too few would be left" {
   var week = Week(sample_deal, 3)
   week.whisper(0, ["owl"])
-  week.excuse(2, 2)
+  expect week.excuse(2, 2) == :granted
   expect week.excuse(1, 1) fails :too_few_left
 }
 
 test "someone who resumes stays excused until nightfall, but counts as one of the next night's two" {
   var week = Week(sample_deal, 3)
   expect week.resume(2) fails :not_excused
-  week.excuse(2, 2)
+  expect week.excuse(2, 2) == :granted
   week.resume(2)
   expect week.resume(2) fails :already_resuming
   expect week.excuse(each(0, 1), 2) fails :already_excused
@@ -173,7 +173,7 @@ test "someone who resumes stays excused until nightfall, but counts as one of th
   expect week.whisper(1, ["owl"]) fails :no_whisper_needed
 
   week.whisper(0, ["owl"])
-  for asker in [0, 2] { week.excuse(asker, 1) }
+  for asker in [0, 2] { _ = week.excuse(asker, 1) }
   expect week.is_night_over() and week.has_whisper()
   week.dawn()
   expect List.filled_by(3, seat => week.colleague_of(seat)) == [2, none, 0]
@@ -181,27 +181,27 @@ test "someone who resumes stays excused until nightfall, but counts as one of th
 
 test "a resume can be taken back and typed again, unless it's needed to make two" {
   var week = Week(sample_deal, 3)
-  week.excuse(2, 2)
+  expect week.excuse(2, 2) == :granted
   week.resume(2)
-  week.excuse(2, 2)
+  expect week.excuse(2, 2) == :resume_taken_back
   expect week.excuse(2, 2) fails :already_excused
   expect week.excuse(1, 1) fails :too_few_left
 
   week.resume(2)
-  week.excuse(1, 1)
+  expect week.excuse(1, 1) == :granted
   expect week.excuse(2, 2) fails :too_few_left
 }
 
 test "a night with no whisper starts again, with new jars and pairs, and requests lapse" {
   var week = Week(sample_deal, 5)
-  week.excuse(1, 3)
-  for seat in [0, 2, 4] { week.excuse(seat, seat) }
+  expect week.excuse(1, 3) == :requested
+  for seat in [0, 2, 4] { _ = week.excuse(seat, seat) }
   week.resume(4)
   expect week.is_night_over() and not week.has_whisper()
 
   week.start_night_again([[5, 4, 3, 2, 1, 0]; 7])
   expect week.night == 1 and week.diary.is_empty() and shelves(week) == [3, 3, 3, 3, 3]
   expect List.filled_by(5, seat => week.view(seat)?.colleagues_jar) == [none, 2, none, 1, 4]
-  week.excuse(4, 3)
+  expect week.excuse(4, 3) == :requested
   expect not week.is_excused_tonight(3)
 }

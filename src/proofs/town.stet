@@ -449,18 +449,17 @@ fn excuse_in_both(
   seat = a_again.seat_for_name(name) else return proof_only(false)
   var week = copy a_again.week else return proof_only(false)
   var other_week = copy b_again.week else return proof_only(false)
-  was_excused = week.is_excused_tonight(seat)
-  prove was_excused == other_week.is_excused_tonight(seat)
   _ = excusing_keeps_secrets(week, other_week, asker, seat, a_again.seat_for(watcher))
-  week.excuse(asker, seat) catch _ { return proof_only(false) }
-  other_week.excuse(asker, seat) catch _ { return proof_only(false) }
+  outcome = week.excuse(asker, seat) catch _ { return proof_only(false) }
+  other_outcome = other_week.excuse(asker, seat) catch _ { return proof_only(false) }
+  prove outcome == other_outcome
   prove week.agrees_in_public(other_week)
   proof street_is_public(week, other_week)
   proof excusals_are_announced_alike(
-    a_again, b_again, watcher, week, other_week, asker, seat, was_excused,
+    a_again, b_again, watcher, week, other_week, asker, seat, outcome,
   )
-  tidings = a_again.announce_excuse(week, asker, seat, was_excused)
-  other_tidings = b_again.announce_excuse(other_week, asker, seat, was_excused)
+  tidings = a_again.announce_excuse(week, asker, seat, outcome)
+  other_tidings = b_again.announce_excuse(other_week, asker, seat, outcome)
   if week.is_night_over() {
     sent = dawn_or_start_again_in_both(
       edit a_again,
@@ -838,13 +837,13 @@ proof fn excusals_are_announced_alike(
   other_week: Week,
   asker: Seat,
   seat: Seat,
-  was_excused: Bool,
+  outcome: Excusal,
 ) {
   require keepers_agree(a.keepers, b.keepers) and week.agrees_in_public(other_week)
   require week.shop_count() == a.keepers.size and asker < a.keepers.size and seat < a.keepers.size
 
-  claim if a.announce_excuse(week, asker, seat, was_excused) returns notes
-      and b.announce_excuse(other_week, asker, seat, was_excused) returns other_notes {
+  claim if a.announce_excuse(week, asker, seat, outcome) returns notes
+      and b.announce_excuse(other_week, asker, seat, outcome) returns other_notes {
     notes_agree(notes, other_notes, watcher)
   }
 }

@@ -104,8 +104,8 @@ pub fn excusing_keeps_secrets(
 
   claim result
 
-  a.excuse(asker, seat) catch _ { return proof_only(false) }
-  b.excuse(asker, seat) catch _ { return proof_only(false) }
+  _ = a.excuse(asker, seat) catch _ { return proof_only(false) }
+  _ = b.excuse(asker, seat) catch _ { return proof_only(false) }
   prove a.agrees_in_public(b)
   proof_only(a.agrees_in_public(b) and if watched is some(own) { a.agrees_for(b, own) })
 }
