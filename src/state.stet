@@ -90,11 +90,14 @@ pub fn State.hang_up(edit self, edit tx: Tx, client: Client, is_quiet: Bool = fa
   if not is_quiet { @post(edit tx, letters) }
 }
 
-pub fn State.disconnect(edit self, edit tx: Tx, client: Client) {
+// Drops the outbox of a connection whose task has ended. It hangs up first, since a panic or a
+// failed write ends a task without that, and hanging up twice does no harm.
+pub fn State.forget(edit self, edit tx: Tx, client: Client) {
   claim State.hang_up(_, _, client, false) called and State.hang_up.calls.size == 1
+  claim @outboxes.get(client) is none
 
-  @outboxes.remove(client)
   @hang_up(edit tx, client)
+  @outboxes.remove(client)
 }
 
 fn State.post(edit self, edit tx: Tx, letters: [Letter]) {

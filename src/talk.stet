@@ -19,10 +19,10 @@ pub const options: listener.Options = listener.Options {
 }
 
 // However the connection ends, even in a panic, its Visit is dropped, and that runs the cleanup.
-unique type Visit { client: Client } cleanup disconnect(client)
+unique type Visit { client: Client } cleanup end_visit(client)
 
-fn disconnect(client: Client) {
-  shared_state.change(Shared, (state, tx) => state.disconnect(edit tx, client))
+fn end_visit(client: Client) {
+  shared_state.change(Shared, (state, tx) => state.forget(edit tx, client))
 }
 
 pub fn handle_connection(edit connection: listener.Connection) {

@@ -11,7 +11,8 @@ pub fn refuse(client: Client, reason: Str) -> List<Letter> { reply(client, "! {r
 
 fn answer(client: Client, take text: Text) -> List<Note> { [:send(Letter { to: client, text })] }
 
-fn hang_up(client: Client, text: Str) -> List<Note> {
+// The connection is closed once it has been sent this.
+fn last_letter(client: Client, text: Str) -> List<Note> {
   [:send(Letter { to: client, text, is_last: true })]
 }
 

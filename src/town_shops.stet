@@ -78,7 +78,7 @@ fn Town.come_back(edit self, client: Client, key: Str) -> List<Note> fails Refus
   }
 
   if @find_seat(client) is not none { fail Refusal.already_joined }
-  seat = @seat_for_key(key) else return hang_up(client, story.no_such_key)
+  seat = @seat_for_key(key) else return last_letter(client, story.no_such_key)
 
   previous = replace(edit @keepers[seat].presence, :here(client))
   dismiss(previous) + @welcome_back(client, seat, previous)
@@ -86,7 +86,7 @@ fn Town.come_back(edit self, client: Client, key: Str) -> List<Note> fails Refus
 
 fn dismiss(presence: Presence) -> List<Note> {
   :here(client) = presence else return []
-  hang_up(client, story.key_used_elsewhere)
+  last_letter(client, story.key_used_elsewhere)
 }
 
 fn Town.welcome_back(self, client: Client, seat: Seat, previous: Presence) -> List<Note>
