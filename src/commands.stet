@@ -3,7 +3,7 @@ import codec
 import random
 import ./places
 import ./story
-import ./town { Action, Client, Letter, Town, refuse, reply }
+import ./town { Action, Client, Letter, Town }
 import ./week { Deal, Hiding, last_night, max_shops }
 
 pub const greeting = """
@@ -69,7 +69,7 @@ pub fn run(edit town: Town, client: Client, line: Str) -> List<Letter> {
   (verb, rest) = split_verb(line)
   action: Action = match verb[..] {
     "" => return []
-    "help" => return reply(client, help)
+    "help" => return [Letter { to: client, text: help }]
     "join" => :join(rest, draw_key(), Clock.monotonic())
     "back" => :come_back(rest)
     "start" => :start(draw_deal())
@@ -89,6 +89,10 @@ pub fn run(edit town: Town, client: Client, line: Str) -> List<Letter> {
   }
 
   town.act(client, action)
+}
+
+fn refuse(client: Client, reason: Str) -> List<Letter> {
+  [Letter { to: client, text: story.refusal(reason) }]
 }
 
 spec fn says_only(line: Str, command: Str) -> Bool {

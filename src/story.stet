@@ -13,6 +13,8 @@ fn day_of(night: Night) -> Text { days[night - 1] }
 
 pub fn quote(words: [Word]) -> Text { "\"{words.join(" ")}\"" }
 
+pub fn refusal(reason: Str) -> Text { "! {reason}" }
+
 pub const catches_more = "The town also catches plurals, and words hidden in longer ones."
 
 pub fn roll_call(names: [Text]) -> Text {
@@ -29,7 +31,7 @@ pub fn your_key(key: Str) -> Text {
   "Keep this to yourself. If you're cut off mid-week, connect again and type:\n  back {key}"
 }
 
-pub const no_such_key = "! That key opens no shop."
+pub const no_such_key = refusal("That key opens no shop.")
 pub const key_used_elsewhere = "! Your key was used on another connection."
 pub const deserted_week_is_over = "The deserted week is over."
 

@@ -163,7 +163,7 @@ fn Town.respond(edit self, client: Client, action: Action) -> List<Note> {
       Misstep(misstep) => misstep.reason
     }
 
-    answer(client, "! {reason}")
+    answer(client, story.refusal(reason))
   }
 }
 

@@ -5,10 +5,6 @@ part of town
 // Something that the town has to tell: a letter, or the lines for a shopkeeper who is away.
 type Note = send(Letter) | keep(seat: Seat, lines: List<Line>)
 
-pub fn reply(client: Client, text: Str) -> List<Letter> { [Letter { to: client, text }] }
-
-pub fn refuse(client: Client, reason: Str) -> List<Letter> { reply(client, "! {reason}") }
-
 fn answer(client: Client, take text: Text) -> List<Note> { [:send(Letter { to: client, text })] }
 
 // The connection is closed once it has been sent this.
