@@ -103,18 +103,16 @@ fn Town.excuse(edit self, client: Client, name: Str, hiding: Hiding) -> List<Not
   asker = @seat_of(client)
   var week = @week else fail Refusal.no_week
   seat = @seat_for_name(name) else fail Refusal.no_such_name
-  outcome = week.excuse(asker, seat)
-  notes = @announce_excuse(week, asker, seat, outcome)
+  excusal = week.excuse(asker, seat)
+  notes = @announce_excuse(week, asker, seat, excusal)
   if week.is_night_over() { return notes + @dawn_or_start_again(week, hiding) }
   @week = week
   notes
 }
 
-fn Town.announce_excuse(self, week: Week, asker: Seat, seat: Seat, outcome: Excusal) -> List<Note> {
-  claim @are_for_shopkeepers(result)
-
+fn Town.announce_excuse(self, week: Week, asker: Seat, seat: Seat, excusal: Excusal) -> List<Note> {
   name = @keepers[seat].name
-  match outcome {
+  match excusal {
     :requested => @tell_everyone(story.request_to_excuse(@keepers[asker].name, name))
     :granted => @tell_everyone(story.excusal(name)) + @announce_let_off(week, seat)
     :resume_taken_back => @tell_everyone(story.stays_excused(name))
@@ -152,9 +150,6 @@ fn Town.resume(edit self, client: Client) -> List<Note> {
 fn Town.dawn_or_start_again(edit self, take week: Week, hiding: Hiding) -> List<Note> {
   proved require week.shop_count() == @keepers.size
   proved require week.ending is none and week.is_night_over()
-  claim (old self).are_for_shopkeepers(result)
-  claim @keepers == old @keepers or @week is none and @keepers == connected(old @keepers)
-  claim learns_only_at_dawn(old week, @week)
 
   if week.has_whisper() { return @dawn(week) }
   week.start_night_again(hiding)
@@ -168,10 +163,15 @@ fn Town.dawn(edit self, take week: Week) -> List<Note> {
   proved require week.ending is none and week.is_night_over() and week.has_whisper()
 
   week.dawn()
-  visits = customers.morning(week.diary, @names(), edit @rng)
-  notes = @tell_everyone(story.morning(week.diary, week.places(), visits, @names()))
+  notes = @morning(week)
   ending = week.ending else return notes + @nightfall(week)
   notes + @end_week_with(story.closing(ending, week.street(), week.vocabulary.size, @names()))
+}
+
+// Draws the customers, and tells everyone of the night that's past and of their visits.
+fn Town.morning(edit self, week: Week) -> List<Note> {
+  visits = customers.morning(week.diary, @names(), edit @rng)
+  @tell_everyone(story.morning(week.diary, week.places(), visits, @names()))
 }
 
 fn Town.nightfall(edit self, take week: Week) -> List<Note> {

@@ -276,11 +276,7 @@ fn Week.jar_of(self, seat: Seat) -> Spot { @deal.hiding[@night - 1][seat] }
 
 fn Week.heard_by(self, seat: Seat) -> Whisper? { @shops[try @guide_of(seat)].whispered }
 
-pub fn Week.is_excused_tonight(self, seat: Seat) -> Bool {
-  claim result == (@shops[seat].standing is :excused | :resuming)
-
-  not @shops[seat].standing.plays_tonight
-}
+pub fn Week.is_excused_tonight(self, seat: Seat) -> Bool { not @shops[seat].standing.plays_tonight }
 
 // Someone who is excused tonight has no view, and so no secrets.
 pub fn Week.view(self, seat: Seat) -> View? {

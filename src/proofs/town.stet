@@ -69,6 +69,18 @@ spec fn note_agrees(note: Note, other: Note, watcher: Watcher) -> Bool {
   }
 }
 
+// A town after one call, and the notes that the call returned.
+data Outcome { town: Town, notes: List<Note> }
+
+spec fn outcomes_agree(one: Outcome, other: Outcome, watcher: Watcher) -> Bool {
+  notes_agree(one.notes, other.notes, watcher) and one.town.agrees_for(other.town, watcher)
+}
+
+// Whether the call that gave `whole` made the notes in `head`, and then the call that gave `rest`.
+spec fn ends_with(whole: Outcome, head: [Note], rest: Outcome) -> Bool {
+  identical(whole.town, rest.town) and identical(whole.notes, head + rest.notes)
+}
+
 fn respond_in_both(
   take a: Town,
   take b: Town,
@@ -106,10 +118,10 @@ fn prove_for_action(
     (:whisper(typed), :whisper(other_typed)) =>
       whisper_in_both(a, b, watcher, actor, typed, other_typed)
     (:search(typed), :search(other_typed)) =>
-      respond_to_search_in_both(a, b, watcher, actor, typed, other_typed)
+      search_in_both(a, b, watcher, actor, typed, other_typed)
     (:excuse(name, hiding), :excuse(_, other_hiding)) =>
-      respond_to_excuse_in_both(a, b, watcher, actor, name, hiding, other_hiding)
-    (:resume, _) => respond_to_resume_in_both(a, b, watcher, actor)
+      excuse_in_both(a, b, watcher, actor, name, hiding, other_hiding)
+    (:resume, _) => resume_in_both(a, b, watcher, actor)
     (:abandon, _) => abandon_in_both(a, b, watcher, actor)
     else => ask_in_both(a, b, watcher, actor, action)
   }
@@ -300,22 +312,6 @@ fn whisper_in_both(
   proof_only(notes_agree(notes, other_notes, watcher) and a.agrees_for(b, watcher))
 }
 
-fn respond_to_search_in_both(
-  a: Town,
-  b: Town,
-  watcher: Watcher,
-  actor: Client,
-  typed: Text,
-  other: Text,
-) -> ProofOnly<Bool> {
-  proved require a.agrees_for(b, watcher)
-  proved require searches_agree(a, b, watcher, actor, typed, other)
-  claim result
-
-  _ = search_in_both(a, b, watcher, actor, typed, other)
-  respond_in_both(a, b, watcher, actor, :search(typed), :search(other))
-}
-
 fn search_in_both(
   take a: Town,
   take b: Town,
@@ -332,54 +328,56 @@ fn search_in_both(
   prove if a.week is some(week)
       and b.week is some(other_week)
       and a.find_seat(actor) is some(seat) {
-    week.can_search(seat) == other_week.can_search(seat)
+    week.can_search(seat) == other_week.can_search(seat) and week.places() == other_week.places()
   }
 
-  var a_again = copy a, b_again = copy b
-  prove if a.week is some(week) and b.week is some(other_week) {
-    week.places() == other_week.places()
-  }
-
+  proof unfold Town.search
+  a_before = copy a
+  b_before = copy b
   notes = a.search(actor, typed) catch failure {
-    return fails_too(failure, watcher == :connection(actor), () => b.search(actor, other))
+    _ = b.search(actor, other) catch other_failure {
+      return proof_only(watcher != :connection(actor) or identical(failure, other_failure))
+    }
+
+    return proof_only(false)
   }
 
   other_notes = b.search(actor, other) catch _ { return proof_only(false) }
 
   // Both were accepted, so none of this can fail.
-  seat = a_again.find_seat(actor) else return proof_only(false)
-  var week = copy a_again.week else return proof_only(false)
-  var other_week = copy b_again.week else return proof_only(false)
+  seat = a_before.find_seat(actor) else return proof_only(false)
+  var week = copy a_before.week else return proof_only(false)
+  var other_week = copy b_before.week else return proof_only(false)
   spot = read_spot(week.places(), typed) catch _ { return proof_only(false) }
   other_spot = read_spot(other_week.places(), other) catch _ { return proof_only(false) }
-  _ = search_keeps_secrets(week, other_week, seat, spot, other_spot, a_again.seat_for(watcher))
+  _ = search_keeps_secrets(week, other_week, seat, spot, other_spot, a_before.seat_for(watcher))
   week.search(seat, spot) catch _ { return proof_only(false) }
   other_week.search(seat, other_spot) catch _ { return proof_only(false) }
   proof street_is_public(week, other_week)
-  spec told = answer(actor, story.setting_out(week.places()[spot]))
-  spec other_told = answer(actor, story.setting_out(other_week.places()[other_spot]))
+  head = answer(actor, story.setting_out(week.places()[spot]))
+  other_head = answer(actor, story.setting_out(other_week.places()[other_spot]))
+  prove notes_agree(head, other_head, watcher)
   if week.is_night_over() {
-    sent = dawn_in_both(edit a_again, edit b_again, watcher, week, other_week)
-    prove identical(notes, told + sent.0) and identical(a, a_again)
-    prove identical(other_notes, other_told + sent.1) and identical(b, b_again)
-    prove notes_agree(told, other_told, watcher)
+    rest = after_dawn(a_before, week)
+    other_rest = after_dawn(b_before, other_week)
+    prove identical(notes, head + rest.notes) and identical(a, rest.town)
+    prove identical(other_notes, other_head + other_rest.notes) and identical(b, other_rest.town)
+    dawn_in_both(a_before, b_before, watcher, week, other_week)
+    prove a.agrees_for(b, watcher)
     prove notes_agree(notes, other_notes, watcher)
   } else {
+    prove identical(a, Town { ..a_before, week })
+      and identical(b, Town { ..b_before, week: other_week })
+    proof watches_same_seat(a_before, a, watcher)
     prove a.agrees_for(b, watcher)
-    proof names_are_public(a, b)
-    proof watches_same_seat(a, b, watcher)
+    tail = a.announce_search(week, seat)
+    other_tail = b.announce_search(other_week, seat)
+    prove identical(notes, head + tail) and identical(other_notes, other_head + other_tail)
+    proof searches_are_announced_alike(a, b, watcher, week, other_week, seat)
     prove notes_agree(notes, other_notes, watcher)
   }
 
   proof_only(notes_agree(notes, other_notes, watcher) and a.agrees_for(b, watcher))
-}
-
-fn respond_to_resume_in_both(a: Town, b: Town, watcher: Watcher, actor: Client) -> ProofOnly<Bool> {
-  proved require a.agrees_for(b, watcher)
-  claim result
-
-  _ = resume_in_both(a, b, watcher, actor)
-  respond_in_both(a, b, watcher, actor, :resume, :resume)
 }
 
 fn resume_in_both(take a: Town, take b: Town, watcher: Watcher, actor: Client) -> ProofOnly<Bool> {
@@ -393,23 +391,6 @@ fn resume_in_both(take a: Town, take b: Town, watcher: Watcher, actor: Client) -
 
   other_notes = b.resume(actor) catch _ { return proof_only(false) }
   proof_only(notes_agree(notes, other_notes, watcher) and a.agrees_for(b, watcher))
-}
-
-fn respond_to_excuse_in_both(
-  a: Town,
-  b: Town,
-  watcher: Watcher,
-  actor: Client,
-  name: Text,
-  hiding: Hiding,
-  other_hiding: Hiding,
-) -> ProofOnly<Bool> {
-  proved require a.agrees_for(b, watcher)
-  proved require excusals_agree(a, b, watcher, actor, name, hiding, other_hiding)
-  claim result
-
-  _ = excuse_in_both(a, b, watcher, actor, name, hiding, other_hiding)
-  respond_in_both(a, b, watcher, actor, :excuse(name, hiding), :excuse(name, other_hiding))
 }
 
 fn excuse_in_both(
@@ -433,175 +414,187 @@ fn excuse_in_both(
     objections_are_public(week, other_week, seat)
   }
 
-  var a_again = copy a, b_again = copy b
+  proof unfold Town.excuse
+  a_before = copy a
+  b_before = copy b
   notes = a.excuse(actor, name, hiding) catch failure {
-    return fails_too(
-      failure,
-      watcher == :connection(actor),
-      () => b.excuse(actor, name, other_hiding),
-    )
+    _ = b.excuse(actor, name, other_hiding) catch other_failure {
+      return proof_only(watcher != :connection(actor) or identical(failure, other_failure))
+    }
+
+    return proof_only(false)
   }
 
   other_notes = b.excuse(actor, name, other_hiding) catch _ { return proof_only(false) }
 
   // Both were accepted, so none of this can fail.
-  asker = a_again.find_seat(actor) else return proof_only(false)
-  seat = a_again.seat_for_name(name) else return proof_only(false)
-  var week = copy a_again.week else return proof_only(false)
-  var other_week = copy b_again.week else return proof_only(false)
-  _ = excusing_keeps_secrets(week, other_week, asker, seat, a_again.seat_for(watcher))
-  outcome = week.excuse(asker, seat) catch _ { return proof_only(false) }
-  other_outcome = other_week.excuse(asker, seat) catch _ { return proof_only(false) }
-  prove outcome == other_outcome
+  asker = a_before.find_seat(actor) else return proof_only(false)
+  seat = a_before.seat_for_name(name) else return proof_only(false)
+  var week = copy a_before.week else return proof_only(false)
+  var other_week = copy b_before.week else return proof_only(false)
+  _ = excusing_keeps_secrets(week, other_week, asker, seat, a_before.seat_for(watcher))
+  excusal = week.excuse(asker, seat) catch _ { return proof_only(false) }
+  other_excusal = other_week.excuse(asker, seat) catch _ { return proof_only(false) }
   prove week.agrees_in_public(other_week)
+  prove excusal == other_excusal
   proof street_is_public(week, other_week)
+  head = a_before.announce_excuse(week, asker, seat, excusal)
+  other_head = b_before.announce_excuse(other_week, asker, seat, excusal)
   proof excusals_are_announced_alike(
-    a_again, b_again, watcher, week, other_week, asker, seat, outcome,
+    a_before, b_before, watcher, week, other_week, asker, seat, excusal,
   )
-  tidings = a_again.announce_excuse(week, asker, seat, outcome)
-  other_tidings = b_again.announce_excuse(other_week, asker, seat, outcome)
   if week.is_night_over() {
-    sent = dawn_or_start_again_in_both(
-      edit a_again,
-      edit b_again,
-      watcher,
-      week,
-      other_week,
-      hiding,
-      other_hiding,
-    )
-    prove identical(notes, tidings + sent.0) and identical(a, a_again)
-    prove identical(other_notes, other_tidings + sent.1) and identical(b, b_again)
+    rest = after_dawn_or_start_again(a_before, week, hiding)
+    other_rest = after_dawn_or_start_again(b_before, other_week, other_hiding)
+    prove identical(notes, head + rest.notes) and identical(a, rest.town)
+    prove identical(other_notes, other_head + other_rest.notes) and identical(b, other_rest.town)
+    dawn_or_start_again_in_both(a_before, b_before, watcher, week, other_week, hiding, other_hiding)
+    prove a.agrees_for(b, watcher)
+    prove notes_agree(notes, other_notes, watcher)
+  } else {
+    prove identical(a, Town { ..a_before, week })
+      and identical(b, Town { ..b_before, week: other_week })
+    prove identical(notes, head) and identical(other_notes, other_head)
+    proof watches_same_seat(a_before, a, watcher)
+    prove a.agrees_for(b, watcher)
   }
 
   proof_only(notes_agree(notes, other_notes, watcher) and a.agrees_for(b, watcher))
 }
 
+fn after_dawn_or_start_again(take town: Town, week: Week, hiding: Hiding) -> Outcome {
+  proved require week.shop_count() == town.keepers.size
+  proved require week.ending is none and week.is_night_over()
+
+  notes = town.dawn_or_start_again(week, hiding)
+  Outcome { town, notes }
+}
+
 fn dawn_or_start_again_in_both(
-  edit a: Town,
-  edit b: Town,
+  a: Town,
+  b: Town,
   watcher: Watcher,
   week: Week,
   other_week: Week,
   hiding: Hiding,
   other_hiding: Hiding,
-) -> (List<Note>, List<Note>) {
+) {
   proved require identical(a.rng, b.rng) and keepers_agree(a.keepers, b.keepers)
   proved require week.shop_count() == a.keepers.size and week.ending is none
   proved require week.is_night_over() and week.agrees_in_public(other_week)
   proved require week.goes_on_alike(other_week, hiding, other_hiding, a.seat_for(watcher))
-  claim notes_agree(result.0, result.1, watcher) and a.agrees_for(b, watcher)
+  claim outcomes_agree(
+    after_dawn_or_start_again(a, week, hiding),
+    after_dawn_or_start_again(b, other_week, other_hiding),
+    watcher,
+  )
 
-  var a_again = copy a, b_again = copy b
   proof street_is_public(week, other_week)
-  notes = a.dawn_or_start_again(week, hiding)
-  other_notes = b.dawn_or_start_again(other_week, other_hiding)
+  one = after_dawn_or_start_again(a, week, hiding)
+  other = after_dawn_or_start_again(b, other_week, other_hiding)
   if week.has_whisper() {
-    sent = dawn_in_both(edit a_again, edit b_again, watcher, week, other_week)
-    prove identical(notes, sent.0) and identical(a, a_again)
-    prove identical(other_notes, sent.1) and identical(b, b_again)
+    rest = after_dawn(a, week)
+    other_rest = after_dawn(b, other_week)
+    prove identical(one, rest)
+    prove identical(other, other_rest)
+    dawn_in_both(a, b, watcher, week, other_week)
   } else {
-    _ = starting_again_keeps_secrets(
-      week,
-      other_week,
-      hiding,
-      other_hiding,
-      a_again.seat_for(watcher),
-    )
     var next = copy week, other_next = copy other_week
     next.start_night_again(hiding)
     other_next.start_night_again(other_hiding)
-    prove weeks_agree(next, other_next, a_again.seat_for(watcher))
-    told = a_again.tell_everyone(story.night_starts_again)
-    other_told = b_again.tell_everyone(story.night_starts_again)
-    prove notes_agree(told, other_told, watcher)
-    sent = nightfall_in_both(edit a_again, edit b_again, watcher, next, other_next)
-    prove identical(notes, told + sent.0) and identical(a, a_again)
-    prove identical(other_notes, other_told + sent.1) and identical(b, b_again)
+    _ = starting_again_keeps_secrets(week, other_week, hiding, other_hiding, a.seat_for(watcher))
+    prove weeks_agree(next, other_next, a.seat_for(watcher))
+    head = a.tell_everyone(story.night_starts_again)
+    other_head = b.tell_everyone(story.night_starts_again)
+    prove notes_agree(head, other_head, watcher)
+    rest = after_nightfall(a, next)
+    other_rest = after_nightfall(b, other_next)
+    prove ends_with(one, head, rest)
+    prove ends_with(other, other_head, other_rest)
+    nightfall_in_both(a, b, watcher, next, other_next)
   }
-
-  (notes, other_notes)
 }
 
-fn nightfall_in_both(
-  edit a: Town,
-  edit b: Town,
-  watcher: Watcher,
-  week: Week,
-  other_week: Week,
-) -> (List<Note>, List<Note>) {
-  proved require identical(a.rng, b.rng) and keepers_agree(a.keepers, b.keepers)
-  proved require week.shop_count() == a.keepers.size and not week.is_night_over()
-  proved require week.ending is none and weeks_agree(week, other_week, a.seat_for(watcher))
-  claim notes_agree(result.0, result.1, watcher) and a.agrees_for(b, watcher)
+fn after_dawn(take town: Town, week: Week) -> Outcome {
+  proved require week.shop_count() == town.keepers.size
+  proved require week.ending is none and week.is_night_over() and week.has_whisper()
 
-  notes = a.nightfall(week)
-  other_notes = b.nightfall(other_week)
-  proof nightfalls_agree(a, b, watcher)
-  (notes, other_notes)
+  notes = town.dawn(week)
+  Outcome { town, notes }
 }
 
-fn dawn_in_both(
-  edit a: Town,
-  edit b: Town,
-  watcher: Watcher,
-  week: Week,
-  other_week: Week,
-) -> (List<Note>, List<Note>) {
+fn dawn_in_both(a: Town, b: Town, watcher: Watcher, week: Week, other_week: Week) {
   proved require identical(a.rng, b.rng) and keepers_agree(a.keepers, b.keepers)
   proved require week.shop_count() == a.keepers.size
   proved require week.ending is none and week.is_night_over() and week.agrees_at_dawn(other_week)
   proved require week.has_whisper()
     and week.shows_same_jar_tomorrow(other_week, a.seat_for(watcher))
-  claim notes_agree(result.0, result.1, watcher) and a.agrees_for(b, watcher)
+  claim outcomes_agree(after_dawn(a, week), after_dawn(b, other_week), watcher)
 
   proof street_is_public(week, other_week)
+  one = after_dawn(a, week)
+  other = after_dawn(b, other_week)
   var a_again = copy a, b_again = copy b
   var next = copy week, other_next = copy other_week
   next.dawn()
   other_next.dawn()
-  notes = a.dawn(week)
-  other_notes = b.dawn(other_week)
-
-  _ = dawn_keeps_secrets(week, other_week, a_again.seat_for(watcher))
+  _ = dawn_keeps_secrets(week, other_week, a.seat_for(watcher))
   prove next.agrees_in_public(other_next)
-  prove if next.ending is none { weeks_agree(next, other_next, a_again.seat_for(watcher)) }
+  prove if next.ending is none { weeks_agree(next, other_next, a.seat_for(watcher)) }
   proof street_is_public(next, other_next)
-  prove identical(a_again.names(), b_again.names())
-  visits = customers.morning(next.diary, a_again.names(), edit a_again.rng)
-  other_visits = customers.morning(other_next.diary, b_again.names(), edit b_again.rng)
-  prove identical(visits, other_visits) and identical(a_again.rng, b_again.rng)
-  told = a_again.tell_everyone(story.morning(next.diary, next.places(), visits, a_again.names()))
-  other_told = b_again.tell_everyone(
-    story.morning(other_next.diary, other_next.places(), other_visits, b_again.names())
-  )
-  prove notes_agree(told, other_told, watcher)
-  sent = if next.ending is some(ending) {
-    closing = story.closing(ending, next.street(), next.vocabulary.size, a_again.names())
-    end_week_in_both(edit a_again, edit b_again, watcher, closing)
+  prove identical(a.names(), b.names())
+  head = a_again.morning(next)
+  other_head = b_again.morning(other_next)
+  prove notes_agree(head, other_head, watcher) and identical(a_again.rng, b_again.rng)
+  if next.ending is some(ending) {
+    closing = story.closing(ending, next.street(), next.vocabulary.size, a.names())
+    rest = after_ending(a_again, closing)
+    other_rest = after_ending(b_again, closing)
+    prove ends_with(one, head, rest)
+    prove ends_with(other, other_head, other_rest)
+    ending_in_both(a_again, b_again, watcher, closing)
   } else {
-    nightfall_in_both(edit a_again, edit b_again, watcher, next, other_next)
+    rest = after_nightfall(a_again, next)
+    other_rest = after_nightfall(b_again, other_next)
+    prove ends_with(one, head, rest)
+    prove ends_with(other, other_head, other_rest)
+    nightfall_in_both(a_again, b_again, watcher, next, other_next)
   }
-
-  prove identical(notes, told + sent.0) and identical(a, a_again)
-  prove identical(other_notes, other_told + sent.1) and identical(b, b_again)
-  (notes, other_notes)
 }
 
-fn end_week_in_both(
-  edit a: Town,
-  edit b: Town,
-  watcher: Watcher,
-  closing: Str,
-) -> (List<Note>, List<Note>) {
+fn after_nightfall(take town: Town, week: Week) -> Outcome {
+  proved require week.shop_count() == town.keepers.size
+  proved require week.ending is none and not week.is_night_over()
+
+  notes = town.nightfall(week)
+  Outcome { town, notes }
+}
+
+fn nightfall_in_both(a: Town, b: Town, watcher: Watcher, week: Week, other_week: Week) {
   proved require identical(a.rng, b.rng) and keepers_agree(a.keepers, b.keepers)
-  claim notes_agree(result.0, result.1, watcher) and a.agrees_for(b, watcher)
+  proved require week.shop_count() == a.keepers.size and not week.is_night_over()
+  proved require week.ending is none and weeks_agree(week, other_week, a.seat_for(watcher))
+  claim outcomes_agree(after_nightfall(a, week), after_nightfall(b, other_week), watcher)
+
+  proof street_is_public(week, other_week)
+  one = after_nightfall(a, week)
+  other = after_nightfall(b, other_week)
+  proof nightfalls_agree(one.town, other.town, watcher)
+}
+
+fn after_ending(take town: Town, closing: Str) -> Outcome {
+  notes = town.end_week_with(closing)
+  Outcome { town, notes }
+}
+
+fn ending_in_both(a: Town, b: Town, watcher: Watcher, closing: Str) {
+  proved require identical(a.rng, b.rng) and keepers_agree(a.keepers, b.keepers)
+  claim outcomes_agree(after_ending(a, closing), after_ending(b, closing), watcher)
 
   proof same_keepers_stay(a.keepers, b.keepers)
-  notes = a.end_week_with(closing)
-  other_notes = b.end_week_with(closing)
-  proof names_are_public(a, b)
-  (notes, other_notes)
+  one = after_ending(a, closing)
+  other = after_ending(b, closing)
+  proof names_are_public(one.town, other.town)
 }
 
 proof fn seats_are_public(a: Town, b: Town, client: Client) {
@@ -837,13 +830,54 @@ proof fn excusals_are_announced_alike(
   other_week: Week,
   asker: Seat,
   seat: Seat,
-  outcome: Excusal,
+  excusal: Excusal,
 ) {
   require keepers_agree(a.keepers, b.keepers) and week.agrees_in_public(other_week)
   require week.shop_count() == a.keepers.size and asker < a.keepers.size and seat < a.keepers.size
 
-  claim if a.announce_excuse(week, asker, seat, outcome) returns notes
-      and b.announce_excuse(other_week, asker, seat, outcome) returns other_notes {
+  claim if a.announce_excuse(week, asker, seat, excusal) returns notes
+      and b.announce_excuse(other_week, asker, seat, excusal) returns other_notes {
     notes_agree(notes, other_notes, watcher)
   }
+
+  partners_are_let_off_alike(a, b, watcher, week, other_week, seat)
+  prove a.keepers[seat].name == b.keepers[seat].name
+    and a.keepers[asker].name == b.keepers[asker].name
+  cases excusal
+}
+
+proof fn partners_are_let_off_alike(
+  a: Town,
+  b: Town,
+  watcher: Watcher,
+  week: Week,
+  other_week: Week,
+  seat: Seat,
+) {
+  require keepers_agree(a.keepers, b.keepers) and week.agrees_in_public(other_week)
+  require week.shop_count() == a.keepers.size and seat < a.keepers.size
+
+  claim if a.announce_let_off(week, seat) returns notes
+      and b.announce_let_off(other_week, seat) returns other_notes {
+    notes_agree(notes, other_notes, watcher)
+  }
+}
+
+proof fn searches_are_announced_alike(
+  a: Town,
+  b: Town,
+  watcher: Watcher,
+  week: Week,
+  other_week: Week,
+  seat: Seat,
+) {
+  require keepers_agree(a.keepers, b.keepers) and week.agrees_in_public(other_week)
+
+  claim if a.announce_search(week, seat) returns notes
+      and b.announce_search(other_week, seat) returns other_notes {
+    notes_agree(notes, other_notes, watcher)
+  }
+
+  names_are_public(a, b)
+  street_is_public(week, other_week)
 }

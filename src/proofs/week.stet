@@ -85,8 +85,10 @@ pub fn starting_again_keeps_secrets(
   claim result
 
   proof players_are_public(a, b)
+  prove identical(a.shops.map(shop => shop.jars), b.shops.map(shop => shop.jars))
   a.start_night_again(hiding)
   b.start_night_again(other_hiding)
+  prove a.shops == b.shops
   prove a.agrees_in_public(b)
   proof_only(a.agrees_in_public(b) and if watched is some(seat) { a.agrees_for(b, seat) })
 }
