@@ -2,7 +2,8 @@
 // or to hear from it, and it returns the letters to send. It hands each action to one of the first
 // three parts below, and what comes of it to town_notes. The other parts are only for proofs.
 part town_shops, town_questions, town_nights, town_notes
-part town_spec, town_secrecy, proofs/town
+part town_spec, town_secrecy
+part proofs/town, proofs/town_shops, proofs/town_questions, proofs/town_nights, proofs/town_notes
 
 import random { Rng }
 import sha256

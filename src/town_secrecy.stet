@@ -1,5 +1,6 @@
 // The proof that secrets reach only their owners. It compares two towns that agree on what one
-// watcher may know, and differ in any other way. The program calls none of this.
+// watcher may know, and differ in any other way. The program calls none of this, and
+// proofs/town.stet has the plan of its steps.
 part of town
 
 // A backlog is read by whoever gives its shop's key, so it may know no more than that shop does.
@@ -20,11 +21,12 @@ pub fn no_connection_learns_anothers_secret(
   claim result
 
   var a_again = copy a, b_again = copy b
-  sent = act_step_by_step(edit a_again, edit b_again, watcher, actor, action, other_action)
+  (letters_again, other_letters_again) =
+    act_step_by_step(edit a_again, edit b_again, watcher, actor, action, other_action)
   letters = a.act(actor, action)
   other_letters = b.act(actor, other_action)
-  prove identical(letters, sent.0) and identical(a, a_again)
-  prove identical(other_letters, sent.1) and identical(b, b_again)
+  prove identical(letters, letters_again) and identical(a, a_again)
+  prove identical(other_letters, other_letters_again) and identical(b, b_again)
   proof_only(
     is_same_mail(letters, other_letters, watcher)
       and a.agrees_for(b, watcher)
