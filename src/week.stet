@@ -7,14 +7,21 @@ import ./places { Places, Spot }
 import ./speech { KnownWord, Whisper, Word, gives_away, is_source }
 
 pub const min_shops = 3
+
 pub const max_shops = 6
+
 pub const last_night = 7
+
 pub const full_shelf = 3
 
 pub type ShopCount = Int where min_shops <= it <= max_shops
+
 pub type Seat = Int where 0 <= it < max_shops
+
 pub type Night = Int where 1 <= it <= last_night
+
 pub type Jars = Int where 0 <= it <= full_shelf
+
 pub type Ending = won | lost
 
 // The place of each shop's jar on each night.
@@ -162,6 +169,7 @@ pub data View {
 
 // What every shopkeeper knows of tonight. `shopfronts` is in order of seats.
 pub data Street { night: Night, places: Places, shopfronts: List<Shopfront> }
+
 pub data Shopfront { jars: Jars, standing: Standing, can_whisper: Bool, can_search: Bool }
 
 pub fn Week.new(deal: Deal, shop_count: ShopCount) -> Week {
@@ -302,17 +310,6 @@ pub fn Week.view(self, seat: Seat) -> View? {
     is_let_off_whispering: @is_let_off_whispering(seat),
     is_let_off_searching: @is_let_off_searching(seat),
   }
-}
-
-// Move any jar but my colleague's, even my own, and change any whisper but mine and my guide's: I
-// can't tell the difference.
-pub proof fn secrets_reach_only_their_owners(a: Week, b: Week, seat: Seat) {
-  require a.night == b.night and a.shops.size == b.shops.size and seat < a.shops.size
-  require every other, shop in a.shops { shop.standing == b.shops[other].standing }
-  require a.shops[seat] == b.shops[seat] and a.heard_by(seat) == b.heard_by(seat)
-  require if a.colleague_of(seat) is some(colleague) { a.jar_of(colleague) == b.jar_of(colleague) }
-
-  claim a.view(seat) == b.view(seat)
 }
 
 pub fn Week.can_whisper(self, seat: Seat) -> Bool {
@@ -483,13 +480,6 @@ pub proof fn check_foretells_the_queue(earlier: Week, at_dawn: Week, seat: Seat)
   }
 }
 
-// A night that isn't over always has someone whose whisper or search would be accepted.
-pub proof fn someone_can_always_act(week: Week) {
-  require not week.is_night_over()
-
-  claim any seat in 0..week.shops.size { week.can_whisper(seat) or week.can_search(seat) }
-}
-
 // The moves that the night waits for, which are just those that would be accepted. None is an
 // excused player's, a whisper to one, or a search with no whisper to go by.
 pub proof fn only_possible_moves_are_owed(week: Week, seat: Seat) {
@@ -507,6 +497,7 @@ pub proof fn only_possible_moves_are_owed(week: Week, seat: Seat) {
       and week.shops[partners.guide].whispered is not none)
 }
 
+// A night that isn't over always has someone whose whisper or search would be accepted.
 pub fn Week.is_night_over(self) -> Bool {
   claim result == every seat in 0..@shops.size { not @can_whisper(seat) and not @can_search(seat) }
 

@@ -34,6 +34,18 @@ pub spec fn Week.agrees_for(self, other: Week, seat: Seat) -> Bool {
         }
 }
 
+// Move any jar but my colleague's, even my own, and change any whisper but mine and my guide's: I
+// can't tell the difference from my view. This is only about `Week.view`, but it holds even for two
+// weeks that differ in public, which the proof in town_secrecy.stet doesn't compare.
+pub proof fn a_view_depends_on_no_other_secret(a: Week, b: Week, seat: Seat) {
+  require a.night == b.night and a.shops.size == b.shops.size and seat < a.shops.size
+  require every other, shop in a.shops { shop.standing == b.shops[other].standing }
+  require a.shops[seat] == b.shops[seat] and a.heard_by(seat) == b.heard_by(seat)
+  require if a.colleague_of(seat) is some(colleague) { a.jar_of(colleague) == b.jar_of(colleague) }
+
+  claim a.view(seat) == b.view(seat)
+}
+
 // Whether the jar that this shopkeeper is shown at nightfall, if any, is in the same place.
 pub spec fn shows_same_jar(
   a: Hiding,
