@@ -1,8 +1,9 @@
-import ./samples { between, fresh_word, joined, sample_places, started, text_for }
+import ./samples {
+  ask, between, fresh_word, joined, key_in, names, sample_places, started, text_for,
+}
 import ./week { Night, Seat, ShopCount }
 
 const stranger = Client(99)
-const names = ["Ann", "Bo", "Cy", "Di", "Ed", "Flo"]
 
 type Move =
   | look
@@ -48,10 +49,6 @@ fn act(edit town: Town, seat: Seat, move: Move, hint: Str) -> List<Letter> {
   }
 
   run(edit town, client, line)
-}
-
-fn answer(edit town: Town, seat: Seat, line: Str) -> Text {
-  text_for(Client(seat), run(edit town, Client(seat), line))
 }
 
 fn has_night_ended(letters: [Letter]) -> Bool {
@@ -133,7 +130,7 @@ test "an excused player is told no secret until they play again" (
 
   // Someone who is away or owes a search is excused by two others, and plays until the second asks.
   var asker = watcher
-  if is_away or answer(edit one, watcher, "look").contains("whispers to you") {
+  if is_away or ask(edit one, watcher, "look").contains("whispers to you") {
     _ = act(edit one, (watcher + 1) % shop_count, :excuse(watcher), "")
     _ = act(edit other, (watcher + 1) % shop_count, :excuse(watcher), "")
     asker = (watcher + 2) % shop_count
@@ -154,7 +151,7 @@ test "an excused player is told no secret until they play again" (
 
     other_hint = if seat == watcher { "red" } else { "blue" }
     expect sent == text_for(Client(watcher), act(edit other, seat, other_move, other_hint))
-    expect answer(edit one, watcher, "look") == answer(edit other, watcher, "look")
+    expect ask(edit one, watcher, "look") == ask(edit other, watcher, "look")
   }
 }
 
@@ -259,7 +256,7 @@ test "no line of several words ends a shopkeeper's week or connection" (verb: Ve
   var town = started()
   letters = run(edit town, Client(0), "{verb.name}{each(" ", "\t", ", ", "")}{rest}")
   expect letters.all(letter => not letter.is_last)
-  expect text_for(Client(0), run(edit town, Client(0), "look")).contains("Monday night")
+  expect ask(edit town, 0, "look").contains("Monday night")
 }
 
 test "abandon and quit are refused with more after them, with or without a shop or a week" {
@@ -291,38 +288,38 @@ test "check, dawn and the diary say which listed word gave a word away" {
     :wax_museum,
   ]
   var town = started(Deal { places: among, hiding: [[0; 6]; 7] })
-  expect answer(edit town, 0, "check mustard's itisinthebellloft clock")
+  expect ask(edit town, 0, "check mustard's itisinthebellloft clock")
     == `Careful! The town knows "mustards" (from "mustard"), `
       + `"itisinthebellloft" (from "bell"), "clock".`
-  expect answer(edit town, 0, "check bath bathtub rebellion waxs")
+  expect ask(edit town, 0, "check bath bathtub rebellion waxs")
     == `Careful! The town knows "bath" (from "baths"), "bathtub" (from "baths"), `
       + `"rebellion" (from "bell"), "waxs" (from "wax").`
-  expect answer(edit town, 0, "check waxy laundry bel drain")
+  expect ask(edit town, 0, "check waxy laundry bel drain")
     == `Safe tonight: "waxy", "laundry", "bel", "drain".`
 
-  expect answer(edit town, 0, "whisper bells bath") == `You whisper to Bo: "bells bath"`
-  expect answer(edit town, 1, "look").contains(`Ann whispers to you: "bells bath"`)
-  _ = answer(edit town, 1, "whisper pigeons cat")
-  expect answer(edit town, 2, "check pigeon cats") == `Safe tonight: "pigeon", "cats".`
-  _ = answer(edit town, 2, "whisper pigeonhole")
-  for seat in 0..2 { _ = answer(edit town, seat, "search loft") }
-  dawn = answer(edit town, 2, "search loft")
+  expect ask(edit town, 0, "whisper bells bath") == `You whisper to Bo: "bells bath"`
+  expect ask(edit town, 1, "look").contains(`Ann whispers to you: "bells bath"`)
+  _ = ask(edit town, 1, "whisper pigeons cat")
+  expect ask(edit town, 2, "check pigeon cats") == `Safe tonight: "pigeon", "cats".`
+  _ = ask(edit town, 2, "whisper pigeonhole")
+  for seat in 0..2 { _ = ask(edit town, seat, "search loft") }
+  dawn = ask(edit town, 2, "search loft")
   monday = """
     Ann whispered "bells bath" to Bo.
       But the town knew "bells" (from "bell"), "bath" (from "baths").
     """
   expect dawn.contains(monday) and dawn.contains("Jars: Ann 2, Bo 3, Cy 3")
 
-  expect answer(edit town, 0, "words").starts_with("""
+  expect ask(edit town, 0, "words").starts_with("""
     The town knows 18 words:
       bath baths bell bells cat clock drained dry
       fountain loft museum mustard pigeonhole pigeons puppet stopped
       theatre wax
     """)
-  expect answer(edit town, 0, "check bells pigeon cats cathedral pigeonholes")
+  expect ask(edit town, 0, "check bells pigeon cats cathedral pigeonholes")
     == `Careful! The town knows "bells", "pigeon" (from "pigeons"), "cats" (from "cat"), `
       + `"pigeonholes" (from "pigeonhole").`
-  expect answer(edit town, 0, "diary").contains(monday)
+  expect ask(edit town, 0, "diary").contains(monday)
 }
 
 // Starts a week as a player would, and plays it flawlessly. Returns where the jars were, night by
@@ -333,7 +330,7 @@ fn jars_of_a_week(edit town: Town) -> List<Int> {
   for day in 0..7 {
     var briefings = ""
     for seat in 0..6 {
-      briefings += text_for(Client(seat), run(edit town, Client(seat), "look"))
+      briefings += ask(edit town, seat, "look")
       _ = run(edit town, Client(seat), "whisper {fresh_word(day, seat)}")
     }
 
@@ -364,10 +361,10 @@ test "knowing where one jar is doesn't tell where any other is" {
 
 test "a night that starts again has its jars hidden by new draws" {
   var town = started(), seen = Set<Text>()
-  _ = answer(edit town, 2, "excuse Cy")
+  _ = ask(edit town, 2, "excuse Cy")
   for round in 0..240 {
     (leaver, resumer) = if round % 2 == 0 { (1, 2) } else { (2, 1) }
-    _ = answer(edit town, resumer, "resume")
+    _ = ask(edit town, resumer, "resume")
     heard = text_for(Client(0), run(edit town, Client(leaver), "excuse {names[leaver]}"))
     expect heard.contains("hidden afresh.\n\n=== Monday night (1 of 7) ===")
     seen.add(between(heard, "Only you know that ", "."))
@@ -380,13 +377,13 @@ test "a key is the system's random bytes, whoever asks for it" (bytes: [u8; 16])
   var town = Town(seed: 1)
   Random.bytes.answer_next(copy bytes[..])
   welcome = text_for(stranger, run(edit town, stranger, "join {each("Ann", "Bo")}"))
-  expect between(welcome, "  back ", "\n") == codec.hex(bytes)
+  expect key_in(welcome) == codec.hex(bytes)
 }
 
 test "each week draws its places afresh, and any of them can come up" {
   var town = joined(), seen = ""
   for _ in 0..60 {
-    briefing = text_for(Client(0), run(edit town, Client(0), "start"))
+    briefing = ask(edit town, 0, "start")
     seen += between(briefing, "Hiding places:", "Only you")
     _ = run(edit town, Client(0), "abandon")
   }
@@ -397,7 +394,7 @@ test "each week draws its places afresh, and any of them can come up" {
 test "the help, the opening and the list of words warn of plurals and hidden words" {
   var town = joined()
   for line in ["help", "words", "start", "words"] {
-    expect answer(edit town, 0, line).contains("catches plurals, and words hidden in longer ones")
+    expect ask(edit town, 0, line).contains("catches plurals, and words hidden in longer ones")
   }
 }
 

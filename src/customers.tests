@@ -1,7 +1,5 @@
 import random
-import ./samples { fresh_word }
-
-const names: List<Text> = ["Ann", "Bo", "Cy", "Di", "Ed", "Flo"]
+import ./samples { fresh_word, names }
 
 fn report_of(whispered: Whisper) -> Report {
   Report { colleague: 0, whispered, known_words: [], searched: 0, found: true, jars: 3 }

@@ -2,7 +2,7 @@
 import net
 import tasks
 import server/scenarios { checkpoint, close, send_sigterm, start, wait, write_bytes }
-import ./samples { between, fresh_word }
+import ./samples { between, fresh_word, key_in }
 
 const too_late = "! A week is under way. If you were cut off, type back and your key.\n"
 
@@ -21,7 +21,7 @@ fn send(connection: Str, text: Str) -> Text {
 fn receive(connection: Str) -> Text { send(connection, "") }
 
 // Has each of them join, on a connection of the same name.
-fn join_all(names: [Str]) {
+fn join_all(names: [Text]) {
   for name in names {
     expect send(name, "join {name}\n").contains("{name} takes a shop.")
   }
@@ -31,7 +31,7 @@ fn join_all(names: [Str]) {
 
 // Has Ann, Bo and Cy begin a week, and returns Ann's key.
 fn start_with_key() -> Text {
-  key = between(send("Ann", "join Ann\n"), "  back ", "\n")
+  key = key_in(send("Ann", "join Ann\n"))
   join_all(["Bo", "Cy"])
   _ = send("Bo", "start\n")
   for name in ["Ann", "Cy"] { _ = receive(name) }
@@ -40,7 +40,7 @@ fn start_with_key() -> Text {
 
 // Has everyone whisper at once and then search at once, with no mistakes. Returns all that each of
 // them is sent from the first search on.
-fn play_flawless_night(names: [Str], night: Int) -> List<Text> {
+fn play_flawless_night(names: [Text], night: Int) -> List<Text> {
   var jars = Map<Text, Text>()
   for name in names {
     secret = between(send(name, "look\n"), "Only you know that ", ".")
@@ -81,7 +81,7 @@ test "a mistake is refused, and the player can try again" with scenarios {
 
 test "of seven who join at once, six get a shop" with scenarios {
   with_server(() => {
-    names = ["Ann", "Bo", "Cy", "Di", "Ed", "Flo", "Gus"]
+    names = samples.names + ["Gus"]
     replies = simulate(only: [], () => tasks.map(names, name => send(name, "join {name}\n")))
     expect replies.count(reply => reply.contains("takes a shop")) == 6
     expect replies.count(reply => reply.ends_with("! All six shops are taken.\n")) == 1
@@ -103,7 +103,7 @@ test "a week needs three shopkeepers, and takes no more once it has begun" with 
 }
 
 test "three to six flawless players win with every jar" with scenarios {
-  names = ["Ann", "Bo", "Cy", "Di", "Ed", "Flo"][..each(3..=6)]
+  names = samples.names[..each(3..=6)]
   with_server(() => {
     join_all(names)
     _ = send("Ann", "start\n")
@@ -162,7 +162,7 @@ test "a player who is cut off loses nothing, and only their key gets their secre
 
 test "the key of an earlier shopkeeper with the same name opens nothing" with scenarios {
   with_server(() => {
-    old_key = between(send("thief", "join Ann\n"), "  back ", "\n")
+    old_key = key_in(send("thief", "join Ann\n"))
     close("thief")
     key = start_with_key()
     expect send("thief", "back {old_key}\n").ends_with("! That key opens no shop.\n")
@@ -315,16 +315,16 @@ test "a line that's half typed survives the news that interrupts it" with scenar
   })
 }
 
-const three = ["Ann", "Bo", "Cy"]
-const four = ["Ann", "Bo", "Cy", "Di"]
+const three = samples.names.first_items(3)
+const four = samples.names.first_items(4)
 
 // Has one of `names` type a line, and returns what each of them reads.
-fn read_by(names: [Str], typist: Str, line: Str) -> List<Text> {
+fn read_by(names: [Text], typist: Str, line: Str) -> List<Text> {
   reply = send(typist, "{line}\n")
   names.map(name => if name == typist { reply } else { receive(name) })
 }
 
-fn expect_refused(names: [Str], typist: Str, line: Str) {
+fn expect_refused(names: [Text], typist: Str, line: Str) {
   for at, text in read_by(names, typist, line) {
     expect if names[at] == typist {
       text.starts_with("! ") and text.count("\n") == 1
@@ -341,7 +341,7 @@ fn secret_of(name: Str) -> (Text, Text) {
 }
 
 // Has `guide` whisper, and their colleague find the jar. Returns what `names` read from then on.
-fn lead_to_jar(names: [Str], guide: Str, hint: Str) -> List<Text> {
+fn lead_to_jar(names: [Text], guide: Str, hint: Str) -> List<Text> {
   (colleague, place) = secret_of(guide)
   _ = read_by(names, guide, "whisper {hint}")
   read_by(names, colleague, "search {place}")
@@ -349,7 +349,7 @@ fn lead_to_jar(names: [Str], guide: Str, hint: Str) -> List<Text> {
 
 // Has Ann, Bo, Cy and Di begin a week, and returns their keys.
 fn start_four() -> List<Text> {
-  keys = four.map(name => between(send(name, "join {name}\n"), "  back ", "\n"))
+  keys = four.map(name => key_in(send(name, "join {name}\n")))
   _ = read_by(four, "Ann", "start")
   keys
 }
@@ -539,7 +539,7 @@ fn bo_takes_back_his_resume() {
 }
 
 fn tuesday_says_that_bo_is_away() {
-  others = ["Ann", "Cy", "Di"]
+  others: List<Text> = ["Ann", "Cy", "Di"]
   _ = read_by(four, "Bo", "resume")
   expect read_by(others, "Bo", "quit").all(text => text == "Bo is away.\n")
   close("Bo")
@@ -555,7 +555,7 @@ fn tuesday_says_that_bo_is_away() {
 }
 
 fn bo_is_excused_and_catches_up(key: Str) {
-  others = ["Ann", "Cy", "Di"]
+  others: List<Text> = ["Ann", "Cy", "Di"]
   _ = read_by(others, "Di", "whisper newt")
   for asker in ["Ann", "Cy"] { _ = read_by(others, asker, "excuse Bo") }
   scene = between(send("Ann", "look\n"), "Hiding places:", "Only you know")
@@ -644,7 +644,7 @@ fn eve_ends_the_deserted_week(bos_key: Str) {
   expect welcome == """
     The deserted week is over.
     Keep this to yourself. If you're cut off mid-week, connect again and type:
-      back {between(welcome, "  back ", "\n")}
+      back {key_in(welcome)}
     Eve takes a shop. Shopkeepers: Eve. It takes three.
 
     """
@@ -757,7 +757,7 @@ fn di_misses_the_end(key: Str) {
   _ = read_by(four, "Ann", "abandon")
   expect send("Di", "back {key}\n") == "! That key opens no shop.\n"
   close("Di")
-  new_key = between(send("Di", "join Di\n"), "  back ", "\n")
+  new_key = key_in(send("Di", "join Di\n"))
   _ = read_by(four, "Ann", "start")
   drop_di()
   expect catch_up(new_key) is none
@@ -860,7 +860,7 @@ fn three_join_an_empty_town() -> List<Text> {
   _ = receive("old")
   expect send("old", "look\n") == "Every shop is free.\n"
   keys = [("old", "Ann"), ("Bo", "Bo"), ("Cy", "Cy")].map(
-    ((connection, name)) => between(send(connection, "join {name}\n"), "  back ", "\n")
+    ((connection, name)) => key_in(send(connection, "join {name}\n"))
   )
   for connection in ["old", "Bo"] { _ = receive(connection) }
   expect send("old", "diary\n")

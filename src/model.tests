@@ -1,11 +1,11 @@
 // Plays whole weeks by typed lines, beside a plain model of what each player should read. The model
 // is written from NOTES.md and README.md, and calls none of the game's rules or wording.
-import ./commands
-import ./samples { between, fresh_word, joined, sample_places, started, text_for }
+import ./samples {
+  ask, between, fresh_word, joined, names, sample_places, started, text_for, type_line,
+}
 import ./town { Action, Client, Letter, Town }
 import ./week { Deal, Hiding, Night, Seat, ShopCount }
 
-const names = ["Ann", "Bo", "Cy", "Di", "Ed", "Flo"]
 const days = ["Monday", "Tuesday", "Wednesday", "Thursday", "Friday", "Saturday", "Sunday"]
 
 const titles = [
@@ -345,14 +345,6 @@ fn Model.closing(self) -> Text? {
 
     {roll_call}
     """
-}
-
-fn type_line(edit town: Town, seat: Int, line: Str) -> List<Letter> {
-  commands.run(edit town, Client(seat), line)
-}
-
-fn ask(edit town: Town, seat: Int, line: Str) -> Text {
-  text_for(Client(seat), type_line(edit town, seat, line))
 }
 
 // Asks everything that a shopkeeper can ask.
