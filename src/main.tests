@@ -2,54 +2,14 @@
 import net
 import tasks
 import server/scenarios { checkpoint, close, send_sigterm, start, wait, write_bytes }
+import ./players {
+  three, four, too_late, still_kept, too_long, send, receive, read_by, expect_refused, join,
+  join_all, start_week, secret_of, lead_to_jar, play_flawless_night, move_to_socket, read_to_end,
+}
 import ./samples { between, fresh_word, key_in }
-
-const too_late = "! A week is under way. If you were cut off, type back and your key.\n"
-
-const still_kept = "! That shop is still kept. "
-  + "Type back and your key, or join under another name to end the week.\n"
 
 fn with_server(scenario: fn()) {
   scenarios.run(main, settings: ["--listen", "127.0.0.1:8090"], scenario)
-}
-
-// Sends text on the named connection, which stays open, and returns what arrives within a second.
-fn send(connection: Str, text: Str) -> Text {
-  write_bytes(connection, text, 1s).bytes().utf8_lossy()
-}
-
-fn receive(connection: Str) -> Text { send(connection, "") }
-
-// Has each of them join, on a connection of the same name.
-fn join_all(names: [Text]) {
-  for name in names {
-    expect send(name, "join {name}\n").contains("{name} takes a shop.")
-  }
-
-  for name in names { _ = receive(name) }
-}
-
-// Has Ann, Bo and Cy begin a week, and returns Ann's key.
-fn start_with_key() -> Text {
-  key = key_in(send("Ann", "join Ann\n"))
-  join_all(["Bo", "Cy"])
-  _ = send("Bo", "start\n")
-  for name in ["Ann", "Cy"] { _ = receive(name) }
-  key
-}
-
-// Has everyone whisper at once and then search at once, with no mistakes. Returns all that each of
-// them is sent from the first search on.
-fn play_flawless_night(names: [Text], night: Int) -> List<Text> {
-  var jars = Map<Text, Text>()
-  for name in names {
-    secret = between(send(name, "look\n"), "Only you know that ", ".")
-    jars[secret.cut('\'').0] = between(secret, "is in the ", ".")
-  }
-
-  _ = tasks.map_index(names.size, seat => send(names[seat], "whisper {fresh_word(night, seat)}\n"))
-  replies = tasks.map(names, name => send(name, "search {jars[name]}\n"))
-  List.filled_by(names.size, seat => replies[seat] + receive(names[seat]))
 }
 
 test "shopkeepers see one another come and go" with scenarios {
@@ -138,7 +98,7 @@ test "someone with no shop can check the vocabulary" with scenarios {
 
 test "a player who is cut off loses nothing, and only their key gets their secrets" with scenarios {
   with_server(() => {
-    key = start_with_key()
+    key = start_week(three)[0]
     secret = between(send("Ann", "look\n"), "Only you know", "\n")
     close("Ann")
     expect receive("Cy")
@@ -162,9 +122,9 @@ test "a player who is cut off loses nothing, and only their key gets their secre
 
 test "the key of an earlier shopkeeper with the same name opens nothing" with scenarios {
   with_server(() => {
-    old_key = key_in(send("thief", "join Ann\n"))
+    old_key = join("Ann", connection: "thief")
     close("thief")
-    key = start_with_key()
+    key = start_week(three)[0]
     expect send("thief", "back {old_key}\n").ends_with("! That key opens no shop.\n")
     expect send("new", "back {key}\n").contains("Only you know that Bo's jar")
   })
@@ -172,7 +132,7 @@ test "the key of an earlier shopkeeper with the same name opens nothing" with sc
 
 test "when a key is used twice at once, one connection keeps the shop" with scenarios {
   with_server(() => {
-    key = start_with_key()
+    key = start_week(three)[0]
     _ = simulate(only: [], () => tasks.map(["x", "y"], name => send(name, "back {key}\n")))
     expect receive("Ann") == "! Your key was used on another connection.\n"
     _ = send("Cy", "whisper pigeons\n")
@@ -183,7 +143,7 @@ test "when a key is used twice at once, one connection keeps the shop" with scen
 // Whichever of them gets there first, the other closes it while its next line is already waiting.
 test "a connection that a key has closed can't take the shop back as it goes" with scenarios {
   with_server(() => {
-    key = start_with_key()
+    key = start_week(three)[0]
     lines = "back {key}\n".repeat(3)
     _ = simulate(only: [], () => tasks.map(["x", "y"], name => send(name, lines)))
     expect not send("Cy", "whisper pigeons\n").contains("Ann is away.")
@@ -193,7 +153,7 @@ test "a connection that a key has closed can't take the shop back as it goes" wi
 
 test "a shopkeeper can abandon the week, which frees the shop of one who is away" with scenarios {
   with_server(() => {
-    key = start_with_key()
+    key = start_week(three)[0]
     close("Ann")
     expect send("other", "abandon\n").contains("! You have no shop.")
     _ = send("Bo", "abandon\n")
@@ -206,7 +166,7 @@ test "a shopkeeper can abandon the week, which frees the shop of one who is away
 
 test "a hint that begins with abandon or quit ends nothing" with scenarios {
   with_server(() => {
-    _ = start_with_key()
+    _ = start_week(three)
     before = send("Ann", "look\n")
     expect send("Ann", "abandon hope\n")
       == "! Type abandon by itself to end the week for everyone.\n"
@@ -224,7 +184,7 @@ test "a hint that begins with abandon or quit ends nothing" with scenarios {
 
 test "a newcomer can end a week only once everyone has been away for ten minutes" with scenarios {
   with_server(() => {
-    _ = start_with_key()
+    _ = start_week(three)
     close("Ann")
     close("Bo")
     wait(15m)
@@ -239,7 +199,7 @@ test "a newcomer can end a week only once everyone has been away for ten minutes
 
 test "a shopkeeper who joins again after a long outage is told to use her key" with scenarios {
   with_server(() => {
-    key = start_with_key()
+    key = start_week(three)[0]
     for name in ["Ann", "Bo", "Cy"] { close(name) }
     wait(11m)
     greeting = receive("Ann")
@@ -307,51 +267,12 @@ test "news from other players doesn't put off the half hour of silence" with sce
 
 test "a line that's half typed survives the news that interrupts it" with scenarios {
   with_server(() => {
-    _ = start_with_key()
+    _ = start_week(three)
     expect send("Ann", "whisper cold pig") == ""
     _ = send("Cy", "whisper mice\n")
     expect receive("Ann").starts_with(`Cy whispers to you: "mice"`)
     expect send("Ann", "eons\n") == "You whisper to Bo: \"cold pigeons\"\n"
   })
-}
-
-const three = samples.names.first_items(3)
-const four = samples.names.first_items(4)
-
-// Has one of `names` type a line, and returns what each of them reads.
-fn read_by(names: [Text], typist: Str, line: Str) -> List<Text> {
-  reply = send(typist, "{line}\n")
-  names.map(name => if name == typist { reply } else { receive(name) })
-}
-
-fn expect_refused(names: [Text], typist: Str, line: Str) {
-  for at, text in read_by(names, typist, line) {
-    expect if names[at] == typist {
-      text.starts_with("! ") and text.count("\n") == 1
-    } else {
-      text == ""
-    }
-  }
-}
-
-// Returns whom this shopkeeper guides, and where that jar is.
-fn secret_of(name: Str) -> (Text, Text) {
-  secret = between(send(name, "look\n"), "Only you know that ", ".")
-  (secret.cut('\'').0, between(secret, "is in the ", "."))
-}
-
-// Has `guide` whisper, and their colleague find the jar. Returns what `names` read from then on.
-fn lead_to_jar(names: [Text], guide: Str, hint: Str) -> List<Text> {
-  (colleague, place) = secret_of(guide)
-  _ = read_by(names, guide, "whisper {hint}")
-  read_by(names, colleague, "search {place}")
-}
-
-// Has Ann, Bo, Cy and Di begin a week, and returns their keys.
-fn start_four() -> List<Text> {
-  keys = four.map(name => key_in(send(name, "join {name}\n")))
-  _ = read_by(four, "Ann", "start")
-  keys
 }
 
 fn monday_without_di() {
@@ -481,7 +402,7 @@ fn ann_and_cy_finish_the_week() {
 
 test "a week goes on as its players leave and come back" with scenarios {
   with_server(() => {
-    key = start_four()[3]
+    key = start_week(four)[3]
     monday_without_di()
     tuesday_as_di_comes_back(key)
     wednesday_as_di_excuses_herself()
@@ -493,7 +414,7 @@ test "a week goes on as its players leave and come back" with scenarios {
 
 test "of four who excuse themselves at once, two are left to play" with scenarios {
   with_server(() => {
-    _ = start_four()
+    _ = start_week(four)
     replies = simulate(only: [], () => tasks.map(four, name => send(name, "excuse {name}\n")))
     expect replies.count(reply => reply.contains("! That would leave fewer than two")) == 2
     expect four.count(name => send(name, "look\n").contains("type resume")) == 2
@@ -502,7 +423,7 @@ test "of four who excuse themselves at once, two are left to play" with scenario
 
 test "an excusal that races the last search brings one dawn, and costs no jar" with scenarios {
   with_server(() => {
-    _ = start_four()
+    _ = start_week(four)
     for seat in 0..3 { _ = lead_to_jar(four, four[seat], fresh_word(1, seat)) }
     lines = ["search {secret_of("Di").1}\n", "excuse Ann\n", "excuse Ann\n", "excuse Ann\n"]
     _ = read_by(four, "Di", "whisper owl")
@@ -583,23 +504,6 @@ fn two_are_left_for_wednesday() {
   expect secret_of("Bo").0 == "Cy" and secret_of("Cy").0 == "Bo"
 }
 
-const too_long = "! That line was too long. Good night.\n"
-
-// A named connection can't close just its sending side, so this moves a shop to a plain socket.
-fn move_to_socket(key: Str) -> net.Conn {
-  :ok(socket) = Net.connect("127.0.0.1", 8090) else panic("the server isn't listening")
-  _ = Net.write(socket, "back {key}\n")
-  wait(1s)
-  socket
-}
-
-fn read_to_end(socket: net.Conn) -> Text {
-  var bytes = List<u8>()
-  while Net.read(socket, edit bytes, 4096) is :ok(_) {}
-  Net.close(socket)
-  bytes.utf8_lossy()
-}
-
 // While the server is paused, Cy makes the night's last search, and then Bo does `go`. Returns
 // what Bo reads on that connection and the next.
 fn bo_leaves_as_dawn_comes(key: Str, night: Int, go: fn(net.Conn)) -> Text {
@@ -653,7 +557,7 @@ fn eve_ends_the_deserted_week(bos_key: Str) {
 
 test "a week survives the ways that its players leave" with scenarios {
   with_server(() => {
-    keys = start_four()
+    keys = start_week(four)
     bo_cannot_dodge_a_whisper()
     bo_takes_back_his_resume()
     tuesday_says_that_bo_is_away()
@@ -669,14 +573,14 @@ const while_away = "--- While you were away ---\n"
 
 fn drop_di() {
   close("Di")
-  for name in four[..3] { _ = receive(name) }
+  for name in three { _ = receive(name) }
 }
 
 // Has Di give her key, and returns what she reads between the headings, if she gets them.
 fn catch_up(key: Str, connection: Str = "Di") -> Text? {
   _ = receive(connection)
   welcome = send(connection, "back {key}\n")
-  for name in four[..3] { expect receive(name) == "Di is back.\n" }
+  for name in three { expect receive(name) == "Di is back.\n" }
 
   briefing = send(connection, "look\n")
   if welcome == "Di is back.\n{briefing}" { return none }
@@ -687,9 +591,9 @@ fn catch_up(key: Str, connection: Str = "Di") -> Text? {
 
 fn di_misses_a_whisper(key: Str) {
   drop_di()
-  _ = lead_to_jar(four[..3], "Ann", "pigeons")
-  _ = read_by(four[..3], "Cy", "whisper damp")
-  for line in ["check owl", "excuse Zed"] { _ = read_by(four[..3], "Ann", line) }
+  _ = lead_to_jar(three, "Ann", "pigeons")
+  _ = read_by(three, "Cy", "whisper damp")
+  for line in ["check owl", "excuse Zed"] { _ = read_by(three, "Ann", line) }
   expect catch_up(key) == """
     Bo has gone searching. Waiting for Bo to whisper, Cy to whisper, Di to whisper.
     Cy whispers to you: "damp"
@@ -740,11 +644,11 @@ fn di_misses_cy_coming_and_going(keys: [Text]) {
   notices = "Cy is away. Wait for them, or type excuse Cy to go on without them.\nCy is back.\n"
   for (times, gap) in [(50, ""), (51, "(Earlier news is left out. Type diary for the nights.)\n")] {
     close("Di")
-    for name in four[..3] { expect receive(name) == "Di is away.\n" }
+    for name in three { expect receive(name) == "Di is away.\n" }
     for _ in 0..times {
       close("Cy")
       _ = receive("Ann")
-      _ = read_by(four[..3], "Cy", "back {keys[2]}")
+      _ = read_by(three, "Cy", "back {keys[2]}")
     }
 
     expect catch_up(keys[3]) == gap + notices.repeat(50)
@@ -753,11 +657,11 @@ fn di_misses_cy_coming_and_going(keys: [Text]) {
 
 fn di_misses_the_end(key: Str) {
   drop_di()
-  _ = lead_to_jar(four[..3], "Ann", "eels")
+  _ = lead_to_jar(three, "Ann", "eels")
   _ = read_by(four, "Ann", "abandon")
   expect send("Di", "back {key}\n") == "! That key opens no shop.\n"
   close("Di")
-  new_key = key_in(send("Di", "join Di\n"))
+  new_key = join("Di")
   _ = read_by(four, "Ann", "start")
   drop_di()
   expect catch_up(new_key) is none
@@ -765,7 +669,7 @@ fn di_misses_the_end(key: Str) {
 
 test "a player who comes back catches up on what she missed" with scenarios {
   with_server(() => {
-    keys = start_four()
+    keys = start_week(four)
     drop_di()
     expect catch_up(keys[3]) is none
     di_misses_a_whisper(keys[3])
@@ -779,9 +683,9 @@ test "a player who comes back catches up on what she missed" with scenarios {
 
 test "news that races a key, even one that's used twice, is read just once" with scenarios {
   with_server(() => {
-    key = start_four()[3]
+    key = start_week(four)[3]
     drop_di()
-    _ = read_by(four[..3], "Ann", "excuse Bo")
+    _ = read_by(three, "Ann", "excuse Bo")
     lines = [("x", "back {key}\n"), ("y", "back {key}\n"), ("Bo", "excuse Cy\n")]
     replies = simulate(only: [], () => tasks.map(lines, ((name, line)) => send(name, line)))
     heard = replies[0] + replies[1] + receive("x") + receive("y")
@@ -810,13 +714,13 @@ fn leave(exit: Exit, socket: net.Conn, key: Str) -> Text {
 test "however a connection ends, a player who can still read gets each line once" with scenarios {
   exit = each(Exit.all)
   with_server(() => {
-    key = start_four()[3]
+    key = start_week(four)[3]
     socket = move_to_socket(key)
     close("Di")
     if exit is :half_closes | :idles { _ = Net.write(socket, each("", "whisper half typ")) }
     if exit is :idles {
       wait(29m)
-      for name in four[..3] { _ = send(name, "look\n") }
+      for name in three { _ = send(name, "look\n") }
     }
 
     (_, _, elsewhere) = simulate(only: [], () => {
@@ -831,14 +735,14 @@ test "however a connection ends, a player who can still read gets each line once
     if exit is :idles { wait(2m) }
     _ = send("Cy", "excuse Ann\n")
     heard = read_to_end(socket) + elsewhere + receive("other") + send("Di", "back {key}\n")
-    for name in four[..3] { expect heard.count("{name} asks to go on") == 1 }
+    for name in three { expect heard.count("{name} asks to go on") == 1 }
   })
 }
 
 // The roll call names those who were still connected, and so were meant to read it.
 test "a shutdown sends the news that's waiting, and doesn't say who is away" with scenarios {
   with_server(() => {
-    _ = start_four()
+    _ = start_week(four)
     _ = send("Bo", each("", "whisper half typ"))
     line = each("abandon\n", "")
     (reply, _) = simulate(only: [], () => {
@@ -859,9 +763,7 @@ test "a shutdown sends the news that's waiting, and doesn't say who is away" wit
 fn three_join_an_empty_town() -> List<Text> {
   _ = receive("old")
   expect send("old", "look\n") == "Every shop is free.\n"
-  keys = [("old", "Ann"), ("Bo", "Bo"), ("Cy", "Cy")].map(
-    ((connection, name)) => key_in(send(connection, "join {name}\n"))
-  )
+  keys: List<Text> = [join("Ann", connection: "old"), join("Bo"), join("Cy")]
   for connection in ["old", "Bo"] { _ = receive(connection) }
   expect send("old", "diary\n")
     == "! The week hasn't begun. Any shopkeeper can type start once there are three.\n"
