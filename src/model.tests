@@ -1,14 +1,13 @@
 // Plays whole weeks by typed lines, beside a plain model of what each player should read. The model
 // is written from NOTES.md and README.md, and calls none of the game's rules or wording.
-import ./samples {
-  ask, between, fresh_word, joined, names, sample_places, started, text_for, type_line,
-}
-import ./town { Action, Client, Letter, Town }
+import ./moves { Aside }
+import ./samples { ask, between, fresh_word, joined, names, sample_places, text_for, type_line }
+import ./town { Client, Letter, Town }
 import ./week { Deal, Hiding, Night, Seat, ShopCount }
 
 const days = ["Monday", "Tuesday", "Wednesday", "Thursday", "Friday", "Saturday", "Sunday"]
 
-const titles = [
+pub const titles = [
   "bell loft", "cheese cellar", "drained baths", "dry fountain", "ice house", "stopped clock",
 ]
 
@@ -45,8 +44,8 @@ type Lookalike =
 
 // What a shopkeeper does before the given step of a night, besides whispering and searching.
 data Interruption { step: Step, seat: Seat, kind: Aside }
+
 type Step = Int where 0 <= it < 8
-type Aside = excuses(Seat) | excuses_self | resumes | resumes_and_excuses_self | drops_out
 
 // One shopkeeper's night.
 data Turn { words: List<Text>, spot: Int, has_whispered: Bool = false, has_searched: Bool = false }
@@ -273,7 +272,7 @@ fn known_among(words: [Text], list: [Text]) -> List<Text> {
   known_words
 }
 
-fn verdict(words: [Text], list: [Text]) -> Text {
+pub fn verdict(words: [Text], list: [Text]) -> Text {
   known_words = known_among(words, list)
   if known_words.is_empty() { return "Safe tonight: {quote_each(Set.of(words).keys())}." }
   "Careful! The town knows {known_words.join(", ")}."
@@ -558,192 +557,4 @@ test "the model agrees on a narrow win, and on a loss on the last night" {
   ]
   if each(false, true) { departures.push((7, 5, :misses)) }
   play_week([[5, 0, 3, 3, 1, 2]; 7], 6, 2, departures)
-}
-
-// With so few letters, words often hold one another, or differ by an "s".
-type Glyph = a | s
-type Spelling = List<Glyph> where 1 <= it.size <= 7
-type Hint = List<Spelling> where 1 <= it.size <= 4
-
-fn spell(hint: Hint) -> List<Text> { hint.map(word => word.map(glyph => glyph.name).join("")) }
-
-test "a queue comes just when a check at any time that night would have warned of it" (
-  nights: [[Hint; 3]; 3],
-) {
-  var town = started()
-  var list = "mustard {titles.join(" ")}".words().map(word => Text(word))
-  var jars = [3, 3, 3]
-  for hints in nights {
-    whispers = hints.map(hint => spell(hint))
-    var letters = List<Letter>()
-    for step in 0..6 {
-      for seat, words in whispers {
-        expect ask(edit town, seat, "check {words.join(" ")}") == verdict(words, list)
-      }
-
-      mover = step % 3
-      line = if step < 3 { "whisper {whispers[mover].join(" ")}" } else { "search {titles[mover]}" }
-      letters = type_line(edit town, mover, line)
-    }
-
-    dawn = text_for(Client(0), letters)
-    for seat, words in whispers {
-      was_warned = verdict(words, list).starts_with("Careful!")
-      expect dawn.contains("strips a jar from {names[seat]}'s") == was_warned
-      if was_warned { jars[seat] -= 1 }
-    }
-
-    expect dawn.contains("Jars: Ann {jars[0]}, Bo {jars[1]}, Cy {jars[2]}\n")
-    for words in whispers { list += words }
-  }
-}
-
-// What the others do while Ann is away. In a round, each of them whispers and then searches.
-type Event = aside(Aside) | comes_back | looks | whispers | searches | round | ann_is_excused
-
-fn actions_for(event: Event, seat: Seat, shop_count: ShopCount, hint: Str) -> List<(Int, Action)> {
-  hiding: Hiding = [[0; 6]; 7]
-  others = List.filled_by(shop_count - 1, other => other + 1)
-  match event {
-    :aside(:excuses(other)) => [(seat, :excuse(names[other], hiding))]
-    :aside(:excuses_self) => [(seat, :excuse(names[seat], hiding))]
-    :aside(:resumes) => [(seat, :resume)]
-    :aside(:resumes_and_excuses_self) => [(seat, :resume), (seat, :excuse(names[seat], hiding))]
-    :aside(:drops_out) => [(seat, :disconnect(Clock.monotonic()))]
-    :comes_back => [(seat, :come_back("key-{names[seat]}"))]
-    :looks => [(seat, :look)]
-    :whispers => [(seat, :whisper(hint))]
-    :searches => [(seat, :search("loft"))]
-    :round => others.map(other => (other, Action.whisper(hint)))
-      + others.map(other => (other, Action.search("loft")))
-    :ann_is_excused => others.map(other => (other, Action.excuse("Ann", hiding)))
-  }
-}
-
-// What comes between "Ann is back." and her briefing, if these are the lines that she missed.
-fn catching_up(lines: [Text], is_excused: Bool) -> Text {
-  if lines.is_empty() { return "" }
-  var text = "--- While you were away ---\n"
-  if lines.size > 100 {
-    text += "(Earlier news is left out. Type diary for the nights.)\n"
-  }
-
-  for at in max(lines.size - 100, 0)..lines.size {
-    // A line that says what to type next is shown just when the line before it may be.
-    subject = if lines[at].starts_with("To ") { lines[at - 1] } else { lines[at] }
-    has_dawned = lines[at..].any(line => line.starts_with("--- What happened"))
-    is_secret =
-      subject.starts_with("Only you know") or subject.contains("whispers to you") and not has_dawned
-    if not (is_excused and is_secret) { text += "{lines[at]}\n" }
-  }
-
-  text + "--- Now ---\n"
-}
-
-// Leaves out what tells of Ann's going, which is in just one of the towns: the others' own catching
-// up, and the notices at nightfall.
-fn live_news(letters: [Letter]) -> List<Letter> {
-  letters.filter(
-    letter => not letter.text.starts_with("--- While you were away")
-      and not letter.text.starts_with("Ann is away. Wait")
-  )
-}
-
-// In one town Ann stays connected, and in the other she's away for each list of events.
-test "a player catches up on just what she'd have read had she stayed" (
-  shop_count: ShopCount,
-  absences: [List<(Seat, Event)>; 3],
-) {
-  ann = Client(0)
-  var stayed = started(Deal { places: sample_places, hiding: [[0; 6]; 7] }, shop_count)
-  var left = copy stayed
-  for absence, events in absences {
-    _ = left.act(ann, :disconnect(Clock.monotonic()))
-    var lines = List<Text>()
-    for step, (any_seat, event) in events {
-      hint = fresh_word(absence, step % 26)
-      for (seat, action) in actions_for(event, 1 + any_seat % (shop_count - 1), shop_count, hint) {
-        letters = stayed.act(Client(seat), action)
-        others_letters = left.act(Client(seat), action)
-        if ask(edit stayed, 0, "look").starts_with("Shopkeepers:") {
-          expect ask(edit left, 0, "back key-Ann") == "! That key opens no shop."
-          return
-        }
-
-        expect live_news(others_letters) == live_news(letters).filter(letter => letter.to != ann)
-        for line in text_for(ann, letters).lines() { lines.push(line) }
-      }
-    }
-
-    briefing = ask(edit stayed, 0, "look")
-    missed = catching_up(lines, is_excused: not briefing.contains("Only you know"))
-    expect ask(edit left, 0, "back key-Ann") == "Ann is back.\n{missed}{briefing}"
-    for line in ["resume", "whisper {fresh_word(9, absence)}", "search loft"] {
-      expect type_line(edit left, 0, line) == type_line(edit stayed, 0, line)
-    }
-
-    if ask(edit stayed, 0, "look").starts_with("Shopkeepers:") { return }
-  }
-}
-
-// The notices that follow this briefing at nightfall, when nobody has yet asked to excuse anyone.
-fn absences_after(briefing: Str, away: [Int]) -> Text {
-  shelves = between(briefing, "Jars: ", "\n").split_text(", ")
-  players = List
-    .filled_by(shelves.size, seat => seat)
-    .filter(seat => not shelves[seat].ends_with("(excused)"))
-  var notices = ""
-  for seat in players.filter(seat => away.has(seat)) {
-    name = names[seat]
-    advice = if players.size > 2 {
-      "excuse {name} to go on without them"
-    } else {
-      "abandon to end the week"
-    }
-
-    notices += "\n{name} is away. Wait for them, or type {advice}."
-  }
-
-  notices
-}
-
-// Anyone may come and go here. In a round, those who are connected also excuse those who aren't,
-// and these come back just long enough to resume.
-test "every nightfall tells everyone which of its players are away" (
-  shop_count: ShopCount,
-  events: List<(Seat, Event)>,
-) {
-  var town = started(Deal { places: sample_places, hiding: [[0; 6]; 7] }, shop_count)
-  var away = List<Int>()
-  seats = List.filled_by(shop_count, seat => seat)
-  for step, (any_seat, event) in events {
-    hint = fresh_word(step / 26 % 26, step % 26)
-    var actions = actions_for(event, any_seat % shop_count, shop_count, hint)
-    if event is :round {
-      for absent in away {
-        actions += seats.map(seat => (seat, Action.excuse(names[absent], [[0; 6]; 7])))
-        actions += [(absent, :come_back("key-{names[absent]}")), (absent, :resume)]
-        actions.push((absent, :disconnect(Clock.monotonic())))
-      }
-
-      actions += seats.map(seat => (seat, Action.whisper(hint)))
-      actions += seats.map(seat => (seat, Action.search("loft")))
-    }
-
-    for (seat, action) in actions {
-      letters = town.act(Client(seat), action)
-      if action is :disconnect(_) { away.push_unique(seat) }
-      if action is :come_back(_) { away.retain(other => other != seat) }
-      if action is not :search(_) | :excuse(_, _) { continue }
-
-      for reader in seats {
-        sent = text_for(Client(reader), letters)
-        if sent.contains("Shopkeepers:") { return }
-        if not sent.contains(" of 7) ===") { continue }
-
-        briefing = ask(edit town, reader, "look").cut_last('\n').0
-        expect sent.ends_with(briefing + absences_after(briefing, away))
-      }
-    }
-  }
 }
