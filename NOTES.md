@@ -18,7 +18,7 @@
 
 ### Words
 - A word is made of the letters A to Z. Capitals are ignored, apostrophes are dropped, and other punctuation separates words. The listener gets just the words. A whisper with a digit, an accent or any other character is refused.
-- "The" isn't part of a place's name, so it can be whispered safely on one night.
+- "The" isn't part of a place's name. A search may have it or not, and it can be whispered safely on one night.
 - A whisper with a known word is still delivered, without a warning.
 - The morning's customer prefers a word that drew no queue, and then a long one. So after "rebellion cat" is caught by "bell", they ask for "cat".
 
@@ -46,5 +46,5 @@
 - `abandon` or `quit` with anything but blank space after it is refused, with or without a shop or a week. With no space between, as in `quit!`, it's refused as no command at all.
 - Hanging up between weeks frees the shop. During a week, the shop is kept.
 - Using a key closes the connection that had the shop, and any lines that it still has waiting are ignored.
-- A connection is also closed after half an hour of silence, even if it's waiting for a colleague, or when it has left more than 64 KB waiting to be sent.
+- A connection is closed when it has left more than 64 KB waiting to be sent.
 - News that's waiting when a connection ends is sent before any goodbye. That's so in a shutdown too, where nobody is told that the others are away.
