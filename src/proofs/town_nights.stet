@@ -153,7 +153,6 @@ proof fn searches_are_announced_alike(
     notes_agree(notes, other_notes, watcher)
   }
 
-  names_are_public(a, b)
   street_is_public(week, other_week)
 }
 
@@ -248,7 +247,6 @@ proof fn excusals_are_announced_alike(
   partners_are_let_off_alike(a, b, watcher, week, other_week, seat)
   prove a.keepers[seat].name == b.keepers[seat].name
     and a.keepers[asker].name == b.keepers[asker].name
-  cases excusal
 }
 
 proof fn partners_are_let_off_alike(
@@ -272,7 +270,6 @@ fn resume_in_both(take a: Town, take b: Town, watcher: Watcher, actor: Client) -
   proved require a.agrees_for(b, watcher)
   claim result
 
-  proof seats_are_public(a, b, actor)
   notes = a.resume(actor) catch failure {
     return fails_too(failure, watcher == :connection(actor), () => b.resume(actor))
   }
@@ -335,7 +332,6 @@ fn dawn_or_start_again_in_both(
     watcher,
   )
 
-  proof street_is_public(week, other_week)
   whole = after_dawn_or_start_again(a, week, hiding)
   other_whole = after_dawn_or_start_again(b, other_week, other_hiding)
   if week.has_whisper() {
@@ -355,8 +351,9 @@ fn dawn_or_start_again_in_both(
     prove notes_agree(head, other_head, watcher)
     rest = after_nightfall(a, next)
     other_rest = after_nightfall(b, other_next)
-    prove ends_with(whole, head, rest)
-    prove ends_with(other_whole, other_head, other_rest)
+
+    // So the night that starts again is just an announcement and a nightfall.
+    prove ends_with(whole, head, rest) and ends_with(other_whole, other_head, other_rest)
     nightfall_in_both(a, b, watcher, next, other_next)
   }
 }
@@ -422,7 +419,6 @@ fn nightfall_in_both(a: Town, b: Town, watcher: Watcher, week: Week, other_week:
   proved require week.ending is none and weeks_agree(week, other_week, a.seat_for(watcher))
   claim outcomes_agree(after_nightfall(a, week), after_nightfall(b, other_week), watcher)
 
-  proof street_is_public(week, other_week)
   whole = after_nightfall(a, week)
   other_whole = after_nightfall(b, other_week)
   proof nightfalls_agree(whole.town, other_whole.town, watcher)
