@@ -3,6 +3,9 @@
 // A town's own week is never one whose night is over. So a move that may end the night is made on a
 // copy, which is either stored, or passed on until `nightfall` stores it or the week ends. The
 // `announce_` methods only read.
+//
+// `dawn`, `dawn_or_start_again` and `announce_excuse` leave the claims to the actions that call
+// them. The secrecy proof has to read their code, and fails if they have claims of their own.
 part of town
 
 fn Town.start(edit self, client: Client, deal: Deal) -> List<Note> fails Refusal {

@@ -2,9 +2,10 @@
 // shows that they still agree. Its plan follows the code:
 //
 // 1. `Town.act` responds and then delivers, and `act_step_by_step` takes those in turn.
-// 2. `prove_for_action` shows that the responses agree, by calling the step for that action. Each
-//    action has one, named like `join_in_both`. It makes the call in both towns, since a claim
-//    can't call a method that edits, and returns whether the results agree.
+// 2. `prove_for_action` shows that the responses agree, by calling the step for that action. A step
+//    is named like `join_in_both`, and the questions that carry no words share `ask_in_both`. It
+//    makes the call in both towns, since a claim can't call a method that edits, and returns
+//    whether the results agree.
 // 3. A search or an excusal may end the night, so what follows has steps of its own. Each claims
 //    that two `Outcome`s agree, which spares the step before it from looking inside.
 // 4. A method that only reads needs no step, but just a lemma, such as `briefings_agree`.
